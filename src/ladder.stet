@@ -1,0 +1,54 @@
+// How rounds grow as a shift nears.
+
+pub type RoundSize = Int where it >= 1
+
+// While more than `until` is left before the shift, a round asks this many people, and gives them
+// `open_for` to answer.
+pub data Stage { until: Duration, ask: RoundSize, open_for: Duration } where open_for > 0s
+
+// The stages in the order that they happen. After the last of them, everyone is asked at once.
+pub data Ladder { stages: List<Stage> } where is_widening(stages)
+
+pub fn is_widening(stages: [Stage]) -> Bool {
+  every later in 0..stages.size {
+    every earlier in 0..later {
+      stages[earlier].until > stages[later].until and stages[earlier].ask <= stages[later].ask
+    }
+  }
+}
+
+pub fn Ladder.usual() -> Ladder {
+  Ladder {
+    stages: [
+      Stage { until: 48h, ask: 2, open_for: 2h },
+      Stage { until: 12h, ask: 3, open_for: 1h },
+      Stage { until: 4h, ask: 5, open_for: 30m },
+      Stage { until: 1h, ask: 10, open_for: 15m },
+    ],
+  }
+}
+
+// Returns none once it's time to ask everyone.
+pub fn Ladder.stage(self, time_left: Duration) -> Stage? {
+  copy @stages.first_where(stage => time_left > stage.until)
+}
+
+pub fn Ladder.round_size(self, time_left: Duration, staff_count: Size) -> Size {
+  claim if staff_count > 0 { result > 0 }
+
+  stage = @stage(time_left) else return staff_count
+  min(stage.ask, staff_count)
+}
+
+pub proof fn rounds_never_shrink(ladder: Ladder, earlier: Duration, later: Duration, staff: Size) {
+  require later <= earlier
+  claim ladder.round_size(later, staff) >= ladder.round_size(earlier, staff)
+}
+
+// Returns when an offer that's made now expires, for a shift that begins at `start`.
+pub fn Ladder.expiry(self, now: Moment, start: Moment) -> Moment {
+  claim if now < start { now < result <= start }
+
+  stage = @stage(start - now) else return start
+  min(now + stage.open_for, start)
+}

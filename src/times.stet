@@ -1,0 +1,41 @@
+// Times as the ward writes and reads them, in its own time zone.
+import zone { Zone }
+import ./spans { Span }
+
+// Something that a person wrote can't be used, and the message tells them why.
+pub data BadInput { message: Text }
+
+pub fn parse_moment(text: Str, local: Zone) -> Moment {
+  // A date alone would mean its first moment, and so leave the last day out of someone's leave.
+  found = if text.contains(":") { zone.parse_iso8601(text) } else { none }
+  parsed = found else fail BadInput { message: "\"{text}\" isn't a time such as 2027-03-01T19:30" }
+
+  // Guessing at either of these could take an hour off someone's rest.
+  match parsed.moment_in(local) {
+    :unique(moment) => moment
+    :ambiguous(_, _) => fail BadInput {
+      message: "{text} happens twice as the clocks go back, so add its offset, such as +01:00",
+    }
+    :skipped(_, _) => fail BadInput { message: "{text} is skipped as the clocks go forward" }
+  }
+}
+
+pub fn parse_span(start_text: Str, end_text: Str, local: Zone) -> Span {
+  start = parse_moment(start_text, local)
+  end = parse_moment(end_text, local)
+  if end <= start {
+    fail BadInput { message: "the end, {end_text}, isn't after the start, {start_text}" }
+  }
+
+  Span { start, end }
+}
+
+pub fn format_moment(moment: Moment, local: Zone) -> Text {
+  local.format("%a %-d %b %H:%M", moment)
+}
+
+pub fn format_span(span: Span, local: Zone) -> Text {
+  is_one_day = local.to_local(span.start).date == local.to_local(span.end).date
+  end = if is_one_day { local.format("%H:%M", span.end) } else { format_moment(span.end, local) }
+  "{format_moment(span.start, local)} to {end}"
+}

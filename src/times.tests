@@ -1,0 +1,30 @@
+import ./helpers { hour, hours }
+
+fn london() -> Zone {
+  zone.parse_posix("GMT0BST,M3.5.0/1,M10.5.0") else panic("that's a zone")
+}
+
+test "a night when the clocks change is an hour shorter or longer" {
+  spring = parse_span("2027-03-27T20:00", "2027-03-28 08:00", london())
+  autumn = parse_span("2027-10-30T20:00", "2027-10-31T08:00", london())
+  expect spring.end - spring.start == 11h and autumn.end - autumn.start == 13h
+}
+
+test "a time that the clocks skip or repeat needs an offset" {
+  expect parse_moment(each("2027-03-28T01:30", "2027-10-31T01:30"), london()) fails BadInput { .. }
+  expect "{parse_moment("2027-10-31T01:30+01:00", london())}" == "2027-10-31T00:30:00.000Z"
+}
+
+test "a span has to end at a time of day after its start" {
+  expect parse_span(
+    "2027-03-01T07:00",
+    each("2027-03-01T07:00", "soon", "", "2027-03-02"),
+    london(),
+  ) fails BadInput { .. }
+}
+
+test "a span names its last day only if that's another day" {
+  expect parse_moment("2027-03-01T07:00", london()) == hour(7)
+  expect format_span(hours(7, 19), london()) == "Mon 1 Mar 07:00 to 19:00"
+  expect format_span(hours(19, 31), london()) == "Mon 1 Mar 19:00 to Tue 2 Mar 07:00"
+}

@@ -1,0 +1,62 @@
+// The queue for offers. Whoever has gone longest without one is at the front.
+
+// A lower place is nearer the front. While an offer is being sent, the place that it will move its
+// person to is only `reserved`. So a failed send has nothing to undo, and the people in a round
+// stay in order however long each send takes.
+pub type Rotation {
+  pub readonly places: Map<Text, Int> = Map(),
+  reserved: Map<Text, Int> = Map(),
+  back: Int = 0,
+}
+  claim every _, place in @places { place < @back }
+  claim every name, place in @reserved {
+    place < @back and @places.has(name) and @places[name] < place
+  }
+
+pub fn Rotation.new() -> Rotation { Rotation {} }
+
+pub fn Rotation.place(self, name: Str) -> Int { @places.get(name) else @back }
+
+// Newcomers start at the back. Someone who has left keeps their place, in case they return.
+pub fn Rotation.join(edit self, name: Str) {
+  claim every other, place in old @places { @places.get(other) == place }
+  claim if not (old @places).has(name) {
+    every _, place in old @places { place < @place(name) }
+  }
+
+  if @places.has(name) { return }
+  @places[name] = @back
+  @back += 1
+}
+
+// Returns the `count` people among `names` who are nearest the front, in order.
+pub fn Rotation.first(self, names: [Text], count: Size) -> List<Text> {
+  claim result.size == min(count, names.size)
+  claim every name in result { names.has(name) }
+  claim every asked in result {
+    every other in names { result.has(other) or @place(asked) <= @place(other) }
+  }
+
+  var queue = names.sorted_by(name => @place(name))
+  queue.truncate(count)
+  queue
+}
+
+pub fn Rotation.is_sending(self, name: Str) -> Bool { @reserved.has(name) }
+
+pub fn Rotation.begin_send(edit self, name: Str) {
+  require @places.has(name)
+  claim identical(@places, old @places)
+
+  @reserved[name] = @back
+  @back += 1
+}
+
+pub fn Rotation.end_send(edit self, name: Str, was_sent: Bool) {
+  claim if not was_sent { identical(@places, old @places) }
+  claim every other, place in old @places { other == name or @places.get(other) == place }
+  claim @place(name) >= (old self).place(name)
+
+  place = @reserved.swap_remove(name) else panic("a send ends only after it has begun")
+  if was_sent { @places[name] = place }
+}

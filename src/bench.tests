@@ -1,0 +1,58 @@
+// A board with a clock and a send command, for tests of the rules.
+import ./board { Board }
+import ./helpers { hour, nurse }
+import ./openings { Posting }
+import ./outbox { Outcome }
+import ./schedule
+import ./spans { Span }
+import ./staff { RestRules }
+import ./ward { Ward }
+
+pub fn ward_of(names: [Str]) -> Ward {
+  Ward {
+    staff: Map.of(names, name => ("{name}", nurse(name))),
+    rest: RestRules { between_shifts: 11h },
+  }
+}
+
+pub data Bench { board: Board, now: Moment }
+
+pub fn Bench.new(ward: Ward) -> Bench {
+  var board = Board.new()
+  board.load(ward)
+  Bench { board, now: hour(0) }
+}
+
+pub fn Bench.wait(edit self, time: Duration) {
+  @now += time
+  schedule.advance(edit @board, @now)
+}
+
+pub fn Bench.post(edit self, shift: Span) -> Int {
+  id = @board.post(Posting { role: "nurse", shift }, is_another: true, now: @now)
+  @wait(0s)
+  id
+}
+
+// Tries every message that's due, and returns those that were sent, as in "offer 1 ann".
+pub fn Bench.send(edit self, unreachable: [Str] = []) -> Text {
+  var sent = List<Text>()
+  while @board.outbox.messages.first() is some(first) {
+    message = copy first
+    var outcome: Outcome = if unreachable.has(message.name) { :failed("no signal") } else { :sent }
+    if not @board.is_wanted(message, @now) { outcome = :dropped }
+    if outcome is :sent {
+      sent.push("{message.kind.name} {message.opening} {message.name}")
+    }
+
+    @board.record_send(message, outcome, @now)
+    @wait(0s)
+  }
+
+  sent.join(", ")
+}
+
+pub fn Bench.queue(self) -> Text {
+  names = @board.ward.staff.keys()
+  @board.rotation.first(names, names.size).join(" ")
+}

@@ -1,0 +1,108 @@
+// All of the daemon's state, and the changes that involve more than one opening or person. Nothing
+// here reads a clock or sends anything.
+import ./openings { Opening, Posting }
+import ./outbox { Message, Outbox, Outcome }
+import ./rotation { Rotation }
+import ./staff { Obstacle, RestRules }
+import ./ward { Ward }
+
+pub type Board {
+  pub readonly ward: Ward,
+  pub readonly rotation: Rotation,
+  pub readonly openings: Map<Int, Opening> = Map(),
+  pub readonly outbox: Outbox,
+  next_id: Int = 1,
+}
+
+// Until a ward is loaded there are no staff, so its rules apply to nobody.
+pub fn Board.new() -> Board {
+  ward = Ward { staff: Map(), rest: RestRules { between_shifts: 0s } }
+  Board { ward, rotation: Rotation.new(), outbox: Outbox.new() }
+}
+
+pub fn Board.load(edit self, take ward: Ward) {
+  for name, _ in ward.staff { @rotation.join(name) }
+  @ward = ward
+}
+
+pub type PostRefusal = has_begun | unknown_role | duplicate(Int)
+
+// Two people may be off sick for one shift, but more often a second posting is a slip or a retry.
+pub fn Board.post(edit self, posting: Posting, is_another: Bool, now: Moment) -> Int {
+  if posting.shift.start <= now { fail PostRefusal.has_begun }
+  if not @ward.staff.any((_, person) => person.roles.has(posting.role)) {
+    fail PostRefusal.unknown_role
+  }
+
+  for id, opening in @openings {
+    is_same = opening.posting.role == posting.role and opening.posting.shift == posting.shift
+    if is_same and not is_another { fail PostRefusal.duplicate(id) }
+  }
+
+  id = @next_id
+  @next_id += 1
+  @openings[id] = Opening.new(posting, now)
+  id
+}
+
+pub fn Board.obstacle(self, name: Str, posting: Posting) -> Obstacle? {
+  person = @ward.staff.get(name) else return :not_on_staff
+  person.obstacle(posting.role, posting.shift, [], @ward.rest)
+}
+
+pub fn Board.expire(edit self, id: Int, now: Moment) { @openings[id].expire(now) }
+
+// Fills whatever room this opening's round has, from the front of the rotation.
+pub fn Board.ask(edit self, id: Int, now: Moment) {
+  opening = @openings[id]
+  if opening.status is not :open { return }
+  (round, room) = opening.next_round(@ward.ladder, @ward.staff.size, now)
+  if room == 0 { return }
+
+  var eligible = List<Text>(), barred = Map<Text, Obstacle>()
+  for name, _ in @ward.staff {
+    if not opening.may_ask(name, @ward.ladder, now) { continue }
+    match @obstacle(name, opening.posting) {
+      some(obstacle) => barred[name] = obstacle
+      none => eligible.push(name)
+    }
+  }
+
+  picked = @rotation.first(eligible, room)
+  if not picked.is_empty() { @openings[id].enter_round(round) }
+
+  // Only those whose turn it would have been count as skipped.
+  reach = if picked.size == room { @rotation.place(picked[room - 1]) } else { Int.max_value() }
+  for name in @rotation.first(barred.keys(), barred.size) {
+    if @rotation.place(name) < reach { @openings[id].skip(name, barred[name], now) }
+  }
+
+  // If someone is being sent another offer, their room is kept until that ends. Only then is it
+  // known whether it's still their turn.
+  for name in picked {
+    if not @rotation.is_sending(name) { @offer(id, name, round.number, now) }
+  }
+}
+
+fn Board.offer(edit self, id: Int, name: Str, round: Int, now: Moment) {
+  expires = @ward.ladder.expiry(now, @openings[id].posting.shift.start)
+  @openings[id].offer(@ward.staff[name], round, @rotation.place(name), expires, now)
+  @rotation.begin_send(name)
+  @outbox.add(:offer, id, name)
+}
+
+// Whether a message is still true and worth sending.
+pub fn Board.is_wanted(self, message: Message, now: Moment) -> Bool {
+  opening = @openings[message.opening]
+  offer = opening.offers[message.name]
+  opening.status is :open
+    and offer.answer is :awaited
+    and now < offer.expires
+    and @obstacle(message.name, opening.posting) is none
+}
+
+pub fn Board.record_send(edit self, message: Message, outcome: Outcome, now: Moment) {
+  @outbox.remove(message)
+  @rotation.end_send(message.name, was_sent: outcome is :sent)
+  @openings[message.opening].record_delivery(message.name, outcome, now)
+}

@@ -1,7 +1,7 @@
 // A board with a clock and a send command, for tests of the rules.
 import ./board { Board }
 import ./helpers { hour, nurse }
-import ./openings { Posting }
+import ./openings { Posting, Status }
 import ./outbox { Outcome }
 import ./schedule
 import ./spans { Span }
@@ -33,6 +33,18 @@ pub fn Bench.post(edit self, shift: Span) -> Int {
   @wait(0s)
   id
 }
+
+pub fn Bench.accept(edit self, id: Int, name: Str) {
+  @board.accept(id, name, @now)
+  @wait(0s)
+}
+
+pub fn Bench.decline(edit self, id: Int, name: Str) {
+  @board.decline(id, name, @now)
+  @wait(0s)
+}
+
+pub fn Bench.status(self, id: Int) -> Status { @board.openings[id].status }
 
 // Tries every message that's due, and returns those that were sent, as in "offer 1 ann".
 pub fn Bench.send(edit self, unreachable: [Str] = []) -> Text {

@@ -3,6 +3,7 @@
 import ./openings { Opening, Posting }
 import ./outbox { Message, Outbox, Outcome }
 import ./rotation { Rotation }
+import ./spans { Span }
 import ./staff { Obstacle, RestRules }
 import ./ward { Ward }
 
@@ -45,9 +46,19 @@ pub fn Board.post(edit self, posting: Posting, is_another: Bool, now: Moment) ->
   id
 }
 
+// The shifts that this person has been given.
+fn Board.covers(self, name: Str) -> List<Span> {
+  var shifts = List<Span>()
+  for _, opening in @openings {
+    if opening.status is :filled(chosen) and chosen == name { shifts.push(opening.posting.shift) }
+  }
+
+  shifts
+}
+
 pub fn Board.obstacle(self, name: Str, posting: Posting) -> Obstacle? {
   person = @ward.staff.get(name) else return :not_on_staff
-  person.obstacle(posting.role, posting.shift, [], @ward.rest)
+  person.obstacle(posting.role, posting.shift, @covers(name), @ward.rest)
 }
 
 pub fn Board.expire(edit self, id: Int, now: Moment) { @openings[id].expire(now) }
@@ -55,7 +66,7 @@ pub fn Board.expire(edit self, id: Int, now: Moment) { @openings[id].expire(now)
 // Fills whatever room this opening's round has, from the front of the rotation.
 pub fn Board.ask(edit self, id: Int, now: Moment) {
   opening = @openings[id]
-  if opening.status is not :open { return }
+  if opening.status is not :open or not opening.volunteers().is_empty() { return }
   (round, room) = opening.next_round(@ward.ladder, @ward.staff.size, now)
   if room == 0 { return }
 
@@ -89,6 +100,27 @@ fn Board.offer(edit self, id: Int, name: Str, round: Int, now: Moment) {
   @openings[id].offer(@ward.staff[name], round, @rotation.place(name), expires, now)
   @rotation.begin_send(name)
   @outbox.add(:offer, id, name)
+}
+
+pub fn Board.accept(edit self, id: Int, name: Str, now: Moment) {
+  obstacle = @obstacle(name, @openings[id].posting)
+  @openings[id].accept(name, obstacle, now)
+}
+
+pub fn Board.decline(edit self, id: Int, name: Str, now: Moment) {
+  @openings[id].decline(name, now)
+}
+
+// Decides about the best volunteer, and returns false if there's nothing to decide yet. They were
+// eligible when they said yes, but may have been given another shift since.
+pub fn Board.settle(edit self, id: Int, now: Moment) -> Bool {
+  name = @openings[id].winner(@ward.tie_window, now) else return false
+  match @obstacle(name, @openings[id].posting) {
+    some(obstacle) => @openings[id].pass_over(name, obstacle, now)
+    none => @openings[id].fill(name, now)
+  }
+
+  true
 }
 
 // Whether a message is still true and worth sending.

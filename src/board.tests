@@ -93,3 +93,116 @@ test "a posting is refused if it's late, for nobody, or a repeat" {
   expect board.post(posting, false, hour(0)) fails :duplicate(1)
   expect board.post(posting, true, hour(0)) == 2
 }
+
+// Ann and Bo hold offers for opening 1.
+fn offered() -> Bench {
+  var bench = Bench.new(five())
+  _ = bench.post(hours(100, 112))
+  _ = bench.send()
+  bench
+}
+
+test "the first in the rotation is chosen at once, and a second yes is too late" {
+  var bench = offered()
+  bench.accept(1, "ann")
+  expect bench.accept(1, "bo") fails :taken
+  expect bench.decline(1, "ann") fails :already_chosen
+  expect bench.status(1) == :filled("ann")
+}
+
+test "of simultaneous replies, the one that's earlier in the rotation wins" {
+  var bench = offered()
+  bench.accept(1, "bo")
+  bench.wait(29s)
+  bench.accept(1, "ann")
+  expect bench.status(1) == :filled("ann")
+  expect bench.board.openings[1].history.last()?.event == :chosen("ann", ["bo"])
+}
+
+test "a yes waits for the tie window, or until those ahead say no" {
+  var bench = offered()
+  bench.accept(1, "bo")
+  bench.wait(29s)
+  bench.accept(1, "bo")  // Repeating it doesn't restart the wait.
+  expect bench.status(1) is :open
+  if each(true, false) { bench.wait(1s) } else { bench.decline(1, "ann") }
+  expect bench.status(1) == :filled("bo")
+}
+
+test "a yes in an offer's last second counts, and one after it doesn't" {
+  var bench = offered()
+  bench.wait(2h - 1s)
+  var late = copy bench
+  bench.accept(1, "bo")
+  bench.wait(1s)
+  expect bench.status(1) == :filled("bo")
+
+  expect late.board.accept(1, "bo", hour(2)) fails :offer_expired
+  expect late.accept(1, "ed") fails :not_offered
+}
+
+test "a yes just before the shift is settled at once" {
+  var bench = Bench.new(five())
+  _ = bench.post(hours(1, 9))
+  _ = bench.send()
+  bench.wait(1h - 10s)
+  bench.accept(1, "ed")
+  expect bench.status(1) == :filled("ed")
+}
+
+test "a yes can be taken back until it's settled, and a no is never asked again" {
+  var bench = offered()
+  bench.accept(1, "bo")
+  bench.decline(1, "bo")
+  bench.decline(1, "ann")
+  expect bench.send() == "offer 1 cy, offer 1 di"
+  bench.wait(99h)
+  expect bench.send() == "offer 1 ed, offer 1 cy, offer 1 di"
+}
+
+test "an offer that was sent late because of a failure still wins a tie" {
+  var bench = Bench.new(ward_of(["ann", "bo"]))
+  _ = bench.post(hours(100, 112))
+  expect bench.send(unreachable: ["ann"]) == "offer 1 bo"
+  bench.wait(1m)
+  expect bench.send() == "offer 1 ann"
+  bench.accept(1, "bo")
+  bench.accept(1, "ann")
+  expect bench.status(1) == :filled("ann")
+}
+
+// Ann and Bo each hold offers for a day and for the night after it.
+fn day_and_night() -> Bench {
+  var bench = Bench.new(ward_of(["ann", "bo"]))
+  _ = bench.post(hours(100, 112))
+  _ = bench.post(hours(112, 124))
+  _ = bench.send()
+  bench
+}
+
+test "two offers can't combine to break a rest period" {
+  var bench = day_and_night()
+  bench.accept(1, "ann")
+  expect bench.accept(2, "ann") fails :too_little_rest(_)
+  expect bench.status(2) is :open
+}
+
+test "nor can two that are both waiting to be settled" {
+  var bench = day_and_night()
+  bench.accept(2, "bo")
+  bench.accept(1, "bo")
+  bench.wait(30s)
+  expect bench.status(1) == :filled("bo") and bench.status(2) is :open
+  bench.accept(2, "ann")
+  expect bench.status(2) == :filled("ann")
+}
+
+test "a yes is checked against the rota as it is now" {
+  var bench = offered()
+  var ward = five()
+  ward.staff["ann"].leave = [hours(96, 120)]
+  ward.staff.swap_remove("bo")
+  bench.board.load(ward)
+  expect bench.accept(1, "ann") fails :on_leave
+  expect bench.accept(1, "bo") fails :not_on_staff
+}

@@ -10,4 +10,12 @@ pub type Event =
   | asked(name: Text, expires: Moment)
   | not_asked(name: Text, reason: Text)
   | expired(name: Text)
+  | said_yes(name: Text)
+  | said_no(name: Text)
+  | yes_refused(name: Text, refusal: Refusal)
+  | passed_over(name: Text, obstacle: Obstacle)
+  | chosen(name: Text, ahead_of: List<Text>)
   | left_unfilled
+
+// Why a reply to an offer didn't count.
+pub type Refusal = not_offered | offer_expired | taken | shift_began | already_chosen

@@ -1,5 +1,5 @@
 // One shift that needs cover, and the offers that have been made for it.
-import ./history { Entry, Event }
+import ./history { Entry, Event, Refusal }
 import ./ladder { Ladder }
 import ./outbox { Outcome }
 import ./spans { Span }
@@ -7,9 +7,9 @@ import ./staff { Obstacle, Person }
 
 pub data Posting { role: Text, shift: Span, note: Text? = none }
 
-pub type Status = open | unfilled
+pub type Status = open | filled(Text) | unfilled
 pub type Delivery = queued | sent | failed(retry_at: Moment) | dropped
-pub type Answer = awaited | expired
+pub type Answer = awaited | expired | yes(Moment) | no | passed_over
 
 pub data Offer {
   round: Int,
@@ -67,12 +67,13 @@ pub fn Opening.next_round(self, ladder: Ladder, staff_count: Size, now: Moment) 
   (current, max(size - taken, 0))
 }
 
-// Someone who let an offer expire is asked again, but only once at each stage.
+// Someone who let an offer expire, or was passed over, is asked again, but only once at each stage.
 pub fn Opening.may_ask(self, name: Str, ladder: Ladder, now: Moment) -> Bool {
   offer = @offers.get(name) else return true
+  if offer.answer is :yes(_) | :no { return false }
   match offer.delivery {
     :queued => false
-    :sent => offer.answer is :expired and not @is_same_stage(ladder, offer.made_at, now)
+    :sent => offer.answer is not :awaited and not @is_same_stage(ladder, offer.made_at, now)
     :failed(retry_at) => now >= retry_at
     :dropped => true
   }
@@ -134,4 +135,81 @@ pub fn Opening.expire(edit self, now: Moment) {
     @status = :unfilled
     @note(:left_unfilled, now)
   }
+}
+
+// Returns why this person can't answer now. An offer whose send failed can still be answered, since
+// a command that timed out may have got it through.
+pub fn Opening.refusal(self, name: Str, now: Moment) -> Refusal? {
+  offer = @offers.get(name) else return :not_offered
+  match @status {
+    :filled(chosen) => if chosen == name { :already_chosen } else { :taken }
+    :unfilled => :shift_began
+    :open if offer.answer is :yes(_) => none  // It came in time, and is waiting to be settled.
+    :open if offer.answer is :expired or now >= offer.expires => :offer_expired
+    :open => none
+  }
+}
+
+// `obstacle` is what stops this person from working the shift, as things stand now.
+pub fn Opening.accept(edit self, name: Str, obstacle: Obstacle?, now: Moment) {
+  if @refusal(name, now) is some(refusal) {
+    // The manager may want to phone someone who was willing but late.
+    event: Event = :yes_refused(name, refusal)
+    is_news = refusal is not :already_chosen and not @history.any(entry => entry.event == event)
+    if is_news and @offers.has(name) { @note(event, now) }
+    fail refusal
+  }
+
+  if @offers[name].answer is not :yes(_) {
+    @offers[name].answer = :yes(now)
+    @note(:said_yes(name), now)
+  }
+
+  if obstacle is some(found) {
+    @pass_over(name, found, now)
+    fail found
+  }
+}
+
+pub fn Opening.decline(edit self, name: Str, now: Moment) {
+  if @refusal(name, now) is some(refusal) { fail refusal }
+  if @offers[name].answer is :no { return }
+  @offers[name].answer = :no
+  @note(:said_no(name), now)
+}
+
+// Those who have said yes, in the order that they had in the rotation.
+pub fn Opening.volunteers(self) -> List<Text> {
+  @offers.keys()
+    .filter(name => @offers[name].answer is :yes(_))
+    .sorted_by(name => @offers[name].place)
+}
+
+// Returns when the volunteers stop waiting for anyone ahead of them, or none if there aren't any.
+// That's early enough for the decision to come before the shift.
+pub fn Opening.settles_at(self, tie_window: Duration) -> Moment? {
+  times = @offers.values().filter_map(offer => if offer.answer is :yes(at) { at } else { none })
+  min((try times.min()) + tie_window, @posting.shift.start - tie_window)
+}
+
+// Returns the volunteer who should get the shift, once nobody can still come ahead of them.
+pub fn Opening.winner(self, tie_window: Duration, now: Moment) -> Text? {
+  if @status is not :open or now >= @posting.shift.start { return none }
+  volunteers = @volunteers()
+  best = try volunteers.first()
+  has_rival = @offers.any((_, offer) => offer.is_awaited() and offer.place < @offers[best].place)
+  if has_rival and now < (try @settles_at(tie_window)) { none } else { best }
+}
+
+pub fn Opening.pass_over(edit self, name: Str, obstacle: Obstacle, now: Moment) {
+  @offers[name].answer = :passed_over
+  @last_skips[name] = obstacle
+  @note(:passed_over(name, obstacle), now)
+}
+
+pub fn Opening.fill(edit self, name: Str, now: Moment) {
+  require @status is :open and @offers.get(name)?.answer is some(:yes(_))
+
+  @status = :filled(name)
+  @note(:chosen(name, @volunteers().filter(other => other != name)), now)
 }

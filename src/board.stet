@@ -1,7 +1,7 @@
 // All of the daemon's state, and the changes that involve more than one opening or person. Nothing
 // here reads a clock or sends anything.
 import ./openings { Opening, Posting }
-import ./outbox { Message, Outbox, Outcome }
+import ./outbox { Kind, Message, Outbox, Outcome }
 import ./rotation { Rotation }
 import ./spans { Span }
 import ./staff { Obstacle, RestRules }
@@ -37,7 +37,9 @@ pub fn Board.post(edit self, posting: Posting, is_another: Bool, now: Moment) ->
 
   for id, opening in @openings {
     is_same = opening.posting.role == posting.role and opening.posting.shift == posting.shift
-    if is_same and not is_another { fail PostRefusal.duplicate(id) }
+    if is_same and opening.status is not :canceled and not is_another {
+      fail PostRefusal.duplicate(id)
+    }
   }
 
   id = @next_id
@@ -61,7 +63,26 @@ pub fn Board.obstacle(self, name: Str, posting: Posting) -> Obstacle? {
   person.obstacle(posting.role, posting.shift, @covers(name), @ward.rest)
 }
 
-pub fn Board.expire(edit self, id: Int, now: Moment) { @openings[id].expire(now) }
+fn Board.tell(edit self, names: [Text], kind: Kind, id: Int) {
+  for name in names { @outbox.add(kind, id, name) }
+}
+
+pub fn Board.expire(edit self, id: Int, now: Moment) {
+  @openings[id].expire(now)
+  if @openings[id].status is :open and now >= @openings[id].posting.shift.start {
+    // A yes is only left unsettled if the daemon wasn't running.
+    @tell(@openings[id].volunteers(), :not_chosen, id)
+    @openings[id].give_up(now)
+  }
+}
+
+// Returns false if it was canceled already.
+pub fn Board.cancel(edit self, id: Int, now: Moment) -> Bool {
+  if @openings[id].status is :canceled { return false }
+  @tell(@openings[id].hopefuls(), :canceled, id)
+  @openings[id].cancel(now)
+  true
+}
 
 // Fills whatever room this opening's round has, from the front of the rotation.
 pub fn Board.ask(edit self, id: Int, now: Moment) {
@@ -116,25 +137,37 @@ pub fn Board.decline(edit self, id: Int, name: Str, now: Moment) {
 pub fn Board.settle(edit self, id: Int, now: Moment) -> Bool {
   name = @openings[id].winner(@ward.tie_window, now) else return false
   match @obstacle(name, @openings[id].posting) {
-    some(obstacle) => @openings[id].pass_over(name, obstacle, now)
-    none => @openings[id].fill(name, now)
+    some(obstacle) => {
+      @outbox.add(:not_chosen, id, name)
+      @openings[id].pass_over(name, obstacle, now)
+    }
+    none => {
+      @outbox.add(:chosen, id, name)
+      @tell(@openings[id].hopefuls().filter(other => other != name), :not_chosen, id)
+      @openings[id].fill(name, now)
+    }
   }
 
   true
 }
 
-// Whether a message is still true and worth sending.
 pub fn Board.is_wanted(self, message: Message, now: Moment) -> Bool {
   opening = @openings[message.opening]
-  offer = opening.offers[message.name]
-  opening.status is :open
-    and offer.answer is :awaited
-    and now < offer.expires
-    and @obstacle(message.name, opening.posting) is none
+  if message.kind is :offer and @obstacle(message.name, opening.posting) is not none {
+    return false
+  }
+
+  opening.is_wanted(message.kind, message.name, now)
 }
 
+// A notice is tried until it's sent. A failed offer isn't, since the round moves on without it.
 pub fn Board.record_send(edit self, message: Message, outcome: Outcome, now: Moment) {
-  @outbox.remove(message)
-  @rotation.end_send(message.name, was_sent: outcome is :sent)
-  @openings[message.opening].record_delivery(message.name, outcome, now)
+  if message.kind is :offer {
+    @outbox.remove(message)
+    @rotation.end_send(message.name, was_sent: outcome is :sent)
+    @openings[message.opening].record_delivery(message.name, outcome, now)
+  } else {
+    if outcome is :failed(_) { @outbox.retry_later(message, now) } else { @outbox.remove(message) }
+    @openings[message.opening].record_notice(message, outcome, now)
+  }
 }

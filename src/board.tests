@@ -206,3 +206,56 @@ test "a yes is checked against the rota as it is now" {
   expect bench.accept(1, "ann") fails :on_leave
   expect bench.accept(1, "bo") fails :not_on_staff
 }
+
+test "everyone who still holds an offer learns how it ended" {
+  var bench = offered()
+  bench.accept(1, "ann")
+  expect bench.send() == "chosen 1 ann, not_chosen 1 bo"
+  expect bench.queue() == "cy di ed ann bo"
+}
+
+test "someone who is passed over at the settling is told" {
+  var bench = day_and_night()
+  bench.accept(2, "bo")
+  bench.accept(1, "bo")
+  bench.wait(30s)
+  expect bench.send() == "chosen 1 bo, not_chosen 1 ann, not_chosen 2 bo"
+}
+
+test "nobody is told about an offer that never reached them" {
+  var bench = Bench.new(five())
+  _ = bench.post(hours(100, 112))
+  expect bench.board.cancel(1, bench.now)
+  expect bench.send() == "" and bench.queue() == "ann bo cy di ed"
+}
+
+test "a notice is tried again until it's sent" {
+  var bench = offered()
+  bench.accept(1, "ann")
+  expect bench.send(unreachable: ["ann"]) == "not_chosen 1 bo"
+  bench.wait(30s)
+  expect bench.send(unreachable: ["ann"]) == ""
+  bench.wait(59s)
+  expect bench.send() == ""
+  bench.wait(1s)
+  expect bench.send() == "chosen 1 ann"
+}
+
+test "canceling frees the chosen person, and overtakes a confirmation that's stuck" {
+  var bench = day_and_night()
+  bench.accept(1, "ann")
+  _ = bench.send(unreachable: ["ann"])
+  expect bench.board.cancel(1, bench.now) and not bench.board.cancel(1, bench.now)
+  bench.wait(1m)
+  expect bench.send() == "canceled 1 ann"
+  expect bench.accept(1, "bo") fails :canceled
+  bench.accept(2, "ann")
+  expect bench.status(2) == :filled("ann")
+}
+
+test "a yes that couldn't be settled before the shift began doesn't fill it" {
+  var bench = offered()
+  bench.accept(1, "bo")
+  bench.wait(101h)
+  expect bench.status(1) is :unfilled and bench.send() == "not_chosen 1 bo"
+}

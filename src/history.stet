@@ -1,4 +1,5 @@
 // What has happened to an opening, for the manager to read. No decision depends on it.
+import ./outbox { Kind }
 import ./staff { Obstacle }
 
 pub data Entry { at: Moment, event: Event }
@@ -15,7 +16,10 @@ pub type Event =
   | yes_refused(name: Text, refusal: Refusal)
   | passed_over(name: Text, obstacle: Obstacle)
   | chosen(name: Text, ahead_of: List<Text>)
+  | told(name: Text, kind: Kind)
+  | not_told(name: Text, kind: Kind, reason: Text)
+  | canceled
   | left_unfilled
 
 // Why a reply to an offer didn't count.
-pub type Refusal = not_offered | offer_expired | taken | shift_began | already_chosen
+pub type Refusal = not_offered | offer_expired | taken | canceled | shift_began | already_chosen

@@ -1,17 +1,18 @@
 // One shift that needs cover, and the offers that have been made for it.
 import ./history { Entry, Event, Refusal }
 import ./ladder { Ladder }
-import ./outbox { Outcome }
+import ./outbox { Kind, Message, Outcome }
 import ./spans { Span }
 import ./staff { Obstacle, Person }
 
 pub data Posting { role: Text, shift: Span, note: Text? = none }
 
-pub type Status = open | filled(Text) | unfilled
+pub type Status = open | filled(Text) | unfilled | canceled
 pub type Delivery = queued | sent | failed(retry_at: Moment) | dropped
 pub type Answer = awaited | expired | yes(Moment) | no | passed_over
 
 pub data Offer {
+  contact: Text,  // This is kept so that someone who leaves the staff can still be told.
   round: Int,
   place: Int,  // in the rotation, when the offer was made
   made_at: Moment,
@@ -100,7 +101,15 @@ pub fn Opening.offer(
   now: Moment,
 ) {
   failures = @offers.get(person.name)?.failures else 0
-  @offers[person.name] = Offer { round, place, made_at: now, expires, failures }
+  @offers[person.name] = Offer {
+    contact: person.contact,
+    round,
+    place,
+    made_at: now,
+    expires,
+    failures,
+  }
+
   @last_skips.swap_remove(person.name)
 }
 
@@ -121,7 +130,40 @@ pub fn Opening.record_delivery(edit self, name: Str, outcome: Outcome, now: Mome
   }
 }
 
-// Ends the offers whose time is up, and the opening itself once its shift has begun.
+pub fn Opening.record_notice(edit self, notice: Message, outcome: Outcome, now: Moment) {
+  match outcome {
+    :sent => @note(:told(notice.name, notice.kind), now)
+    :failed(reason) => if notice.failures == 0 {
+      @note(:not_told(notice.name, notice.kind, reason), now)
+    }
+    :dropped => {}
+  }
+}
+
+// Whether a message is still true and worth sending.
+pub fn Opening.is_wanted(self, kind: Kind, name: Str, now: Moment) -> Bool {
+  offer = @offers[name]
+  is_chosen = @status is :filled(chosen) and chosen == name
+  knows_of_it = offer.delivery is :sent or offer.answer is :yes(_) | :passed_over
+  now < @posting.shift.end and match kind {
+    :offer => @status is :open and offer.answer is :awaited and now < offer.expires
+    :chosen => is_chosen
+    :not_chosen if @status is :open => offer.answer is :passed_over
+    :not_chosen => knows_of_it and not is_chosen
+    :canceled => knows_of_it
+  }
+}
+
+// Those who may think that the shift could still be theirs.
+pub fn Opening.hopefuls(self) -> List<Text> {
+  match @status {
+    :open => @offers.keys().filter(name => @offers[name].answer is :awaited | :yes(_))
+    :filled(name) => [name]
+    :unfilled | :canceled => []
+  }
+}
+
+// Ends the offers whose time is up.
 pub fn Opening.expire(edit self, now: Moment) {
   if @status is not :open { return }
   for name in @offers.keys() {
@@ -130,11 +172,18 @@ pub fn Opening.expire(edit self, now: Moment) {
     offer.answer = :expired
     if offer.delivery is :sent { @note(:expired(name), now) }
   }
+}
 
-  if now >= @posting.shift.start {
-    @status = :unfilled
-    @note(:left_unfilled, now)
-  }
+pub fn Opening.give_up(edit self, now: Moment) {
+  require @status is :open
+
+  @status = :unfilled
+  @note(:left_unfilled, now)
+}
+
+pub fn Opening.cancel(edit self, now: Moment) {
+  @status = :canceled
+  @note(:canceled, now)
 }
 
 // Returns why this person can't answer now. An offer whose send failed can still be answered, since
@@ -144,6 +193,7 @@ pub fn Opening.refusal(self, name: Str, now: Moment) -> Refusal? {
   match @status {
     :filled(chosen) => if chosen == name { :already_chosen } else { :taken }
     :unfilled => :shift_began
+    :canceled => :canceled
     :open if offer.answer is :yes(_) => none  // It came in time, and is waiting to be settled.
     :open if offer.answer is :expired or now >= offer.expires => :offer_expired
     :open => none

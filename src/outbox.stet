@@ -1,8 +1,18 @@
 // The messages that are waiting for the send command, or are with it now.
 
-pub type Kind = offer
+// Every kind but an offer is a *notice*, which tells someone how their offer turned out.
+pub type Kind = offer | chosen | not_chosen | canceled
 
-pub data Message { id: Int, kind: Kind, opening: Int, name: Text }
+pub data Message {
+  id: Int,
+  kind: Kind,
+  opening: Int,
+  name: Text,
+  failures: Int = 0,
+  retry_at: Moment? = none,
+}
+
+pub fn Message.is_due(self, now: Moment) -> Bool { now >= (@retry_at else now) }
 
 // How an attempt ended. A message is dropped if it's out of date by the time that its turn comes.
 pub type Outcome = sent | failed(reason: Text) | dropped
@@ -16,8 +26,19 @@ pub fn Outbox.add(edit self, kind: Kind, opening: Int, name: Str) {
   @next_id += 1
 }
 
-pub fn Outbox.remove(edit self, message: Message) {
-  @messages.remove(@messages.find(message) else panic("a message has only one outcome"))
+fn Outbox.position(self, message: Message) -> Size {
+  @messages.find(message) else panic("an attempt has only one outcome")
+}
+
+pub fn Outbox.remove(edit self, message: Message) { @messages.remove(@position(message)) }
+
+pub fn Outbox.retry_later(edit self, message: Message, now: Moment) {
+  failures = message.failures + 1
+  @messages[@position(message)] = Message {
+    ..message,
+    failures,
+    retry_at: now + retry_delay(failures),
+  }
 }
 
 pub table retry_delay(failures: Int) -> Duration {

@@ -13,3 +13,21 @@ pub fn advance(edit board: Board, now: Moment) {
 
   for id in ids { board.ask(id, now) }
 }
+
+// Returns the next time at which `advance` may have something to do, or a message falls due.
+pub fn next_deadline(board: Board, now: Moment) -> Moment? {
+  var times = board.outbox.messages.filter_map(message => message.retry_at)
+  for _, opening in board.openings {
+    if opening.status is not :open { continue }
+    start = opening.posting.shift.start
+    times.push(start)
+    for stage in board.ward.ladder.stages { times.push(start - stage.until) }
+    if opening.settles_at(board.ward.tie_window) is some(at) { times.push(at) }
+    for _, offer in opening.offers {
+      if offer.answer is :awaited { times.push(offer.expires) }
+      if offer.delivery is :failed(retry_at) { times.push(retry_at) }
+    }
+  }
+
+  times.filter(at => at > now).min()
+}

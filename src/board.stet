@@ -1,5 +1,6 @@
 // All of the daemon's state, and the changes that involve more than one opening or person. Nothing
 // here reads a clock or sends anything.
+import bytes { Bytes }
 import ./openings { Opening, Posting }
 import ./outbox { Kind, Message, Outbox, Outcome }
 import ./rotation { Rotation }
@@ -14,6 +15,8 @@ pub type Board {
   pub readonly outbox: Outbox,
   next_id: Int = 1,
 }
+
+pub Board is Bytes { is_saved = true }
 
 // Until a ward is loaded there are no staff, so its rules apply to nobody.
 pub fn Board.new() -> Board {

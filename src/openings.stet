@@ -1,4 +1,5 @@
 // One shift that needs cover, and the offers that have been made for it.
+import bytes { Bytes }
 import ./history { Entry, Event, Refusal }
 import ./ladder { Ladder }
 import ./outbox { Kind, Message, Outcome }
@@ -37,6 +38,8 @@ pub type Opening {
   pub readonly history: List<Entry> = [],
   last_skips: Map<Text, Obstacle> = Map(),  // These keep the history from repeating itself.
 }
+
+pub Opening is Bytes
 
 pub fn Opening.new(posting: Posting, now: Moment) -> Opening {
   Opening { posting, history: [Entry { at: now, event: :posted }] }

@@ -1,4 +1,5 @@
 // The messages that are waiting for the send command, or are with it now.
+import bytes { Bytes }
 
 // Every kind but an offer is a *notice*, which tells someone how their offer turned out.
 pub type Kind = offer | chosen | not_chosen | canceled
@@ -18,6 +19,8 @@ pub fn Message.is_due(self, now: Moment) -> Bool { now >= (@retry_at else now) }
 pub type Outcome = sent | failed(reason: Text) | dropped
 
 pub type Outbox { pub readonly messages: List<Message> = [], next_id: Int = 1 }
+
+pub Outbox is Bytes
 
 pub fn Outbox.new() -> Outbox { Outbox {} }
 

@@ -1,4 +1,5 @@
 // The queue for offers. Whoever has gone longest without one is at the front.
+import bytes { Bytes }
 
 // A lower place is nearer the front. While an offer is being sent, the place that it will move its
 // person to is only `reserved`. So a failed send has nothing to undo, and the people in a round
@@ -12,6 +13,8 @@ pub type Rotation {
   claim every name, place in @reserved {
     place < @back and @places.has(name) and @places[name] < place
   }
+
+pub Rotation is Bytes
 
 pub fn Rotation.new() -> Rotation { Rotation {} }
 

@@ -6,3 +6,4 @@ limits src/main.stet
   may connect to $1
   may listen on $1
   may edit $1
+  may run $--send

@@ -49,16 +49,13 @@ pub fn Bench.status(self, id: Int) -> Status { @board.openings[id].status }
 // Tries every message that's due, and returns those that were sent, as in "offer 1 ann".
 pub fn Bench.send(edit self, unreachable: [Str] = []) -> Text {
   var sent = List<Text>()
-  while @board.outbox.messages.first_where(it => it.is_due(@now)) is some(first) {
-    message = copy first
-    var outcome: Outcome = if unreachable.has(message.name) { :failed("no signal") } else { :sent }
-    if not @board.is_wanted(message, @now) { outcome = :dropped }
+  while schedule.dispatch(edit @board, [], @now).first() is some(message) {
+    outcome: Outcome = if unreachable.has(message.name) { :failed("no signal") } else { :sent }
     if outcome is :sent {
       sent.push("{message.kind.name} {message.opening} {message.name}")
     }
 
     @board.record_send(message, outcome, @now)
-    @wait(0s)
   }
 
   sent.join(", ")

@@ -1,5 +1,6 @@
 import ./bench { Bench, ward_of }
 import ./helpers { hour, hours }
+import ./schedule
 
 fn five() -> Ward { ward_of(["ann", "bo", "cy", "di", "ed"]) }
 
@@ -258,4 +259,14 @@ test "a yes that couldn't be settled before the shift began doesn't fill it" {
   bench.accept(1, "bo")
   bench.wait(101h)
   expect bench.status(1) is :unfilled and bench.send() == "not_chosen 1 bo"
+}
+
+test "a notice waits for an offer that's still being sent" {
+  var bench = Bench.new(five())
+  _ = bench.post(hours(100, 112))
+  offer = schedule.dispatch(edit bench.board, [], bench.now)[0]
+  expect bench.board.cancel(1, bench.now)
+  expect schedule.dispatch(edit bench.board, ["ann"], bench.now) == []
+  bench.board.record_send(offer, :sent, bench.now)
+  expect bench.send() == "canceled 1 ann"
 }

@@ -6,6 +6,7 @@ import system
 import ./client
 import ./daemon
 import ./protocol { Load, Post, Request }
+import ./sender
 
 // Offers unfilled ward shifts to staff, in timed rounds.
 data Options {
@@ -16,9 +17,20 @@ data Options {
 Options is cli.Cli { folder as "FOLDER", command as "COMMAND" }
 
 type Action =
-  | serve  // run the daemon
+  | serve(ServeOptions)  // run the daemon
   | load(ward_file: cli.File)  // replace the staff, the rota and the rules
   | post(role: Text, start: Text, end: Text, PostOptions)  // find cover for a shift
+
+data ServeOptions {
+  send: cli.Setting,            // the program that sends a message, and exits with 0 if it did
+  send_timeout: Timeout = 30s,  // how long it gets for each one
+}
+
+ServeOptions is cli.Cli {
+  send as "--send PROGRAM", send_timeout as "--send-timeout DURATION"
+}
+
+type Timeout = Duration where it > 0s, "has to be more than zero"
 
 data PostOptions {
   note: Text?,    // a line to add to each offer
@@ -29,9 +41,10 @@ fn report(exit_code: u8, message: Str) -> u8 {
   io.report(exit_code, "offerclock: {system.unquoted_line(message)}")
 }
 
-fn serve(folder: Path) -> u8 {
-  (exit_code, _) = sockets.until_signal([:int, :term, :hup], 15s, () => {
-    daemon.run(folder) catch e { return report(3, "{e}") }
+fn serve(folder: Path, options: ServeOptions) -> u8 {
+  send = sender.Options { program: options.send, timeout: options.send_timeout }
+  (exit_code, _) = sockets.until_signal([:int, :term, :hup], daemon.shutdown_wait * 3, () => {
+    daemon.run(folder, send) catch e { return report(3, "{e}") }
     0
   })
 
@@ -48,7 +61,7 @@ fn ask_daemon(folder: Path, request: Request) -> u8 {
 fn main() -> u8 {
   options = cli.read<Options>("offerclock") catch e { return cli.report(e) }
   request: Request = match options.command {
-    :serve => return serve(options.folder.path())
+    :serve(more) => return serve(options.folder.path(), more)
     :load(file) =>
       :load(Load { ward_file: io.read_text(file.path()) catch e { return report(2, "{e}") } })
     :post(role, start, end, more) =>

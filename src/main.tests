@@ -1,8 +1,9 @@
 // These tests run the daemon and its clients on a simulated machine, whose clock starts just after
 // 09:00 UTC on Monday 2027-03-01.
+import exec { Script }
 import server/scenarios {
-  CommandResult, HostProcess, becomes_true, power_loss, run_command, set_disk_fault, start_command,
-  write_file,
+  CommandResult, HostProcess, becomes_true, move_clock, power_loss, run_command, set_disk_fault,
+  start_command, wait, write_file,
 }
 
 with scenarios
@@ -23,7 +24,7 @@ const ward_file = `
 const post_friday = "post nurse 2027-03-05T07:00 2027-03-05T19:00"
 
 fn start_daemon() -> HostProcess {
-  process = start_command("ward serve")
+  process = start_command("ward serve --send sms --send-timeout 10s")
   expect becomes_true(5s, () => process.stderr().contains("ready"))
   process
 }
@@ -43,6 +44,7 @@ fn refusal(exit_code: Int, message: Str) -> CommandResult {
 
 fn with_daemon(scene: fn(HostProcess)) {
   scenarios.run(main, autostart: false, files: [("ward.json", ward_file)], () => {
+    Exec.register("sms", Script { steps: [:sleep(1s)] })
     process = start_daemon()
     expect output("load ward.json") == "Loaded 4 people."
     scene(process)
@@ -87,10 +89,83 @@ test "a change that can't be saved is refused, and the daemon carries on" {
 
 test "a daemon won't start beside another, or on a damaged board" {
   with_daemon(first => {
-    expect run("serve") == refusal(3, "another daemon is using this folder")
+    expect run("serve --send sms") == refusal(3, "another daemon is using this folder")
     first.signal(:term)
     expect first.wait_for_exit(20s) == 0
     write_file("ward/board", "scribble")
-    expect run("serve") == refusal(3, "the saved board is damaged")
+    expect run("serve --send sms") == refusal(3, "the saved board is damaged")
+  })
+}
+
+// What each run of the send command had in one of its variables.
+fn sent(variable: Str) -> List<Text> {
+  Exec.start_settings.map(start => {
+    copy Str(
+      (start.settings.first_where(it => it.name == variable) else panic("it's always set")).value
+    )
+  })
+}
+
+fn recipients() -> Text { sent("OFFERCLOCK_NAME").join(" ") }
+
+test "offers go out through the command, and the next round follows by the clock" {
+  with_daemon(_ => {
+    _ = output("{post_friday} --note 'Bay 4'")
+    wait(5s)
+    expect sent("OFFERCLOCK_TO") == ["+1", "+3"] and sent("OFFERCLOCK_KIND") == ["offer", "offer"]
+    expect sent("OFFERCLOCK_TEXT")[0]
+      == "Can you cover nurse, Fri 5 Mar 07:00 to 19:00 (Bay 4)? Reply YES 1 or NO 1 by Mon 1 Mar 11:00."
+
+    move_clock(119m)
+    wait(5s)
+    expect recipients() == "ann cy"
+    wait(1m)
+    expect recipients() == "ann cy di"
+  })
+}
+
+test "however the command fails, the person is first in line for the next opening" {
+  with_daemon(_ => {
+    Exec.register_once(
+      "sms",
+      each(
+        Script { code: 1 },
+        Script { runnable: false },
+        Script { steps: [:sleep(1h)], ignores_signals: true },
+      ),
+    )
+    _ = output(post_friday)
+    wait(20s)
+    expect recipients() == "ann cy di"
+    _ = output("post nurse 2027-03-09T07:00 2027-03-09T19:00")
+    wait(5s)
+    expect recipients() == "ann cy di ann bo"
+  })
+}
+
+test "a send that a crash interrupted is repeated with the same id, but not one that SIGTERM did" {
+  with_daemon(process => {
+    _ = output(post_friday)
+    wait(200ms)
+    is_crash = each(true, false)
+    process.signal(if is_crash { :kill } else { :term })
+    expect process.wait_for_exit(20s) is not none
+    _ = start_daemon()
+    wait(5s)
+    expect sent("OFFERCLOCK_ID").join(" ") == if is_crash { "1 2 1 2" } else { "1 2" }
+  })
+}
+
+test "a full disk holds up the next round, and nothing is sent twice" {
+  with_daemon(_ => {
+    _ = output(post_friday)
+    wait(200ms)
+    set_disk_fault(:full)
+    move_clock(3h)
+    wait(10s)
+    expect recipients() == "ann cy"
+    set_disk_fault(:ok)
+    wait(5s)
+    expect recipients() == "ann cy di"
   })
 }

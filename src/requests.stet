@@ -3,6 +3,7 @@ import io
 import json
 import zone { Zone }
 import ./board { Board }
+import ./letters
 import ./openings { Posting }
 import ./protocol { Post, Reply, Request }
 import ./schedule
@@ -70,6 +71,6 @@ fn post(edit board: Board, posting: Posting, is_another: Bool, local: Zone, now:
     })
   }
 
-  text = "Opening {id}: {posting.role}, {times.format_span(posting.shift, local)}"
+  text = "Opening {id}: {letters.describe(posting, local)}"
   Reply { result: :done, text, opening: id }
 }

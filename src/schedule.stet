@@ -1,5 +1,6 @@
 // What happens as time passes.
 import ./board { Board }
+import ./outbox { Message }
 
 // Does everything that's due. The shift that begins soonest gets first call on people.
 pub fn advance(edit board: Board, now: Moment) {
@@ -12,6 +13,28 @@ pub fn advance(edit board: Board, now: Moment) {
   }
 
   for id in ids { board.ask(id, now) }
+}
+
+// Advances the board, drops the messages that are out of date, and returns those that can be sent
+// now. Each person gets their messages one at a time and in order, and `busy` are getting one now.
+pub fn dispatch(edit board: Board, busy: [Text], now: Moment) -> List<Message> {
+  loop {
+    advance(edit board, now)
+    var ready = List<Message>(), taken = Set.of(busy), has_dropped = false
+    for message in board.outbox.messages.filter(it => it.is_due(now)) {
+      if taken.has(message.name) { continue }
+      if board.is_wanted(message, now) {
+        taken.add(message.name)
+        ready.push(message)
+      } else {
+        board.record_send(message, :dropped, now)
+        has_dropped = true
+      }
+    }
+
+    // A dropped offer leaves room for another.
+    if not has_dropped { return ready }
+  }
 }
 
 // Returns the next time at which `advance` may have something to do, or a message falls due.

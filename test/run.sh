@@ -2,7 +2,7 @@
 # Runs the built program, $PROGRAM, with a real socket. It starts in an empty folder.
 set -eu
 
-"$PROGRAM" ward serve 2> log &
+"$PROGRAM" ward serve --send true 2> log &
 daemon=$!
 trap 'kill $daemon' EXIT
 until grep -q ready log; do kill -0 $daemon; sleep 0.05; done

@@ -1,0 +1,37 @@
+// What the staff are told.
+import zone { Zone }
+import ./board { Board }
+import ./openings { Opening, Posting }
+import ./outbox { Message }
+import ./times
+
+pub data Letter { contact: Text, text: Text }
+
+pub fn describe(posting: Posting, local: Zone) -> Text {
+  text = "{posting.role}, {times.format_span(posting.shift, local)}"
+  if posting.note is some(note) { "{text} ({note})" } else { text }
+}
+
+pub fn write(board: Board, message: Message, local: Zone) -> Letter {
+  opening = board.openings[message.opening]
+  offer = opening.offers[message.name]
+  id = message.opening
+  shift = describe(opening.posting, local)
+  text = match message.kind {
+    :offer => "Can you cover {shift}? Reply YES {id} or NO {id} by {times.format_moment(offer.expires, local)}."
+    :chosen => "Confirmed: you are working {shift}."
+    :not_chosen => "You are not working {shift}. {why_not(opening, message.name)}"
+    :canceled => "Canceled: cover is no longer needed for {shift}."
+  }
+
+  Letter { contact: board.ward.staff.get(message.name)?.contact else offer.contact, text }
+}
+
+fn why_not(opening: Opening, name: Str) -> Text {
+  if opening.offers[name].answer is :passed_over { return "It doesn't fit your rota or your rest." }
+  if opening.status is :filled(_) {
+    "It has gone to someone else."
+  } else {
+    "The offer has closed."
+  }
+}

@@ -12,6 +12,10 @@ pub fn describe(posting: Posting, local: Zone) -> Text {
   if posting.note is some(note) { "{text} ({note})" } else { text }
 }
 
+pub fn confirmation(posting: Posting, local: Zone) -> Text {
+  "Confirmed: you are working {describe(posting, local)}."
+}
+
 pub fn write(board: Board, message: Message, local: Zone) -> Letter {
   opening = board.openings[message.opening]
   offer = opening.offers[message.name]
@@ -19,7 +23,7 @@ pub fn write(board: Board, message: Message, local: Zone) -> Letter {
   shift = describe(opening.posting, local)
   text = match message.kind {
     :offer => "Can you cover {shift}? Reply YES {id} or NO {id} by {times.format_moment(offer.expires, local)}."
-    :chosen => "Confirmed: you are working {shift}."
+    :chosen => confirmation(opening.posting, local)
     :not_chosen => "You are not working {shift}. {why_not(opening, message.name)}"
     :canceled => "Canceled: cover is no longer needed for {shift}."
   }

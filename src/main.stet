@@ -5,7 +5,7 @@ import sockets
 import system
 import ./client
 import ./daemon
-import ./protocol { Load, Post, Request }
+import ./protocol { About, From, Load, Post, Request }
 import ./sender
 
 // Offers unfilled ward shifts to staff, in timed rounds.
@@ -20,6 +20,9 @@ type Action =
   | serve(ServeOptions)  // run the daemon
   | load(ward_file: cli.File)  // replace the staff, the rota and the rules
   | post(role: Text, start: Text, end: Text, PostOptions)  // find cover for a shift
+  | cancel(opening: Int)  // withdraw an opening, even one that's filled
+  | accept(opening: Int, name: Text)  // pass on someone's yes
+  | decline(opening: Int, name: Text)  // pass on someone's no
 
 data ServeOptions {
   send: cli.Setting,            // the program that sends a message, and exits with 0 if it did
@@ -66,6 +69,9 @@ fn main() -> u8 {
       :load(Load { ward_file: io.read_text(file.path()) catch e { return report(2, "{e}") } })
     :post(role, start, end, more) =>
       :post(Post { role, start, end, note: more.note, another: more.another })
+    :cancel(opening) => :cancel(About { opening })
+    :accept(opening, name) => :accept(From { opening, name })
+    :decline(opening, name) => :decline(From { opening, name })
   }
 
   ask_daemon(options.folder.path(), request)

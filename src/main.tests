@@ -1,6 +1,7 @@
 // These tests run the daemon and its clients on a simulated machine, whose clock starts just after
 // 09:00 UTC on Monday 2027-03-01.
 import exec { Script }
+import tasks
 import server/scenarios {
   CommandResult, HostProcess, becomes_true, move_clock, power_loss, run_command, set_disk_fault,
   start_command, wait, write_file,
@@ -167,5 +168,99 @@ test "a full disk holds up the next round, and nothing is sent twice" {
     set_disk_fault(:ok)
     wait(5s)
     expect recipients() == "ann cy di"
+  })
+}
+
+const confirmed = "Confirmed: you are working nurse, Fri 5 Mar 07:00 to 19:00."
+
+// Ann and Cy hold offers for opening 1.
+fn with_offers(scene: fn(HostProcess)) {
+  with_daemon(process => {
+    _ = output(post_friday)
+    wait(5s)
+    scene(process)
+  })
+}
+
+test "each reply is answered, and everyone is told the result" {
+  with_offers(_ => {
+    expect output("accept 1 cy").starts_with("Noted, but not confirmed yet.")
+    expect run("accept 1 di") == refusal(1, "there's no such offer")
+    expect run("accept 7 ann") == refusal(1, "opening 7 isn't on the board")
+    wait(35s)
+    expect output("accept 1 cy") == confirmed
+    expect run("accept 1 ann") == refusal(1, "the shift has gone to someone else")
+    expect run("decline 1 cy").exit_code == 1
+    expect output("cancel 1") == "Opening 1 is canceled."
+    wait(5s)
+    expect recipients() == "ann cy cy ann cy"
+    expect sent("OFFERCLOCK_TEXT")[2..] == [
+      confirmed,
+      "You are not working nurse, Fri 5 Mar 07:00 to 19:00. It has gone to someone else.",
+      "Canceled: cover is no longer needed for nurse, Fri 5 Mar 07:00 to 19:00.",
+    ]
+  })
+}
+
+test "a yes is refused with its reason if the rota has changed" {
+  with_offers(_ => {
+    write_file(
+      "ward.json",
+      ward_file.replace(`"+1",`, `"+1", "shifts": [["2027-03-05T22:00", "2027-03-06T06:00"]],`),
+    )
+    _ = output("load ward.json")
+    expect run("accept 1 ann")
+      == refusal(1, "too little rest beside Fri 5 Mar 22:00 to Sat 6 Mar 06:00")
+    _ = output("decline 1 cy")
+    wait(5s)
+    expect recipients() == "ann cy di"
+  })
+}
+
+// Each confirmation that the command was asked to send, as in "1 ann", without repeats.
+fn confirmations() -> List<Text> {
+  ids = sent("OFFERCLOCK_OPENING")
+  names = sent("OFFERCLOCK_NAME")
+  var found = List<Text>()
+  for at, kind in sent("OFFERCLOCK_KIND") {
+    if kind == "chosen" { found.push_unique("{ids[at]} {names[at]}") }
+  }
+
+  found
+}
+
+test "replies to two clashing openings at once give each to a different person" {
+  with_offers(_ => {
+    _ = output("post nurse 2027-03-05T19:00 2027-03-06T07:00")
+    wait(5s)
+    expect recipients() == "ann cy bo di"
+    _ = output("decline 2 bo")
+    _ = output("decline 2 di")
+    wait(5s)
+
+    replies = ["accept 1 ann", "accept 2 ann", "accept 1 cy", "accept 2 cy"]
+    simulate(only: [], () => _ = tasks.map(replies, reply => run(reply)))
+    wait(1m)
+    chosen = confirmations().sorted()
+    expect chosen == ["1 ann", "2 cy"] or chosen == ["1 cy", "2 ann"]
+  })
+}
+
+test "whatever fails, a confirmed shift stays confirmed and goes to nobody else" {
+  with_offers(first => {
+    reply = simulate(() => {
+      result = run("accept 1 ann")
+      wait(2s)
+      result
+    })
+
+    was_promised = reply.exit_code == 0 or not confirmations().is_empty()
+    first.signal(:kill)
+    power_loss()
+    _ = start_daemon()
+    _ = run("accept 1 cy")
+    wait(1m)
+    expect confirmations().size == 1
+    if was_promised { expect confirmations() == ["1 ann"] }
   })
 }

@@ -5,14 +5,18 @@ pub const max_request_bytes = 64 << 20
 
 pub fn socket_path(folder: Path) -> Path { "{folder}/socket" }
 
-pub type Request = load(Load) | post(Post)
+pub type Request = load(Load) | post(Post) | cancel(About) | accept(From) | decline(From)
 pub Request is Json { tag = :member("do") }
 
 pub data Load { ward_file: Text }  // This is the file's text, and not its name.
 pub data Post { role: Text, start: Text, end: Text, note: Text?, another: Bool = false }
+pub data About { opening: Int }
+pub data From { opening: Int, name: Text }
 
 pub table Result | exit_code: u8 {
   done           | 0
+  chosen         | 0
+  pending        | 0
   refused        | 1
   invalid        | 2
   failed         | 3

@@ -3,10 +3,13 @@ import io
 import json
 import zone { Zone }
 import ./board { Board }
+import ./history { Refusal }
 import ./letters
 import ./openings { Posting }
-import ./protocol { Post, Reply, Request }
+import ./protocol { From, Post, Reply, Request }
+import ./reasons
 import ./schedule
+import ./staff { Obstacle }
 import ./store { Store }
 import ./times { BadInput }
 import ./ward { Ward }
@@ -34,6 +37,10 @@ fn carry_out(edit store: Store, request: Request, local: Zone, now: Moment) -> R
       posting = parse_posting(given, local)
       change(edit store, now, (edit board) => post(edit board, posting, given.another, local, now))
     }
+    :cancel(about) =>
+      change(edit store, now, (edit board) => cancel(edit board, about.opening, now))
+    :accept(from) => change(edit store, now, (edit board) => accept(edit board, from, local, now))
+    :decline(from) => change(edit store, now, (edit board) => decline(edit board, from, now))
   }
 }
 
@@ -73,4 +80,52 @@ fn post(edit board: Board, posting: Posting, is_another: Bool, local: Zone, now:
 
   text = "Opening {id}: {letters.describe(posting, local)}"
   Reply { result: :done, text, opening: id }
+}
+
+fn no_such_opening(id: Int) -> Reply { refused("opening {id} isn't on the board") }
+
+fn cancel(edit board: Board, id: Int, now: Moment) -> Reply {
+  if not board.openings.has(id) { return no_such_opening(id) }
+  done(
+    if board.cancel(id, now) {
+      "Opening {id} is canceled."
+    } else {
+      "Opening {id} was already canceled."
+    }
+  )
+}
+
+fn accept(edit board: Board, from: From, local: Zone, now: Moment) -> Reply {
+  id = from.opening
+  if not board.openings.has(id) { return no_such_opening(id) }
+  board.accept(id, from.name, now) catch e {
+    match e {
+      Refusal(:already_chosen) => {}  // A repeated yes gets the same answer.
+      Refusal(refusal) => return refused(reasons.of_refusal(refusal))
+      Obstacle(obstacle) => return refused(reasons.of_obstacle(obstacle, local))
+    }
+  }
+
+  schedule.advance(edit board, now)
+  opening = board.openings[id]
+  match opening.refusal(from.name, now) {
+    some(:already_chosen) => Reply {
+      result: :chosen,
+      text: letters.confirmation(opening.posting, local),
+    }
+    some(refusal) => refused(reasons.of_refusal(refusal))
+    none => Reply {
+      result: :pending,
+      text: "Noted, but not confirmed yet. A message will follow shortly.",
+    }
+  }
+}
+
+fn decline(edit board: Board, from: From, now: Moment) -> Reply {
+  if not board.openings.has(from.opening) { return no_such_opening(from.opening) }
+  board.decline(from.opening, from.name, now) catch refusal {
+    return refused(reasons.of_refusal(refusal))
+  }
+
+  done("Noted. You won't be asked about this opening again.")
 }

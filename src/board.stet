@@ -66,6 +66,15 @@ pub fn Board.obstacle(self, name: Str, posting: Posting) -> Obstacle? {
   person.obstacle(posting.role, posting.shift, @covers(name), @ward.rest)
 }
 
+// Returns why someone can't work a cover that they already have, as may happen when a new ward is
+// loaded. A shift on their rota with the very same times is taken to be that cover.
+pub fn Board.clash(self, name: Str, posting: Posting) -> Obstacle? {
+  var person = copy (@ward.staff.get(name) else return :not_on_staff)
+  person.shifts.retain(shift => shift != posting.shift)
+  other_covers = @covers(name).filter(shift => shift != posting.shift)
+  person.obstacle(posting.role, posting.shift, other_covers, @ward.rest)
+}
+
 fn Board.tell(edit self, names: [Text], kind: Kind, id: Int) {
   for name in names { @outbox.add(kind, id, name) }
 }

@@ -23,6 +23,9 @@ type Action =
   | cancel(opening: Int)  // withdraw an opening, even one that's filled
   | accept(opening: Int, name: Text)  // pass on someone's yes
   | decline(opening: Int, name: Text)  // pass on someone's no
+  | list  // say how each opening stands
+  | show(opening: Int)  // say who was asked, skipped or chosen, and why
+  | rotation  // list the staff, beginning with whoever is asked next
 
 data ServeOptions {
   send: cli.Setting,            // the program that sends a message, and exits with 0 if it did
@@ -72,6 +75,9 @@ fn main() -> u8 {
     :cancel(opening) => :cancel(About { opening })
     :accept(opening, name) => :accept(From { opening, name })
     :decline(opening, name) => :decline(From { opening, name })
+    :list => :list
+    :show(opening) => :show(About { opening })
+    :rotation => :rotation
   }
 
   ask_daemon(options.folder.path(), request)

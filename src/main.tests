@@ -264,3 +264,71 @@ test "whatever fails, a confirmed shift stays confirmed and goes to nobody else"
     if was_promised { expect confirmations() == ["1 ann"] }
   })
 }
+
+test "the manager sees who was asked, skipped or chosen, and why" {
+  with_daemon(_ => {
+    expect output("list") == "There are no openings."
+    Exec.register_once("sms", Script { code: 7, steps: [:stderr("dialing\nno credit\u{1b}\n")] })
+    _ = output(post_friday)
+    wait(500ms)
+    expect output("list") == "1  nurse, Fri 5 Mar 07:00 to 19:00  Open: waiting for cy, di"
+    wait(5s)
+    _ = output("accept 1 di")
+    _ = output("accept 1 cy")
+    wait(40s)
+    _ = run("accept 1 ann")
+    expect output("show 1") == """
+      Opening 1: nurse, Fri 5 Mar 07:00 to 19:00
+      Filled by cy
+
+      Mon 1 Mar 09:00  posted
+      Mon 1 Mar 09:00  round 1, for up to 2 people
+      Mon 1 Mar 09:00  skipped bo: too little rest beside Thu 4 Mar 19:00 to Fri 5 Mar 07:00
+      Mon 1 Mar 09:00  couldn't ask ann, who keeps their place: the command exited with 7: no credit\u{fffd}
+      Mon 1 Mar 09:00  asked cy: next in the rotation, and has until Mon 1 Mar 11:00
+      Mon 1 Mar 09:00  asked di: next in the rotation, and has until Mon 1 Mar 11:00
+      Mon 1 Mar 09:00  di said yes
+      Mon 1 Mar 09:00  cy said yes
+      Mon 1 Mar 09:00  chose cy: earlier in the rotation than di
+      Mon 1 Mar 09:00  told cy that the shift is theirs
+      Mon 1 Mar 09:00  told di that the shift isn't theirs
+      Mon 1 Mar 09:00  ann said yes, but the shift has gone to someone else
+      """
+    expect output("rotation") == "ann\nbo\ncy\ndi"
+  })
+}
+
+test "the manager is warned while the chosen person hasn't been told" {
+  with_offers(_ => {
+    Exec.register_once("sms", Script { code: 1 })
+    expect output("accept 1 ann") == confirmed
+    wait(5s)
+    expect output("list")
+      .ends_with("Warning: ann hasn't been told that the shift is theirs (opening 1)")
+    wait(30s)
+    expect output("list").ends_with("Filled by ann")
+  })
+}
+
+test "a new rota may include a cover, and one that clashes with it is pointed out" {
+  with_offers(_ => {
+    _ = output("accept 1 ann")
+    rota = ward_file.replace(`"+1",`, `"+1", "shifts": [["2027-03-05T07:00", "2027-03-05T19:00"]],`)
+    write_file("ward.json", rota)
+    expect output("load ward.json") == "Loaded 4 people."
+    write_file("ward.json", rota.replace(`"+1", "shifts"`, `"+1", "leave"`))
+    expect output("load ward.json")
+      == "Loaded 4 people.\nWarning: ann can no longer work opening 1: on leave"
+  })
+}
+
+test "the manager sees when no offer can be sent, or nobody is left" {
+  with_daemon(_ => {
+    for _ in 0..3 { Exec.register_once("sms", Script { code: 1 }) }
+    _ = output(post_friday)
+    wait(5s)
+    expect output("list").ends_with("Open: can't reach ann, cy, di")
+    for name in ["ann", "cy", "di"] { _ = output("decline 1 {name}") }
+    expect output("list").ends_with("Open: nobody can be asked now")
+  })
+}

@@ -28,6 +28,10 @@ pub fn Offer.takes_room(self) -> Bool { @delivery is :queued | :sent }
 
 pub fn Offer.is_awaited(self) -> Bool { @answer is :awaited and @takes_room() }
 
+pub fn Offer.is_unreached(self) -> Bool {
+  @delivery is :failed(_) and @answer is :awaited | :expired
+}
+
 pub data Round { number: Int, began: Moment, size: Size }
 
 pub type Opening {

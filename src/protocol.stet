@@ -5,7 +5,16 @@ pub const max_request_bytes = 64 << 20
 
 pub fn socket_path(folder: Path) -> Path { "{folder}/socket" }
 
-pub type Request = load(Load) | post(Post) | cancel(About) | accept(From) | decline(From)
+pub type Request =
+  | load(Load)
+  | post(Post)
+  | cancel(About)
+  | accept(From)
+  | decline(From)
+  | list
+  | show(About)
+  | rotation
+
 pub Request is Json { tag = :member("do") }
 
 pub data Load { ward_file: Text }  // This is the file's text, and not its name.

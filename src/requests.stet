@@ -8,6 +8,7 @@ import ./letters
 import ./openings { Posting }
 import ./protocol { From, Post, Reply, Request }
 import ./reasons
+import ./reports
 import ./schedule
 import ./staff { Obstacle }
 import ./store { Store }
@@ -31,7 +32,7 @@ fn carry_out(edit store: Store, request: Request, local: Zone, now: Moment) -> R
   match request {
     :load(given) => {
       loaded = ward.parse(given.ward_file, local)
-      change(edit store, now, (edit board) => load(edit board, loaded))
+      change(edit store, now, (edit board) => load(edit board, loaded, local, now))
     }
     :post(given) => {
       posting = parse_posting(given, local)
@@ -41,6 +42,9 @@ fn carry_out(edit store: Store, request: Request, local: Zone, now: Moment) -> R
       change(edit store, now, (edit board) => cancel(edit board, about.opening, now))
     :accept(from) => change(edit store, now, (edit board) => accept(edit board, from, local, now))
     :decline(from) => change(edit store, now, (edit board) => decline(edit board, from, now))
+    :list => done(reports.list(store.board, local, now))
+    :show(about) => show(store, about.opening, local, now)
+    :rotation => done(reports.rotation(store.board))
   }
 }
 
@@ -55,9 +59,10 @@ fn change(edit store: Store, now: Moment, update: fn(edit Board) -> Reply) -> Re
 fn done(take text: Text) -> Reply { Reply { result: :done, text } }
 fn refused(take text: Text) -> Reply { Reply { result: :refused, text } }
 
-fn load(edit board: Board, loaded: Ward) -> Reply {
+fn load(edit board: Board, loaded: Ward, local: Zone, now: Moment) -> Reply {
   board.load(loaded)
-  done("Loaded {loaded.staff.size.with_noun("person", "people")}.")
+  problems = board.openings.keys().flat_map(id => reports.warnings(board, id, local, now))
+  done(reports.with_warnings("Loaded {loaded.staff.size.with_noun("person", "people")}.", problems))
 }
 
 fn parse_posting(given: Post, local: Zone) -> Posting {
@@ -83,6 +88,11 @@ fn post(edit board: Board, posting: Posting, is_another: Bool, local: Zone, now:
 }
 
 fn no_such_opening(id: Int) -> Reply { refused("opening {id} isn't on the board") }
+
+fn show(store: Store, id: Int, local: Zone, now: Moment) -> Reply {
+  opening = store.board.openings.get(id) else return no_such_opening(id)
+  done(reports.show(id, opening, reports.warnings(store.board, id, local, now), local))
+}
 
 fn cancel(edit board: Board, id: Int, now: Moment) -> Reply {
   if not board.openings.has(id) { return no_such_opening(id) }

@@ -1,0 +1,117 @@
+// What the manager sees.
+import unicode
+import zone { Zone }
+import ./board { Board }
+import ./history { Event }
+import ./letters
+import ./openings { Opening }
+import ./outbox { Kind }
+import ./reasons
+import ./times
+
+pub fn list(board: Board, local: Zone, now: Moment) -> Text {
+  if board.openings.is_empty() { return "There are no openings." }
+
+  var rows = List<List<Text>>(), problems = List<Text>()
+  for id in board.openings.keys().sorted_by(id => board.openings[id].posting.shift.start) {
+    opening = board.openings[id]
+    rows.push(["{id}", letters.describe(opening.posting, local), standing(opening)])
+    problems.extend(warnings(board, id, local, now))
+  }
+
+  with_warnings(unicode.format_table(rows, [:right]).trim_end(), problems)
+}
+
+pub fn show(id: Int, opening: Opening, problems: [Text], local: Zone) -> Text {
+  heading = "Opening {id}: {letters.describe(opening.posting, local)}\n{standing(opening)}"
+  rows: List<List<Text>> = opening.history.map(entry => [
+    times.format_moment(entry.at, local),
+    describe(entry.event, local),
+  ])
+  "{with_warnings(heading, problems)}\n\n{unicode.format_table(rows, []).trim_end()}"
+}
+
+pub fn rotation(board: Board) -> Text {
+  names = board.ward.staff.keys()
+  if names.is_empty() { return "There are no staff." }
+  board.rotation.first(names, names.size).join("\n")
+}
+
+pub fn with_warnings(text: Str, problems: [Text]) -> Text {
+  "{text}{problems.map(problem => "\nWarning: {problem}").join("")}"
+}
+
+// What the manager has to put right herself.
+pub fn warnings(board: Board, id: Int, local: Zone, now: Moment) -> List<Text> {
+  var found = List<Text>()
+  opening = board.openings[id]
+  if now >= opening.posting.shift.end { return found }
+
+  if opening.status is :filled(name) and board.clash(name, opening.posting) is some(obstacle) {
+    found.push("{name} can no longer work opening {id}: {reasons.of_obstacle(obstacle, local)}")
+  }
+
+  for message in board.outbox.messages {
+    if message.opening == id and message.failures > 0 and board.is_wanted(message, now) {
+      found.push("{message.name} hasn't been told {news(message.kind)} (opening {id})")
+    }
+  }
+
+  found
+}
+
+fn standing(opening: Opening) -> Text {
+  match opening.status {
+    :open => "Open: {progress(opening)}"
+    :filled(name) => "Filled by {name}"
+    :unfilled => "Unfilled"
+    :canceled => "Canceled"
+  }
+}
+
+fn progress(opening: Opening) -> Text {
+  volunteers = opening.volunteers()
+  if not volunteers.is_empty() {
+    return "about to settle, after a yes from {volunteers.join(", ")}"
+  }
+
+  names = opening.offers.keys()
+  awaited = names.filter(name => opening.offers[name].is_awaited())
+  if not awaited.is_empty() { return "waiting for {awaited.join(", ")}" }
+
+  unreached = names.filter(name => opening.offers[name].is_unreached())
+  if unreached.is_empty() {
+    "nobody can be asked now"
+  } else {
+    "can't reach {unreached.join(", ")}"
+  }
+}
+
+table news(kind: Kind) -> Str {
+  :offer      => "of the opening"
+  :chosen     => "that the shift is theirs"
+  :not_chosen => "that the shift isn't theirs"
+  :canceled   => "that it's canceled"
+}
+
+fn describe(event: Event, local: Zone) -> Text {
+  match event {
+    :posted => "posted"
+    :round_began(number, size) => "round {number}, for up to {size.with_noun("person", "people")}"
+    :skipped(name, obstacle) => "skipped {name}: {reasons.of_obstacle(obstacle, local)}"
+    :asked(name, expires) =>
+      "asked {name}: next in the rotation, and has until {times.format_moment(expires, local)}"
+    :not_asked(name, reason) => "couldn't ask {name}, who keeps their place: {reason}"
+    :expired(name) => "{name} didn't answer in time"
+    :said_yes(name) => "{name} said yes"
+    :said_no(name) => "{name} said no"
+    :yes_refused(name, refusal) => "{name} said yes, but {reasons.of_refusal(refusal)}"
+    :passed_over(name, obstacle) => "passed over {name}: {reasons.of_obstacle(obstacle, local)}"
+    :chosen(name, []) => "chose {name}: the only yes that stood"
+    :chosen(name, others) => "chose {name}: earlier in the rotation than {others.join(", ")}"
+    :told(name, kind) => "told {name} {news(kind)}"
+    :not_told(name, kind, reason) => "couldn't tell {name} {news(kind)}: {reason}"
+    :canceled => "canceled"
+    :left_unfilled => "the shift began without cover"
+  }
+}

@@ -183,3 +183,17 @@ pub fn Board.record_send(edit self, message: Message, outcome: Outcome, now: Mom
     @openings[message.opening].record_notice(message, outcome, now)
   }
 }
+
+// Whether an opening is so far in the past that no rest rule can reach it from a new shift.
+pub fn Board.is_history(self, id: Int, now: Moment) -> Bool {
+  opening = @openings[id]
+  opening.status is not :open
+    and now - opening.posting.shift.end >= max(spans.week, @ward.rest.between_shifts)
+    and not @outbox.messages.any(message => message.opening == id)
+}
+
+pub fn Board.forget(edit self, id: Int, now: Moment) {
+  require @openings.has(id) and @is_history(id, now)
+
+  @openings.retain((other, _) => other != id)
+}

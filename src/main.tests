@@ -332,3 +332,35 @@ test "the manager sees when no offer can be sent, or nobody is left" {
     expect output("list").ends_with("Open: nobody can be asked now")
   })
 }
+
+test "an opening leaves the list a week after its shift, and can still be shown whatever fails" {
+  with_offers(first => {
+    _ = output("accept 1 ann")
+    wait(5s)
+    story = output("show 1")
+    move_clock(24h * 11)
+    _ = output("post nurse 2027-04-01T07:00 2027-04-01T19:00")
+    expect output("list").starts_with("1  ")
+
+    move_clock(24h)
+    wait(1m)
+    simulate(() => _ = run("post nurse 2027-04-02T07:00 2027-04-02T19:00"))
+    first.signal(:kill)
+    power_loss()
+    _ = start_daemon()
+    _ = output("post nurse 2027-04-03T07:00 2027-04-03T19:00")
+    expect output("list").starts_with("2  ") and output("show 1") == story
+    expect run("show 9") == refusal(1, "opening 9 isn't on the board")
+  })
+}
+
+test "a clock that's wrong by a year doesn't make the daemon forget a cover" {
+  with_offers(_ => {
+    _ = output("accept 1 ann")
+    wait(5s)
+    move_clock(24h * 365)
+    expect run("post nurse 2027-03-09T07:00 2027-03-09T19:00").exit_code == 1
+    move_clock(24h * -365)
+    expect output("list").ends_with("Filled by ann")
+  })
+}

@@ -43,7 +43,7 @@ pub type Opening {
   last_skips: Map<Text, Obstacle> = Map(),  // These keep the history from repeating itself.
 }
 
-pub Opening is Bytes
+pub Opening is Bytes { is_saved = true }
 
 pub fn Opening.new(posting: Posting, now: Moment) -> Opening {
   Opening { posting, history: [Entry { at: now, event: :posted }] }

@@ -36,7 +36,19 @@ fn carry_out(edit store: Store, request: Request, local: Zone, now: Moment) -> R
     }
     :post(given) => {
       posting = parse_posting(given, local)
-      change(edit store, now, (edit board) => post(edit board, posting, given.another, local, now))
+      reply = change(
+        edit store,
+        now,
+        (edit board) => post(edit board, posting, given.another, local, now),
+      )
+
+      // Only a posting makes the board grow. It also shows that the clock hasn't jumped far ahead,
+      // which would make cover that's still to come look old.
+      if reply.result is :done {
+        store.archive_old(now) catch e { Log.line("can't archive old openings yet: {e}") }
+      }
+
+      reply
     }
     :cancel(about) =>
       change(edit store, now, (edit board) => cancel(edit board, about.opening, now))
@@ -90,8 +102,12 @@ fn post(edit board: Board, posting: Posting, is_another: Bool, local: Zone, now:
 fn no_such_opening(id: Int) -> Reply { refused("opening {id} isn't on the board") }
 
 fn show(store: Store, id: Int, local: Zone, now: Moment) -> Reply {
-  opening = store.board.openings.get(id) else return no_such_opening(id)
-  done(reports.show(id, opening, reports.warnings(store.board, id, local, now), local))
+  if store.board.openings.get(id) is some(opening) {
+    return done(reports.show(id, opening, reports.warnings(store.board, id, local, now), local))
+  }
+
+  archived = store.archived(id) else return no_such_opening(id)
+  done(reports.show(id, archived, [], local))
 }
 
 fn cancel(edit board: Board, id: Int, now: Moment) -> Reply {

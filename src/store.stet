@@ -4,6 +4,7 @@ import bytes
 import error
 import io
 import ./board { Board }
+import ./openings { Opening }
 
 pub type Store { folder: Path, pub readonly board: Board }
 
@@ -31,4 +32,26 @@ pub fn Store.change<R: Owned>(edit self, update: fn(edit Board) -> R) -> R {
   }
 
   answer
+}
+
+fn Store.archive_path(self, id: Int) -> Path { "{@folder}/archive/{id}" }
+
+// Moves old openings to files of their own, since the whole board is written at each change.
+pub fn Store.archive_old(edit self, now: Moment) {
+  ids = @board.openings.keys().filter(id => @board.is_history(id, now))
+  if ids.is_empty() { return }
+
+  io.make_private_folders("{@folder}/archive")
+  for id in ids {
+    io.save_private(@archive_path(id), bytes.encode(@board.openings[id]))
+  }
+
+  @change((edit board) => {
+    for id in ids { board.forget(id, now) }
+  })
+}
+
+pub fn Store.archived(self, id: Int) -> Opening? {
+  saved = io.read(@archive_path(id)) catch io.Error { reason: :missing, .. } { return none }
+  bytes.try_decode<Opening>(saved) else fail io.error(@archive_path(id), :invalid)
 }

@@ -1,0 +1,106 @@
+#!/usr/bin/env python3
+"""Talks to the built daemon's socket directly: bad and slow callers, and then a very large ward."""
+import concurrent.futures
+import datetime
+import json
+import os
+import socket
+import subprocess
+import time
+
+STAFF, ROTA_DAYS, OPENINGS = 300, 90, 50
+TODAY = datetime.datetime.now(datetime.timezone.utc).replace(hour=0, minute=0, second=0, microsecond=0)
+
+
+def connect():
+    caller = socket.socket(socket.AF_UNIX)
+    caller.connect("ward/socket")
+    caller.settimeout(60)
+    return caller
+
+
+def exchange(data):
+    with connect() as caller:
+        caller.sendall(data)
+        caller.shutdown(socket.SHUT_WR)
+        return json.loads(caller.makefile().readline())
+
+
+def call(do, **fields):
+    return exchange(json.dumps({"do": do, **fields}).encode() + b"\n")
+
+
+def shift(day, hour):
+    start = TODAY + datetime.timedelta(days=day, hours=hour)
+    return [start.isoformat(), (start + datetime.timedelta(hours=12)).isoformat()]
+
+
+def check_bad_callers():
+    with connect() as slow:
+        slow.sendall(b'{"do": "li')
+        for data in [b"", b"\n", b"\xff\x00\n", b'{"do": "list"', b'{"do": "show"}\n', b"[" * 100_000]:
+            assert exchange(data)["result"] == "invalid", data[:20]
+        assert exchange(b" " * ((64 << 20) + 1))["text"] == "that request is too large"
+        assert exchange(b'{"do": "list"}'.ljust(64 << 20))["result"] == "done"
+        assert call("show", opening=-(1 << 63))["result"] == "refused"
+        with connect() as gone:
+            gone.sendall(b'{"do": "list"}\n')
+        slow.sendall(b'st"}\n')
+        assert json.loads(slow.makefile().readline())["result"] == "done"
+
+
+def check_large_ward():
+    staff = [
+        {
+            "name": f"n{n}",
+            "contact": f"+{n}",
+            "roles": ["nurse"],
+            "shifts": [shift(day, 7) for day in range(n % 7 - 7, ROTA_DAYS, 7)],
+        }
+        for n in range(STAFF)
+    ]
+    rounds = [{"until": "0s", "ask": 20, "open_for": "1h"}]
+    ward = {"min_rest": "11h", "weekly_limit": "48h", "tie_window": "1s", "rounds": rounds, "staff": staff}
+    assert call("load", ward_file=json.dumps(ward))["result"] == "done"
+    for n in range(OPENINGS):
+        start, end = shift(2 + n % 2, 7)
+        assert call("post", role="nurse", start=start, end=end, another=True)["opening"] == n + 1
+
+    offers = wait_for_messages("offer", OPENINGS * 20)
+    counts = [sum(name == person["name"] for _, name in offers) for person in staff]
+    assert min(counts) >= 1 and max(counts) <= 5, counts
+
+    with concurrent.futures.ThreadPoolExecutor(50) as pool:
+        replies = list(pool.map(lambda offer: call("accept", opening=offer[0], name=offer[1]), offers))
+    assert {reply["result"] for reply in replies} <= {"chosen", "pending", "refused"}
+
+    chosen = wait_for_messages("chosen", OPENINGS)
+    assert sorted(opening for opening, _ in chosen) == list(range(1, OPENINGS + 1))
+    assert len({(opening % 2, name) for opening, name in chosen}) == OPENINGS
+
+
+def wait_for_messages(kind, count):
+    deadline = time.monotonic() + 120
+    while True:
+        with open("sent") as sent:
+            rows = [line.split() for line in sent if line.startswith(kind) and line.endswith("\n")]
+        if len(rows) >= count:
+            return [(int(opening), name) for _, opening, name in rows]
+        assert time.monotonic() < deadline, f"only {len(rows)} of {count} {kind} messages were sent"
+        time.sleep(0.1)
+
+
+with open("send", "w") as send:
+    send.write('#!/bin/sh\necho "$OFFERCLOCK_KIND $OFFERCLOCK_OPENING $OFFERCLOCK_NAME" >> sent\n')
+os.chmod("send", 0o700)
+open("sent", "w").close()
+
+daemon = subprocess.Popen([os.environ["PROGRAM"], "ward", "serve", "--send", "./send"], stderr=subprocess.PIPE)
+try:
+    assert b"ready" in daemon.stderr.readline()
+    check_bad_callers()
+    check_large_ward()
+finally:
+    daemon.terminate()
+    print(daemon.communicate()[1].decode(), end="")
+assert daemon.returncode == 0

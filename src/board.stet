@@ -15,6 +15,49 @@ pub type Board {
   pub readonly outbox: Outbox,
   next_id: Int = 1,
 }
+  claim every id, _ in @openings { id < @next_id }
+  // An opening goes to at most one person, and its number is never used again.
+  claim every method { @next_id >= old @next_id and openings_follow(old self, self) }
+  // Nobody is given a shift that breaks their rest.
+  claim every method { new_covers_leave_rest(old self, self) }
+  // Nothing but the outcome of a send moves anyone in the rotation.
+  claim every method except [record_send] {
+    every name, place in (old self).rotation.places { @rotation.places.get(name) == place }
+  }
+
+spec fn openings_follow(before: Board, after: Board) -> Bool {
+  every id, opening in after.openings {
+    match before.openings.get(id) {
+      some(earlier) => openings.follows(earlier, opening)
+      none => id >= before.next_id and opening.status is :open
+    }
+  }
+}
+
+spec fn new_covers_leave_rest(before: Board, after: Board) -> Bool {
+  every id, opening in after.openings {
+    if opening.status is :filled(name) and before.openings.get(id)?.status != opening.status {
+      can_work(after, name, id)
+    }
+  }
+}
+
+// They have the role and aren't on leave, and their rota and their other cover all leave them rest.
+spec fn can_work(board: Board, name: Str, id: Int) -> Bool {
+  person = board.ward.staff.get(name) else return false
+  posting = board.openings.get(id)?.posting else return false
+  rest = board.ward.rest.between_shifts
+  person.roles.has(posting.role)
+    and (every away in person.leave {
+      away.end <= posting.shift.start or posting.shift.end <= away.start
+    })
+    and (every shift in person.shifts { staff.leaves_rest(shift, posting.shift, rest) })
+    and (every other_id, other in board.openings {
+      if other_id != id and other.status is :filled(chosen) and chosen == name {
+        staff.leaves_rest(other.posting.shift, posting.shift, rest)
+      }
+    })
+}
 
 pub Board is Bytes { is_saved = true }
 
@@ -53,6 +96,10 @@ pub fn Board.post(edit self, posting: Posting, is_another: Bool, now: Moment) ->
 
 // The shifts that this person has been given.
 fn Board.covers(self, name: Str) -> List<Span> {
+  claim every _, opening in @openings {
+    if opening.status is :filled(chosen) and chosen == name { result.has(opening.posting.shift) }
+  }
+
   var shifts = List<Span>()
   for _, opening in @openings {
     if opening.status is :filled(chosen) and chosen == name { shifts.push(opening.posting.shift) }
@@ -174,6 +221,12 @@ pub fn Board.is_wanted(self, message: Message, now: Moment) -> Bool {
 
 // A notice is tried until it's sent. A failed offer isn't, since the round moves on without it.
 pub fn Board.record_send(edit self, message: Message, outcome: Outcome, now: Moment) {
+  // Only an offer that was sent costs a place, and only that of the person it was sent to.
+  claim every name, place in (old self).rotation.places {
+    @rotation.places.get(name) == place
+      or (message.kind is :offer and outcome is :sent and name == message.name)
+  }
+
   if message.kind is :offer {
     @outbox.remove(message)
     @rotation.end_send(message.name, was_sent: outcome is :sent)

@@ -42,6 +42,25 @@ pub type Opening {
   pub readonly history: List<Entry> = [],
   last_skips: Map<Text, Obstacle> = Map(),  // These keep the history from repeating itself.
 }
+  // A yes only counts if it came in time, and the shift only goes to someone who said yes.
+  claim every _, offer in @offers {
+    if offer.answer is :yes(at) { at < offer.expires }
+  }
+  claim if @status is :filled(name) { @offers.has(name) and @offers[name].answer is :yes(_) }
+  claim every method { follows(old self, self) }
+  claim every method except [accept] { has_no_new_yes(old self, self) }
+
+// Once an opening is closed it can only be canceled, so it never goes to a second person.
+pub spec fn follows(before: Opening, after: Opening) -> Bool {
+  after.posting == before.posting
+    and (before.status is :open or after.status == before.status or after.status is :canceled)
+}
+
+spec fn has_no_new_yes(before: Opening, after: Opening) -> Bool {
+  every name, offer in after.offers {
+    if offer.answer is :yes(_) { before.offers.get(name)?.answer == offer.answer }
+  }
+}
 
 pub Opening is Bytes { is_saved = true }
 
@@ -107,6 +126,8 @@ pub fn Opening.offer(
   expires: Moment,
   now: Moment,
 ) {
+  require @status is :open
+
   failures = @offers.get(person.name)?.failures else 0
   @offers[person.name] = Offer {
     contact: person.contact,
@@ -209,6 +230,13 @@ pub fn Opening.refusal(self, name: Str, now: Moment) -> Refusal? {
 
 // `obstacle` is what stops this person from working the shift, as things stand now.
 pub fn Opening.accept(edit self, name: Str, obstacle: Obstacle?, now: Moment) {
+  claim succeeds == ((old self).refusal(name, now) is none and obstacle is none)
+  claim every who, offer in @offers {
+    if offer.answer is :yes(at) and (old @offers).get(who)?.answer != offer.answer {
+      who == name and at == now
+    }
+  }
+
   if @refusal(name, now) is some(refusal) {
     // The manager may want to phone someone who was willing but late.
     event: Event = :yes_refused(name, refusal)
@@ -259,6 +287,8 @@ pub fn Opening.winner(self, tie_window: Duration, now: Moment) -> Text? {
 }
 
 pub fn Opening.pass_over(edit self, name: Str, obstacle: Obstacle, now: Moment) {
+  require @status is :open
+
   @offers[name].answer = :passed_over
   @last_skips[name] = obstacle
   @note(:passed_over(name, obstacle), now)

@@ -24,6 +24,9 @@ pub fn Store.open(folder: Path) -> Store {
 fn save(folder: Path, board: Board) { io.save_private("{folder}/board", bytes.encode(board)) }
 
 pub fn Store.change<R: Owned>(edit self, update: fn(edit Board) -> R) -> R {
+  claim if @board != old @board { io.save_private returned _ }
+  claim if fails { identical(@board, old @board) }
+
   var next = copy @board
   answer = update(edit next)
   if next != @board {

@@ -143,6 +143,26 @@ pub fn Board.cancel(edit self, id: Int, now: Moment) -> Bool {
   true
 }
 
+fn Board.can_ask(self, opening: Opening, name: Str, now: Moment) -> Bool {
+  opening.may_ask(name, @ward.ladder, now) and @obstacle(name, opening.posting) is none
+}
+
+// Returns whose turn it is to be offered this opening.
+fn Board.next_in_line(self, opening: Opening, room: Size, now: Moment) -> List<Text> {
+  claim result.size <= room
+  claim every name in result { @can_ask(opening, name, now) }
+
+  // Someone who can be asked is only left out if the round is full of people who are ahead of them.
+  claim every other, _ in @ward.staff {
+    if @can_ask(opening, other, now) and not result.has(other) {
+      result.size == room
+        and every name in result { @rotation.place(name) <= @rotation.place(other) }
+    }
+  }
+
+  @rotation.first(@ward.staff.keys().filter(name => @can_ask(opening, name, now)), room)
+}
+
 // Fills whatever room this opening's round has, from the front of the rotation.
 pub fn Board.ask(edit self, id: Int, now: Moment) {
   opening = @openings[id]
@@ -150,28 +170,26 @@ pub fn Board.ask(edit self, id: Int, now: Moment) {
   (round, room) = opening.next_round(@ward.ladder, @ward.staff.size, now)
   if room == 0 { return }
 
-  var eligible = List<Text>(), barred = Map<Text, Obstacle>()
-  for name, _ in @ward.staff {
-    if not opening.may_ask(name, @ward.ladder, now) { continue }
-    match @obstacle(name, opening.posting) {
-      some(obstacle) => barred[name] = obstacle
-      none => eligible.push(name)
-    }
-  }
-
-  picked = @rotation.first(eligible, room)
+  picked = @next_in_line(opening, room, now)
   if not picked.is_empty() { @openings[id].enter_round(round) }
-
-  // Only those whose turn it would have been count as skipped.
   reach = if picked.size == room { @rotation.place(picked[room - 1]) } else { Int.max_value() }
-  for name in @rotation.first(barred.keys(), barred.size) {
-    if @rotation.place(name) < reach { @openings[id].skip(name, barred[name], now) }
-  }
+  @note_skips(id, reach, now)
 
   // If someone is being sent another offer, their room is kept until that ends. Only then is it
   // known whether it's still their turn.
   for name in picked {
     if not @rotation.is_sending(name) { @offer(id, name, round.number, now) }
+  }
+}
+
+// Only those whose turn it would have been count as skipped, and their places are below `reach`.
+fn Board.note_skips(edit self, id: Int, reach: Int, now: Moment) {
+  names = @ward.staff.keys().filter(name => @rotation.place(name) < reach)
+  for name in @rotation.first(names, names.size) {
+    if @openings[id].may_ask(name, @ward.ladder, now)
+        and @obstacle(name, @openings[id].posting) is some(obstacle) {
+      @openings[id].skip(name, obstacle, now)
+    }
   }
 }
 

@@ -3,7 +3,9 @@ stet 55 sha384:26ddffcae810c9e652173bd82c143449b901fbec22662ef3d37be99e9c436ea6b
 // All that this program may access. If its code needs more, stet check says what to add.
 limits src/main.stet
   may read args, /etc/localtime, /usr/share/zoneinfo
-  may connect to $1
-  may listen on $1
+  may connect to $1/socket
+  may listen on $1/socket
   may edit $1
   may run $--send
+  only src/sender may use programs
+  only src/callers, src/client may use network

@@ -364,3 +364,12 @@ test "a clock that's wrong by a year doesn't make the daemon forget a cover" {
     expect output("list").ends_with("Filled by ann")
   })
 }
+
+test "another user's request isn't read" {
+  with_offers(process => {
+    stranger = sockets.Credentials { process: 99, user: 4321, group: 4321 }
+    Sockets.peer_credentials.answer_next(each(:known(stranger), :unknown))
+    expect run("cancel 1").exit_code == 3 and process.exit_code() is none
+    expect output("list").ends_with("Open: waiting for ann, cy")
+  })
+}

@@ -54,7 +54,7 @@ fn with_daemon(scene: fn(HostProcess)) {
 
 test "an opening outlasts a power cut" {
   with_daemon(_ => {
-    expect output(post_friday) == "Opening 1: nurse, Fri 5 Mar 07:00 to 19:00"
+    expect output(post_friday) == "Opening 1: nurse, Fri 5 Mar 2027 07:00 to 19:00"
     power_loss()
     expect run(post_friday).exit_code == 3
     _ = start_daemon()
@@ -115,7 +115,7 @@ test "offers go out through the command, and the next round follows by the clock
     wait(5s)
     expect sent("OFFERCLOCK_TO") == ["+1", "+3"] and sent("OFFERCLOCK_KIND") == ["offer", "offer"]
     expect sent("OFFERCLOCK_TEXT")[0]
-      == "Can you cover nurse, Fri 5 Mar 07:00 to 19:00 (Bay 4)? Reply YES 1 or NO 1 by Mon 1 Mar 11:00."
+      == "Can you cover nurse, Fri 5 Mar 2027 07:00 to 19:00 (Bay 4)? Reply YES 1 or NO 1 by Mon 1 Mar 11:00."
 
     move_clock(119m)
     wait(5s)
@@ -171,7 +171,7 @@ test "a full disk holds up the next round, and nothing is sent twice" {
   })
 }
 
-const confirmed = "Confirmed: you are working nurse, Fri 5 Mar 07:00 to 19:00."
+const confirmed = "Confirmed: you are working nurse, Fri 5 Mar 2027 07:00 to 19:00."
 
 // Ann and Cy hold offers for opening 1.
 fn with_offers(scene: fn(HostProcess)) {
@@ -196,8 +196,8 @@ test "each reply is answered, and everyone is told the result" {
     expect recipients() == "ann cy cy ann cy"
     expect sent("OFFERCLOCK_TEXT")[2..] == [
       confirmed,
-      "You are not working nurse, Fri 5 Mar 07:00 to 19:00. It has gone to someone else.",
-      "Canceled: cover is no longer needed for nurse, Fri 5 Mar 07:00 to 19:00.",
+      "You are not working nurse, Fri 5 Mar 2027 07:00 to 19:00. It has gone to someone else.",
+      "Canceled: cover is no longer needed for nurse, Fri 5 Mar 2027 07:00 to 19:00.",
     ]
   })
 }
@@ -210,7 +210,7 @@ test "a yes is refused with its reason if the rota has changed" {
     )
     _ = output("load ward.json")
     expect run("accept 1 ann")
-      == refusal(1, "too little rest beside Fri 5 Mar 22:00 to Sat 6 Mar 06:00")
+      == refusal(1, "too little rest beside Fri 5 Mar 2027 22:00 to Sat 6 Mar 06:00")
     _ = output("decline 1 cy")
     wait(5s)
     expect recipients() == "ann cy di"
@@ -271,19 +271,19 @@ test "the manager sees who was asked, skipped or chosen, and why" {
     Exec.register_once("sms", Script { code: 7, steps: [:stderr("dialing\nno credit\u{1b}\n")] })
     _ = output(post_friday)
     wait(500ms)
-    expect output("list") == "1  nurse, Fri 5 Mar 07:00 to 19:00  Open: waiting for cy, di"
+    expect output("list") == "1  nurse, Fri 5 Mar 2027 07:00 to 19:00  Open: waiting for cy, di"
     wait(5s)
     _ = output("accept 1 di")
     _ = output("accept 1 cy")
     wait(40s)
     _ = run("accept 1 ann")
     expect output("show 1") == """
-      Opening 1: nurse, Fri 5 Mar 07:00 to 19:00
+      Opening 1: nurse, Fri 5 Mar 2027 07:00 to 19:00
       Filled by cy
 
       Mon 1 Mar 09:00  posted
       Mon 1 Mar 09:00  round 1, for up to 2 people
-      Mon 1 Mar 09:00  skipped bo: too little rest beside Thu 4 Mar 19:00 to Fri 5 Mar 07:00
+      Mon 1 Mar 09:00  skipped bo: too little rest beside Thu 4 Mar 2027 19:00 to Fri 5 Mar 07:00
       Mon 1 Mar 09:00  couldn't ask ann, who keeps their place: the command exited with 7: no credit\u{fffd}
       Mon 1 Mar 09:00  asked cy: next in the rotation, and has until Mon 1 Mar 11:00
       Mon 1 Mar 09:00  asked di: next in the rotation, and has until Mon 1 Mar 11:00

@@ -34,8 +34,9 @@ pub fn format_moment(moment: Moment, local: Zone) -> Text {
   local.format("%a %-d %b %H:%M", moment)
 }
 
+// The year is there so that a mistyped one is noticed.
 pub fn format_span(span: Span, local: Zone) -> Text {
   is_one_day = local.to_local(span.start).date == local.to_local(span.end).date
   end = if is_one_day { local.format("%H:%M", span.end) } else { format_moment(span.end, local) }
-  "{format_moment(span.start, local)} to {end}"
+  "{local.format("%a %-d %b %Y %H:%M", span.start)} to {end}"
 }

@@ -25,6 +25,6 @@ test "a span has to end at a time of day after its start" {
 
 test "a span names its last day only if that's another day" {
   expect parse_moment("2027-03-01T07:00", london()) == hour(7)
-  expect format_span(hours(7, 19), london()) == "Mon 1 Mar 07:00 to 19:00"
-  expect format_span(hours(19, 31), london()) == "Mon 1 Mar 19:00 to Tue 2 Mar 07:00"
+  expect format_span(hours(7, 19), london()) == "Mon 1 Mar 2027 07:00 to 19:00"
+  expect format_span(hours(19, 31), london()) == "Mon 1 Mar 2027 19:00 to Tue 2 Mar 07:00"
 }

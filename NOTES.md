@@ -17,3 +17,36 @@ SPEC.md is a brief, so these were decided without the owner.
 5. Only someone who said yes to an offer before it expired gets the shift.
 6. Rounds never get smaller as the shift nears.
 7. Nothing that the daemon has told anyone is forgotten after a crash or a power cut.
+
+## Other rules
+**Posting**
+- A shift that has begun can't be posted, and nor can one for a role that nobody has.
+- A second opening for the same role and times needs `--another`, unless the first was canceled.
+- A time needs a time of day. One that the clocks skip or repeat needs an offset.
+- Names and roles have to be spelled as in the ward file, which can't have two names that differ only in case.
+
+**Rounds**
+- A round ends early once nobody in it is left to answer, and a new one begins at each stage. Earlier offers still stand until they expire.
+- Someone who let an offer expire is asked again at a later stage. Someone who said no isn't.
+- When several openings need people at the same moment, the earliest shift goes first.
+- Someone who is skipped keeps their place. New staff join at the back, in the file's order.
+- When a send fails, the next person is asked at once. The one it failed for can be asked again after 30 seconds, rising to 5 minutes.
+- While someone's offer is being sent, another opening keeps their room in its round until that send ends.
+- At most 16 messages are sent at once, and one at a time to each person.
+
+**Replies**
+- Eligibility is checked when an offer is made, when it's sent, at the yes, and when the yes is settled.
+- A yes is settled at once if nobody earlier in the rotation can still answer, or if the shift begins within the tie window. Nobody else is asked while one is waiting.
+- An answer can be changed until the offer expires, and a yes can be taken back until it's settled. After that, the manager has to cancel and post again.
+- An offer whose send failed can still be answered until it expires, and still costs no place.
+- A yes that the daemon was down too long to settle before the shift began doesn't fill it.
+- Those who still hold an offer are told when it's filled or canceled. That's tried until it works or the shift ends, and `list` warns of it meanwhile.
+
+**The ward and the data**
+- Leave needs no rest around it, and doesn't count as work.
+- Loading a ward never undoes a cover. If the two clash, `load`, `list` and `show` warn of it. A rota shift with a cover's exact times is taken to be that cover.
+- People are known by name, so someone who is renamed is a new person.
+- An opening leaves `list` at the first posting that's a week after its shift ended, or `min_rest` if that's longer. `show` still finds it, and nothing is deleted.
+- While the disk can't be written, changes are refused and nothing new is sent, but the manager can still look.
+- A request can be up to 64 MiB, and a caller that's silent for 30 seconds is dropped.
+- SIGTERM, SIGINT and SIGHUP stop the daemon, after up to 5 seconds for the sends in progress.

@@ -50,6 +50,7 @@ pub fn Store.archive_old(edit self, now: Moment) {
   }
 
   @change((edit board) => {
+    // allow(slow-guard): this is rare, and forgetting a cover too soon could cost someone their rest.
     for id in ids { board.forget(id, now) }
   })
 }

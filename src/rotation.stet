@@ -56,6 +56,7 @@ pub fn Rotation.begin_send(edit self, name: Str) {
 }
 
 pub fn Rotation.end_send(edit self, name: Str, was_sent: Bool) {
+  require @is_sending(name)
   claim if not was_sent { identical(@places, old @places) }
   claim every other, place in old @places { other == name or @places.get(other) == place }
   claim @place(name) >= (old self).place(name)

@@ -6,6 +6,7 @@ import server/scenarios {
   CommandResult, HostProcess, becomes_true, move_clock, power_loss, run_command, set_disk_fault,
   start_command, wait, write_file,
 }
+import ./helpers { read_lengths }
 
 with scenarios
 
@@ -30,7 +31,12 @@ fn start_daemon() -> HostProcess {
   process
 }
 
-fn run(command: Str) -> CommandResult { run_command("ward {command}") }
+// Whatever a test is about, any length of time that it prints has to be in hours and minutes.
+fn run(command: Str) -> CommandResult {
+  result = run_command("ward {command}")
+  _ = read_lengths("{result.stdout}\n{result.stderr}")
+  result
+}
 
 // Runs a command that has to succeed, and returns what it printed.
 fn output(command: Str) -> Text {
@@ -49,6 +55,7 @@ fn with_daemon(scene: fn(HostProcess)) {
     process = start_daemon()
     expect output("load ward.json") == "Loaded 4 people."
     scene(process)
+    for text in sent("OFFERCLOCK_TEXT") { _ = read_lengths(text) }
   })
 }
 

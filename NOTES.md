@@ -17,6 +17,8 @@ SPEC.md is a brief, so these were decided without the owner.
 5. Only someone who said yes to an offer before it expired gets the shift.
 6. Rounds never get smaller as the shift nears.
 7. Nothing that the daemon has told anyone is forgotten after a crash or a power cut.
+8. Nobody is given a shift that takes them over the weekly limit, and exactly reaching it is allowed.
+9. The hours in a reason are that person's true total for their busiest seven days with the shift, rounded up to the minute.
 
 ## Other rules
 **Posting**
@@ -41,6 +43,9 @@ SPEC.md is a brief, so these were decided without the owner.
 - An offer whose send failed can still be answered until it expires, and still costs no place.
 - A yes that the daemon was down too long to settle before the shift began doesn't fill it.
 - Those who still hold an offer are told when it's filled or canceled. That's tried until it works or the shift ends, and `list` warns of it meanwhile.
+
+**Reasons**
+- A length of time that a manager or a nurse reads is in hours and minutes, as in `50h`, `45h30m` or `45m`, and never in days. A part that's zero is left out, and any part of a minute is rounded up.
 
 **The ward and the data**
 - Leave needs no rest around it, and doesn't count as work.

@@ -11,7 +11,7 @@ pub fn of_obstacle(obstacle: Obstacle, local: Zone) -> Text {
     :on_leave => "on leave"
     :working(shift) => "already working {times.format_span(shift, local)}"
     :too_little_rest(shift) => "too little rest beside {times.format_span(shift, local)}"
-    :over_weekly_limit(total) => "would work {total} in seven days"
+    :over_weekly_limit(total) => "would work {times.format_duration(total)} in seven days"
   }
 }
 

@@ -40,3 +40,12 @@ pub fn format_span(span: Span, local: Zone) -> Text {
   end = if is_one_day { local.format("%H:%M", span.end) } else { format_moment(span.end, local) }
   "{local.format("%a %-d %b %Y %H:%M", span.start)} to {end}"
 }
+
+// Writes a length as the ward file does, such as 50h, 45h30m or 45m. It's rounded up, so that
+// someone who is over a limit never looks within it.
+pub fn format_duration(length: Duration) -> Text {
+  rounded = length.round_up(1m)
+  hours = rounded / 1h
+  minutes = rounded % 1h / 1m
+  if hours == 0 { "{minutes}m" } else if minutes == 0 { "{hours}h" } else { "{hours}h{minutes}m" }
+}

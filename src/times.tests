@@ -28,3 +28,12 @@ test "a span names its last day only if that's another day" {
   expect format_span(hours(7, 19), london()) == "Mon 1 Mar 2027 07:00 to 19:00"
   expect format_span(hours(19, 31), london()) == "Mon 1 Mar 2027 19:00 to Tue 2 Mar 07:00"
 }
+
+test format_duration {
+  1us       => "1m"
+  59m + 1us => "1h"
+  48h       => "48h"
+  48h + 1us => "48h1m"
+  45h + 30m => "45h30m"
+  168h      => "168h"
+}

@@ -1,13 +1,7 @@
 # Notes
 
 ## Open questions
-SPEC.md is a brief, so these were decided without the owner.
-
-- **What are the ward's rest rules?** Two, which the ward sets itself: a least rest between shifts, and optionally a most that anyone works in any seven days. There's no rule on runs of nights or days.
-- **Which replies are simultaneous?** Those within 30 seconds of the first yes, unless the ward sets another time. Of those, the person who was earliest in the rotation wins, so a faster phone network doesn't decide.
-- **What costs a place in the rotation?** Being sent an offer, whatever the answer. It's the offers that are shared out fairly, and not the shifts.
-- **What does "widening the circle" widen?** Only how many people a round asks. The role and the rest rules are never relaxed.
-- **Who may use the socket?** The daemon's own user and root, for every request. Whatever passes replies on is trusted to say who they came from.
+None.
 
 ## Rules that always hold
 1. An opening goes to at most one person.
@@ -21,6 +15,9 @@ SPEC.md is a brief, so these were decided without the owner.
 9. The hours in a reason are that person's true total for their busiest seven days with the shift, rounded up to the minute.
 
 ## Other rules
+**Rest**
+- There are two rest rules, which the ward sets itself: a least rest between shifts, and optionally a most that anyone works in any seven days. There's no rule on runs of nights or days.
+
 **Posting**
 - A shift that has begun can't be posted, and nor can one for a role that nobody has.
 - A second opening for the same role and times needs `--another`, unless the first was canceled.
@@ -28,6 +25,8 @@ SPEC.md is a brief, so these were decided without the owner.
 - Names and roles have to be spelled as in the ward file, which can't have two names that differ only in case.
 
 **Rounds**
+- Widening the circle only changes how many people a round asks. The role and the rest rules are never relaxed.
+- Being sent an offer costs a place in the rotation, whatever the answer. It's the offers that are shared out fairly, and not the shifts.
 - A round ends early once nobody in it is left to answer, and a new one begins at each stage. Earlier offers still stand until they expire.
 - Someone who let an offer expire is asked again at a later stage. Someone who said no isn't.
 - When several openings need people at the same moment, the earliest shift goes first.
@@ -37,6 +36,7 @@ SPEC.md is a brief, so these were decided without the owner.
 - At most 16 messages are sent at once, and one at a time to each person.
 
 **Replies**
+- Replies within 30 seconds of the first yes are simultaneous, unless the ward sets another time. Of those, the person who was earliest in the rotation wins, so a faster phone network doesn't decide.
 - Eligibility is checked when an offer is made, when it's sent, at the yes, and when the yes is settled.
 - A yes is settled at once if nobody earlier in the rotation can still answer, or if the shift begins within the tie window. Nobody else is asked while one is waiting.
 - An answer can be changed until the offer expires, and a yes can be taken back until it's settled. After that, the manager has to cancel and post again.
@@ -53,5 +53,6 @@ SPEC.md is a brief, so these were decided without the owner.
 - People are known by name, so someone who is renamed is a new person.
 - An opening leaves `list` at the first posting that's a week after its shift ended, or `min_rest` if that's longer. `show` still finds it, and nothing is deleted.
 - While the disk can't be written, changes are refused and nothing new is sent, but the manager can still look.
+- Only the daemon's own user and root may use the socket, for every request. Whatever passes replies on is trusted to say who they came from.
 - A request can be up to 64 MiB, and a caller that's silent for 30 seconds is dropped.
 - SIGTERM, SIGINT and SIGHUP stop the daemon, after up to 5 seconds for the sends in progress.

@@ -47,7 +47,7 @@ The first argument is the daemon's folder, which holds its socket and its data. 
 |-|-|
 | `staff` | Each has a `name`, a `contact` and `roles`, and may have `shifts` and `leave`, as lists of `[start, end]` |
 | `min_rest` | The least time between two shifts |
-| `weekly_limit` | Optional: the most that anyone works in any seven days |
+| `weekly_limit` | Optional: the most that anyone works in any seven days. A reason gives the total, rounded up to the minute, as in `would work 45h30m in seven days` |
 | `tie_window` | Optional: how long a yes waits for one from someone earlier in the rotation. It's `30s` by default, and with `0s` the first yes wins |
 | `rounds` | Optional: a list of stages, such as `{"until": "48h", "ask": 2, "open_for": "2h"}`. After the last, everyone is asked |
 
@@ -75,12 +75,14 @@ Whatever receives the replies runs `accept` or `decline`, and should pass on wha
 ## What's proved
 - An opening goes to at most one person. Once it's filled, it can only be canceled.
 - When someone is given a shift, they have its role, aren't on leave, and get `min_rest` between it and each shift on their rota and each other cover on the board.
+- When someone is given a shift, no seven days that touch it hold more than `weekly_limit` of their rota and their cover on the board.
+- Given someone's rota and cover, the check of the weekly limit allows exactly reaching it, and the total that it refuses with is that of their busiest seven days with the shift.
 - An opening only goes to someone whose yes was taken before their offer expired.
 - Only an offer that was sent moves anyone in the rotation, and only the person it was sent to. A send only counts as sent if the command exited with 0.
 - The people picked for a round can all be asked, and nobody else who can is left out unless it's full of people ahead of them.
 - The size that a ward's stages give a round never falls as the shift nears.
 - The daemon's board only changes once a save has succeeded.
 
-The rest is only tested: the sum for the weekly limit, who wins a tie, when rounds begin and offers expire, who is asked again, making the offers to those who were picked, passing each send's outcome to the board, reading times and the ward file, the messages, the reports, the socket, and coming back after a kill, a power cut or a full disk. That an opening is archived only when no rest rule can reach it is checked on every call.
+The rest is only tested: writing that total in hours and minutes, which shifts a warning counts, who wins a tie, when rounds begin and offers expire, who is asked again, making the offers to those who were picked, passing each send's outcome to the board, reading times and the ward file, the messages, the reports, the socket, and coming back after a kill, a power cut or a full disk. That an opening is archived only when no rest rule can reach it is checked on every call.
 
 src/main.tests runs the daemon on a simulated machine. The scripts in test/ run the real one, with up to 300 staff and 1,000 racing replies.

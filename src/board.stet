@@ -20,6 +20,8 @@ pub type Board {
   claim every method { @next_id >= old @next_id and openings_follow(old self, self) }
   // Nobody is given a shift that breaks their rest.
   claim every method { new_covers_leave_rest(old self, self) }
+  // Nobody is given a shift that takes them over the weekly limit.
+  claim every method { new_covers_keep_weekly_limit(old self, self) }
   // Nothing but the outcome of a send moves anyone in the rotation.
   claim every method except [record_send] {
     every name, place in (old self).rotation.places { @rotation.places.get(name) == place }
@@ -57,6 +59,30 @@ spec fn can_work(board: Board, name: Str, id: Int) -> Bool {
         staff.leaves_rest(other.posting.shift, posting.shift, rest)
       }
     })
+}
+
+spec fn new_covers_keep_weekly_limit(before: Board, after: Board) -> Bool {
+  limit = after.ward.rest.weekly_limit else return true
+  every id, opening in after.openings {
+    if opening.status is :filled(name) and before.openings.get(id)?.status != opening.status {
+      spans.stays_within(all_work(after, name), opening.posting.shift, limit)
+    }
+  }
+}
+
+// Their rota, and all of their cover on the board.
+spec fn all_work(board: Board, name: Str) -> [Span] {
+  claim every shift: Span { result.has(shift) == has_shift(board, name, shift) }
+
+  covered = board.openings.values().filter(it => it.status is :filled(chosen) and chosen == name)
+  (board.ward.staff.get(name)?.shifts else []) + covered.map(it => it.posting.shift)
+}
+
+spec fn has_shift(board: Board, name: Str, shift: Span) -> Bool {
+  (board.ward.staff.get(name) is some(person) and person.shifts.has(shift))
+    or any _, opening in board.openings {
+      opening.status is :filled(chosen) and chosen == name and opening.posting.shift == shift
+    }
 }
 
 pub Board is Bytes { is_saved = true }
@@ -98,6 +124,12 @@ pub fn Board.post(edit self, posting: Posting, is_another: Bool, now: Moment) ->
 fn Board.covers(self, name: Str) -> List<Span> {
   claim every _, opening in @openings {
     if opening.status is :filled(chosen) and chosen == name { result.has(opening.posting.shift) }
+  }
+
+  claim every shift in result {
+    any _, opening in @openings {
+      opening.status is :filled(chosen) and chosen == name and opening.posting.shift == shift
+    }
   }
 
   var shifts = List<Span>()
@@ -222,6 +254,10 @@ pub fn Board.settle(edit self, id: Int, now: Moment) -> Bool {
       @outbox.add(:chosen, id, name)
       @tell(@openings[id].hopefuls().filter(other => other != name), :not_chosen, id)
       @openings[id].fill(name, now)
+      spec shift = @openings[id].posting.shift
+      spec checked = @ward.staff[name].shifts + (old self).covers(name) + [shift]
+      prove every worked in all_work(self, name) { checked.has(worked) }
+      proof spans.fewer_shifts_stay_within(all_work(self, name), checked, shift)
     }
   }
 

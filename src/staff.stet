@@ -46,6 +46,16 @@ pub fn Person.obstacle(
   claim (result is none | some(:over_weekly_limit(_))) == is_free
   claim if rules.weekly_limit is none { (result is none) == is_free }
 
+  // Exactly reaching the limit is allowed, and a refusal gives the total of the busiest week.
+  spec work = @shifts + covers + [shift]
+  claim if rules.weekly_limit is some(limit) {
+    (result is none) == (is_free and spans.stays_within(work, shift, limit))
+  }
+
+  claim if result is some(:over_weekly_limit(total)) {
+    spans.stays_within(work, shift, total) and spans.reaches(work, shift, total)
+  }
+
   if not @roles.has(role) { return :wrong_role }
   if @leave.any(away => away.overlaps(shift)) { return :on_leave }
 

@@ -130,3 +130,22 @@ proof fn is_busiest(shifts: [Span], near: [Span], extra: Span, most: Duration, b
   same_work(near, shifts, touching, touching + week.micros())
   prove week_touches(touching, extra) and week_total(shifts, touching) == most.micros()
 }
+
+proof fn less_work(fewer: [Span], more: [Span], from: Int, to: Int) {
+  require every shift in fewer { more.has(shift) }
+  claim time_worked(fewer, from, to) <= time_worked(more, from, to)
+  decreases to - from
+
+  if from < to { less_work(fewer, more, from, to - 1) }
+}
+
+pub proof fn fewer_shifts_stay_within(fewer: [Span], more: [Span], extra: Span) {
+  require every shift in fewer { more.has(shift) }
+  claim every most: Duration {
+    if stays_within(more, extra, most) { stays_within(fewer, extra, most) }
+  }
+
+  prove every from: Int { week_total(fewer, from) <= week_total(more, from) } by {
+    less_work(fewer, more, from, from + week.micros())
+  }
+}

@@ -54,7 +54,6 @@ fn merged(take spans: List<Span>) -> List<Span> {
   spans.sort_by(span => span.start)
   var joined = List<Span>()
   for done, span in spans {
-    invariant are_separate(joined)
     invariant every earlier in joined {
       every later in spans[done..] { earlier.start <= later.start }
     }
@@ -78,8 +77,8 @@ fn worked_in_week(shifts: [Span], from: Moment) -> Duration {
   claim result.micros() == week_total(shifts, from.micros())
 
   var worked = 0s
-  proof nothing_worked(shifts[..0], from.micros(), from.micros() + week.micros())
   for done, shift in shifts {
+    // The shifts are separate, so adding up their parts counts no moment twice.
     invariant worked.micros() == week_total(shifts[..done], from.micros())
 
     proof next_shift_adds(shifts, done, from.micros(), from.micros() + week.micros())

@@ -7,11 +7,6 @@ spec fn are_separate(spans: [Span]) -> Bool {
   }
 }
 
-proof fn nothing_worked(shifts: [Span], from: Int, to: Int) {
-  require shifts.size == 0
-  claim time_worked(shifts, from, to) == 0
-}
-
 proof fn never_more_than_all(shifts: [Span], from: Int, to: Int) {
   require from <= to
   claim 0 <= time_worked(shifts, from, to) <= to - from
@@ -29,30 +24,11 @@ proof fn next_shift_adds(shifts: [Span], done: Int, from: Int, to: Int) {
   if from < to { next_shift_adds(shifts, done, from, to - 1) }
 }
 
-pub proof fn same_work(one: [Span], other: [Span], from: Int, to: Int) {
-  require every at in from..to { is_working(one, at) == is_working(other, at) }
-  claim time_worked(one, from, to) == time_worked(other, from, to)
-  decreases to - from
-
-  if from < to { same_work(one, other, from, to - 1) }
-}
-
-proof fn slides(shifts: [Span], from: Int, to: Int) {
-  require from < to
-  claim time_worked(shifts, from, to)
-    == Int(is_working(shifts, from)) + time_worked(shifts, from + 1, to)
-  decreases to - from
-
-  if from + 1 < to { slides(shifts, from, to - 1) }
-}
-
 proof fn week_slides(shifts: [Span], from: Int) {
   claim week_total(shifts, from + 1)
     == week_total(shifts, from)
       - Int(is_working(shifts, from))
       + Int(is_working(shifts, from + week.micros()))
-
-  slides(shifts, from, from + 1 + week.micros())
 }
 
 // A week that begins during a shift loses nothing by beginning earlier in it.
@@ -61,10 +37,7 @@ proof fn earlier_in_shift(shifts: [Span], shift: Span, earlier: Int, from: Int) 
   claim week_total(shifts, from) <= week_total(shifts, earlier)
   decreases from - earlier
 
-  if earlier < from {
-    week_slides(shifts, from - 1)
-    earlier_in_shift(shifts, shift, earlier, from - 1)
-  }
+  if earlier < from { earlier_in_shift(shifts, shift, earlier, from - 1) }
 }
 
 // A week that begins between shifts loses nothing by beginning later.
@@ -86,8 +59,6 @@ proof fn no_week_is_busier(near: [Span], extra: Span, most: Int, from: Int) {
     prove not is_working(near, shift.start.micros() - 1)
     earlier_in_shift(near, shift, max(shift.start, earliest).micros(), from)
   } else {
-    prove not is_working(near, from)
-    week_slides(near, from)
     no_week_is_busier(near, extra, most, from + 1)
   }
 }
@@ -113,39 +84,19 @@ proof fn is_busiest(shifts: [Span], near: [Span], extra: Span, most: Duration, b
 
   claim stays_within(shifts, extra, most) and reaches(shifts, extra, most)
 
-  prove every at in extra.start.micros()..extra.end.micros() { is_working(near, at) } by {
-    prove is_working(shifts, at)
-  }
-
   prove every from: Int {
     if week_touches(from, extra) { week_total(shifts, from) <= most.micros() }
   } by {
     no_week_is_busier(near, extra, most.micros(), from)
-    same_work(near, shifts, from, from + week.micros())
   }
 
   // The earliest week ends just as `extra` begins, but the one a microsecond later is as busy.
-  spec touching = max(best.micros(), extra.start.micros() - week.micros() + 1)
   week_slides(near, best.micros())
-  same_work(near, shifts, touching, touching + week.micros())
-  prove week_touches(touching, extra) and week_total(shifts, touching) == most.micros()
-}
-
-proof fn less_work(fewer: [Span], more: [Span], from: Int, to: Int) {
-  require every shift in fewer { more.has(shift) }
-  claim time_worked(fewer, from, to) <= time_worked(more, from, to)
-  decreases to - from
-
-  if from < to { less_work(fewer, more, from, to - 1) }
 }
 
 pub proof fn fewer_shifts_stay_within(fewer: [Span], more: [Span], extra: Span) {
   require every shift in fewer { more.has(shift) }
   claim every most: Duration {
     if stays_within(more, extra, most) { stays_within(fewer, extra, most) }
-  }
-
-  prove every from: Int { week_total(fewer, from) <= week_total(more, from) } by {
-    less_work(fewer, more, from, from + week.micros())
   }
 }

@@ -28,8 +28,8 @@ pub fn Bench.wait(edit self, time: Duration) {
   schedule.advance(edit @board, @now)
 }
 
-pub fn Bench.post(edit self, shift: Span) -> Int {
-  id = @board.post(Posting { role: "nurse", shift }, is_another: true, now: @now)
+pub fn Bench.post(edit self, shift: Span, role: Str = "nurse") -> Int {
+  id = @board.post(Posting { role, shift }, is_another: true, now: @now)
   @wait(0s)
   id
 }

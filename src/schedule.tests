@@ -1,50 +1,8 @@
 // Runs a small ward through random days, and checks the rules in NOTES.md after every step.
-import ./bench { Bench, ward_of }
-import ./helpers { hour, hours }
-import ./outbox { Outcome }
-import ./spans { Span }
-
-type Who = ann | bo | cy | di
-type Few = Int where 0 <= it <= 3
-
-// Twelve-hour shifts that begin six hours apart, so that most pairs of them clash.
-type Slot = Int where 0 <= it <= 7
-
-fn slot_span(slot: Slot) -> Span { hours(40 + 6 * slot, 52 + 6 * slot) }
-
-type Step =
-  | post(Slot)
-  | accept(Few, Who)
-  | decline(Few, Who)
-  | cancel(Few)
-  | send_one(Few, works: Bool)
-  | send_all
-  | set_rota(Who, Slot)
-  | wait_for_deadline
-  | sleep_through(Slot)
-
-fn Bench.take_step(edit self, step: Step) {
-  count = @board.openings.size
-  match step {
-    :post(slot) => _ = @post(slot_span(slot)) catch :has_begun { 0 }
-    :accept(at, who) => @board.accept(at % count + 1, who.name, @now) catch _ {}
-    :decline(at, who) => @board.decline(at % count + 1, who.name, @now) catch _ {}
-    :cancel(at) => _ = @board.cancel(at % count + 1, @now)
-    :send_one(at, works) => {
-      message = copy (@board.outbox.messages.get(at) else return)
-      outcome: Outcome = if works { :sent } else { :failed("no signal") }
-      @board.record_send(message, outcome, @now)
-    }
-    :send_all => _ = @send()
-    :set_rota(who, slot) => {
-      var ward = @board.ward
-      ward.staff[who.name].shifts = [slot_span(slot)]
-      @board.load(ward)
-    }
-    :wait_for_deadline => @now = next_deadline(@board, @now) else @now
-    :sleep_through(slot) => @now += 3h * slot
-  }
-}
+import ./bench { Bench }
+import ./days { Start, Step }
+import ./helpers { hour }
+import ./model
 
 fn check_new_cover(before: Bench, after: Bench, id: Int, name: Str) {
   opening = after.board.openings[id]
@@ -52,16 +10,7 @@ fn check_new_cover(before: Bench, after: Bench, id: Int, name: Str) {
   offer = opening.offers[name]
   expect before.status(id) is :open and after.now < shift.start
   expect offer.answer is :yes(at) and at < offer.expires
-
-  var others = after.board.ward.staff[name].shifts
-  for other_id, other in after.board.openings {
-    if other_id != id and other.status == opening.status { others.push(other.posting.shift) }
-  }
-
-  for other in others {
-    expect other.end + 11h <= shift.start or shift.end + 11h <= other.start
-  }
-
+  expect model.can_work(after.board, name, id)
   expect after.board.outbox.messages.any(
     it => it.kind is :chosen and it.opening == id and it.name == name
   )
@@ -72,17 +21,26 @@ fn check_new_cover(before: Bench, after: Bench, id: Int, name: Str) {
 fn check_new_offer(after: Bench, id: Int, name: Str) {
   board = after.board
   opening = board.openings[id]
-  expect board.obstacle(name, opening.posting) is none
+  expect model.can_work(board, name, id)
   for other, _ in board.ward.staff {
     if board.rotation.place(other) < board.rotation.place(name) and not opening.offers.has(other) {
-      expect board.obstacle(other, opening.posting) is not none or board.rotation.is_sending(other)
+      expect not model.can_work(board, other, id) or board.rotation.is_sending(other)
     }
+  }
+}
+
+// Nobody is let through who can't work a shift, and nobody is turned away who can.
+fn check_eligibility(board: Board, id: Int) {
+  for who in days.Who.all {
+    obstacle = board.obstacle(who.name, board.openings[id].posting)
+    expect (obstacle is none) == model.can_work(board, who.name, id)
   }
 }
 
 fn check_advance(before: Bench, after: Bench) {
   expect after.queue() == before.queue()
   for id, opening in after.board.openings {
+    if opening.status is :open { check_eligibility(after.board, id) }
     if opening.status is :filled(name) and before.status(id) != opening.status {
       check_new_cover(before, after, id, name)
     }
@@ -95,19 +53,27 @@ fn check_advance(before: Bench, after: Bench) {
   }
 }
 
-test "the rules hold whatever happens" (steps: List<Step>) {
-  var bench = Bench.new(ward_of(["ann", "bo", "cy", "di"]))
-  for slot in [1, 2] { _ = bench.post(slot_span(slot)) }
-  _ = bench.send()
+// Even someone who leaves the staff keeps their place, and a newcomer is behind them all.
+fn check_places_kept(before: Board, after: Board) {
+  for name, place in before.rotation.places {
+    expect after.rotation.places[name] == place
+    for other, _ in after.ward.staff {
+      expect before.rotation.places.has(other) or after.rotation.places[other] > place
+    }
+  }
+}
 
+test "the rules hold whatever happens" (start: Start, steps: List<Step>) {
+  var bench = days.begin(start)
   for step in steps {
     before = copy bench
-    bench.take_step(step)
+    days.take_step(edit bench, step)
     stepped = copy bench
     bench.wait(0s)
     check_advance(stepped, bench)
 
-    if step is not :send_one(_, true) | :send_all { expect bench.queue() == before.queue() }
+    if step is not :send_one(_, true) | :send_all { check_places_kept(before.board, bench.board) }
+
     for id, opening in before.board.openings {
       if opening.status is not :open {
         expect bench.status(id) == opening.status or bench.status(id) is :canceled

@@ -1,0 +1,115 @@
+// What can happen to a small ward, for the tests that draw its days at random.
+import ./bench { Bench, ward_of }
+import ./helpers { hours, nurse }
+import ./openings { Posting }
+import ./outbox { Outcome }
+import ./schedule
+import ./spans { Span }
+import ./ward { Ward }
+
+pub type Who = ann | bo | cy | di | ed | flo
+pub type Role = nurse | porter
+pub type Few = Int where 0 <= it <= 3
+
+// Twelve-hour shifts that begin six hours apart, so that most pairs of them clash.
+pub type Slot = Int where 0 <= it <= 7
+
+// A rota shift is among the openings, or far enough away that seven days may not hold both.
+pub table Distance | in_hours: Int {
+  near             | 0
+  days_later       | 72
+  week_later       | 156
+  week_earlier     | -156
+}
+
+fn slot_span(slot: Slot, distance: Distance = :near) -> Span {
+  start = 40 + 6 * slot + distance.in_hours
+  hours(start, start + 12)
+}
+
+pub table Limit | length: Duration? {
+  unlimited     | none
+  one_shift     | 12h
+  part_of_two   | 18h
+  two_shifts    | 24h
+}
+
+pub type WardChange =
+  | set_rota(Who, Slot, Distance)
+  | set_leave(Who, Slot)
+  | set_roles(Who, Role, Role)
+  | set_limit(Limit)
+  | hire(Who)  // Someone who's on the staff already loses their rota and their leave.
+  | dismiss(Who)
+
+fn changed(take ward: Ward, change: WardChange) -> Ward {
+  match change {
+    :set_rota(who, slot, distance) => if edit ward.staff.get(who.name) is some(person) {
+      person.shifts = [slot_span(slot, distance)]
+    }
+    :set_leave(who, slot) => if edit ward.staff.get(who.name) is some(person) {
+      person.leave = [slot_span(slot)]
+    }
+    :set_roles(who, one, other) => if edit ward.staff.get(who.name) is some(person) {
+      person.roles = [one.name, other.name]
+    }
+    :set_limit(limit) => ward.rest.weekly_limit = limit.length
+    :hire(who) => ward.staff[who.name] = nurse(who.name)
+    :dismiss(who) => _ = ward.staff.swap_remove(who.name)
+  }
+
+  ward
+}
+
+pub data Start { limit: Limit }
+
+// Two openings that clash have had their first offers. Flo isn't on the staff yet.
+pub fn begin(start: Start) -> Bench {
+  var ward = ward_of(["ann", "bo", "cy", "di", "ed"])
+  ward.rest.weekly_limit = start.limit.length
+  ward.staff["bo"].shifts = [slot_span(3, :days_later)]
+  for name in ["cy", "ed"] { ward.staff[name].roles.push("porter") }
+
+  var bench = Bench.new(ward)
+  for slot in [1, 2] { _ = bench.post(slot_span(slot)) }
+  _ = bench.send()
+  bench
+}
+
+pub type Step =
+  | post(Slot, Role)
+  | accept(Few, Who)
+  | decline(Few, Who)
+  | cancel(Few)
+  | send_one(Few, works: Bool)
+  | send_all
+  | load(WardChange)
+  | wait_for_deadline
+  | sleep_through(Slot)
+
+pub fn opening_id(bench: Bench, at: Few) -> Int { at % bench.board.openings.size + 1 }
+
+// The caller advances the board afterward, so that it can check that apart from the step.
+pub fn take_step(edit bench: Bench, step: Step) {
+  now = bench.now
+  match step {
+    :post(slot, role) => {
+      posting = Posting { role: role.name, shift: slot_span(slot) }
+      _ = bench.board.post(posting, is_another: true, now: now) catch :has_begun | :unknown_role {
+        0
+      }
+    }
+    :accept(at, who) => bench.board.accept(opening_id(bench, at), who.name, now) catch _ {}
+    :decline(at, who) => bench.board.decline(opening_id(bench, at), who.name, now) catch _ {}
+    :cancel(at) => _ = bench.board.cancel(opening_id(bench, at), now)
+    :send_one(at, works) => {
+      message = copy (bench.board.outbox.messages.get(at) else return)
+      outcome: Outcome = if works { :sent } else { :failed("no signal") }
+      bench.board.record_send(message, outcome, now)
+    }
+    :send_all => _ = bench.send()
+    :load(change) => bench.board.load(changed(bench.board.ward, change))
+    :wait_for_deadline => bench.now = schedule.next_deadline(bench.board, now) else now
+    :sleep_through(slot) => bench.now += 3h * slot
+  }
+}

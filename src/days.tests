@@ -61,12 +61,19 @@ fn changed(take ward: Ward, change: WardChange) -> Ward {
   ward
 }
 
-pub data Start { limit: Limit }
+pub table TieWindow  | length: Duration {
+  usual              | 30s
+  first_wins         | 0s
+  longer_than_offers | 3h
+}
+
+pub data Start { limit: Limit, tie_window: TieWindow }
 
 // Two openings that clash have had their first offers. Flo isn't on the staff yet.
 pub fn begin(start: Start) -> Bench {
   var ward = ward_of(["ann", "bo", "cy", "di", "ed"])
   ward.rest.weekly_limit = start.limit.length
+  ward.tie_window = start.tie_window.length
   ward.staff["bo"].shifts = [slot_span(3, :days_later)]
   for name in ["cy", "ed"] { ward.staff[name].roles.push("porter") }
 
@@ -76,18 +83,45 @@ pub fn begin(start: Start) -> Bench {
   bench
 }
 
+// These end inside the usual tie window, or on either side of its end.
+pub table Pause | length: Duration {
+  instant       | 1us
+  half_window   | 15s
+  nearly_window | 30s - 1us
+}
+
 pub type Step =
   | post(Slot, Role)
   | accept(Few, Who)
   | decline(Few, Who)
+  | answer_offer(Few, holder: Few, is_yes: Bool)
   | cancel(Few)
   | send_one(Few, works: Bool)
   | send_all
   | load(WardChange)
+  | pause(Pause)
   | wait_for_deadline
   | sleep_through(Slot)
 
-pub fn opening_id(bench: Bench, at: Few) -> Int { at % bench.board.openings.size + 1 }
+fn opening_id(bench: Bench, at: Few) -> Int { at % bench.board.openings.size + 1 }
+
+pub data Reply { id: Int, name: Text, is_yes: Bool }
+
+// A name that's drawn freely often has no offer, so `answer_offer` picks someone who is awaited.
+pub fn reply_in(bench: Bench, step: Step) -> Reply? {
+  match step {
+    :accept(at, who) => Reply { id: opening_id(bench, at), name: who.name, is_yes: true }
+    :decline(at, who) => Reply { id: opening_id(bench, at), name: who.name, is_yes: false }
+    :answer_offer(at, holder, is_yes) => {
+      id = opening_id(bench, at)
+      offers = bench.board.openings[id].offers
+      awaited = offers.keys().filter(name => offers[name].answer is :awaited).reversed()
+      if awaited.is_empty() { return none }
+      Reply { id, name: awaited[holder % awaited.size], is_yes }
+    }
+    else => none
+  }
+}
 
 // The caller advances the board afterward, so that it can check that apart from the step.
 pub fn take_step(edit bench: Bench, step: Step) {
@@ -99,8 +133,14 @@ pub fn take_step(edit bench: Bench, step: Step) {
         0
       }
     }
-    :accept(at, who) => bench.board.accept(opening_id(bench, at), who.name, now) catch _ {}
-    :decline(at, who) => bench.board.decline(opening_id(bench, at), who.name, now) catch _ {}
+    :accept(_, _) | :decline(_, _) | :answer_offer(_, _, _) => {
+      reply = reply_in(bench, step) else return
+      if reply.is_yes {
+        bench.board.accept(reply.id, reply.name, now) catch _ {}
+      } else {
+        bench.board.decline(reply.id, reply.name, now) catch _ {}
+      }
+    }
     :cancel(at) => _ = bench.board.cancel(opening_id(bench, at), now)
     :send_one(at, works) => {
       message = copy (bench.board.outbox.messages.get(at) else return)
@@ -109,6 +149,7 @@ pub fn take_step(edit bench: Bench, step: Step) {
     }
     :send_all => _ = bench.send()
     :load(change) => bench.board.load(changed(bench.board.ward, change))
+    :pause(pause) => bench.now += pause.length
     :wait_for_deadline => bench.now = schedule.next_deadline(bench.board, now) else now
     :sleep_through(slot) => bench.now += 3h * slot
   }

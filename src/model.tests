@@ -1,6 +1,7 @@
 // The rules in NOTES.md, worked out plainly for the drawn days. These read the board's fields, and
 // call none of the code that they judge.
 import ./board { Board }
+import ./openings { Offer, Opening }
 import ./spans { Span }
 
 // Every shift in the drawn days is made of whole blocks.
@@ -36,4 +37,23 @@ pub fn can_work(board: Board, name: Str, id: Int) -> Bool {
     and person.leave.all(away => away.end <= shift.start or shift.end <= away.start)
     and work.all(other => other.end + rest <= shift.start or shift.end + rest <= other.start)
     and busiest_week(work, shift) <= (board.ward.rest.weekly_limit else 168h)
+}
+
+pub fn is_in_time(opening: Opening, name: Str, now: Moment) -> Bool {
+  opening.status is :open and opening.offers.get(name) is some(offer) and now < offer.expires
+}
+
+fn is_awaited(offer: Offer, now: Moment) -> Bool {
+  offer.answer is :awaited and offer.delivery is :queued | :sent and now < offer.expires
+}
+
+// Whether this person's yes still has to wait for someone who is earlier in the rotation.
+pub fn has_to_wait(opening: Opening, name: Str, tie_window: Duration, now: Moment) -> Bool {
+  var has_rival = false
+  for _, offer in opening.offers {
+    if offer.answer is :yes(at) and now - at >= tie_window { return false }
+    if offer.place < opening.offers[name].place and is_awaited(offer, now) { has_rival = true }
+  }
+
+  has_rival and opening.posting.shift.start - now > tie_window
 }

@@ -1,6 +1,6 @@
 // Runs a small ward through random days, and checks the rules in NOTES.md after every step.
 import ./bench { Bench }
-import ./days { Start, Step }
+import ./days { Reply, Start, Step }
 import ./helpers { hour }
 import ./model
 
@@ -16,12 +16,65 @@ fn check_new_cover(before: Bench, after: Bench, id: Int, name: Str) {
   )
 }
 
+// The winner has waited as long as they had to, and no yes from ahead of them was overlooked.
+fn check_winner(before: Bench, after: Bench, id: Int, name: Str) {
+  opening = before.board.openings[id]
+  expect not model.has_to_wait(opening, name, before.board.ward.tie_window, before.now)
+  for other, offer in opening.offers {
+    if other != name and offer.answer is :yes(_) and model.can_work(after.board, other, id) {
+      expect opening.offers[name].place < offer.place
+    }
+  }
+}
+
+// A yes from someone who can work the shift only leaves it open while a tie is still possible.
+fn check_still_open(before: Bench, after: Bench, id: Int) {
+  opening = after.board.openings[id]
+  for name, offer in before.board.openings[id].offers {
+    if offer.answer is :yes(_) and model.can_work(after.board, name, id) {
+      expect opening.offers[name] == offer
+      expect model.has_to_wait(opening, name, after.board.ward.tie_window, after.now)
+    }
+  }
+}
+
+// A reply that comes in time is taken, and a yes only if that person can work the shift.
+fn check_reply(before: Bench, after: Bench, reply: Reply) {
+  opening = before.board.openings[reply.id]
+  if not model.is_in_time(opening, reply.name, before.now) { return }
+
+  earlier = opening.offers[reply.name].answer
+  answer = after.board.openings[reply.id].offers[reply.name].answer
+  if not reply.is_yes {
+    expect answer is :no
+  } else if model.can_work(before.board, reply.name, reply.id) {
+    expect answer == if earlier is :yes(_) { earlier } else { :yes(before.now) }
+    check_gets_filled(after, reply)
+  } else {
+    expect answer is :passed_over
+  }
+}
+
+// If nothing else happens, and the daemon wakes only at its deadlines, the opening is filled within
+// the tie window. The one way out is that the person is first given a shift that rules this one
+// out.
+fn check_gets_filled(take bench: Bench, yes: Reply) {
+  latest = bench.now + bench.board.ward.tie_window
+  bench.wait(0s)
+  while next_deadline(bench.board, bench.now) is some(deadline) and deadline <= latest {
+    bench.wait(deadline - bench.now)
+  }
+
+  expect bench.status(yes.id) is :filled(_) or not model.can_work(bench.board, yes.name, yes.id)
+}
+
 // Whoever was ahead of this person, and had no offer for the shift, either couldn't work it or was
 // being sent something else.
 fn check_new_offer(after: Bench, id: Int, name: Str) {
   board = after.board
   opening = board.openings[id]
   expect model.can_work(board, name, id)
+  expect opening.offers[name].place == board.rotation.places[name]
   for other, _ in board.ward.staff {
     if board.rotation.place(other) < board.rotation.place(name) and not opening.offers.has(other) {
       expect not model.can_work(board, other, id) or board.rotation.is_sending(other)
@@ -40,9 +93,14 @@ fn check_eligibility(board: Board, id: Int) {
 fn check_advance(before: Bench, after: Bench) {
   expect after.queue() == before.queue()
   for id, opening in after.board.openings {
-    if opening.status is :open { check_eligibility(after.board, id) }
+    if opening.status is :open {
+      check_eligibility(after.board, id)
+      check_still_open(before, after, id)
+    }
+
     if opening.status is :filled(name) and before.status(id) != opening.status {
       check_new_cover(before, after, id, name)
+      check_winner(before, after, id, name)
     }
   }
 
@@ -63,26 +121,49 @@ fn check_places_kept(before: Board, after: Board) {
   }
 }
 
+fn check_step(edit bench: Bench, step: Step) {
+  before = copy bench
+  days.take_step(edit bench, step)
+  if days.reply_in(before, step) is some(reply) { check_reply(before, bench, reply) }
+
+  stepped = copy bench
+  bench.wait(0s)
+  check_advance(stepped, bench)
+
+  if step is not :send_one(_, true) | :send_all { check_places_kept(before.board, bench.board) }
+
+  for id, opening in before.board.openings {
+    if opening.status is not :open {
+      expect bench.status(id) == opening.status or bench.status(id) is :canceled
+    }
+  }
+
+  // The daemon sleeps until the deadline, so nothing may be due any sooner.
+  var idle = copy bench
+  idle.wait((next_deadline(bench.board, bench.now) else hour(9999)) - 1us - bench.now)
+  expect idle.board == bench.board
+}
+
 test "the rules hold whatever happens" (start: Start, steps: List<Step>) {
   var bench = days.begin(start)
-  for step in steps {
-    before = copy bench
-    days.take_step(edit bench, step)
-    stepped = copy bench
-    bench.wait(0s)
-    check_advance(stepped, bench)
+  for step in steps { check_step(edit bench, step) }
+}
 
-    if step is not :send_one(_, true) | :send_all { check_places_kept(before.board, bench.board) }
+data QuickYes { opening: days.Few, holder: days.Few, then: days.Pause }
 
-    for id, opening in before.board.openings {
-      if opening.status is not :open {
-        expect bench.status(id) == opening.status or bench.status(id) is :canceled
-      }
-    }
-
-    // The daemon sleeps until the deadline, so nothing may be due any sooner.
-    var idle = copy bench
-    idle.wait((next_deadline(bench.board, bench.now) else hour(9999)) - 1us - bench.now)
-    expect idle.board == bench.board
+// Ties are rare among steps of every kind, so here a flurry of replies comes between them.
+test "the rules hold when replies come together" (
+  start: Start,
+  first: [Step; 3],
+  flurry: [QuickYes; 4],
+  last: [Step; 3],
+) {
+  var bench = days.begin(start)
+  for step in first { check_step(edit bench, step) }
+  for yes in flurry {
+    check_step(edit bench, :answer_offer(yes.opening, yes.holder, true))
+    check_step(edit bench, :pause(yes.then))
   }
+
+  for step in last { check_step(edit bench, step) }
 }

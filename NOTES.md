@@ -31,6 +31,7 @@ None.
 - Someone who let an offer expire is asked again at a later stage. Someone who said no isn't.
 - When several openings need people at the same moment, the earliest shift goes first.
 - Someone who is skipped keeps their place. New staff join at the back, in the file's order.
+- Someone who was asked and then left the staff still counts toward that round's `ask`. A newcomer is asked at once if that leaves room, as it always does after the last stage.
 - When a send fails, the next person is asked at once. The one it failed for can be asked again after 30 seconds, rising to 5 minutes.
 - While someone's offer is being sent, another opening keeps their room in its round until that send ends.
 - At most 16 messages are sent at once, and one at a time to each person.

@@ -24,6 +24,14 @@ test "a round begins when the last has expired, and grows as the shift nears" {
   expect bench.board.openings[1].status is :unfilled
 }
 
+test "someone who has left the staff doesn't keep a newcomer out of a round that has room" {
+  var bench = Bench.new(ward_of(["ann", "bo"]))
+  _ = bench.post(hours(each(1, 3), 12))  // The round is for everyone, or for ten.
+  expect bench.send() == "offer 1 ann, offer 1 bo"
+  bench.board.load(ward_of(["bo", "cy"]))
+  expect bench.send() == "offer 1 cy"
+}
+
 test "only those whose turn it was are skipped, once, and they keep their places" {
   var ward = five()
   ward.staff["ann"].shifts = [hours(90, 100)]

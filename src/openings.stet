@@ -83,7 +83,8 @@ fn Opening.offers_in_round(self, number: Int) -> Size {
 // Returns the round that an offer made now would be part of, and how many more it has room for. A
 // round is over once nobody in it is left to answer, or when the shift reaches its next stage.
 pub fn Opening.next_round(self, ladder: Ladder, staff_count: Size, now: Moment) -> (Round, Size) {
-  size = ladder.round_size(@posting.shift.start - now, staff_count)
+  time_left = @posting.shift.start - now
+  size = ladder.round_size(time_left, staff_count)
   current = @round else return (Round { number: 1, began: now, size }, size)
   taken = @offers_in_round(current.number)
   is_answered = taken > 0 and not @offers.any((_, offer) => offer.is_awaited())
@@ -91,7 +92,7 @@ pub fn Opening.next_round(self, ladder: Ladder, staff_count: Size, now: Moment) 
     return (Round { number: current.number + 1, began: now, size }, size)
   }
 
-  (current, max(size - taken, 0))
+  (current, ladder.room(time_left, taken, staff_count))
 }
 
 // Someone who let an offer expire, or was passed over, is asked again, but only once at each stage.

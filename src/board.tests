@@ -32,6 +32,18 @@ test "someone who has left the staff doesn't keep a newcomer out of a round that
   expect bench.send() == "offer 1 cy"
 }
 
+test "a round ends when all of its own people have answered, though earlier offers still stand" {
+  var bench = Bench.new(ward_of(["ann", "bo", "cy", "di", "ed", "flo"]))
+  _ = bench.post(hours(49, 61))
+  expect bench.send() == "offer 1 ann, offer 1 bo"
+  bench.wait(1h)
+  expect bench.send() == "offer 1 cy, offer 1 di, offer 1 ed"
+  for name in ["cy", "di", "ed"] { bench.decline(1, name) }
+  expect bench.send() == "offer 1 flo"
+  bench.accept(1, "ann")
+  expect bench.status(1) == :filled("ann")
+}
+
 test "only those whose turn it was are skipped, once, and they keep their places" {
   var ward = five()
   ward.staff["ann"].shifts = [hours(90, 100)]

@@ -87,7 +87,8 @@ pub fn Opening.next_round(self, ladder: Ladder, staff_count: Size, now: Moment) 
   size = ladder.round_size(time_left, staff_count)
   current = @round else return (Round { number: 1, began: now, size }, size)
   taken = @offers_in_round(current.number)
-  is_answered = taken > 0 and not @offers.any((_, offer) => offer.is_awaited())
+  is_answered = taken > 0
+    and not @offers.any((_, offer) => offer.round == current.number and offer.is_awaited())
   if is_answered or not @is_same_stage(ladder, current.began, now) {
     return (Round { number: current.number + 1, began: now, size }, size)
   }

@@ -41,6 +41,7 @@ pub type WardChange =
   | set_limit(Limit)
   | hire(Who)  // Someone who's on the staff already loses their rota and their leave.
   | dismiss(Who)
+  | replace_with_flo(Who)
 
 fn changed(take ward: Ward, change: WardChange) -> Ward {
   match change {
@@ -56,6 +57,7 @@ fn changed(take ward: Ward, change: WardChange) -> Ward {
     :set_limit(limit) => ward.rest.weekly_limit = limit.length
     :hire(who) => ward.staff[who.name] = nurse(who.name)
     :dismiss(who) => _ = ward.staff.swap_remove(who.name)
+    :replace_with_flo(who) => ward = changed(changed(ward, :dismiss(who)), :hire(:flo))
   }
 
   ward
@@ -67,7 +69,16 @@ pub table TieWindow  | length: Duration {
   longer_than_offers | 3h
 }
 
-pub data Start { limit: Limit, tie_window: TieWindow }
+// The days begin in each of the first opening's stages, or an hour before the second's first ends.
+pub table Outset | at_hour: Int {
+  early          | 0
+  before_a_stage | 3
+  same_day       | 36
+  soon           | 43
+  last_hour      | 45
+}
+
+pub data Start { limit: Limit, tie_window: TieWindow, outset: Outset }
 
 // Two openings that clash have had their first offers. Flo isn't on the staff yet.
 pub fn begin(start: Start) -> Bench {
@@ -78,6 +89,7 @@ pub fn begin(start: Start) -> Bench {
   for name in ["cy", "ed"] { ward.staff[name].roles.push("porter") }
 
   var bench = Bench.new(ward)
+  bench.wait(1h * start.outset.at_hour)
   for slot in [1, 2] { _ = bench.post(slot_span(slot)) }
   _ = bench.send()
   bench

@@ -57,3 +57,49 @@ pub fn has_to_wait(opening: Opening, name: Str, tie_window: Duration, now: Momen
 
   has_rival and opening.posting.shift.start - now > tie_window
 }
+
+// How many of the ward's stages are over. Once they all are, it's time to ask everyone.
+fn stages_over(board: Board, id: Int, at: Moment) -> Int {
+  start = board.openings[id].posting.shift.start
+  board.ward.ladder.stages.count(stage => at >= start - stage.until)
+}
+
+// Returns none when there's no limit.
+pub fn round_limit(board: Board, id: Int, now: Moment) -> Int? {
+  board.ward.ladder.stages.get(stages_over(board, id, now))?.ask
+}
+
+// How many people have been asked in the round that's going on, if one is.
+pub fn asked_in_round(board: Board, id: Int, now: Moment) -> Int {
+  opening = board.openings[id]
+  round = opening.round else return 0
+  offers = opening.offers.values()
+    .filter(offer => offer.round == round.number and offer.delivery is :queued | :sent)
+  is_going_on = stages_over(board, id, round.began) == stages_over(board, id, now)
+    and offers.any(offer => is_awaited(offer, now))
+  if is_going_on { offers.size } else { 0 }
+}
+
+// Whether this person's last offer for the opening, if any, leaves them free to get another. A yes
+// is no bar, since it may be passed over, and until then nobody is asked.
+pub fn is_due_an_offer(board: Board, name: Str, id: Int, now: Moment) -> Bool {
+  offer = board.openings[id].offers.get(name) else return true
+  if offer.answer is :no or is_awaited(offer, now) { return false }
+  match offer.delivery {
+    :queued => false
+    :sent => stages_over(board, id, offer.made_at) < stages_over(board, id, now)
+    :failed(retry_at) => retry_at <= now
+    :dropped => true
+  }
+}
+
+// Those who could be asked now, from the front of the rotation.
+pub fn left_to_ask(board: Board, id: Int, now: Moment) -> List<Text> {
+  board.ward.staff.keys()
+    .filter(name => is_due_an_offer(board, name, id, now) and can_work(board, name, id))
+    .sorted_by(name => board.rotation.places[name])
+}
+
+pub fn is_being_offered(board: Board, name: Str) -> Bool {
+  board.outbox.messages.any(message => message.kind is :offer and message.name == name)
+}

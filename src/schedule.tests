@@ -68,17 +68,31 @@ fn check_gets_filled(take bench: Bench, yes: Reply) {
   expect bench.status(yes.id) is :filled(_) or not model.can_work(bench.board, yes.name, yes.id)
 }
 
-// Whoever was ahead of this person, and had no offer for the shift, either couldn't work it or was
-// being sent something else.
-fn check_new_offer(after: Bench, id: Int, name: Str) {
-  board = after.board
-  opening = board.openings[id]
+// The round had room for this person, and whoever was ahead of them either can't be asked or is
+// being sent another offer.
+fn check_new_offer(before: Bench, after: Bench, id: Int, name: Str) {
+  Bench { board, now } = after
+  places = board.rotation.places
   expect model.can_work(board, name, id)
-  expect opening.offers[name].place == board.rotation.places[name]
-  for other, _ in board.ward.staff {
-    if board.rotation.place(other) < board.rotation.place(name) and not opening.offers.has(other) {
-      expect not model.can_work(board, other, id) or board.rotation.is_sending(other)
-    }
+  expect model.is_due_an_offer(before.board, name, id, now)
+  expect board.openings[id].offers[name].place == places[name]
+  if model.round_limit(board, id, now) is some(limit) {
+    expect model.asked_in_round(board, id, now) <= limit
+  }
+
+  for other in model.left_to_ask(board, id, now) {
+    expect places[other] > places[name] or model.is_being_offered(board, other)
+  }
+}
+
+// Someone is only left unasked if the round is full, counting the room that's kept for those ahead
+// of them. So in the last stage, nobody is.
+fn check_round_is_full(board: Board, id: Int, now: Moment) {
+  if board.openings[id].offers.any((_, offer) => offer.answer is :yes(_)) { return }
+  for ahead, name in model.left_to_ask(board, id, now) {
+    if model.is_being_offered(board, name) { continue }
+    expect model.round_limit(board, id, now) is some(limit)
+      and model.asked_in_round(board, id, now) + ahead >= limit
   }
 }
 
@@ -96,6 +110,7 @@ fn check_advance(before: Bench, after: Bench) {
     if opening.status is :open {
       check_eligibility(after.board, id)
       check_still_open(before, after, id)
+      check_round_is_full(after.board, id, after.now)
     }
 
     if opening.status is :filled(name) and before.status(id) != opening.status {
@@ -106,7 +121,7 @@ fn check_advance(before: Bench, after: Bench) {
 
   for message in after.board.outbox.messages {
     if message.kind is :offer and not before.board.outbox.messages.has(message) {
-      check_new_offer(after, message.opening, message.name)
+      check_new_offer(before, after, message.opening, message.name)
     }
   }
 }

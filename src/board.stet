@@ -26,6 +26,10 @@ pub type Board {
   claim every method except [record_send] {
     every name, place in (old self).rotation.places { @rotation.places.get(name) == place }
   }
+  // Nor does anything else change where a send that has begun will move them to.
+  claim every method except [record_send] {
+    every name, place in (old self).rotation.reserved { @rotation.reserved.get(name) == place }
+  }
 
 spec fn openings_follow(before: Board, after: Board) -> Bool {
   every id, opening in after.openings {
@@ -226,6 +230,9 @@ fn Board.note_skips(edit self, id: Int, reach: Int, now: Moment) {
 }
 
 fn Board.offer(edit self, id: Int, name: Str, round: Int, now: Moment) {
+  proved require not @rotation.is_sending(name)
+  claim rotation.will_go_to_back(old @rotation, @rotation, name)
+
   expires = @ward.ladder.expiry(now, @openings[id].posting.shift.start)
   @openings[id].offer(@ward.staff[name], round, @rotation.place(name), expires, now)
   @rotation.begin_send(name)
@@ -279,6 +286,21 @@ pub fn Board.record_send(edit self, message: Message, outcome: Outcome, now: Mom
   claim every name, place in (old self).rotation.places {
     @rotation.places.get(name) == place
       or (message.kind is :offer and outcome is :sent and name == message.name)
+  }
+
+  // And it does cost them their place: they go to the one that was reserved when it was made.
+  claim if message.kind is :offer and outcome is :sent {
+    @rotation.places.get(message.name) == (old @rotation).reserved.get(message.name)
+      and @rotation.place(message.name) > (old @rotation).place(message.name)
+  }
+
+  // However an offer's send ends, that person is free for another, and nobody else's is touched.
+  claim every name: Text {
+    if message.kind is :offer and name == message.name {
+      not @rotation.reserved.has(name)
+    } else {
+      @rotation.reserved.get(name) == (old @rotation).reserved.get(name)
+    }
   }
 
   if message.kind is :offer {

@@ -122,6 +122,7 @@ fn check_advance(before: Bench, after: Bench) {
   for message in after.board.outbox.messages {
     if message.kind is :offer and not before.board.outbox.messages.has(message) {
       check_new_offer(before, after, message.opening, message.name)
+      check_cost(after, message)
     }
   }
 }
@@ -134,6 +135,19 @@ fn check_places_kept(before: Board, after: Board) {
       expect before.rotation.places.has(other) or after.rotation.places[other] > place
     }
   }
+}
+
+// Sending a new offer would put its person behind everyone, and failing to would move nobody.
+fn check_cost(bench: Bench, offer: Message) {
+  var sent = copy bench.board, failed = copy bench.board
+  sent.record_send(offer, :sent, bench.now)
+  for name, place in bench.board.rotation.places {
+    expect sent.rotation.places[offer.name] > place
+    expect name == offer.name or sent.rotation.places[name] == place
+  }
+
+  failed.record_send(offer, :failed("no signal"), bench.now)
+  check_places_kept(bench.board, failed)
 }
 
 fn check_step(edit bench: Bench, step: Step) {

@@ -30,6 +30,13 @@ pub fn Ladder.usual() -> Ladder {
 
 // Returns none once it's time to ask everyone.
 pub fn Ladder.stage(self, time_left: Duration) -> Stage? {
+  claim (result is none) == every stage in @stages { time_left <= stage.until }
+  claim if result is some(found) {
+    @stages.has(found)
+      and time_left > found.until
+      and every stage in @stages { time_left <= stage.until or stage.until <= found.until }
+  }
+
   copy @stages.first_where(stage => time_left > stage.until)
 }
 

@@ -83,6 +83,20 @@ fn Opening.offers_in_round(self, number: Int) -> Size {
 // Returns the round that an offer made now would be part of, and how many more it has room for. A
 // round is over once nobody in it is left to answer, or when the shift reaches its next stage.
 pub fn Opening.next_round(self, ladder: Ladder, staff_count: Size, now: Moment) -> (Round, Size) {
+  claim if @round is some(last) and not @is_over(last, ladder, now) {
+    result.0 == last
+  } else {
+    result.0.number == (@round?.number else 0) + 1
+      and result.0.began == now
+      and result.0.size == result.1
+  }
+
+  // Only the stage's limit keeps anyone out, so after the last stage there's room for everyone.
+  claim match ladder.stage(@posting.shift.start - now) {
+    some(stage) => result.1 == (stage.ask - @asked_in(result.0)).clamp(0, staff_count)
+    none => result.1 == staff_count
+  }
+
   time_left = @posting.shift.start - now
   size = ladder.round_size(time_left, staff_count)
   current = @round else return (Round { number: 1, began: now, size }, size)
@@ -94,6 +108,42 @@ pub fn Opening.next_round(self, ladder: Ladder, staff_count: Size, now: Moment) 
   }
 
   (current, ladder.room(time_left, taken, staff_count))
+}
+
+spec fn counts_in(offer: Offer, round: Round) -> Bool {
+  offer.round == round.number and offer.delivery is :queued | :sent
+}
+
+// A round that hasn't begun has asked nobody.
+spec fn Opening.asked_in(self, round: Round) -> Int {
+  if @round == round { @offers.count((_, offer) => counts_in(offer, round)) } else { 0 }
+}
+
+spec fn Opening.is_over(self, round: Round, ladder: Ladder, now: Moment) -> Bool {
+  start = @posting.shift.start
+  ladder.stage(start - round.began) != ladder.stage(start - now)
+    or (@asked_in(round) > 0 and every _, offer in @offers {
+      if counts_in(offer, round) { offer.answer is not :awaited }
+    })
+}
+
+// Whatever has happened to an opening between two times, the later round has room for as many as
+// the earlier one had, counting those it has asked, unless there are no longer that many staff.
+pub proof fn room_never_shrinks(
+  ladder: Ladder,
+  earlier: Opening,
+  then: Moment,
+  staff_then: Size,
+  later: Opening,
+  now: Moment,
+  staff_now: Size,
+) {
+  require then <= now and follows(earlier, later)
+
+  claim if earlier.next_round(ladder, staff_then, then) returns (_, room_then)
+      and later.next_round(ladder, staff_now, now) returns (round, room) {
+    later.asked_in(round) + room >= min(room_then, staff_now)
+  }
 }
 
 // Someone who let an offer expire, or was passed over, is asked again, but only once at each stage.

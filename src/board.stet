@@ -22,6 +22,8 @@ pub type Board {
   claim every method { new_covers_leave_rest(old self, self) }
   // Nobody is given a shift that takes them over the weekly limit.
   claim every method { new_covers_keep_weekly_limit(old self, self) }
+  // Of simultaneous replies, the one from earliest in the rotation wins.
+  claim every method { new_covers_win_fairly(old self, self) }
   // Nothing but the outcome of a send moves anyone in the rotation.
   claim every method except [record_send] {
     every name, place in (old self).rotation.places { @rotation.places.get(name) == place }
@@ -87,6 +89,21 @@ spec fn has_shift(board: Board, name: Str, shift: Span) -> Bool {
     or any _, opening in board.openings {
       opening.status is :filled(chosen) and chosen == name and opening.posting.shift == shift
     }
+}
+
+spec fn new_covers_win_fairly(before: Board, after: Board) -> Bool {
+  every id, opening in after.openings {
+    if opening.status is :filled(name) and before.openings.get(id)?.status != opening.status {
+      before.openings.get(id) is some(earlier) and earlier.is_best_yes(name)
+    }
+  }
+}
+
+// The ward and all of the other openings are as they were.
+pub spec fn only_changes(before: Board, after: Board, id: Int) -> Bool {
+  identical(after.ward, before.ward) and after.openings.has(id) and every other: Int {
+    other == id or identical(after.openings.get(other), before.openings.get(other))
+  }
 }
 
 pub Board is Bytes { is_saved = true }
@@ -251,6 +268,11 @@ pub fn Board.decline(edit self, id: Int, name: Str, now: Moment) {
 // Decides about the best volunteer, and returns false if there's nothing to decide yet. They were
 // eligible when they said yes, but may have been given another shift since.
 pub fn Board.settle(edit self, id: Int, now: Moment) -> Bool {
+  spec before = (old @openings)[id]
+  claim result == any name, _ in before.offers { before.is_yes_due(name, @ward.tie_window, now) }
+  claim if not result { identical(self, old self) }
+  claim only_changes(old self, self, id)
+
   name = @openings[id].winner(@ward.tie_window, now) else return false
   match @obstacle(name, @openings[id].posting) {
     some(obstacle) => {

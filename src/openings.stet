@@ -283,6 +283,7 @@ pub fn Opening.refusal(self, name: Str, now: Moment) -> Refusal? {
 // `obstacle` is what stops this person from working the shift, as things stand now.
 pub fn Opening.accept(edit self, name: Str, obstacle: Obstacle?, now: Moment) {
   claim succeeds == ((old self).refusal(name, now) is none and obstacle is none)
+  claim if succeeds { @has_yes_from(name) }
   claim every who, offer in @offers {
     if offer.answer is :yes(at) and (old @offers).get(who)?.answer != offer.answer {
       who == name and at == now
@@ -317,6 +318,9 @@ pub fn Opening.decline(edit self, name: Str, now: Moment) {
 
 // Those who have said yes, in the order that they had in the rotation.
 pub fn Opening.volunteers(self) -> List<Text> {
+  claim result.is_empty() == every _, offer in @offers { offer.answer is not :yes(_) }
+  claim if result.first() is some(first) { @is_best_yes(first) }
+
   @offers.keys()
     .filter(name => @offers[name].answer is :yes(_))
     .sorted_by(name => @offers[name].place)
@@ -329,8 +333,37 @@ pub fn Opening.settles_at(self, tie_window: Duration) -> Moment? {
   min((try times.min()) + tie_window, @posting.shift.start - tie_window)
 }
 
+pub spec fn Opening.has_yes_from(self, name: Str) -> Bool {
+  @offers.get(name) is some(offer) and offer.answer is :yes(_)
+}
+
+// Nobody who was earlier in the rotation has a yes that stands.
+pub spec fn Opening.is_best_yes(self, name: Str) -> Bool {
+  @has_yes_from(name) and every _, other in @offers {
+    if other.answer is :yes(_) { @offers[name].place <= other.place }
+  }
+}
+
+// This person's yes has nothing to wait for: the tie window has closed, or would reach the shift,
+// or no answer is awaited from anyone who was earlier in the rotation.
+pub spec fn Opening.is_yes_due(self, name: Str, tie_window: Duration, now: Moment) -> Bool {
+  if @status is not :open or now >= @posting.shift.start or not @has_yes_from(name) { return false }
+  (any _, other in @offers { other.answer is :yes(at) and now >= at + tie_window })
+    or now >= @posting.shift.start - tie_window
+    or every _, other in @offers {
+      if other.answer is :awaited and other.delivery is :queued | :sent {
+        @offers[name].place <= other.place
+      }
+    }
+}
+
 // Returns the volunteer who should get the shift, once nobody can still come ahead of them.
 pub fn Opening.winner(self, tie_window: Duration, now: Moment) -> Text? {
+  claim match result {
+    some(name) => @is_best_yes(name) and @is_yes_due(name, tie_window, now)
+    none => every name, _ in @offers { not @is_yes_due(name, tie_window, now) }
+  }
+
   if @status is not :open or now >= @posting.shift.start { return none }
   volunteers = @volunteers()
   best = try volunteers.first()

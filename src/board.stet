@@ -91,6 +91,23 @@ spec fn has_shift(board: Board, name: Str, shift: Span) -> Bool {
     }
 }
 
+// They have the role and aren't on leave, and this shift beside all their work breaks no rest rule.
+pub spec fn is_eligible(board: Board, name: Str, posting: Posting) -> Bool {
+  opaque
+  person = board.ward.staff.get(name) else return false
+  shift = posting.shift
+  work = all_work(board, name)
+  person.roles.has(posting.role)
+    and (every away in person.leave { away.end <= shift.start or shift.end <= away.start })
+    and (every other in work {
+      staff.leaves_rest(other, shift, board.ward.rest.between_shifts)
+    })
+    and match board.ward.rest.weekly_limit {
+      some(limit) => spans.stays_within(work + [shift], shift, limit)
+      none => true
+    }
+}
+
 spec fn new_covers_win_fairly(before: Board, after: Board) -> Bool {
   every id, opening in after.openings {
     if opening.status is :filled(name) and before.openings.get(id)?.status != opening.status {
@@ -162,7 +179,15 @@ fn Board.covers(self, name: Str) -> List<Span> {
 }
 
 pub fn Board.obstacle(self, name: Str, posting: Posting) -> Obstacle? {
+  claim (result is none) == is_eligible(self, name, posting)
+
   person = @ward.staff.get(name) else return :not_on_staff
+  spec checked = person.shifts + @covers(name) + [posting.shift]
+  spec work = all_work(self, name) + [posting.shift]
+  prove every shift in work { checked.has(shift) }
+  prove every shift in checked { work.has(shift) }
+  proof spans.fewer_shifts_stay_within(work, checked, posting.shift)
+  proof spans.fewer_shifts_stay_within(checked, work, posting.shift)
   person.obstacle(posting.role, posting.shift, @covers(name), @ward.rest)
 }
 
@@ -257,6 +282,16 @@ fn Board.offer(edit self, id: Int, name: Str, round: Int, now: Moment) {
 }
 
 pub fn Board.accept(edit self, id: Int, name: Str, now: Moment) {
+  // An eligible yes that's given in time is taken.
+  spec before = (old @openings)[id]
+  claim if before.status is :open
+      and before.offers.get(name) is some(offer)
+      and offer.answer is not :expired
+      and now < offer.expires
+      and is_eligible(old self, name, before.posting) {
+    succeeds and @openings[id].has_yes_from(name) and @openings[id].status is :open
+  }
+
   obstacle = @obstacle(name, @openings[id].posting)
   @openings[id].accept(name, obstacle, now)
 }

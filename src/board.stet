@@ -8,6 +8,8 @@ import ./spans { Span }
 import ./staff { Obstacle, RestRules }
 import ./ward { Ward }
 
+part proofs/board
+
 pub type Board {
   pub readonly ward: Ward,
   pub readonly rotation: Rotation,
@@ -24,6 +26,12 @@ pub type Board {
   claim every method { new_covers_keep_weekly_limit(old self, self) }
   // Of simultaneous replies, the one from earliest in the rotation wins.
   claim every method { new_covers_win_fairly(old self, self) }
+  // Only settling fills an opening, so none is filled before its tie is due to be decided.
+  claim every method except [settle] {
+    every id, opening in @openings {
+      if opening.status is :filled(_) { (old @openings).get(id)?.status == opening.status }
+    }
+  }
   // Nothing but the outcome of a send moves anyone in the rotation.
   claim every method except [record_send] {
     every name, place in (old self).rotation.places { @rotation.places.get(name) == place }
@@ -106,6 +114,16 @@ pub spec fn is_eligible(board: Board, name: Str, posting: Posting) -> Bool {
       some(limit) => spans.stays_within(work + [shift], shift, limit)
       none => true
     }
+}
+
+// This person is eligible, and their yes has waited as long as any yes has to.
+pub spec fn is_owed_answer(board: Board, id: Int, name: Str, now: Moment) -> Bool {
+  opening = board.openings.get(id) else return false
+  some(:yes(at)) = opening.offers.get(name)?.answer else return false
+  start = opening.posting.shift.start
+  opening.status is :open
+    and min(at + board.ward.tie_window, start - board.ward.tie_window) <= now < start
+    and is_eligible(board, name, opening.posting)
 }
 
 spec fn new_covers_win_fairly(before: Board, after: Board) -> Bool {
@@ -205,12 +223,24 @@ fn Board.tell(edit self, names: [Text], kind: Kind, id: Int) {
 }
 
 pub fn Board.expire(edit self, id: Int, now: Moment) {
+  claim only_changes(old self, self, id)
+
+  // A yes outlasts its offer.
+  claim every other, opening in old @openings {
+    every who, _ in opening.offers {
+      if is_owed_answer(old self, other, who, now) { is_owed_answer(self, other, who, now) }
+    }
+  }
+
   @openings[id].expire(now)
   if @openings[id].status is :open and now >= @openings[id].posting.shift.start {
     // A yes is only left unsettled if the daemon wasn't running.
     @tell(@openings[id].volunteers(), :not_chosen, id)
     @openings[id].give_up(now)
   }
+
+  prove if (old @openings)[id].status is not :open { identical(self, old self) }
+  proof stay_eligible(old self, self, id)
 }
 
 // Returns false if it was canceled already.
@@ -243,6 +273,8 @@ fn Board.next_in_line(self, opening: Opening, room: Size, now: Moment) -> List<T
 
 // Fills whatever room this opening's round has, from the front of the rotation.
 pub fn Board.ask(edit self, id: Int, now: Moment) {
+  claim only_changes(old self, self, id) and @openings[id].status == (old @openings)[id].status
+
   opening = @openings[id]
   if opening.status is not :open or not opening.volunteers().is_empty() { return }
   (round, room) = opening.next_round(@ward.ladder, @ward.staff.size, now)
@@ -256,14 +288,31 @@ pub fn Board.ask(edit self, id: Int, now: Moment) {
   // If someone is being sent another offer, their room is kept until that ends. Only then is it
   // known whether it's still their turn.
   for name in picked {
+    invariant only_changes(old self, self, id) and @openings[id].status is :open
+
     if not @rotation.is_sending(name) { @offer(id, name, round.number, now) }
   }
 }
 
+spec fn only_takes_notes(before: Board, after: Board, id: Int) -> Bool {
+  earlier = before.openings.get(id) else return false
+  only_changes(before, after, id)
+    and identical(after.rotation, before.rotation)
+    and identical(after.outbox, before.outbox)
+    and identical(after.openings[id].offers, earlier.offers)
+    and after.openings[id].round == earlier.round
+    and after.openings[id].status == earlier.status
+}
+
 // Only those whose turn it would have been count as skipped, and their places are below `reach`.
 fn Board.note_skips(edit self, id: Int, reach: Int, now: Moment) {
+  proved require @openings.has(id)
+  claim only_takes_notes(old self, self, id)
+
   names = @ward.staff.keys().filter(name => @rotation.place(name) < reach)
   for name in @rotation.first(names, names.size) {
+    invariant only_takes_notes(old self, self, id)
+
     if @openings[id].may_ask(name, @ward.ladder, now)
         and @obstacle(name, @openings[id].posting) is some(obstacle) {
       @openings[id].skip(name, obstacle, now)
@@ -308,6 +357,18 @@ pub fn Board.settle(edit self, id: Int, now: Moment) -> Bool {
   claim if not result { identical(self, old self) }
   claim only_changes(old self, self, id)
 
+  // An eligible yes stands until its opening is filled, or that person is given another shift.
+  claim every other, opening in old @openings {
+    every who, _ in opening.offers {
+      if is_owed_answer(old self, other, who, now) {
+        is_owed_answer(self, other, who, now)
+          or (before.status is :open
+            and @openings[id].status is :filled(chosen)
+            and (other == id or chosen == who))
+      }
+    }
+  }
+
   name = @openings[id].winner(@ward.tie_window, now) else return false
   match @obstacle(name, @openings[id].posting) {
     some(obstacle) => {
@@ -318,13 +379,11 @@ pub fn Board.settle(edit self, id: Int, now: Moment) -> Bool {
       @outbox.add(:chosen, id, name)
       @tell(@openings[id].hopefuls().filter(other => other != name), :not_chosen, id)
       @openings[id].fill(name, now)
-      spec shift = @openings[id].posting.shift
-      spec checked = @ward.staff[name].shifts + (old self).covers(name) + [shift]
-      prove every worked in all_work(self, name) { checked.has(worked) }
-      proof spans.fewer_shifts_stay_within(all_work(self, name), checked, shift)
+      proof eligible_cover_is_safe(old self, self, id, name)
     }
   }
 
+  proof stay_eligible(old self, self, id)
   true
 }
 

@@ -245,6 +245,10 @@ pub fn Opening.hopefuls(self) -> List<Text> {
 
 // Ends the offers whose time is up.
 pub fn Opening.expire(edit self, now: Moment) {
+  claim every name, offer in old @offers {
+    if offer.answer is not :awaited or now < offer.expires { @offers.get(name) == offer }
+  }
+
   if @status is not :open { return }
   for name in @offers.keys() {
     edit offer = @offers[name]

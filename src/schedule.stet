@@ -1,18 +1,73 @@
 // What happens as time passes.
-import ./board { Board }
+import ./board { Board, is_owed_answer }
 import ./outbox { Message }
 
 // Does everything that's due. The shift that begins soonest gets first call on people.
 pub fn advance(edit board: Board, now: Moment) {
+  // An eligible yes that has waited its time gets the opening filled, unless that person has just
+  // been given another.
+  claim every id: Int, name: Text {
+    if is_owed_answer(old board, id, name, now) { is_answered(old board, board, id, name) }
+  }
+
   ids = board.openings.keys()
     .filter(id => board.openings[id].status is :open)
     .sorted_by(id => board.openings[id].posting.shift.start)
-  for id in ids {
-    board.expire(id, now)
-    while board.settle(id, now) {}
+  for done, id in ids {
+    invariant keeps_closed(old board, board)
+    invariant every other: Int, name: Text {
+      if is_owed_answer(old board, other, name, now) {
+        is_answered(old board, board, other, name)
+          or (ids[done..].has(other) and is_owed_answer(board, other, name, now))
+      }
+    }
+
+    decide(edit board, id, now)
   }
 
-  for id in ids { board.ask(id, now) }
+  spec decided = board
+  for id in ids {
+    invariant keeps_closed(decided, board)
+
+    board.ask(id, now)
+  }
+}
+
+spec fn is_answered(before: Board, after: Board, id: Int, name: Str) -> Bool {
+  any other, opening in after.openings {
+    before.openings.get(other)?.status == :open
+      and opening.status is :filled(chosen)
+      and (other == id or chosen == name)
+  }
+}
+
+spec fn keeps_closed(before: Board, after: Board) -> Bool {
+  (every id, _ in after.openings { before.openings.has(id) })
+    and every id, opening in before.openings {
+      opening.status is :open or after.openings.get(id)?.status == opening.status
+    }
+}
+
+fn decide(edit board: Board, id: Int, now: Moment) {
+  claim keeps_closed(old board, board)
+  claim every other: Int, name: Text {
+    if is_owed_answer(old board, other, name, now) {
+      is_answered(old board, board, other, name)
+        or (other != id and is_owed_answer(board, other, name, now))
+    }
+  }
+
+  board.expire(id, now)
+  loop {
+    invariant keeps_closed(old board, board)
+    invariant every other: Int, name: Text {
+      if is_owed_answer(old board, other, name, now) {
+        is_answered(old board, board, other, name) or is_owed_answer(board, other, name, now)
+      }
+    }
+
+    if not board.settle(id, now) { return }
+  }
 }
 
 // Advances the board, drops the messages that are out of date, and returns those that can be sent

@@ -1,0 +1,112 @@
+// The terms that the board's claims are stated in. None of this runs.
+part of board
+
+spec fn openings_follow(before: Board, after: Board) -> Bool {
+  every id, opening in after.openings {
+    match before.openings.get(id) {
+      some(earlier) => openings.follows(earlier, opening)
+      none => id >= before.next_id and opening.status is :open
+    }
+  }
+}
+
+spec fn new_covers_leave_rest(before: Board, after: Board) -> Bool {
+  every id, opening in after.openings {
+    if opening.status is :filled(name) and before.openings.get(id)?.status != opening.status {
+      can_work(after, name, id)
+    }
+  }
+}
+
+// They have the role and aren't on leave, and their rota and their other cover all leave them rest.
+spec fn can_work(board: Board, name: Str, id: Int) -> Bool {
+  person = board.ward.staff.get(name) else return false
+  posting = board.openings.get(id)?.posting else return false
+  rest = board.ward.rest.between_shifts
+  person.roles.has(posting.role)
+    and (every away in person.leave {
+      away.end <= posting.shift.start or posting.shift.end <= away.start
+    })
+    and (every shift in person.shifts { staff.leaves_rest(shift, posting.shift, rest) })
+    and (every other_id, other in board.openings {
+      if other_id != id and other.status is :filled(chosen) and chosen == name {
+        staff.leaves_rest(other.posting.shift, posting.shift, rest)
+      }
+    })
+}
+
+spec fn new_covers_keep_weekly_limit(before: Board, after: Board) -> Bool {
+  limit = after.ward.rest.weekly_limit else return true
+  every id, opening in after.openings {
+    if opening.status is :filled(name) and before.openings.get(id)?.status != opening.status {
+      spans.stays_within(all_work(after, name), opening.posting.shift, limit)
+    }
+  }
+}
+
+// Their rota, and all of their cover on the board.
+spec fn all_work(board: Board, name: Str) -> [Span] {
+  claim every shift: Span { result.has(shift) == has_shift(board, name, shift) }
+
+  covered = board.openings.values().filter(it => it.status is :filled(chosen) and chosen == name)
+  (board.ward.staff.get(name)?.shifts else []) + covered.map(it => it.posting.shift)
+}
+
+spec fn has_shift(board: Board, name: Str, shift: Span) -> Bool {
+  (board.ward.staff.get(name) is some(person) and person.shifts.has(shift))
+    or any _, opening in board.openings {
+      opening.status is :filled(chosen) and chosen == name and opening.posting.shift == shift
+    }
+}
+
+// They have the role and aren't on leave, and this shift beside all their work breaks no rest rule.
+pub spec fn is_eligible(board: Board, name: Str, posting: Posting) -> Bool {
+  opaque
+  person = board.ward.staff.get(name) else return false
+  shift = posting.shift
+  work = all_work(board, name)
+  person.roles.has(posting.role)
+    and (every away in person.leave { away.end <= shift.start or shift.end <= away.start })
+    and (every other in work {
+      staff.leaves_rest(other, shift, board.ward.rest.between_shifts)
+    })
+    and match board.ward.rest.weekly_limit {
+      some(limit) => spans.stays_within(work + [shift], shift, limit)
+      none => true
+    }
+}
+
+// This person is eligible, and their yes has waited as long as any yes has to.
+pub spec fn is_owed_answer(board: Board, id: Int, name: Str, now: Moment) -> Bool {
+  opening = board.openings.get(id) else return false
+  some(:yes(at)) = opening.offers.get(name)?.answer else return false
+  start = opening.posting.shift.start
+  opening.status is :open
+    and min(at + board.ward.tie_window, start - board.ward.tie_window) <= now < start
+    and is_eligible(board, name, opening.posting)
+}
+
+spec fn new_covers_win_fairly(before: Board, after: Board) -> Bool {
+  every id, opening in after.openings {
+    if opening.status is :filled(name) and before.openings.get(id)?.status != opening.status {
+      before.openings.get(id) is some(earlier) and earlier.is_best_yes(name)
+    }
+  }
+}
+
+// The ward and all of the other openings are as they were.
+pub spec fn only_changes(before: Board, after: Board, id: Int) -> Bool {
+  identical(after.ward, before.ward) and after.openings.has(id) and every other: Int {
+    other == id or identical(after.openings.get(other), before.openings.get(other))
+  }
+}
+
+spec fn only_takes_notes(before: Board, after: Board, id: Int) -> Bool {
+  earlier = before.openings.get(id) else return false
+  only_changes(before, after, id)
+    and identical(after.rotation, before.rotation)
+    and identical(after.outbox, before.outbox)
+    and identical(after.openings[id].offers, earlier.offers)
+    and after.openings[id].round == earlier.round
+    and after.openings[id].status == earlier.status
+}

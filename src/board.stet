@@ -32,6 +32,8 @@ pub type Board {
       if opening.status is :filled(_) { (old @openings).get(id)?.status == opening.status }
     }
   }
+  // Only asking puts an offer in the outbox, so what `ask` claims covers every offer that's sent.
+  claim every method except [ask, offer] { queues_no_offer(old self, self) }
   // Nothing but the outcome of a send moves anyone in the rotation.
   claim every method except [record_send] {
     every name, place in (old self).rotation.places { @rotation.places.get(name) == place }
@@ -119,6 +121,8 @@ pub fn Board.clash(self, name: Str, posting: Posting) -> Obstacle? {
 }
 
 fn Board.tell(edit self, names: [Text], kind: Kind, id: Int) {
+  proved require kind is not :offer
+
   for name in names { @outbox.add(kind, id, name) }
 }
 
@@ -152,12 +156,15 @@ pub fn Board.cancel(edit self, id: Int, now: Moment) -> Bool {
 }
 
 fn Board.can_ask(self, opening: Opening, name: Str, now: Moment) -> Bool {
+  claim result
+    == (opening.may_ask(name, @ward.ladder, now) and is_eligible(self, name, opening.posting))
+
   opening.may_ask(name, @ward.ladder, now) and @obstacle(name, opening.posting) is none
 }
 
 // Returns whose turn it is to be offered this opening.
 fn Board.next_in_line(self, opening: Opening, room: Size, now: Moment) -> List<Text> {
-  claim result.size <= room
+  claim result.size <= room and result.all_distinct(name => name)
   claim every name in result { @can_ask(opening, name, now) }
 
   // Someone who can be asked is only left out if the round is full of people who are ahead of them.
@@ -168,12 +175,32 @@ fn Board.next_in_line(self, opening: Opening, room: Size, now: Moment) -> List<T
     }
   }
 
+  claim if room >= @ward.staff.size {
+    every name, _ in @ward.staff { result.has(name) == @can_ask(opening, name, now) }
+  }
+
   @rotation.first(@ward.staff.keys().filter(name => @can_ask(opening, name, now)), room)
 }
 
 // Fills whatever room this opening's round has, from the front of the rotation.
 pub fn Board.ask(edit self, id: Int, now: Moment) {
   claim only_changes(old self, self, id) and @openings[id].status == (old @openings)[id].status
+
+  // Each person whose turn it is gets an offer, and nobody else does.
+  spec turns = whose_turn(old self, id, now)
+  claim offers_just(old self, self, id, turns, now)
+
+  // After the last stage, that's everyone who can be asked.
+  spec before = (old @openings)[id]
+  claim if is_asking(before) and @ward.ladder.stage(before.posting.shift.start - now) is none {
+    every name, _ in @ward.staff {
+      if (old self).can_ask(before, name, now) { turns.has(name) }
+    }
+  }
+
+  // The offers count toward the round that had room for them.
+  spec next = before.next_round(old @ward.ladder, old @ward.staff.size, now).0
+  claim @openings[id].round == if turns.is_empty() { before.round } else { next }
 
   opening = @openings[id]
   if opening.status is not :open or not opening.volunteers().is_empty() { return }
@@ -187,8 +214,10 @@ pub fn Board.ask(edit self, id: Int, now: Moment) {
 
   // If someone is being sent another offer, their room is kept until that ends. Only then is it
   // known whether it's still their turn.
-  for name in picked {
+  for done, name in picked {
     invariant only_changes(old self, self, id) and @openings[id].status is :open
+    invariant @openings[id].round == if picked.is_empty() { before.round } else { round }
+    invariant offers_just(old self, self, id, picked[..done], now)
 
     if not @rotation.is_sending(name) { @offer(id, name, round.number, now) }
   }
@@ -210,12 +239,14 @@ fn Board.note_skips(edit self, id: Int, reach: Int, now: Moment) {
   }
 }
 
-fn Board.offer(edit self, id: Int, name: Str, round: Int, now: Moment) {
+fn Board.offer(edit self, id: Int, name: Text, round: Int, now: Moment) {
   proved require not @rotation.is_sending(name)
-  claim rotation.will_go_to_back(old @rotation, @rotation, name)
+  proved require @openings.get(id)?.round?.number == round
+  claim only_changes(old self, self, id) and @openings[id].round == (old @openings)[id].round
+  claim offers_just(old self, self, id, [name], now)
 
   expires = @ward.ladder.expiry(now, @openings[id].posting.shift.start)
-  @openings[id].offer(@ward.staff[name], round, @rotation.place(name), expires, now)
+  @openings[id].offer(name, @ward.staff[name].contact, round, @rotation.place(name), expires, now)
   @rotation.begin_send(name)
   @outbox.add(:offer, id, name)
 }

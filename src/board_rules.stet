@@ -110,3 +110,60 @@ spec fn only_takes_notes(before: Board, after: Board, id: Int) -> Bool {
     and after.openings[id].round == earlier.round
     and after.openings[id].status == earlier.status
 }
+
+// Nobody else is asked while a yes is waiting.
+spec fn is_asking(opening: Opening) -> Bool {
+  opening.status is :open and every _, offer in opening.offers { offer.answer is not :yes(_) }
+}
+
+spec fn whose_turn(board: Board, id: Int, now: Moment) -> [Text] {
+  opening = board.openings.get(id) else return []
+  (_, room) = opening.next_round(board.ward.ladder, board.ward.staff.size, now)
+  if is_asking(opening) and room > 0 { board.next_in_line(opening, room, now) } else { [] }
+}
+
+// Just these people have been offered the opening, apart from any who were being sent another
+// offer.
+spec fn offers_just(before: Board, after: Board, id: Int, names: [Text], now: Moment) -> Bool {
+  earlier = before.openings.get(id) else return false
+  opening = after.openings.get(id) else return false
+  identical(after.rotation.places, before.rotation.places)
+    and (every message in before.outbox.messages { after.outbox.messages.has(message) })
+    and (every message in after.outbox.messages {
+      before.outbox.messages.has(message)
+        or (is_offer_of(message, id)
+          and names.has(message.name)
+          and not before.rotation.reserved.has(message.name))
+    })
+    and every name: Text {
+      if names.has(name) and not before.rotation.reserved.has(name) {
+        has_new_offer(before, after, id, name, now)
+      } else {
+        opening.offers.get(name) == earlier.offers.get(name)
+          and after.rotation.reserved.get(name) == before.rotation.reserved.get(name)
+      }
+    }
+}
+
+// The offer waits to be sent, holds their place for a tie, and will move them to the back.
+spec fn has_new_offer(before: Board, after: Board, id: Int, name: Str, now: Moment) -> Bool {
+  opening = after.openings.get(id) else return false
+  offer = opening.offers.get(name) else return false
+  offer.made_at == now
+    and offer.delivery is :queued
+    and offer.answer is :awaited
+    and opening.round?.number == offer.round
+    and before.rotation.places.get(name) == offer.place
+    and rotation.will_go_to_back(before.rotation, after.rotation, name)
+    and any message in after.outbox.messages { is_offer_of(message, id) and message.name == name }
+}
+
+spec fn is_offer_of(message: Message, id: Int) -> Bool {
+  message.kind is :offer and message.opening == id
+}
+
+spec fn queues_no_offer(before: Board, after: Board) -> Bool {
+  every message in after.outbox.messages {
+    message.kind is not :offer or before.outbox.messages.has(message)
+  }
+}

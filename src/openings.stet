@@ -4,7 +4,7 @@ import ./history { Entry, Event, Refusal }
 import ./ladder { Ladder }
 import ./outbox { Kind, Message, Outcome }
 import ./spans { Span }
-import ./staff { Obstacle, Person }
+import ./staff { Obstacle }
 
 pub data Posting { role: Text, shift: Span, note: Text? = none }
 
@@ -148,6 +148,9 @@ pub proof fn room_never_shrinks(
 
 // Someone who let an offer expire, or was passed over, is asked again, but only once at each stage.
 pub fn Opening.may_ask(self, name: Str, ladder: Ladder, now: Moment) -> Bool {
+  claim if not @offers.has(name) { result }
+  claim if @offers.get(name)?.answer == :no { not result }
+
   offer = @offers.get(name) else return true
   if offer.answer is :yes(_) | :no { return false }
   match offer.delivery {
@@ -172,7 +175,8 @@ pub fn Opening.skip(edit self, name: Str, obstacle: Obstacle, now: Moment) {
 
 pub fn Opening.offer(
   edit self,
-  person: Person,
+  name: Str,
+  contact: Str,
   round: Int,
   place: Int,
   expires: Moment,
@@ -180,17 +184,9 @@ pub fn Opening.offer(
 ) {
   require @status is :open
 
-  failures = @offers.get(person.name)?.failures else 0
-  @offers[person.name] = Offer {
-    contact: person.contact,
-    round,
-    place,
-    made_at: now,
-    expires,
-    failures,
-  }
-
-  @last_skips.swap_remove(person.name)
+  failures = @offers.get(name)?.failures else 0
+  @offers[name] = Offer { contact, round, place, made_at: now, expires, failures }
+  @last_skips.swap_remove(name)
 }
 
 pub fn Opening.record_delivery(edit self, name: Str, outcome: Outcome, now: Moment) {

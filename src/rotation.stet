@@ -65,6 +65,11 @@ pub fn Rotation.join(edit self, name: Str) {
 pub fn Rotation.first(self, names: [Text], count: Size) -> List<Text> {
   claim result.size == min(count, names.size)
   claim every name in result { names.has(name) }
+  claim if count >= names.size {
+    every name in names { result.has(name) }
+  }
+
+  claim if names.all_distinct(name => name) { result.all_distinct(name => name) }
   claim every asked in result {
     every other in names { result.has(other) or @place(asked) <= @place(other) }
   }

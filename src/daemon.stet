@@ -47,6 +47,10 @@ pub fn run(folder: Path, send: sender.Options) {
 
 // Records the sends that have ended, does what's due, and starts more. Returns when to do it again.
 fn Daemon.catch_up(edit self, now: Moment) -> Moment? {
+  // Nothing is sent, and no send's outcome is let go, until the board that led to it is saved.
+  claim before Sender.start(_, _, _) { Store.change returned _ }
+  claim before Sender.forget_ended(_) { Store.change returned _ }
+
   ready = @store.change((edit board) => {
     for (message, outcome) in @sender.ended { board.record_send(message, outcome, now) }
     schedule.dispatch(edit board, @sender.busy(), now)

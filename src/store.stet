@@ -21,10 +21,15 @@ pub fn Store.open(folder: Path) -> Store {
   Store { folder, board }
 }
 
-fn save(folder: Path, board: Board) { io.save_private("{folder}/board", bytes.encode(board)) }
+fn save(folder: Path, board: Board) {
+  claim if succeeds { io.save_private returned _ }
+
+  io.save_private("{folder}/board", bytes.encode(board))
+}
 
 pub fn Store.change<R: Owned>(edit self, update: fn(edit Board) -> R) -> R {
   claim if @board != old @board { io.save_private returned _ }
+  claim if @board != old @board { last save(_, saved) returned _ and identical(saved, @board) }
   claim if fails { identical(@board, old @board) }
 
   var next = copy @board

@@ -228,12 +228,13 @@ fn Board.note_skips(edit self, id: Int, reach: Int, now: Moment) {
   proved require @openings.has(id)
   claim only_takes_notes(old self, self, id)
 
-  names = @ward.staff.keys().filter(name => @rotation.place(name) < reach)
+  opening = @openings[id]
+  names = @ward.staff.keys()
+    .filter(name => opening.may_ask(name, @ward.ladder, now) and @rotation.place(name) < reach)
   for name in @rotation.first(names, names.size) {
     invariant only_takes_notes(old self, self, id)
 
-    if @openings[id].may_ask(name, @ward.ladder, now)
-        and @obstacle(name, @openings[id].posting) is some(obstacle) {
+    if @obstacle(name, @openings[id].posting) is some(obstacle) {
       @openings[id].skip(name, obstacle, now)
     }
   }

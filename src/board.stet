@@ -253,6 +253,8 @@ fn Board.offer(edit self, id: Int, name: Text, round: Int, now: Moment) {
 }
 
 pub fn Board.accept(edit self, id: Int, name: Str, now: Moment) {
+  claim only_answers_for(old self, self, id, name, now)
+
   // An eligible yes that's given in time is taken.
   spec before = (old @openings)[id]
   claim if before.status is :open
@@ -268,6 +270,9 @@ pub fn Board.accept(edit self, id: Int, name: Str, now: Moment) {
 }
 
 pub fn Board.decline(edit self, id: Int, name: Str, now: Moment) {
+  claim only_answers_for(old self, self, id, name, now)
+  claim if succeeds { @openings[id].offers.get(name)?.answer == :no }
+
   @openings[id].decline(name, now)
 }
 

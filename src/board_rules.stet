@@ -167,3 +167,18 @@ spec fn queues_no_offer(before: Board, after: Board) -> Bool {
     message.kind is not :offer or before.outbox.messages.has(message)
   }
 }
+
+// A reply changes nobody else's offer and nobody's place for a tie, and a yes keeps its first time.
+spec fn only_answers_for(before: Board, after: Board, id: Int, name: Str, now: Moment) -> Bool {
+  earlier = before.openings.get(id) else return false
+  only_changes(before, after, id) and every who, was in earlier.offers {
+    after.openings[id].offers.get(who) is some(offer)
+      and offer == openings.Offer { ..was, answer: offer.answer }
+      and (offer.answer == was.answer
+        or (who == name and is_fresh_answer(offer.answer, was.answer, now)))
+  }
+}
+
+spec fn is_fresh_answer(answer: openings.Answer, earlier: openings.Answer, now: Moment) -> Bool {
+  answer is :no | :passed_over or (answer == :yes(now) and earlier is not :yes(_))
+}

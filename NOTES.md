@@ -1,7 +1,7 @@
 # Notes
 
 ## Open questions
-None.
+- Should a yes wait for someone earlier in the rotation whose offer failed to send? They may still answer, since the message may have got through, but today nobody waits for them. So if they say yes a few seconds after someone behind them, the shift has gone.
 
 ## Rules that always hold
 1. An opening goes to at most one person.
@@ -26,6 +26,7 @@ None.
 
 **Rounds**
 - Widening the circle only changes how many people a round asks. The role and the rest rules are never relaxed.
+- A round is never larger than the staff, and goes by the stages of the ward that was loaded last.
 - Being sent an offer costs a place in the rotation, whatever the answer. It's the offers that are shared out fairly, and not the shifts.
 - A round ends early once nobody in it is left to answer, and a new one begins at each stage. Earlier offers still stand until they expire.
 - Someone who let an offer expire is asked again at a later stage. Someone who said no isn't.
@@ -38,8 +39,9 @@ None.
 
 **Replies**
 - Replies within 30 seconds of the first yes are simultaneous, unless the ward sets another time. Of those, the person who was earliest in the rotation wins, so a faster phone network doesn't decide.
+- If the first yes is taken back or passed over, the tie window runs from the next.
 - Eligibility is checked when an offer is made, when it's sent, at the yes, and when the yes is settled.
-- A yes is settled at once if nobody earlier in the rotation can still answer, or if the shift begins within the tie window. Nobody else is asked while one is waiting.
+- A yes is settled at once if no answer is awaited from anyone earlier in the rotation, or if the shift begins within the tie window. Nobody else is asked while one is waiting.
 - An answer can be changed until the offer expires, and a yes can be taken back until it's settled. After that, the manager has to cancel and post again.
 - An offer whose send failed can still be answered until it expires, and still costs no place.
 - A yes that the daemon was down too long to settle before the shift began doesn't fill it.

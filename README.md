@@ -73,16 +73,33 @@ It's run once for each message, with no arguments, and has to exit with 0 only i
 Whatever receives the replies runs `accept` or `decline`, and should pass on what that prints. Or it can connect to FOLDER/socket, write a line such as `{"do":"accept","opening":1,"name":"ann"}`, and read one such as `{"result":"pending","text":"…"}`. src/protocol.stet has every request and result.
 
 ## What's proved
+**Who gets a shift**
 - An opening goes to at most one person. Once it's filled, it can only be canceled.
 - When someone is given a shift, they have its role, aren't on leave, and get `min_rest` between it and each shift on their rota and each other cover on the board.
 - When someone is given a shift, no seven days that touch it hold more than `weekly_limit` of their rota and their cover on the board.
 - Given someone's rota and cover, the check of the weekly limit allows exactly reaching it, and the total that it refuses with is that of their busiest seven days with the shift.
+- Someone on the staff is only found ineligible if they lack the role, are on leave, or would break one of those two rest rules.
+
+**Replies**
 - An opening only goes to someone whose yes was taken before their offer expired.
-- Only an offer that was sent moves anyone in the rotation, and only the person it was sent to. A send only counts as sent if the command exited with 0.
-- The people picked for a round can all be asked, and nobody else who can is left out unless it's full of people ahead of them.
-- The size that a ward's stages give a round never falls as the shift nears.
-- The daemon's board only changes once a save has succeeded.
+- While an opening is open, an eligible yes to an offer that hasn't expired is taken. Nobody else's reply changes it, and nor does the offer's expiry.
+- Of those whose yes stands, the shift goes to the one who was earliest in the rotation when their offer was made. That isn't decided until the tie window has closed, the shift begins within it, or no answer is awaited from anyone earlier.
+- When the board is brought up to date after an eligible yes has waited that window, and before the shift, the opening is filled, unless that person is given another shift at the same moment. Waking up in time to do that is only tested.
 
-The rest is only tested: writing that total in hours and minutes, which shifts a warning counts, who wins a tie, when rounds begin and offers expire, who is asked again, making the offers to those who were picked, passing each send's outcome to the board, reading times and the ward file, the messages, the reports, the socket, and coming back after a kill, a power cut or a full disk. That an opening is archived only when no rest rule can reach it is checked on every call.
+**The rotation**
+- Only an offer that was sent moves anyone, and only the person it was sent to. A send only counts as sent if the command exited with 0.
+- An offer that was sent always moves that person behind every place that was held when it was made. No two people ever share a place.
 
-src/main.tests runs the daemon on a simulated machine. The scripts in test/ run the real one, with up to 300 staff and 1,000 racing replies.
+**Rounds**
+- A round has room for its stage's `ask`, less those it has asked, up to the number of staff. It ends when the stage does, or when none of those it asked is left to answer.
+- Under the same stages, a later round has room for at least as many as an earlier one had, counting those it has asked, unless there are no longer that many staff.
+- The people picked for a round are all eligible and due an offer, and nobody else who is both is left out unless it's full of people ahead of them. After the last stage, they're all picked. Nobody is picked while a yes is waiting.
+- Each of them has an offer queued to be sent, unless they're still being sent another, and nobody else does.
+- Someone who has had no offer for an opening is due one, and someone who said no isn't. Who else is asked again, and when, is only tested.
+
+**Saving**
+- The daemon's board only changes once a save of the new board has succeeded, and the daemon only starts a send after its change to the board has gone through.
+
+These proofs are about calls that return, and most stop at the board. The rest is only tested: that every open opening gets its turn to ask, and in what order, when offers expire and the daemon wakes, running the command for each queued message and passing its outcome to the board, passing replies to the board, writing a weekly total in hours and minutes, which shifts a warning counts, who is listed as skipped, reading times and the ward file, the messages, the reports, the socket, the bytes that are saved, and coming back after a kill, a power cut or a full disk. That an opening is archived only when no rest rule can reach it is checked on every call.
+
+src/schedule.tests draws days at random, with ties, failed sends, a weekly limit, leave, two roles and changes of staff, and checks each step against the plain rules in src/model.tests. src/main.tests runs the daemon on a simulated machine. The scripts in test/ run the real one, with up to 300 staff and 1,000 racing replies.

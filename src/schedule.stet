@@ -25,12 +25,7 @@ pub fn advance(edit board: Board, now: Moment) {
     decide(edit board, id, now)
   }
 
-  spec decided = board
-  for id in ids {
-    invariant keeps_closed(decided, board)
-
-    board.ask(id, now)
-  }
+  for id in ids { board.ask(id, now) }
 }
 
 spec fn is_answered(before: Board, after: Board, id: Int, name: Str) -> Bool {

@@ -49,6 +49,7 @@ pub type Opening {
   claim if @status is :filled(name) { @offers.has(name) and @offers[name].answer is :yes(_) }
   claim every method { follows(old self, self) }
   claim every method except [accept] { has_no_new_yes(old self, self) }
+  claim every method except [offer] { keeps_terms(old self, self) }
 
 // Once an opening is closed it can only be canceled, so it never goes to a second person.
 pub spec fn follows(before: Opening, after: Opening) -> Bool {
@@ -59,6 +60,16 @@ pub spec fn follows(before: Opening, after: Opening) -> Bool {
 spec fn has_no_new_yes(before: Opening, after: Opening) -> Bool {
   every name, offer in after.offers {
     if offer.answer is :yes(_) { before.offers.get(name)?.answer == offer.answer }
+  }
+}
+
+// Ties, rounds and lateness are judged by these, so they stay as they were when the offer was made.
+spec fn keeps_terms(before: Opening, after: Opening) -> Bool {
+  every name, was in before.offers {
+    after.offers.get(name) is some(offer)
+      and offer.place == was.place
+      and offer.round == was.round
+      and offer.expires == was.expires
   }
 }
 

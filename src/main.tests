@@ -483,3 +483,47 @@ test "an opening that was saved or archived gives the hours too" {
     expect has_line("show 1", "skipped ann: would work 50h in seven days")
   })
 }
+
+fn last_text_to(name: Str) -> Text {
+  at = sent("OFFERCLOCK_NAME").find_last_where(it => it == name) else panic("they were sent one")
+  sent("OFFERCLOCK_TEXT")[at]
+}
+
+const friday = "Fri 5 Mar 2027 07:00 to 19:00"
+
+test "losing a second opening for a shift doesn't read as losing the shift" {
+  with_offers(_ => {
+    _ = output("{post_friday} --another")
+    wait(5s)
+    expect recipients() == "ann cy di ann"
+    expect output("accept 1 ann") == confirmed
+
+    (command, news, reason) = each(
+      ("accept 2 di", "isn't yours", "the shift has gone to someone else"),
+      ("cancel 2", "is canceled", "the opening was canceled"),
+    )
+    _ = output(command)
+    wait(5s)
+    expect last_text_to("ann")
+      == "You are still working {friday}. A separate opening, 2, {news}: nurse, {friday}."
+    for reply in ["accept", "decline"] {
+      expect run("{reply} 2 ann") == refusal(1, "{reason}, but you are still working {friday}")
+    }
+  })
+}
+
+test "a cancellation that's sent late doesn't undo a newer confirmation" {
+  with_offers(_ => {
+    _ = output("accept 1 ann")
+    wait(5s)
+    Exec.register_once("sms", Script { code: 1 })
+    _ = output("cancel 1")
+    _ = output(post_friday)
+    wait(5s)
+    _ = output("decline 2 di")
+    expect output("accept 2 ann") == confirmed
+    wait(1m)
+    expect last_text_to("ann")
+      == "You are still working {friday}. A separate opening, 1, is canceled: nurse, {friday}."
+  })
+}

@@ -39,6 +39,24 @@ pub fn can_work(board: Board, name: Str, id: Int) -> Bool {
     and busiest_week(work, shift) <= (board.ward.rest.weekly_limit else 168h)
 }
 
+// The shifts that this person has during an opening's hours. A rota shift with just the times of a
+// canceled opening is taken to be that opening.
+pub fn work_during(board: Board, name: Str, id: Int) -> List<Span> {
+  opening = board.openings[id]
+  shift = opening.posting.shift
+
+  var work = List<Span>()
+  for other in board.ward.staff.get(name)?.shifts else [] {
+    if other != shift or opening.status is not :canceled { work.push(other) }
+  }
+
+  for _, other in board.openings {
+    if other.status == :filled(name) { work.push(other.posting.shift) }
+  }
+
+  work.filter(other => max(other.start, shift.start) < min(other.end, shift.end))
+}
+
 pub fn is_in_time(opening: Opening, name: Str, now: Moment) -> Bool {
   opening.status is :open and opening.offers.get(name) is some(offer) and now < offer.expires
 }

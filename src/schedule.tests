@@ -1,8 +1,11 @@
 // Runs a small ward through random days, and checks the rules in NOTES.md after every step.
+import zone { Zone }
 import ./bench { Bench }
 import ./days { Reply, Start, Step }
 import ./helpers { hour }
+import ./letters
 import ./model
+import ./times
 
 fn check_new_cover(before: Bench, after: Bench, id: Int, name: Str) {
   opening = after.board.openings[id]
@@ -150,6 +153,23 @@ fn check_cost(bench: Bench, offer: Message) {
   check_places_kept(bench.board, failed)
 }
 
+// Any notice may be the last that someone reads, so it has to say rightly whether they're working.
+fn check_notices(board: Board, now: Moment) {
+  utc = Zone.new_utc()
+  for message in board.outbox.messages {
+    if message.kind is :offer or not board.is_wanted(message, now) { continue }
+    text = letters.write(board, message, utc).text
+    work = model.work_during(board, message.name, message.opening)
+    if board.openings[message.opening].status == :filled(message.name) {
+      expect text.starts_with("Confirmed:")
+    } else if work.is_empty() {
+      expect text.starts_with("You are not working") or text.starts_with("Canceled:")
+    } else {
+      expect work.any(it => text.starts_with("You are still working {times.format_span(it, utc)}."))
+    }
+  }
+}
+
 fn check_step(edit bench: Bench, step: Step) {
   before = copy bench
   days.take_step(edit bench, step)
@@ -158,6 +178,7 @@ fn check_step(edit bench: Bench, step: Step) {
   stepped = copy bench
   bench.wait(0s)
   check_advance(stepped, bench)
+  check_notices(bench.board, bench.now)
 
   if step is not :send_one(_, true) | :send_all { check_places_kept(before.board, bench.board) }
 

@@ -46,6 +46,7 @@
 - An offer whose send failed can still be answered until it expires, and still costs no place.
 - A yes that the daemon was down too long to settle before the shift began doesn't fill it.
 - Those who still hold an offer are told when it's filled or canceled. That's tried until it works or the shift ends, and `list` warns of it meanwhile.
+- If someone has other cover or a rota shift during an opening's hours, the notice or refusal that says it's gone or canceled also says that they're still working that shift. A rota shift with a canceled opening's exact times doesn't count.
 
 **Reasons**
 - A length of time that a manager or a nurse reads is in hours and minutes, as in `50h`, `45h30m` or `45m`, and never in days. A part that's zero is left out, and any part of a minute is rounded up.

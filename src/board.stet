@@ -120,6 +120,17 @@ pub fn Board.clash(self, name: Str, posting: Posting) -> Obstacle? {
   person.obstacle(posting.role, posting.shift, other_covers, @ward.rest)
 }
 
+// Returns a shift that this person still has during the hours of an opening that isn't theirs. A
+// rota shift with a canceled opening's very same times is taken to be that cover.
+pub fn Board.kept_shift(self, name: Str, id: Int) -> Span? {
+  opening = @openings[id]
+  shift = opening.posting.shift
+  rota = (@ward.staff.get(name)?.shifts else []).filter(
+    other => other != shift or opening.status is not :canceled
+  )
+  copy (@covers(name) + rota).first_where(other => other.overlaps(shift))
+}
+
 fn Board.tell(edit self, names: [Text], kind: Kind, id: Int) {
   proved require kind is not :offer
 

@@ -24,6 +24,11 @@ pub fn write(board: Board, message: Message, local: Zone) -> Letter {
   text = match message.kind {
     :offer => "Can you cover {shift}? Reply YES {id} or NO {id} by {times.format_moment(offer.expires, local)}."
     :chosen => confirmation(opening.posting, local)
+    // The times alone wouldn't tell this opening from the shift that they do have.
+    :not_chosen | :canceled if board.kept_shift(message.name, id) is some(kept) => {
+      news = if message.kind is :canceled { "is canceled" } else { "isn't yours" }
+      "You are still working {times.format_span(kept, local)}. A separate opening, {id}, {news}: {shift}."
+    }
     :not_chosen => "You are not working {shift}. {why_not(opening, message.name)}"
     :canceled => "Canceled: cover is no longer needed for {shift}."
   }

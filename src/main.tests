@@ -527,3 +527,18 @@ test "a cancellation that's sent late doesn't undo a newer confirmation" {
       == "You are still working {friday}. A separate opening, 1, is canceled: nurse, {friday}."
   })
 }
+
+test "a rota shift is kept when an opening closes, unless it's the cover that was canceled" {
+  with_offers(_ => {
+    rota = ward_file.replace(`"+3",`, `"+3", "shifts": [["2027-03-05T07:00", "2027-03-05T19:00"]],`)
+    is_cover = each(true, false)
+    if is_cover { _ = output("accept 1 cy") }
+    wait(1m)
+    write_file("ward.json", rota)
+    _ = output("load ward.json")
+    _ = output(if is_cover { "cancel 1" } else { "accept 1 ann" })
+    wait(5s)
+    expect last_text_to("cy")
+      .starts_with(if is_cover { "Canceled:" } else { "You are still working" })
+  })
+}

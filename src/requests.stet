@@ -53,7 +53,7 @@ fn carry_out(edit store: Store, request: Request, local: Zone, now: Moment) -> R
     :cancel(about) =>
       change(edit store, now, (edit board) => cancel(edit board, about.opening, now))
     :accept(from) => change(edit store, now, (edit board) => accept(edit board, from, local, now))
-    :decline(from) => change(edit store, now, (edit board) => decline(edit board, from, now))
+    :decline(from) => change(edit store, now, (edit board) => decline(edit board, from, local, now))
     :list => done(reports.list(store.board, local, now))
     :show(about) => show(store, about.opening, local, now)
     :rotation => done(reports.rotation(store.board))
@@ -121,13 +121,22 @@ fn cancel(edit board: Board, id: Int, now: Moment) -> Reply {
   )
 }
 
+fn refuse_reply(board: Board, from: From, refusal: Refusal, local: Zone) -> Reply {
+  reason = reasons.of_refusal(refusal)
+  if refusal is :taken | :canceled and board.kept_shift(from.name, from.opening) is some(kept) {
+    return refused("{reason}, but you are still working {times.format_span(kept, local)}")
+  }
+
+  refused(reason)
+}
+
 fn accept(edit board: Board, from: From, local: Zone, now: Moment) -> Reply {
   id = from.opening
   if not board.openings.has(id) { return no_such_opening(id) }
   board.accept(id, from.name, now) catch e {
     match e {
       Refusal(:already_chosen) => {}  // A repeated yes gets the same answer.
-      Refusal(refusal) => return refused(reasons.of_refusal(refusal))
+      Refusal(refusal) => return refuse_reply(board, from, refusal, local)
       Obstacle(obstacle) => return refused(reasons.of_obstacle(obstacle, local))
     }
   }
@@ -139,7 +148,7 @@ fn accept(edit board: Board, from: From, local: Zone, now: Moment) -> Reply {
       result: :chosen,
       text: letters.confirmation(opening.posting, local),
     }
-    some(refusal) => refused(reasons.of_refusal(refusal))
+    some(refusal) => refuse_reply(board, from, refusal, local)
     none => Reply {
       result: :pending,
       text: "Noted, but not confirmed yet. A message will follow shortly.",
@@ -147,10 +156,10 @@ fn accept(edit board: Board, from: From, local: Zone, now: Moment) -> Reply {
   }
 }
 
-fn decline(edit board: Board, from: From, now: Moment) -> Reply {
+fn decline(edit board: Board, from: From, local: Zone, now: Moment) -> Reply {
   if not board.openings.has(from.opening) { return no_such_opening(from.opening) }
   board.decline(from.opening, from.name, now) catch refusal {
-    return refused(reasons.of_refusal(refusal))
+    return refuse_reply(board, from, refusal, local)
   }
 
   done("Noted. You won't be asked about this opening again.")

@@ -66,7 +66,8 @@ fn decide(edit board: Board, id: Int, now: Moment) {
 }
 
 // Advances the board, drops the messages that are out of date, and returns those that can be sent
-// now. Each person gets their messages one at a time and in order, and `busy` are getting one now.
+// now. Each person gets one at a time, and `busy` are getting one now. A notice that has to be
+// tried again may arrive after later ones.
 pub fn dispatch(edit board: Board, busy: [Text], now: Moment) -> List<Message> {
   loop {
     advance(edit board, now)

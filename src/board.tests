@@ -192,6 +192,20 @@ test "an offer that was sent late because of a failure still wins a tie" {
   expect bench.status(1) == :filled("ann")
 }
 
+test "an offer that got through though its send failed still wins a tie" {
+  var bench = Bench.new(five())
+  _ = bench.post(hours(100, 112))
+  _ = bench.send(unreachable: ["ann"])
+  bench.accept(1, "bo")
+  var unanswered = copy bench
+  bench.wait(29s)
+  bench.accept(1, "ann")
+  expect bench.status(1) == :filled("ann")
+
+  unanswered.wait(30s)
+  expect unanswered.status(1) == :filled("bo")
+}
+
 // Ann and Bo each hold offers for a day and for the night after it.
 fn day_and_night() -> Bench {
   var bench = Bench.new(ward_of(["ann", "bo"]))

@@ -78,7 +78,7 @@ pub table Outset | at_hour: Int {
   last_hour      | 45
 }
 
-pub data Start { limit: Limit, tie_window: TieWindow, outset: Outset }
+pub data Start { limit: Limit, tie_window: TieWindow, outset: Outset, unreachable: Who? }
 
 // Two openings that clash have had their first offers. Flo isn't on the staff yet.
 pub fn begin(start: Start) -> Bench {
@@ -91,7 +91,7 @@ pub fn begin(start: Start) -> Bench {
   var bench = Bench.new(ward)
   bench.wait(1h * start.outset.at_hour)
   for slot in [1, 2] { _ = bench.post(slot_span(slot)) }
-  _ = bench.send()
+  _ = if start.unreachable is some(who) { bench.send([who.name]) } else { bench.send() }
   bench
 }
 

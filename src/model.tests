@@ -68,9 +68,10 @@ fn is_awaited(offer: Offer, now: Moment) -> Bool {
 // Whether this person's yes still has to wait for someone who is earlier in the rotation.
 pub fn has_to_wait(opening: Opening, name: Str, tie_window: Duration, now: Moment) -> Bool {
   var has_rival = false
-  for _, offer in opening.offers {
+  for other, offer in opening.offers {
     if offer.answer is :yes(at) and now - at >= tie_window { return false }
-    if offer.place < opening.offers[name].place and is_awaited(offer, now) { has_rival = true }
+    may_yet_answer = offer.answer is :awaited and is_in_time(opening, other, now)
+    if offer.place < opening.offers[name].place and may_yet_answer { has_rival = true }
   }
 
   has_rival and opening.posting.shift.start - now > tie_window

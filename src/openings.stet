@@ -356,15 +356,13 @@ pub spec fn Opening.is_best_yes(self, name: Str) -> Bool {
 }
 
 // This person's yes has nothing to wait for: the tie window has closed, or would reach the shift,
-// or no answer is awaited from anyone who was earlier in the rotation.
+// or nobody who was earlier in the rotation has yet to answer, whatever became of their send.
 pub spec fn Opening.is_yes_due(self, name: Str, tie_window: Duration, now: Moment) -> Bool {
   if @status is not :open or now >= @posting.shift.start or not @has_yes_from(name) { return false }
   (any _, other in @offers { other.answer is :yes(at) and now >= at + tie_window })
     or now >= @posting.shift.start - tie_window
     or every _, other in @offers {
-      if other.answer is :awaited and other.delivery is :queued | :sent {
-        @offers[name].place <= other.place
-      }
+      if other.answer is :awaited { @offers[name].place <= other.place }
     }
 }
 

@@ -1,7 +1,7 @@
 # Notes
 
 ## Open questions
-- Should a yes wait for someone earlier in the rotation whose offer failed to send? They may still answer, since the message may have got through, but today nobody waits for them. So if they say yes a few seconds after someone behind them, the shift has gone.
+None.
 
 ## Rules that always hold
 1. An opening goes to at most one person.
@@ -41,9 +41,9 @@
 - Replies within 30 seconds of the first yes are simultaneous, unless the ward sets another time. Of those, the person who was earliest in the rotation wins, so a faster phone network doesn't decide.
 - If the first yes is taken back or passed over, the tie window runs from the next.
 - Eligibility is checked when an offer is made, when it's sent, at the yes, and when the yes is settled.
-- A yes is settled at once if no answer is awaited from anyone earlier in the rotation, or if the shift begins within the tie window. Nobody else is asked while one is waiting.
+- A yes is settled at once if everyone earlier in the rotation has answered their offer or let it expire, or if the shift begins within the tie window. Nobody else is asked while one is waiting.
 - An answer can be changed until the offer expires, and a yes can be taken back until it's settled. After that, the manager has to cancel and post again.
-- An offer whose send failed can still be answered until it expires, and still costs no place.
+- An offer whose send failed can still be answered until it expires, and still costs no place. A yes from behind that person waits the tie window for them.
 - A yes that the daemon was down too long to settle before the shift began doesn't fill it.
 - Those who still hold an offer are told when it's filled or canceled. That's tried until it works or the shift ends, and `list` warns of it meanwhile.
 - If someone has other cover or a rota shift during an opening's hours, the notice or refusal that says it's gone or canceled also says that they're still working that shift. A rota shift with a canceled opening's exact times doesn't count.

@@ -83,7 +83,7 @@ Whatever receives the replies runs `accept` or `decline`, and should pass on wha
 **Replies**
 - An opening only goes to someone whose yes was taken before their offer expired.
 - While an opening is open, an eligible yes to an offer that hasn't expired is taken. Nobody else's reply changes it, and nor does the offer's expiry.
-- Of those whose yes stands, the shift goes to the one who was earliest in the rotation when their offer was made. That isn't decided until the tie window has closed, the shift begins within it, or no answer is awaited from anyone earlier.
+- Of those whose yes stands, the shift goes to the one who was earliest in the rotation when their offer was made. That isn't decided until the tie window has closed, the shift begins within it, or nobody earlier has yet to answer, even if their send failed.
 - When the board is brought up to date after an eligible yes has waited that window, and before the shift, the opening is filled, unless that person is given another shift at the same moment. Waking up in time to do that is only tested.
 
 **The rotation**

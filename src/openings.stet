@@ -376,7 +376,9 @@ pub fn Opening.winner(self, tie_window: Duration, now: Moment) -> Text? {
   if @status is not :open or now >= @posting.shift.start { return none }
   volunteers = @volunteers()
   best = try volunteers.first()
-  has_rival = @offers.any((_, offer) => offer.is_awaited() and offer.place < @offers[best].place)
+
+  // A send that failed may have got through, so that person is waited for too.
+  has_rival = @offers.any((_, it) => it.answer is :awaited and it.place < @offers[best].place)
   if has_rival and now < (try @settles_at(tie_window)) { none } else { best }
 }
 

@@ -542,3 +542,17 @@ test "a rota shift is kept when an opening closes, unless it's the cover that wa
       .starts_with(if is_cover { "Canceled:" } else { "You are still working" })
   })
 }
+
+test "a no that was noted isn't replaced at a restart by a yes that had failed to save" {
+  with_offers(process => {
+    _ = output("decline 1 ann")
+    set_disk_fault(:error_after(1))  // The new board is in place, but its folder can't be synced.
+    expect run("accept 1 ann").exit_code == 3
+    set_disk_fault(:ok)
+    expect output("decline 1 ann").starts_with("Noted.")
+    process.signal(each(:term, :kill))
+    expect process.wait_for_exit(20s) is not none
+    _ = start_daemon()
+    expect output("list").ends_with("Open: waiting for cy")
+  })
+}

@@ -556,3 +556,26 @@ test "a no that was noted isn't replaced at a restart by a yes that had failed t
     expect output("list").ends_with("Open: waiting for cy")
   })
 }
+
+test "wherever a save fails, what the daemon says next outlasts a restart" {
+  failing = each("accept 1 ann", "decline 1 cy", "cancel 1", "{post_friday} --another")
+  good_syncs = each(0..2)
+  is_mended = each(true, false)
+  with_offers(process => {
+    _ = output("decline 1 ann")
+    set_disk_fault(:error_after(good_syncs))
+    expect run(failing).exit_code == 3
+    if is_mended { set_disk_fault(:ok) }
+
+    // A repeat changes nothing, so it gives the daemon no reason of its own to save.
+    is_answered = run("decline 1 ann").exit_code == 0
+    expect is_answered or not is_mended
+    wait(5s)
+    listed = output("list")
+    process.signal(:kill)
+    expect process.wait_for_exit(20s) is not none
+    set_disk_fault(:ok)
+    _ = start_daemon()
+    if is_answered { expect output("list") == listed }
+  })
+}

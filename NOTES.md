@@ -56,7 +56,7 @@ None.
 - Loading a ward never undoes a cover. If the two clash, `load`, `list` and `show` warn of it. A rota shift with a cover's exact times is taken to be that cover.
 - People are known by name, so someone who is renamed is a new person.
 - An opening leaves `list` at the first posting that's a week after its shift ended, or `min_rest` if that's longer. `show` still finds it, and nothing is deleted.
-- While the disk can't be written, changes are refused and nothing new is sent, but the manager can still look.
+- While the disk can't be written, changes are refused and nothing new is sent, but the manager can still look. A change that failed to save is undone as soon as the disk works, but may stand if the daemon is stopped before then.
 - Only the daemon's own user and root may use the socket, for every request. Whatever passes replies on is trusted to say who they came from.
 - A request can be up to 64 MiB, and a caller that's silent for 30 seconds is dropped.
 - SIGTERM, SIGINT and SIGHUP stop the daemon, after up to 5 seconds for the sends in progress.

@@ -6,7 +6,11 @@ import io
 import ./board { Board }
 import ./openings { Opening }
 
-pub type Store { folder: Path, pub readonly board: Board }
+pub type Store {
+  folder: Path,
+  pub readonly board: Board,
+  is_file_in_doubt: Bool = false,  // A save that fails may still have replaced the file.
+}
 
 pub fn Store.open(folder: Path) -> Store {
   path: Path = "{folder}/board"
@@ -32,10 +36,18 @@ pub fn Store.change<R: Owned>(edit self, update: fn(edit Board) -> R) -> R {
   claim if @board != old @board { last save(_, saved) returned _ and identical(saved, @board) }
   claim if fails { identical(@board, old @board) }
 
+  // Once a save has failed, nothing succeeds until the board in use has been saved over it.
+  claim @is_file_in_doubt == fails
+  claim if succeeds and old @is_file_in_doubt {
+    last save(_, saved) returned _ and identical(saved, @board)
+  }
+
   var next = copy @board
   answer = update(edit next)
-  if next != @board {
+  if next != @board or @is_file_in_doubt {
+    @is_file_in_doubt = true
     save(@folder, next)
+    @is_file_in_doubt = false
     @board = next
   }
 

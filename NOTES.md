@@ -59,4 +59,5 @@ None.
 - While the disk can't be written, changes are refused and nothing new is sent, but the manager can still look. A change that failed to save is undone as soon as the disk works, but may stand if the daemon is stopped before then.
 - Only the daemon's own user and root may use the socket, for every request. Whatever passes replies on is trusted to say who they came from.
 - A request can be up to 64 MiB, and a caller that's silent for 30 seconds is dropped.
+- If nobody reads the daemon's standard error, its log lines are dropped once 1 MB of them are waiting.
 - SIGTERM, SIGINT and SIGHUP stop the daemon, after up to 5 seconds for the sends in progress.

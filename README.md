@@ -60,7 +60,7 @@ The first argument is the daemon's folder, which holds its socket and its data. 
 | it begins | everyone | until it begins |
 
 ## The send command
-It's run once for each message, with no arguments, and has to exit with 0 only if it sent it. It's stopped after 30 seconds, or `--send-timeout`. If it fails, the manager sees the last line of its standard error.
+It's run once for each message, with no arguments and the daemon's environment, and has to exit with 0 only if it sent it. It's stopped after 30 seconds, or `--send-timeout`. If it fails, the manager sees the last line of its standard error.
 
 | Variable | Value |
 |-|-|

@@ -2,6 +2,7 @@
 import clock
 import error
 import io
+import serving
 import system
 import tasks
 import zone { Zone }
@@ -28,6 +29,8 @@ pub fn run(folder: Path, send: sender.Options) {
     fail error.other("another daemon is using this folder")
   }
 
+  // From here on, a log that nobody reads loses lines, and doesn't hold up the daemon.
+  _serving = serving.begin()
   var daemon = Daemon {
     store: Store.open(folder),
     callers: Callers.listen(protocol.socket_path(folder)),

@@ -37,6 +37,9 @@ pub fn Sender.start(edit self, message: Message, letter: Letter) {
     error: :pipe,
     // A timeout kills all that the command started, but a mailer may leave its delivery running.
     group: :tree_until_exit,
+    // A server's child would otherwise lose sudo, and the variables that hold a gateway's key.
+    overrides: exec.any_environment(),
+    privileges: exec.any_privileges(),
     settings: [
       any_env("OFFERCLOCK_ID", "{message.id}"),
       any_env("OFFERCLOCK_KIND", message.kind.name),

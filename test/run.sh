@@ -30,6 +30,7 @@ case $OFFERCLOCK_TO in
   broken) echo 'unknown number' >&2; exit 4 ;;
   hung) sleep 60 & echo $! > helper; wait ;;
   queued) (sleep 1; touch delivered) & ;;
+  +4) { echo "$GATEWAY_KEY $PATH"; grep NoNewPrivs /proc/self/status; } >> inherited ;;
 esac
 echo "$OFFERCLOCK_KIND $OFFERCLOCK_OPENING $OFFERCLOCK_NAME: $OFFERCLOCK_TEXT" >> sent
 END
@@ -52,7 +53,7 @@ cat > ward.json <<'END'
 }
 END
 
-export TZ=UTC
+export TZ=UTC GATEWAY_KEY=secret
 trap 'kill $daemon 2> /dev/null || true' EXIT
 start
 "$PROGRAM" ward load ward.json
@@ -69,6 +70,8 @@ eventually is_gone "$(cat helper)"
 eventually test -e delivered
 grep -qF '($(touch hacked); "x")' sent && [ ! -e hacked ] || fail "the note was changed or run"
 [ "$("$PROGRAM" ward rotation | xargs)" = "ann bo ed flo gus cy di" ] || fail "wrong rotation"
+[ "$(head -n 2 inherited)" = "$(echo "secret $PATH"; grep NoNewPrivs /proc/self/status)" ] ||
+  fail "the command didn't get the daemon's variables and rights"
 
 # Four nurses all say yes at once to a day and to the night after it.
 day=$(date -d tomorrow +%F)

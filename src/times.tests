@@ -29,6 +29,11 @@ test "a span names its last day only if that's another day" {
   expect format_span(hours(19, 31), london()) == "Mon 1 Mar 2027 19:00 to Tue 2 Mar 07:00"
 }
 
+test "a span that ends in another year names that year" {
+  expect format_span(parse_span("2027-03-05T19:00", "2028-03-06T07:00", london()), london())
+    == "Fri 5 Mar 2027 19:00 to Mon 6 Mar 2028 07:00"
+}
+
 test format_duration {
   1us       => "1m"
   59m + 1us => "1h"

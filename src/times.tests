@@ -34,6 +34,12 @@ test "a span that ends in another year names that year" {
     == "Fri 5 Mar 2027 19:00 to Mon 6 Mar 2028 07:00"
 }
 
+test "spans that end on different days never read the same" {
+  // That's long enough for each date to fall on the same weekday again.
+  texts = List.filled_by(366 * 12, day => format_span(hours(7, 19 + 24 * day), london()))
+  expect Set.of(texts).size == texts.size
+}
+
 test format_duration {
   1us       => "1m"
   59m + 1us => "1h"

@@ -34,11 +34,23 @@ pub fn format_moment(moment: Moment, local: Zone) -> Text {
   local.format("%a %-d %b %H:%M", moment)
 }
 
+fn format_with_year(moment: Moment, local: Zone) -> Text {
+  local.format("%a %-d %b %Y %H:%M", moment)
+}
+
 // The year is there so that a mistyped one is noticed.
 pub fn format_span(span: Span, local: Zone) -> Text {
-  is_one_day = local.to_local(span.start).date == local.to_local(span.end).date
-  end = if is_one_day { local.format("%H:%M", span.end) } else { format_moment(span.end, local) }
-  "{local.format("%a %-d %b %Y %H:%M", span.start)} to {end}"
+  first_day = local.to_local(span.start).date
+  last_day = local.to_local(span.end).date
+  end = if last_day == first_day {
+    local.format("%H:%M", span.end)
+  } else if last_day.year == first_day.year {
+    format_moment(span.end, local)
+  } else {
+    format_with_year(span.end, local)
+  }
+
+  "{format_with_year(span.start, local)} to {end}"
 }
 
 // Writes a length as the ward file does, such as 50h, 45h30m or 45m. It's rounded up, so that

@@ -3,6 +3,7 @@
 import ./board { Board }
 import ./openings { Offer, Opening }
 import ./spans { Span }
+import ./staff { Obstacle }
 
 // Every shift in the drawn days is made of whole blocks.
 const block = 6h
@@ -121,4 +122,15 @@ pub fn left_to_ask(board: Board, id: Int, now: Moment) -> List<Text> {
 
 pub fn is_being_offered(board: Board, name: Str) -> Bool {
   board.outbox.messages.any(message => message.kind is :offer and message.name == name)
+}
+
+// What the history last gave as the reason for skipping this person, or passing them over.
+pub fn last_reason(opening: Opening, name: Str) -> Obstacle? {
+  for entry in reverse opening.history {
+    if entry.event is :skipped(who, reason) | :passed_over(who, reason) and who == name {
+      return reason
+    }
+  }
+
+  none
 }

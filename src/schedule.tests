@@ -88,6 +88,19 @@ fn check_new_offer(before: Bench, after: Bench, id: Int, name: Str) {
   }
 }
 
+// The manager can see why each person who is ahead of this one, and due an offer, wasn't asked.
+fn check_skips(board: Board, id: Int, asked: Str, now: Moment) {
+  opening = board.openings[id]
+  for name, _ in board.ward.staff {
+    is_ahead = board.rotation.places[name] < board.rotation.places[asked]
+    if is_ahead
+        and model.is_due_an_offer(board, name, id, now)
+        and not model.can_work(board, name, id) {
+      expect model.last_reason(opening, name) == board.obstacle(name, opening.posting)
+    }
+  }
+}
+
 // Someone is only left unasked if the round is full, counting the room that's kept for those ahead
 // of them. So in the last stage, nobody is.
 fn check_round_is_full(board: Board, id: Int, now: Moment) {
@@ -125,6 +138,7 @@ fn check_advance(before: Bench, after: Bench) {
   for message in after.board.outbox.messages {
     if message.kind is :offer and not before.board.outbox.messages.has(message) {
       check_new_offer(before, after, message.opening, message.name)
+      check_skips(after.board, message.opening, message.name, after.now)
       check_cost(after, message)
     }
   }

@@ -79,6 +79,7 @@ Whatever receives the replies runs `accept` or `decline`, and should pass on wha
 - When someone is given a shift, no seven days that touch it hold more than `weekly_limit` of their rota and their cover on the board.
 - Given someone's rota and cover, the check of the weekly limit allows exactly reaching it, and the total that it refuses with is that of their busiest seven days with the shift.
 - Someone on the staff is only found ineligible if they lack the role, are on leave, or would break one of those two rest rules.
+- Only a load changes the ward. A cover stays on the board until that opening is canceled, or its shift has been over for a week and for `min_rest`. That last part is checked on every call.
 
 **Replies**
 - An opening only goes to someone whose yes was taken before their offer expired.
@@ -101,6 +102,6 @@ Whatever receives the replies runs `accept` or `decline`, and should pass on wha
 - The daemon's board only changes once a save of the new board has succeeded, and the daemon only starts a send after its change to the board has gone through.
 - After a save has failed, no change goes through, even a repeat that alters nothing, until the board in use has been saved.
 
-These proofs are about calls that return, and most stop at the board. The rest is only tested: that every open opening gets its turn to ask, and in what order, when offers expire and the daemon wakes, running the command for each queued message and passing its outcome to the board, passing replies to the board, writing a weekly total in hours and minutes, which shifts a warning counts, who is listed as skipped, reading times and the ward file, the messages, the reports, the socket, the bytes that are saved, and coming back after a kill, a power cut or a full disk. That an opening is archived only when no rest rule can reach it is checked on every call.
+These proofs are about calls that return, and most stop at the board. The rest is only tested: that every open opening gets its turn to ask, and in what order, when offers expire and the daemon wakes, running the command for each queued message and passing its outcome to the board, passing replies to the board, writing a weekly total in hours and minutes, which shifts a warning counts, who is listed as skipped, reading times and the ward file, the messages, the reports, the socket, the bytes that are saved, and coming back after a kill, a power cut or a full disk.
 
 src/schedule.tests draws days at random, with ties, failed sends, a weekly limit, leave, two roles and changes of staff, and checks each step against the plain rules in src/model.tests. src/main.tests runs the daemon on a simulated machine. The scripts in test/ run the real one, with up to 300 staff and 1,000 racing replies.

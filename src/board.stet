@@ -20,6 +20,12 @@ pub type Board {
   claim every id, _ in @openings { id < @next_id }
   // An opening goes to at most one person, and its number is never used again.
   claim every method { @next_id >= old @next_id and openings_follow(old self, self) }
+  // The rest rules go by the ward and the cover on the board, so neither may be lost on the way.
+  claim every method except [load] { identical(@ward, old @ward) }
+  claim every method except [forget] {
+    every id, _ in old @openings { @openings.has(id) }
+  }
+  claim every method except [cancel] { cancels_nothing(old self, self) }
   // Nobody is given a shift that breaks their rest.
   claim every method { new_covers_leave_rest(old self, self) }
   // Nobody is given a shift that takes them over the weekly limit.
@@ -52,6 +58,8 @@ pub fn Board.new() -> Board {
 }
 
 pub fn Board.load(edit self, take ward: Ward) {
+  claim identical(@ward, old ward)
+
   for name, _ in ward.staff { @rotation.join(name) }
   @ward = ward
 }
@@ -160,6 +168,8 @@ pub fn Board.expire(edit self, id: Int, now: Moment) {
 
 // Returns false if it was canceled already.
 pub fn Board.cancel(edit self, id: Int, now: Moment) -> Bool {
+  claim only_changes(old self, self, id) and @openings[id].status is :canceled
+
   if @openings[id].status is :canceled { return false }
   @tell(@openings[id].hopefuls(), :canceled, id)
   @openings[id].cancel(now)
@@ -377,6 +387,12 @@ pub fn Board.is_history(self, id: Int, now: Moment) -> Bool {
 
 pub fn Board.forget(edit self, id: Int, now: Moment) {
   require @openings.has(id) and @is_history(id, now)
+
+  // What's forgotten could never have ruled out a shift that's still to come.
+  claim every other, opening in old @openings {
+    ago = now - opening.posting.shift.end
+    @openings.has(other) or (ago >= 168h and ago >= @ward.rest.between_shifts)
+  }
 
   @openings.retain((other, _) => other != id)
 }

@@ -10,6 +10,12 @@ spec fn openings_follow(before: Board, after: Board) -> Bool {
   }
 }
 
+spec fn cancels_nothing(before: Board, after: Board) -> Bool {
+  every id, opening in after.openings {
+    if opening.status is :canceled { before.openings.get(id)?.status == opening.status }
+  }
+}
+
 spec fn new_covers_leave_rest(before: Board, after: Board) -> Bool {
   every id, opening in after.openings {
     if opening.status is :filled(name) and before.openings.get(id)?.status != opening.status {

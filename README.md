@@ -95,13 +95,13 @@ Whatever receives the replies runs `accept` or `decline`, and should pass on wha
 - A round has room for its stage's `ask`, less those it has asked, up to the number of staff. It ends when the stage does, or when none of those it asked is left to answer.
 - Under the same stages, a later round has room for at least as many as an earlier one had, counting those it has asked, unless there are no longer that many staff.
 - The people picked for a round are all eligible and due an offer, and nobody else who is both is left out unless it's full of people ahead of them. After the last stage, they're all picked. Nobody is picked while a yes is waiting.
-- Each of them has an offer queued to be sent, unless they're still being sent another, and nobody else does.
+- Each of them has an offer queued to be sent, unless they're still being sent another, and nobody else does. An offer that's made before the shift hasn't expired yet, and will have when the shift begins.
 - Someone who has had no offer for an opening is due one, and someone who said no isn't. Who else is asked again, and when, is only tested.
 
 **Saving**
 - The daemon's board only changes once a save of the new board has succeeded, and the daemon only starts a send after its change to the board has gone through.
 - After a save has failed, no change goes through, even a repeat that alters nothing, until the board in use has been saved.
 
-These proofs are about calls that return, and most stop at the board. The rest is only tested: that every open opening gets its turn to ask, and in what order, when offers expire and the daemon wakes, running the command for each queued message and passing its outcome to the board, passing replies to the board, writing a weekly total in hours and minutes, which shifts a warning counts, who is listed as skipped, reading times and the ward file, the messages, the reports, the socket, the bytes that are saved, and coming back after a kill, a power cut or a full disk.
+These proofs are about calls that return, and most stop at the board. The rest is only tested: that every open opening gets its turn to ask, and in what order, just how long an offer lasts, when the daemon wakes, running the command for each queued message and passing its outcome to the board, passing replies to the board, writing a weekly total in hours and minutes, which shifts a warning counts, who is listed as skipped, reading times and the ward file, the messages, the reports, the socket, the bytes that are saved, and coming back after a kill, a power cut or a full disk.
 
 src/schedule.tests draws days at random, with ties, failed sends, a weekly limit, leave, two roles and changes of staff, and checks each step against the plain rules in src/model.tests. src/main.tests runs the daemon on a simulated machine. The scripts in test/ run the real one, with up to 300 staff and 1,000 racing replies.

@@ -155,7 +155,9 @@ spec fn offers_just(before: Board, after: Board, id: Int, names: [Text], now: Mo
 spec fn has_new_offer(before: Board, after: Board, id: Int, name: Str, now: Moment) -> Bool {
   opening = after.openings.get(id) else return false
   offer = opening.offers.get(name) else return false
+  start = opening.posting.shift.start
   offer.made_at == now
+    and (now >= start or now < offer.expires <= start)
     and offer.delivery is :queued
     and offer.answer is :awaited
     and opening.round?.number == offer.round

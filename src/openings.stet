@@ -256,6 +256,10 @@ pub fn Opening.expire(edit self, now: Moment) {
     if offer.answer is not :awaited or now < offer.expires { @offers.get(name) == offer }
   }
 
+  claim if @status is :open {
+    every _, offer in @offers { offer.answer is not :awaited or now < offer.expires }
+  }
+
   if @status is not :open { return }
   for name in @offers.keys() {
     edit offer = @offers[name]

@@ -512,6 +512,17 @@ test "losing a second opening for a shift doesn't read as losing the shift" {
   })
 }
 
+test "nor does losing an opening for part of its hours" {
+  with_offers(_ => {
+    _ = output("post nurse 2027-03-05T13:00 2027-03-05T21:00")
+    wait(5s)
+    expect output("accept 1 ann") == confirmed
+    _ = output("accept 2 di")
+    wait(5s)
+    expect last_text_to("ann").starts_with("You are still working {friday}.")
+  })
+}
+
 test "a cancellation that's sent late doesn't undo a newer confirmation" {
   with_offers(_ => {
     _ = output("accept 1 ann")

@@ -1,7 +1,10 @@
 # Notes
 
 ## Open questions
-None.
+- **Should a cover that's canceled after it began still count as work?** Today it doesn't, which suits someone who never came. But someone who was sent home partway can be given the next shift with no rest, unless the manager first puts those hours on their rota. The alternative is to count the hours up to the cancellation.
+- **Should people who haven't been tried go before those whose sends keep failing?** Today a retry goes by the rotation, and holds its room while the command hangs. So with 22 such people at the front, or 4 with `--send-timeout 5m`, a round of two reaches nobody until the next stage. Trying the others first would ask people from behind them sooner.
+- **Should someone whose yes was passed over be asked again as soon as they're free?** Today that waits for a later stage, so it never happens in the last hour, though they can still say yes again until their offer expires.
+- **Does the daemon have to survive a clock that's set wrong?** Today it trusts the clock. One that runs ahead closes openings for good as unfilled, and a posting made while it's over a week past a cover archives that cover, which then stops counting toward rest. The alternative is to reopen and restore them when the clock goes back.
 
 ## Rules that always hold
 1. An opening goes to at most one person.
@@ -29,7 +32,7 @@ None.
 - A round is never larger than the staff, and goes by the stages of the ward that was loaded last.
 - Being sent an offer costs a place in the rotation, whatever the answer. It's the offers that are shared out fairly, and not the shifts.
 - A round ends early once nobody in it is left to answer, and a new one begins at each stage. Earlier offers still stand until they expire.
-- Someone who let an offer expire is asked again at a later stage. Someone who said no isn't.
+- Someone who let an offer expire, or was passed over, is asked again at a later stage. Someone who said no isn't.
 - When several openings need people at the same moment, the earliest shift goes first.
 - Someone who is skipped keeps their place. New staff join at the back, in the file's order.
 - Someone who was asked and then left the staff still counts toward that round's `ask`. A newcomer is asked at once if that leaves room, as it always does after the last stage.
@@ -45,11 +48,12 @@ None.
 - An answer can be changed until the offer expires, and a yes can be taken back until it's settled. After that, the manager has to cancel and post again.
 - An offer whose send failed can still be answered until it expires, and still costs no place. A yes from behind that person waits the tie window for them.
 - A yes that the daemon was down too long to settle before the shift began doesn't fill it.
-- Those who still hold an offer are told when it's filled or canceled. That's tried until it works or the shift ends, and `list` warns of it meanwhile.
+- Those who still hold an offer are told when it's filled or canceled, if it was sent or they said yes to it. That's tried until it works or the shift ends, and `list` warns of it meanwhile.
 - If someone has other cover or a rota shift during an opening's hours, the notice or refusal that says it's gone or canceled also says that they're still working that shift. A rota shift with a canceled opening's exact times doesn't count.
 
 **Reasons**
 - A length of time that a manager or a nurse reads is in hours and minutes, as in `50h`, `45h30m` or `45m`, and never in days. A part that's zero is left out, and any part of a minute is rounded up.
+- When a message fails several times in a row, `show` gives only the first reason, and the daemon's log has each.
 
 **The ward and the data**
 - Leave needs no rest around it, and doesn't count as work.

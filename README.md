@@ -38,7 +38,7 @@ cat phones.txt
 kill $!
 ```
 
-The first argument is the daemon's folder, which holds its socket and its data. The other commands are `decline OPENING NAME`, `cancel OPENING`, `list` and `rotation`. They exit with 0 if it's done, 1 if it's refused, 2 for a mistake in the request, and 3 if the daemon or its disk failed, when it may or may not have been done. Any of them is safe to repeat, apart from `post --another`.
+The first argument is the daemon's folder, which holds its socket and its data. The other commands are `decline OPENING NAME`, `cancel OPENING`, `list` and `rotation`. They exit with 0 if it's done, 1 if it's refused, 2 for a mistake in the request, and 3 if the daemon or its disk failed, when it may or may not have been done. One that can't write its output exits with 101. Any of them is safe to repeat, apart from `post --another`.
 
 ## The ward file
 `load` replaces the whole ward, so load it again whenever the rota changes. Times are in the daemon's time zone (`TZ`), unless they have an offset.
@@ -60,7 +60,7 @@ The first argument is the daemon's folder, which holds its socket and its data. 
 | it begins | everyone | until it begins |
 
 ## The send command
-It's run once for each message, with no arguments and the daemon's environment, and has to exit with 0 only if it sent it. It's stopped after 30 seconds, or `--send-timeout`. If it fails, the manager sees the last line of its standard error.
+It's run once for each message, with no arguments and the daemon's environment, and has to exit with 0 only if it sent it. It's stopped after 30 seconds, or `--send-timeout`. If it fails, the manager sees the last line of its standard error. That's closed once it exits, so anything that it leaves running has to write its errors elsewhere, or may be killed by SIGPIPE after the message has counted as sent.
 
 | Variable | Value |
 |-|-|
@@ -104,4 +104,4 @@ Whatever receives the replies runs `accept` or `decline`, and should pass on wha
 
 These proofs are about calls that return, and most stop at the board. The rest is only tested: that every open opening gets its turn to ask, and in what order, just how long an offer lasts, when the daemon wakes, running the command for each queued message and passing its outcome to the board, passing replies to the board, writing a weekly total in hours and minutes, which shifts a warning counts, who is listed as skipped, reading times and the ward file, the messages, the reports, the socket, the bytes that are saved, and coming back after a kill, a power cut or a full disk.
 
-src/schedule.tests draws days at random, with ties, failed sends, a weekly limit, leave, two roles and changes of staff, and checks each step against the plain rules in src/model.tests. src/main.tests runs the daemon on a simulated machine. The scripts in test/ run the real one, with up to 300 staff and 1,000 racing replies.
+src/schedule.tests draws days at random, with ties, failed sends, a weekly limit, leave, two roles and changes of staff, and checks each step against the plain rules in src/model.tests. src/main.tests runs the daemon on a simulated machine. The scripts in test/ run the real one, with 300 staff and 1,000 racing replies, and with a log that nobody reads.

@@ -42,8 +42,8 @@ fn carry_out(edit store: Store, request: Request, local: Zone, now: Moment) -> R
         (edit board) => post(edit board, posting, given.another, local, now),
       )
 
-      // Only a posting makes the board grow. It also shows that the clock hasn't jumped far ahead,
-      // which would make cover that's still to come look old.
+      // Only a posting makes the board grow. It also shows that the clock hasn't jumped past this
+      // shift, and a jump far ahead would make cover that's still to come look old.
       if reply.result is :done {
         store.archive_old(now) catch e { Log.line("can't archive old openings yet: {e}") }
       }

@@ -1,0 +1,31 @@
+import io
+import system { FakeDisk }
+import ./bench { Bench, ward_of }
+import ./helpers { hour, hours }
+
+with Fs, Disk, FileInfo, FileControl = FakeDisk.new()
+
+// Ann was given opening 1, which has been archived, and Bo opening 2.
+fn saved_store() -> Store {
+  var bench = Bench.new(ward_of(["ann", "bo"]))
+  for (name, from) in [("ann", 10), ("bo", 300)] {
+    id = bench.post(hours(from, from + 12))
+    _ = bench.send()
+    bench.accept(id, name)
+    bench.wait(1m)
+    _ = bench.send()
+  }
+
+  io.make_folders("ward")
+  var store = Store.open("ward")
+  store.change((edit board) => board = copy bench.board)
+  store.archive_old(hour(200))
+  store
+}
+
+test "a board in which one letter has changed is refused" {
+  _ = saved_store()
+  at = Fs.files["ward/board"].find_bytes("bo@ward") else panic("contacts are saved")
+  Fs.files["ward/board"][at] = 'j'
+  expect Store.open("ward") fails _
+}

@@ -29,3 +29,32 @@ test "a board in which one letter has changed is refused" {
   Fs.files["ward/board"][at] = 'j'
   expect Store.open("ward") fails _
 }
+
+// Copies of a file with each bit changed in turn, and cut short at each byte.
+fn damaged_copies(file: [u8]) -> List<List<u8>> {
+  var copies = List<List<u8>>()
+  for at in 0..file.size {
+    copies.push(copy file[..at])
+    for bit in 0..8 {
+      var changed = copy file
+      changed[at] ^= u8(1 << bit)
+      copies.push(changed)
+    }
+  }
+
+  copies
+}
+
+test "damage anywhere in a saved file is noticed" {
+  store = saved_store()
+  for damaged in damaged_copies(io.read("ward/archive/1")) {
+    Fs.files["ward/archive/1"] = damaged
+    expect store.archived(1) fails io.Error { reason: :invalid, .. }
+  }
+
+  for damaged in damaged_copies(io.read("ward/board")) {
+    Fs.files["ward/board"] = damaged
+    expect Store.open("ward") fails _
+    expect io.read("ward/board") == damaged
+  }
+}

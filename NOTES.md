@@ -61,6 +61,7 @@
 - People are known by name, so someone who is renamed is a new person.
 - An opening leaves `list` at the first posting that's a week after its shift ended, or `min_rest` if that's longer. `show` still finds it, and nothing is deleted.
 - While the disk can't be written, changes are refused and nothing new is sent, but the manager can still look. A change that failed to save is undone as soon as the disk works, but may stand if the daemon is stopped before then.
+- The daemon won't start on a damaged board, and `show` fails for a damaged archived opening. Files from releases that wrote no checksum are still read, but those releases can't read today's.
 - Only the daemon's own user and root may use the socket, for every request. Whatever passes replies on is trusted to say who they came from.
 - A request can be up to 64 MiB, and a caller that's silent for 30 seconds is dropped.
 - If nobody reads the daemon's standard error, its log lines are dropped once 1 MB of them are waiting.

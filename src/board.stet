@@ -18,6 +18,7 @@ pub type Board {
   next_id: Int = 1,
 }
   claim every id, _ in @openings { id < @next_id }
+  claim every name, _ in @ward.staff { @rotation.places.has(name) }
   // An opening goes to at most one person, and its number is never used again.
   claim every method { @next_id >= old @next_id and openings_follow(old self, self) }
   // The rest rules go by the ward and the cover on the board, so neither may be lost on the way.

@@ -1,6 +1,7 @@
 // Keeps the board on disk. A change takes effect only once it's saved, so nothing that anyone is
 // told can be lost afterward.
 import bytes
+import crc
 import error
 import io
 import ./board { Board }
@@ -16,8 +17,9 @@ pub fn Store.open(folder: Path) -> Store {
   path: Path = "{folder}/board"
   var board = Board.new()
   if io.exists(path) {
-    board =
-      bytes.try_decode<Board>(io.read(path)) else fail error.other("the saved board is damaged")
+    saved = io.read(path)
+    board = bytes.try_decode<Board>(without_checksum(saved))
+      else fail error.other("the saved board is damaged")
   }
 
   // The last run may have been killed before its save was safe from a power cut.
@@ -28,7 +30,7 @@ pub fn Store.open(folder: Path) -> Store {
 fn save(folder: Path, board: Board) {
   claim if succeeds { io.save_private returned _ }
 
-  io.save_private("{folder}/board", bytes.encode(board))
+  io.save_private("{folder}/board", with_checksum(bytes.encode(board)))
 }
 
 pub fn Store.change<R: Owned>(edit self, update: fn(edit Board) -> R) -> R {
@@ -63,7 +65,7 @@ pub fn Store.archive_old(edit self, now: Moment) {
 
   io.make_private_folders("{@folder}/archive")
   for id in ids {
-    io.save_private(@archive_path(id), bytes.encode(@board.openings[id]))
+    io.save_private(@archive_path(id), with_checksum(bytes.encode(@board.openings[id])))
   }
 
   @change((edit board) => {
@@ -74,5 +76,15 @@ pub fn Store.archive_old(edit self, now: Moment) {
 
 pub fn Store.archived(self, id: Int) -> Opening? {
   saved = io.read(@archive_path(id)) catch io.Error { reason: :missing, .. } { return none }
-  bytes.try_decode<Opening>(saved) else fail io.error(@archive_path(id), :invalid)
+  bytes.try_decode<Opening>(without_checksum(saved)) else fail io.error(@archive_path(id), :invalid)
+}
+
+fn with_checksum(contents: [u8]) -> List<u8> {
+  concat([crc.crc32c(0, contents).be_bytes(), contents])
+}
+
+// A checksum that doesn't match is left on, where it stops the file from being decoded. That way a
+// file from a release that wrote no checksums can still be read.
+fn without_checksum(file: [u8]) -> [u8] {
+  if file.size >= 4 and file.be32(0) == crc.crc32c(0, file[4..]) { file[4..] } else { file }
 }

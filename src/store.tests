@@ -58,3 +58,24 @@ test "damage anywhere in a saved file is noticed" {
     expect io.read("ward/board") == damaged
   }
 }
+
+test "files that were saved without checksums are still read" {
+  store = saved_store()
+  opening = store.archived(1) else panic("it was archived")
+  Fs.files["ward/board"] = bytes.encode(store.board)
+  Fs.files["ward/archive/1"] = bytes.encode(opening)
+  reopened = Store.open("ward")
+  expect reopened.board == store.board and reopened.archived(1) == opening
+}
+
+test "a board without a checksum is refused if someone on its staff has no place" {
+  board = Bench.new(ward_of(["ann"])).board
+  saved = bytes.encode(board)
+  io.make_folders("ward")
+  for at in 0..saved.size {
+    if not saved[at..].starts_with("ann") { continue }
+    io.save("ward/board", concat([saved[..at], "i", saved[at + 1..]]))
+    store = Store.open("ward") catch _ { continue }
+    expect store.board.ward.staff.keys() == ["ann"] and store.board.rotation == board.rotation
+  }
+}

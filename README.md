@@ -100,7 +100,7 @@ Whatever receives the replies runs `accept` or `decline`, and should pass on wha
 
 **Saving**
 - The daemon's board only changes once a save of the new board has succeeded, and the daemon only starts a send after its change to the board has gone through.
-- After a save has failed, no change goes through, even a repeat that alters nothing, until the board in use has been saved.
+- After a save of the board has failed, no change goes through, even a repeat that alters nothing, until the board in use has been saved.
 
 These proofs are about calls that return, and most stop at the board. The rest is only tested: that every open opening gets its turn to ask, and in what order, just how long an offer lasts, when the daemon wakes, running the command for each queued message and passing its outcome to the board, passing replies to the board, writing a weekly total in hours and minutes, which shifts a warning counts, who is listed as skipped, reading times and the ward file, the messages, the reports, the socket, the bytes that are saved and noticing damage to them, and coming back after a kill, a power cut or a full disk.
 

@@ -79,3 +79,22 @@ test "a board without a checksum is refused if someone on its staff has no place
     expect store.board.ward.staff.keys() == ["ann"] and store.board.rotation == board.rotation
   }
 }
+
+// The release whose layout is in saved/0003 wrote these at hour 200. Ann's covers 1 and 2 have been
+// canceled, Bo has opening 3, and the offers for 4 reached Bo but not Ann.
+const earlier_board: [u8] = embed "golden/0003/board"
+const earlier_opening: [u8] = embed "golden/0003/archive/1"
+
+test "a folder that an earlier release saved still opens, and its round goes on" {
+  io.make_folders("ward/archive")
+  io.save("ward/board", earlier_board)
+  io.save("ward/archive/1", earlier_opening)
+  store = Store.open("ward")
+  expect store.archived(1)?.status == :canceled
+
+  var bench = Bench { board: store.board, now: hour(200) }
+  expect bench.status(2) is :canceled and bench.status(3) == :filled("bo")
+  expect bench.send() == ""
+  bench.wait(30s)
+  expect bench.send() == "offer 4 ann"
+}

@@ -7,6 +7,11 @@ pub fn hour(count: Int) -> Moment { Moment.from_seconds(1_803_859_200) + 1h * co
 
 pub fn hours(from: Int, to: Int) -> Span { Span { start: hour(from), end: hour(to) } }
 
+// Reads a day and a time in March 2031, such as "03T15:00".
+pub fn in_march(text: Str) -> Moment {
+  time.parse("2031-03-{text}:00Z") else panic("a test gives a real time")
+}
+
 pub fn nurse(name: Str) -> Person { Person { name, contact: "{name}@ward", roles: ["nurse"] } }
 
 const word_breaks = ascii_set(" \n,:;()?")

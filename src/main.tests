@@ -6,7 +6,7 @@ import server/scenarios {
   CommandResult, HostProcess, becomes_true, move_clock, power_loss, run_command, set_disk_fault,
   start_command, wait, write_file,
 }
-import ./helpers { read_lengths }
+import ./helpers { in_march, read_lengths }
 
 with scenarios
 
@@ -25,8 +25,8 @@ const ward_file = `
 
 const post_friday = "post nurse 2027-03-05T07:00 2027-03-05T19:00"
 
-fn start_daemon() -> HostProcess {
-  process = start_command("ward serve --send sms --send-timeout 10s")
+fn start_daemon(send_timeout: Str = "10s") -> HostProcess {
+  process = start_command("ward serve --send sms --send-timeout {send_timeout}")
   expect becomes_true(5s, () => process.stderr().contains("ready"))
   process
 }
@@ -588,5 +588,60 @@ test "wherever a save fails, what the daemon says next outlasts a restart" {
     set_disk_fault(:ok)
     _ = start_daemon()
     if is_answered { expect output("list") == listed }
+  })
+}
+
+fn set_clock(to: Str) { move_clock(in_march(to) - Clock.now()) }
+
+// Begins at noon on 1 March 2031, with nurses who have empty rotas.
+fn with_nurses(names: Str, scene: fn(HostProcess)) {
+  entry = `{"name": "NAME", "contact": "NAME", "roles": ["nurse"]}`
+  staff = names.words().map(name => entry.replace("NAME", name)).join(", ")
+  file = `{"min_rest": "11h", "staff": [STAFF]}`.replace("STAFF", staff)
+  scenarios.run(main, autostart: false, files: [("ward.json", file)], () => {
+    Exec.register("sms", Script { steps: [:sleep(1s)] })
+    set_clock("01T12:00")
+    process = start_daemon(send_timeout: "5m")
+    _ = output("load ward.json")
+    scene(process)
+  })
+}
+
+// Returns the messages whose sends begin because of an action, as in "offer 1 ann".
+fn tried_after(action: fn()) -> Text {
+  first = Exec.start_settings.size
+  action()
+  wait(5s)
+
+  var tried = List<Text>()
+  for at in first..Exec.start_settings.size {
+    tried.push(["KIND", "OPENING", "NAME"].map(it => sent("OFFERCLOCK_{it}")[at]).join(" "))
+  }
+
+  tried.join(", ")
+}
+
+fn tried_by(command: Str) -> Text { tried_after(() => _ = output(command)) }
+
+fn tried_by_posting(start: Str, end: Str) -> Text {
+  tried_by("post nurse 2031-03-{start} 2031-03-{end}")
+}
+
+test "someone who is sent home keeps their rest, and isn't told that they're still working" {
+  with_nurses("ann", process => {
+    expect tried_by_posting("03T07:00", "03T19:30") == "offer 1 ann"
+    expect tried_by("accept 1 ann") == "chosen 1 ann"
+    set_clock("03T15:00")
+    expect tried_by("cancel 1") == "canceled 1 ann"
+    expect last_text_to("ann").starts_with("Canceled:") and output("list").ends_with("Canceled")
+    expect run("accept 1 ann") == refusal(1, "the opening was canceled")
+    if each(false, true) {
+      process.signal(:kill)
+      expect process.wait_for_exit(20s) is not none
+      _ = start_daemon()
+    }
+
+    expect tried_by_posting("03T19:00", "04T07:30") == ""
+    expect has_line("show 2", "skipped ann: too little rest beside Mon 3 Mar 2031 07:00 to 15:00")
   })
 }

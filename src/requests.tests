@@ -1,5 +1,5 @@
 import ./bench { Bench, ward_of }
-import ./helpers { hour, read_lengths }
+import ./helpers { hour, in_march, read_lengths }
 import ./spans { Span }
 import ./staff { RestRules }
 
@@ -63,4 +63,60 @@ test "every reason gives the true total, rounded up to the minute" (rota: Rota, 
     lengths = read_lengths(text)
     expect lengths.size == 1 and total <= lengths[0] < total + 1m
   }
+}
+
+fn Bench.post_in_march(edit self, start: Str, end: Str) -> Text {
+  _ = @post(Span { start: in_march(start), end: in_march(end) })
+  @send()
+}
+
+fn Bench.confirms_ann(edit self, id: Int) -> Bool {
+  accept(edit @board, From { opening: id, name: "ann" }, Zone.new_utc(), @now).result is :chosen
+}
+
+fn Bench.shows(self, id: Int, ending: Str) -> Bool {
+  reports.show(id, @board.openings[id], [], Zone.new_utc()).ends_with(ending)
+}
+
+// Ann is the only nurse, and had opening 1, on the 3rd from 07:00 to 19:30.
+fn cover_canceled(at: Str, weekly_limit: Duration? = none) -> Bench {
+  var ward = ward_of(["ann"])
+  ward.rest.weekly_limit = weekly_limit
+  var bench = Bench { ..Bench.new(ward), now: in_march("01T12:00") }
+  expect bench.post_in_march("03T07:00", "03T19:30") == "offer 1 ann" and bench.confirms_ann(1)
+  _ = bench.send()
+  bench.now = in_march(at)
+  expect bench.board.cancel(1, bench.now)
+  _ = bench.send()
+  bench
+}
+
+test "rest runs from a cover's first cancellation" {
+  var bench = cover_canceled("03T15:00")
+  bench.wait(2h)
+  expect not bench.board.cancel(1, bench.now)
+  expect bench.post_in_march("04T01:59", "04T10:00") == ""
+  expect bench.shows(2, "skipped ann: too little rest beside Mon 3 Mar 2031 07:00 to 15:00")
+  expect bench.post_in_march("04T02:00", "04T10:00") == "offer 3 ann" and bench.confirms_ann(3)
+}
+
+test "a cover that's canceled after its end counts until its end" {
+  var bench = cover_canceled("03T22:00")
+  expect bench.post_in_march("04T06:29", "04T14:00") == ""
+  expect bench.shows(2, "skipped ann: too little rest beside Mon 3 Mar 2031 07:00 to 19:30")
+  expect bench.post_in_march("04T06:30", "04T14:00") == "offer 3 ann"
+}
+
+test "a cover that's canceled just as it begins counts for nothing" {
+  var bench = cover_canceled("03T07:00")
+  expect bench.post_in_march("03T08:00", "03T16:00") == "offer 2 ann"
+}
+
+test "the hours of a canceled cover count toward the weekly limit, and in its warning" {
+  var bench = cover_canceled("03T15:00", weekly_limit: 20h)
+  expect bench.post_in_march("05T07:00", "05T19:30") == ""
+  expect bench.shows(2, "skipped ann: would work 20h30m in seven days")
+  expect bench.post_in_march("05T07:00", "05T19:00") == "offer 3 ann" and bench.confirms_ann(3)
+  expect load(edit bench.board, ward_with([], 19h), Zone.new_utc(), bench.now).text
+    == "Loaded 1 person.\nWarning: ann can no longer work opening 3: would work 20h in seven days"
 }

@@ -5,22 +5,41 @@ import ./openings { Offer, Opening }
 import ./spans { Span }
 import ./staff { Obstacle }
 
-// Every shift in the drawn days is made of whole blocks.
+// Every shift in the drawn days begins where a block does, though one that's canceled may end inside
+// another.
 const block = 6h
 
 fn busiest_week(work: [Span], shift: Span) -> Duration {
-  var blocks = List<Moment>()
+  var blocks = Map<Moment, Duration>()
   for span in work + [shift] {
-    for at in 0..(span.end - span.start) / block { blocks.push_unique(span.start + block * at) }
+    var start = span.start
+    while start < span.end {
+      blocks[start] = max(blocks.get(start) else 0s, min(block, span.end - start))
+      start += block
+    }
   }
 
-  var most = 0, from = shift.start - 168h
+  var most = 0s, from = shift.start - 168h
   while from < shift.end {
-    most = max(most, blocks.count(start => from <= start < from + 168h))
+    var total = 0s
+    for start, worked in blocks {
+      if from <= start < from + 168h { total += worked }
+    }
+
+    most = max(most, total)
     from += block
   }
 
-  block * most
+  most
+}
+
+// What an opening's history says that this person has worked of it, or is going to.
+fn hours_given(opening: Opening, name: Str) -> Span? {
+  if not opening.history.any(it => it.event is :chosen(who, _) and who == name) { return none }
+  shift = opening.posting.shift
+  canceled_at = opening.history.first_where(it => it.event is :canceled)?.at else return shift
+  if canceled_at <= shift.start { return none }
+  if canceled_at < shift.end { Span { start: shift.start, end: canceled_at } } else { shift }
 }
 
 pub fn can_work(board: Board, name: Str, id: Int) -> Bool {
@@ -31,7 +50,7 @@ pub fn can_work(board: Board, name: Str, id: Int) -> Bool {
 
   var work = person.shifts
   for other_id, other in board.openings {
-    if other_id != id and other.status == :filled(name) { work.push(other.posting.shift) }
+    if other_id != id and hours_given(other, name) is some(hours) { work.push(hours) }
   }
 
   person.roles.has(posting.role)

@@ -231,3 +231,34 @@ test "the rules hold when replies come together" (
 
   for step in last { check_step(edit bench, step) }
 }
+
+// These are counted from the start of a twelve-hour cover. One hour of it leaves just enough rest
+// for a shift that begins when it would have ended, and six just fit a weekly limit of 18 hours.
+table Cancellation | after: Duration {
+  early            | -1us
+  at_start         | 0s
+  just_begun       | 1us
+  just_rested      | 1h
+  not_rested       | 1h + 1us
+  at_limit         | 6h
+  over_limit       | 6h + 1us
+  at_end           | 12h
+  late             | 17h
+}
+
+// It's rare too for a cover to be canceled once it has begun, with later shifts still to fill.
+test "the rules hold whenever a cover is canceled" (
+  start: Start,
+  holder: days.Few,
+  when: Cancellation,
+  later: [days.Slot; 3],
+  last: [Step; 4],
+) {
+  var bench = days.begin(start)
+  check_step(edit bench, :answer_offer(0, holder, true))
+  bench.wait(bench.board.ward.tie_window)
+  bench.wait(max(bench.board.openings[1].posting.shift.start + when.after - bench.now, 0s))
+  check_step(edit bench, :cancel(0))
+  for slot in later { check_step(edit bench, :post(slot, :nurse)) }
+  for step in last { check_step(edit bench, step) }
+}

@@ -1,7 +1,6 @@
 # Notes
 
 ## Open questions
-- **Should a cover that's canceled after it began still count as work?** Today it doesn't, which suits someone who never came. But someone who was sent home partway can be given the next shift with no rest, unless the manager first puts those hours on their rota. The alternative is to count the hours up to the cancellation.
 - **Should people who haven't been tried go before those whose sends keep failing?** Today a retry goes by the rotation, and holds its room while the command hangs. So with 22 such people at the front, or 4 with `--send-timeout 5m`, a round of two reaches nobody until the next stage. Trying the others first would ask people from behind them sooner.
 - **Should someone whose yes was passed over be asked again as soon as they're free?** Today that waits for a later stage, so it never happens in the last hour, though they can still say yes again until their offer expires.
 - **Does the daemon have to survive a clock that's set wrong?** Today it trusts the clock. One that runs ahead closes openings for good as unfilled, and a posting made while it's over a week past a cover archives that cover, which then stops counting toward rest. The alternative is to reopen and restore them when the clock goes back.
@@ -16,10 +15,12 @@
 7. Nothing that the daemon has told anyone is forgotten after a crash or a power cut.
 8. Nobody is given a shift that takes them over the weekly limit, and exactly reaching it is allowed.
 9. The hours in a reason are that person's true total for their busiest seven days with the shift, rounded up to the minute.
+10. For rules 2, 8 and 9, a cover that's canceled after it began counts from its start until its first cancellation, or its end if that came first.
 
 ## Other rules
 **Rest**
 - There are two rest rules, which the ward sets itself: a least rest between shifts, and optionally a most that anyone works in any seven days. There's no rule on runs of nights or days.
+- A canceled cover's hours run to the very moment of the cancellation, though a reason leaves out the seconds.
 
 **Posting**
 - A shift that has begun can't be posted, and nor can one for a role that nobody has.
@@ -49,7 +50,7 @@
 - An offer whose send failed can still be answered until it expires, and still costs no place. A yes from behind that person waits the tie window for them.
 - A yes that the daemon was down too long to settle before the shift began doesn't fill it.
 - Those who still hold an offer are told when it's filled or canceled, if it was sent or they said yes to it. That's tried until it works or the shift ends, and `list` warns of it meanwhile.
-- If someone has other cover or a rota shift during an opening's hours, the notice or refusal that says it's gone or canceled also says that they're still working that shift. A rota shift with a canceled opening's exact times doesn't count.
+- If someone has other cover or a rota shift during an opening's hours, the notice or refusal that says it's gone or canceled also says that they're still working that shift. A canceled cover doesn't count, and nor does a rota shift with a canceled opening's exact times.
 
 **Reasons**
 - A length of time that a manager or a nurse reads is in hours and minutes, as in `50h`, `45h30m` or `45m`, and never in days. A part that's zero is left out, and any part of a minute is rounded up.

@@ -40,6 +40,9 @@ kill $!
 
 The first argument is the daemon's folder, which holds its socket and its data. The other commands are `decline OPENING NAME`, `cancel OPENING`, `list` and `rotation`. They exit with 0 if it's done, 1 if it's refused, 2 for a mistake in the request, and 3 if the daemon or its disk failed, when it may or may not have been done. One that can't write its output exits with 101. Any of them is safe to repeat, apart from `post --another`.
 
+## Canceling a cover
+A cover that's canceled after it began counts as that person's work from its start until the cancellation, or until its end if that came first. Those hours count for both `min_rest` and `weekly_limit`. **The daemon can't tell someone who was sent home from someone who never came, so the hours count for both.** A cover that's canceled at or before its start counts for nothing, and so does one that was canceled under a release that didn't keep these hours. If you've also put the cover on their rota, that shift counts in full until you take it off.
+
 ## The ward file
 `load` replaces the whole ward, so load it again whenever the rota changes. Times are in the daemon's time zone (`TZ`), unless they have an offset.
 
@@ -77,9 +80,10 @@ Whatever receives the replies runs `accept` or `decline`, and should pass on wha
 - An opening goes to at most one person. Once it's filled, it can only be canceled.
 - When someone is given a shift, they have its role, aren't on leave, and get `min_rest` between it and each shift on their rota and each other cover on the board.
 - When someone is given a shift, no seven days that touch it hold more than `weekly_limit` of their rota and their cover on the board.
+- In both of those rules, a canceled cover counts from its start until its cancellation, or its end if that came first. Nothing moves those hours afterward, and one that's canceled by its start has none.
 - Given someone's rota and cover, the check of the weekly limit allows exactly reaching it, and the total that it refuses with is that of their busiest seven days with the shift.
 - Someone on the staff is only found ineligible if they lack the role, are on leave, or would break one of those two rest rules.
-- Only a load changes the ward. A cover stays on the board until that opening is canceled, or its shift has been over for a week and for `min_rest`. That last part is checked on every call.
+- Only a load changes the ward. Only canceling shortens a cover, and it stays on the board until its shift has been over for a week and for `min_rest`. That last part is checked on every call.
 
 **Replies**
 - An opening only goes to someone whose yes was taken before their offer expired.

@@ -87,7 +87,7 @@ pub fn Board.post(edit self, posting: Posting, is_another: Bool, now: Moment) ->
   id
 }
 
-// The shifts that this person has been given.
+// The shifts that this person has been given, and still has.
 fn Board.covers(self, name: Str) -> List<Span> {
   claim every _, opening in @openings {
     if opening.status is :filled(chosen) and chosen == name { result.has(opening.posting.shift) }
@@ -107,17 +107,32 @@ fn Board.covers(self, name: Str) -> List<Span> {
   shifts
 }
 
+// The cover that counts toward this person's rest, including the part of any that was canceled
+// after it began.
+fn Board.hours_covered(self, name: Str) -> List<Span> {
+  claim every hours: Span {
+    result.has(hours) == any _, opening in @openings { opening.counts_as_work(name, hours) }
+  }
+
+  var covered = List<Span>()
+  for _, opening in @openings {
+    if opening.hours_of(name) is some(hours) { covered.push(hours) }
+  }
+
+  covered
+}
+
 pub fn Board.obstacle(self, name: Str, posting: Posting) -> Obstacle? {
   claim (result is none) == is_eligible(self, name, posting)
 
   person = @ward.staff.get(name) else return :not_on_staff
-  spec checked = person.shifts + @covers(name) + [posting.shift]
+  spec checked = person.shifts + @hours_covered(name) + [posting.shift]
   spec work = all_work(self, name) + [posting.shift]
   prove every shift in work { checked.has(shift) }
   prove every shift in checked { work.has(shift) }
   proof spans.fewer_shifts_stay_within(work, checked, posting.shift)
   proof spans.fewer_shifts_stay_within(checked, work, posting.shift)
-  person.obstacle(posting.role, posting.shift, @covers(name), @ward.rest)
+  person.obstacle(posting.role, posting.shift, @hours_covered(name), @ward.rest)
 }
 
 // Returns why someone can't work a cover that they already have, as may happen when a new ward is
@@ -125,7 +140,7 @@ pub fn Board.obstacle(self, name: Str, posting: Posting) -> Obstacle? {
 pub fn Board.clash(self, name: Str, posting: Posting) -> Obstacle? {
   var person = copy (@ward.staff.get(name) else return :not_on_staff)
   person.shifts.retain(shift => shift != posting.shift)
-  other_covers = @covers(name).filter(shift => shift != posting.shift)
+  other_covers = @hours_covered(name).filter(shift => shift != posting.shift)
   person.obstacle(posting.role, posting.shift, other_covers, @ward.rest)
 }
 
@@ -170,6 +185,17 @@ pub fn Board.expire(edit self, id: Int, now: Moment) {
 // Returns false if it was canceled already.
 pub fn Board.cancel(edit self, id: Int, now: Moment) -> Bool {
   claim only_changes(old self, self, id) and @openings[id].status is :canceled
+
+  // A cover counts from its start until now, or until its end if that came first.
+  spec before = (old @openings)[id]
+  claim if before.status is not :canceled {
+    every name: Text, hours: Span {
+      @openings[id].counts_as_work(name, hours)
+        == (before.status == :filled(name)
+          and hours.start == before.posting.shift.start
+          and hours.end == min(now, before.posting.shift.end))
+    }
+  }
 
   if @openings[id].status is :canceled { return false }
   @tell(@openings[id].hopefuls(), :canceled, id)

@@ -35,8 +35,8 @@ spec fn can_work(board: Board, name: Str, id: Int) -> Bool {
     })
     and (every shift in person.shifts { staff.leaves_rest(shift, posting.shift, rest) })
     and (every other_id, other in board.openings {
-      if other_id != id and other.status is :filled(chosen) and chosen == name {
-        staff.leaves_rest(other.posting.shift, posting.shift, rest)
+      if other_id != id and other.hours_of(name) is some(hours) {
+        staff.leaves_rest(hours, posting.shift, rest)
       }
     })
 }
@@ -50,19 +50,17 @@ spec fn new_covers_keep_weekly_limit(before: Board, after: Board) -> Bool {
   }
 }
 
-// Their rota, and all of their cover on the board.
+// Their rota, and all of their cover on the board, each up to its cancellation if it had one.
 spec fn all_work(board: Board, name: Str) -> [Span] {
   claim every shift: Span { result.has(shift) == has_shift(board, name, shift) }
 
-  covered = board.openings.values().filter(it => it.status is :filled(chosen) and chosen == name)
-  (board.ward.staff.get(name)?.shifts else []) + covered.map(it => it.posting.shift)
+  covered = board.openings.values().filter_map(it => it.hours_of(name))
+  (board.ward.staff.get(name)?.shifts else []) + covered
 }
 
 spec fn has_shift(board: Board, name: Str, shift: Span) -> Bool {
   (board.ward.staff.get(name) is some(person) and person.shifts.has(shift))
-    or any _, opening in board.openings {
-      opening.status is :filled(chosen) and chosen == name and opening.posting.shift == shift
-    }
+    or any _, opening in board.openings { opening.counts_as_work(name, shift) }
 }
 
 // They have the role and aren't on leave, and this shift beside all their work breaks no rest rule.

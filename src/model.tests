@@ -5,8 +5,8 @@ import ./openings { Offer, Opening }
 import ./spans { Span }
 import ./staff { Obstacle }
 
-// Every shift in the drawn days begins where a block does, though one that's canceled may end inside
-// another.
+// Every shift in the drawn days begins where a block does, though one that's canceled may end
+// inside another.
 const block = 6h
 
 fn busiest_week(work: [Span], shift: Span) -> Duration {

@@ -34,6 +34,8 @@ pub fn Offer.is_unreached(self) -> Bool {
 
 pub data Round { number: Int, began: Moment, size: Size }
 
+pub data Stint { name: Text, hours: Span }
+
 pub type Opening {
   pub readonly posting: Posting,
   pub readonly status: Status = :open,
@@ -41,6 +43,7 @@ pub type Opening {
   pub readonly round: Round? = none,
   pub readonly history: List<Entry> = [],
   last_skips: Map<Text, Obstacle> = Map(),  // These keep the history from repeating itself.
+  pub readonly worked: Stint? = none,       // the part of a canceled cover that had passed
 }
   // A yes only counts if it came in time, and the shift only goes to someone who said yes.
   claim every _, offer in @offers {
@@ -51,10 +54,21 @@ pub type Opening {
   claim every method except [accept] { has_no_new_yes(old self, self) }
   claim every method except [offer] { keeps_terms(old self, self) }
 
-// Once an opening is closed it can only be canceled, so it never goes to a second person.
+// Once an opening is closed it can only be canceled, so it never goes to a second person. The hours
+// that a cancellation leaves never move.
 pub spec fn follows(before: Opening, after: Opening) -> Bool {
   after.posting == before.posting
     and (before.status is :open or after.status == before.status or after.status is :canceled)
+    and (before.status is not :canceled or after.worked == before.worked)
+}
+
+// These hours are this person's cover, or what they had worked of it when it was canceled.
+pub spec fn Opening.counts_as_work(self, name: Str, hours: Span) -> Bool {
+  match @status {
+    :filled(chosen) => chosen == name and hours == @posting.shift
+    :canceled => @worked is some(stint) and stint.name == name and stint.hours == hours
+    :open | :unfilled => false
+  }
 }
 
 spec fn has_no_new_yes(before: Opening, after: Opening) -> Bool {
@@ -276,9 +290,30 @@ pub fn Opening.give_up(edit self, now: Moment) {
   @note(:left_unfilled, now)
 }
 
+// Someone who never came looks the same as someone who was sent home, so the hours count for both.
 pub fn Opening.cancel(edit self, now: Moment) {
+  require @status is not :canceled
+
+  shift = @posting.shift
+  @worked = if @status is :filled(name) and now > shift.start {
+    Stint { name, hours: Span { start: shift.start, end: min(now, shift.end) } }
+  } else {
+    none
+  }
+
   @status = :canceled
   @note(:canceled, now)
+}
+
+// Returns the hours of this opening that count toward this person's rest rules.
+pub fn Opening.hours_of(self, name: Str) -> Span? {
+  claim every hours: Span { (result == hours) == @counts_as_work(name, hours) }
+
+  match @status {
+    :filled(chosen) if chosen == name => @posting.shift
+    :canceled if @worked is some(stint) and stint.name == name => stint.hours
+    else => none
+  }
 }
 
 // Returns why this person can't answer now. An offer whose send failed can still be answered, since

@@ -16,6 +16,7 @@ proof fn same_work_is_eligible(before: Board, after: Board, name: Str, posting: 
 
 proof fn stay_eligible(before: Board, after: Board, id: Int) {
   require only_changes(before, after, id)
+  require openings_follow(before, after), cancels_nothing(before, after)
   claim every name: Text, posting: Posting {
     if is_eligible(before, name, posting) and after.openings[id].status != :filled(name) {
       is_eligible(after, name, posting)
@@ -28,6 +29,7 @@ proof fn stay_eligible(before: Board, after: Board, id: Int) {
 proof fn eligible_cover_is_safe(before: Board, after: Board, id: Int, name: Str) {
   require only_changes(before, after, id), before.openings.has(id)
   require after.openings[id].posting == before.openings[id].posting
+  require after.openings[id].status is :filled(_)
   require is_eligible(before, name, before.openings[id].posting)
 
   spec shift = before.openings[id].posting.shift

@@ -645,3 +645,36 @@ test "someone who is sent home keeps their rest, and isn't told that they're sti
     expect has_line("show 2", "skipped ann: too little rest beside Mon 3 Mar 2031 07:00 to 15:00")
   })
 }
+
+fn hang_next(sends: Int) {
+  for _ in 0..sends { Exec.register_once("sms", Script { steps: [:sleep(1h)] }) }
+}
+
+fn tried_in(time: Duration) -> Text { tried_after(() => wait(time)) }
+
+test "phones that hang don't keep the rest from being asked, and come first in the next round" {
+  with_nurses("ann bo cy di ed flo gus", _ => {
+    hang_next(4)
+    expect tried_by_posting("10T07:00", "10T19:30") == "offer 1 ann, offer 1 bo"
+    expect tried_in(5m) == "offer 1 cy, offer 1 di"
+    expect tried_in(5m) == "offer 1 ed, offer 1 flo"
+    expect tried_in(10m) == ""
+    expect output("rotation") == "ann\nbo\ncy\ndi\ngus\ned\nflo"
+
+    expect tried_by("decline 1 ed") == ""
+    expect tried_by("decline 1 flo") == "offer 1 ann, offer 1 bo"
+    expect has_line("show 1", "12:20  round 2, for up to 2 people")
+  })
+}
+
+test "when every phone hangs, they're tried again in turn" {
+  with_nurses("ann bo cy di ed flo", _ => {
+    hang_next(10)
+    expect tried_by_posting("10T07:00", "10T19:30") == "offer 1 ann, offer 1 bo"
+    for (one, other) in [("cy", "di"), ("ed", "flo"), ("ann", "bo"), ("cy", "di"), ("ed", "flo")] {
+      expect tried_in(5m) == "offer 1 {one}, offer 1 {other}"
+    }
+
+    for name in ["ed", "flo"] { expect output("show 1").contains("12:25  asked {name}") }
+  })
+}

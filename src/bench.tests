@@ -1,8 +1,8 @@
 // A board with a clock and a send command, for tests of the rules.
 import ./board { Board }
 import ./helpers { hour, nurse }
-import ./openings { Posting, Status }
-import ./outbox { Outcome }
+import ./openings { Offer, Posting, Status }
+import ./outbox { Message, Outcome }
 import ./schedule
 import ./spans { Span }
 import ./staff { RestRules }
@@ -15,7 +15,11 @@ pub fn ward_of(names: [Str]) -> Ward {
   }
 }
 
-pub data Bench { board: Board, now: Moment }
+pub data Bench {
+  board: Board,
+  now: Moment,
+  last_tries: Map<(Int, Text), Offer> = Map(),  // by opening and name, as each send left its offer
+}
 
 pub fn Bench.new(ward: Ward) -> Bench {
   var board = Board.new()
@@ -46,16 +50,25 @@ pub fn Bench.decline(edit self, id: Int, name: Str) {
 
 pub fn Bench.status(self, id: Int) -> Status { @board.openings[id].status }
 
+pub fn Bench.end_send(edit self, message: Message, works: Bool) {
+  outcome: Outcome = if works { :sent } else { :failed("no signal") }
+  @board.record_send(message, outcome, @now)
+  if message.kind is :offer {
+    @last_tries[(message.opening, message.name)] =
+      @board.openings[message.opening].offers[message.name]
+  }
+}
+
 // Tries every message that's due, and returns those that were sent, as in "offer 1 ann".
 pub fn Bench.send(edit self, unreachable: [Str] = []) -> Text {
   var sent = List<Text>()
   while schedule.dispatch(edit @board, [], @now).first() is some(message) {
-    outcome: Outcome = if unreachable.has(message.name) { :failed("no signal") } else { :sent }
-    if outcome is :sent {
+    works = not unreachable.has(message.name)
+    if works {
       sent.push("{message.kind.name} {message.opening} {message.name}")
     }
 
-    @board.record_send(message, outcome, @now)
+    @end_send(message, works)
   }
 
   sent.join(", ")

@@ -2,7 +2,6 @@
 import ./bench { Bench, ward_of }
 import ./helpers { hours, nurse }
 import ./openings { Posting }
-import ./outbox { Outcome }
 import ./schedule
 import ./spans { Span }
 import ./ward { Ward }
@@ -156,8 +155,7 @@ pub fn take_step(edit bench: Bench, step: Step) {
     :cancel(at) => _ = bench.board.cancel(opening_id(bench, at), now)
     :send_one(at, works) => {
       message = copy (bench.board.outbox.messages.get(at) else return)
-      outcome: Outcome = if works { :sent } else { :failed("no signal") }
-      bench.board.record_send(message, outcome, now)
+      bench.end_send(message, works)
     }
     :send_all => _ = bench.send()
     :load(change) => bench.board.load(changed(bench.board.ward, change))

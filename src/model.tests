@@ -1,5 +1,6 @@
 // The rules in NOTES.md, worked out plainly for the drawn days. These read the board's fields, and
 // call none of the code that they judge.
+import ./bench { Bench }
 import ./board { Board }
 import ./openings { Offer, Opening }
 import ./spans { Span }
@@ -132,11 +133,35 @@ pub fn is_due_an_offer(board: Board, name: Str, id: Int, now: Moment) -> Bool {
   }
 }
 
-// Those who could be asked now, from the front of the rotation.
-pub fn left_to_ask(board: Board, id: Int, now: Moment) -> List<Text> {
-  board.ward.staff.keys()
-    .filter(name => is_due_an_offer(board, name, id, now) and can_work(board, name, id))
-    .sorted_by(name => board.rotation.places[name])
+// When this person was last tried, if that failed and its round isn't over.
+fn failed_at(bench: Bench, name: Text, id: Int) -> Moment? {
+  Bench { board, now, last_tries } = bench
+  tried = try last_tries.get((id, name))
+  round = try board.openings[id].round
+  asked = board.openings[id].offers.values()
+    .filter(offer => offer.round == round.number and offer.delivery is :queued | :sent)
+  is_over = stages_over(board, id, round.began) != stages_over(board, id, now)
+    or (asked.size > 0 and not asked.any(offer => is_awaited(offer, now)))
+  if is_over or tried.round != round.number or tried.delivery is :sent { return none }
+  tried.made_at
+}
+
+pub fn goes_before(bench: Bench, id: Int, one: Text, other: Text) -> Bool {
+  match (failed_at(bench, one, id), failed_at(bench, other, id)) {
+    (none, some(_)) => true
+    (some(_), none) => false
+    (some(first), some(second)) if first != second => first < second
+    else => bench.board.rotation.places[one] < bench.board.rotation.places[other]
+  }
+}
+
+// Those who could be asked now, in the order of their turns.
+pub fn left_to_ask(bench: Bench, id: Int) -> List<Text> {
+  board = bench.board
+  var names = board.ward.staff.keys()
+    .filter(name => is_due_an_offer(board, name, id, bench.now) and can_work(board, name, id))
+  names.sort_with((one, other) => goes_before(bench, id, one, other))
+  names
 }
 
 pub fn is_being_offered(board: Board, name: Str) -> Bool {

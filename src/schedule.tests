@@ -74,7 +74,7 @@ fn check_gets_filled(take bench: Bench, yes: Reply) {
 // The round had room for this person, and whoever was ahead of them either can't be asked or is
 // being sent another offer.
 fn check_new_offer(before: Bench, after: Bench, id: Int, name: Str) {
-  Bench { board, now } = after
+  Bench { board, now, .. } = after
   places = board.rotation.places
   expect model.can_work(board, name, id)
   expect model.is_due_an_offer(before.board, name, id, now)
@@ -83,17 +83,17 @@ fn check_new_offer(before: Bench, after: Bench, id: Int, name: Str) {
     expect model.asked_in_round(board, id, now) <= limit
   }
 
-  for other in model.left_to_ask(board, id, now) {
-    expect places[other] > places[name] or model.is_being_offered(board, other)
+  for other in model.left_to_ask(after, id) {
+    expect model.goes_before(after, id, name, other) or model.is_being_offered(board, other)
   }
 }
 
 // The manager can see why each person who is ahead of this one, and due an offer, wasn't asked.
-fn check_skips(board: Board, id: Int, asked: Str, now: Moment) {
+fn check_skips(bench: Bench, id: Int, asked: Str) {
+  Bench { board, now, .. } = bench
   opening = board.openings[id]
   for name, _ in board.ward.staff {
-    is_ahead = board.rotation.places[name] < board.rotation.places[asked]
-    if is_ahead
+    if model.goes_before(bench, id, name, asked)
         and model.is_due_an_offer(board, name, id, now)
         and not model.can_work(board, name, id) {
       expect model.last_reason(opening, name) == board.obstacle(name, opening.posting)
@@ -103,9 +103,10 @@ fn check_skips(board: Board, id: Int, asked: Str, now: Moment) {
 
 // Someone is only left unasked if the round is full, counting the room that's kept for those ahead
 // of them. So in the last stage, nobody is.
-fn check_round_is_full(board: Board, id: Int, now: Moment) {
+fn check_round_is_full(bench: Bench, id: Int) {
+  Bench { board, now, .. } = bench
   if board.openings[id].offers.any((_, offer) => offer.answer is :yes(_)) { return }
-  for ahead, name in model.left_to_ask(board, id, now) {
+  for ahead, name in model.left_to_ask(bench, id) {
     if model.is_being_offered(board, name) { continue }
     expect model.round_limit(board, id, now) is some(limit)
       and model.asked_in_round(board, id, now) + ahead >= limit
@@ -126,7 +127,7 @@ fn check_advance(before: Bench, after: Bench) {
     if opening.status is :open {
       check_eligibility(after.board, id)
       check_still_open(before, after, id)
-      check_round_is_full(after.board, id, after.now)
+      check_round_is_full(after, id)
     }
 
     if opening.status is :filled(name) and before.status(id) != opening.status {
@@ -138,7 +139,7 @@ fn check_advance(before: Bench, after: Bench) {
   for message in after.board.outbox.messages {
     if message.kind is :offer and not before.board.outbox.messages.has(message) {
       check_new_offer(before, after, message.opening, message.name)
-      check_skips(after.board, message.opening, message.name, after.now)
+      check_skips(after, message.opening, message.name)
       check_cost(after, message)
     }
   }
@@ -261,4 +262,29 @@ test "the rules hold whenever a cover is canceled" (
   check_step(edit bench, :cancel(0))
   for slot in later { check_step(edit bench, :post(slot, :nurse)) }
   for step in last { check_step(edit bench, step) }
+}
+
+table Hang      | length: Duration {
+  not_at_all    | 0s
+  usual_timeout | 30s
+  long_timeout  | 5m
+}
+
+data Failure { message: days.Few, after: Hang }
+data Outage { failures: [Failure; 5], then: Step }
+
+// Here the sends for a new opening keep failing, some so slowly that earlier ones are due again.
+test "the rules hold when most sends fail" (start: Start, slot: days.Slot, outages: [Outage; 3]) {
+  var bench = days.begin(start)
+  check_step(edit bench, :post(slot, :nurse))
+  for outage in outages {
+    for failure in outage.failures {
+      waiting = bench.board.outbox.messages.size
+      if waiting == 0 { break }
+      bench.now += failure.after.length
+      check_step(edit bench, :send_one(failure.message % waiting, false))
+    }
+
+    check_step(edit bench, outage.then)
+  }
 }

@@ -1,7 +1,6 @@
 # Notes
 
 ## Open questions
-- **Should people who haven't been tried go before those whose sends keep failing?** Today a retry goes by the rotation, and holds its room while the command hangs. So with 22 such people at the front, or 4 with `--send-timeout 5m`, a round of two reaches nobody until the next stage. Trying the others first would ask people from behind them sooner.
 - **Should someone whose yes was passed over be asked again as soon as they're free?** Today that waits for a later stage, so it never happens in the last hour, though they can still say yes again until their offer expires.
 - **Does the daemon have to survive a clock that's set wrong?** Today it trusts the clock. One that runs ahead closes openings for good as unfilled, and a posting made while it's over a week past a cover archives that cover, which then stops counting toward rest. The alternative is to reopen and restore them when the clock goes back.
 
@@ -9,13 +8,14 @@
 1. An opening goes to at most one person.
 2. Nobody is given a shift that breaks their rest, even if they say yes to two offers at once.
 3. An offer that failed to send never costs me my place in the rotation.
-4. Nobody behind me in the rotation is asked instead of me, unless I can't be asked.
+4. Nobody behind me in the rotation is asked instead of me, unless I can't be asked, or my offer failed to send in that round of that opening.
 5. Only someone who said yes to an offer before it expired gets the shift.
 6. Rounds never get smaller as the shift nears.
 7. Nothing that the daemon has told anyone is forgotten after a crash or a power cut.
 8. Nobody is given a shift that takes them over the weekly limit, and exactly reaching it is allowed.
 9. The hours in a reason are that person's true total for their busiest seven days with the shift, rounded up to the minute.
 10. For rules 2, 8 and 9, a cover that's canceled after it began counts from its start until its first cancellation, or its end if that came first.
+11. In a round, nobody is tried again after a failed send while someone who can be asked still waits for a first try.
 
 ## Other rules
 **Rest**
@@ -38,6 +38,7 @@
 - Someone who is skipped keeps their place. New staff join at the back, in the file's order.
 - Someone who was asked and then left the staff still counts toward that round's `ask`. A newcomer is asked at once if that leaves room, as it always does after the last stage.
 - When a send fails, the next person is asked at once. The one it failed for can be asked again after 30 seconds, rising to 5 minutes.
+- For the rest of that round they go after everyone else who can be asked. Of several, whoever was last tried longest ago goes first, and a tie goes by the rotation. A try has the time and the round in which its offer was made.
 - While someone's offer is being sent, another opening keeps their room in its round until that send ends.
 - At most 16 messages are sent at once, and one at a time to each person.
 

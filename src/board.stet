@@ -1,7 +1,7 @@
 // All of the daemon's state, and the changes that involve more than one opening or person. Nothing
 // here reads a clock or sends anything.
 import bytes { Bytes }
-import ./openings { Opening, Posting }
+import ./openings { Opening, Posting, Round }
 import ./outbox { Kind, Message, Outbox, Outcome }
 import ./rotation { Rotation }
 import ./spans { Span }
@@ -210,16 +210,35 @@ fn Board.can_ask(self, opening: Opening, name: Str, now: Moment) -> Bool {
   opening.may_ask(name, @ward.ladder, now) and @obstacle(name, opening.posting) is none
 }
 
+// A round asks from the lowest turn up. Those whose offer failed in it go last, and take turns
+// among themselves, so that phones that hang can't keep its room.
+fn Board.turn(self, opening: Opening, round: Round, name: Str) -> (Bool, Moment, Int) {
+  failed_try = opening.failed_try(name, round.number)
+  (failed_try is not none, failed_try else round.began, @rotation.place(name))
+}
+
 // Returns whose turn it is to be offered this opening.
-fn Board.next_in_line(self, opening: Opening, room: Size, now: Moment) -> List<Text> {
+fn Board.next_in_line(self, opening: Opening, round: Round, room: Size, now: Moment) -> List<Text> {
   claim result.size <= room and result.all_distinct(name => name)
   claim every name in result { @can_ask(opening, name, now) }
 
   // Someone who can be asked is only left out if the round is full of people who are ahead of them.
   claim every other, _ in @ward.staff {
     if @can_ask(opening, other, now) and not result.has(other) {
-      result.size == room
-        and every name in result { @rotation.place(name) <= @rotation.place(other) }
+      result.size == room and every name in result { goes_first(self, opening, round, name, other) }
+    }
+  }
+
+  // Nobody is picked for another try in a round while someone is left waiting for a first.
+  claim every name in result {
+    if opening.offers.get(name) is some(last)
+        and last.round == round.number
+        and last.delivery is :failed(_) {
+      every other, _ in @ward.staff {
+        if @can_ask(opening, other, now) and opening.offers.get(other)?.round != round.number {
+          result.has(other)
+        }
+      }
     }
   }
 
@@ -227,10 +246,14 @@ fn Board.next_in_line(self, opening: Opening, room: Size, now: Moment) -> List<T
     every name, _ in @ward.staff { result.has(name) == @can_ask(opening, name, now) }
   }
 
-  @rotation.first(@ward.staff.keys().filter(name => @can_ask(opening, name, now)), room)
+  var line = @ward.staff.keys()
+    .filter(name => @can_ask(opening, name, now))
+    .sorted_by(name => @turn(opening, round, name))
+  line.truncate(room)
+  line
 }
 
-// Fills whatever room this opening's round has, from the front of the rotation.
+// Fills whatever room this opening's round has.
 pub fn Board.ask(edit self, id: Int, now: Moment) {
   claim only_changes(old self, self, id) and @openings[id].status == (old @openings)[id].status
 
@@ -255,10 +278,9 @@ pub fn Board.ask(edit self, id: Int, now: Moment) {
   (round, room) = opening.next_round(@ward.ladder, @ward.staff.size, now)
   if room == 0 { return }
 
-  picked = @next_in_line(opening, room, now)
+  picked = @next_in_line(opening, round, room, now)
   if not picked.is_empty() { @openings[id].enter_round(round) }
-  reach = if picked.size == room { @rotation.place(picked[room - 1]) } else { Int.max_value() }
-  @note_skips(id, reach, now)
+  @note_skips(id, round, picked.get(room - 1), now)
 
   // If someone is being sent another offer, their room is kept until that ends. Only then is it
   // known whether it's still their turn.
@@ -271,14 +293,19 @@ pub fn Board.ask(edit self, id: Int, now: Moment) {
   }
 }
 
-// Only those whose turn it would have been count as skipped, and their places are below `reach`.
-fn Board.note_skips(edit self, id: Int, reach: Int, now: Moment) {
+// Only those whose turn it would have been count as skipped. `last` took the last of the round's
+// room, if anyone did.
+fn Board.note_skips(edit self, id: Int, round: Round, last: Text?, now: Moment) {
   proved require @openings.has(id)
   claim only_takes_notes(old self, self, id)
 
   opening = @openings[id]
-  names = @ward.staff.keys()
-    .filter(name => opening.may_ask(name, @ward.ladder, now) and @rotation.place(name) < reach)
+  var names = @ward.staff.keys().filter(name => opening.may_ask(name, @ward.ladder, now))
+  if last is some(picked) {
+    reach = @turn(opening, round, picked)
+    names.retain(name => @turn(opening, round, name) < reach)
+  }
+
   for name in @rotation.first(names, names.size) {
     invariant only_takes_notes(old self, self, id)
 

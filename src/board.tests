@@ -82,6 +82,31 @@ test "after an outage, the first round starts again from the front" {
   expect bench.board.openings[1].round?.number == 1
 }
 
+test "a retry that was dropped doesn't put someone ahead of those who haven't been tried" {
+  var ward = ward_of(["ann"])
+  var bench = Bench.new(ward)
+  _ = bench.post(hours(100, 112))
+  _ = bench.send(unreachable: ["ann"])
+  bench.wait(30s)
+  ward.staff["ann"].leave = [hours(96, 120)]
+  bench.board.load(ward)
+  expect bench.send() == ""
+  bench.board.load(five())
+  expect bench.send() == "offer 1 bo, offer 1 cy"
+}
+
+test "a retry can't take the room that's kept for someone who is being sent another offer" {
+  var bench = Bench.new(ward_of(["ann", "bo"]))
+  _ = bench.post(hours(200, 212))
+  _ = bench.send(unreachable: ["ann", "bo"])
+  var ward = ward_of(["ann", "bo", "cy"])
+  ward.staff["cy"].roles.push("porter")
+  bench.board.load(ward)
+  _ = bench.post(hours(100, 112), "porter")
+  bench.wait(30s)
+  expect bench.send() == "offer 2 cy, offer 1 ann, offer 1 cy"
+}
+
 test "a second opening waits to learn whose turn it is" {
   var bench = Bench.new(five())
   _ = bench.post(hours(100, 112))

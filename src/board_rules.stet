@@ -120,10 +120,21 @@ spec fn is_asking(opening: Opening) -> Bool {
   opening.status is :open and every _, offer in opening.offers { offer.answer is not :yes(_) }
 }
 
+// Those whose offer failed in this round go after the rest, the one who was tried longest ago
+// first. Otherwise it goes by the rotation.
+spec fn goes_first(board: Board, opening: Opening, round: Round, one: Str, other: Str) -> Bool {
+  match (opening.failed_try(one, round.number), opening.failed_try(other, round.number)) {
+    (none, some(_)) => true
+    (some(_), none) => false
+    (some(mine), some(theirs)) if mine != theirs => mine < theirs
+    else => board.rotation.place(one) <= board.rotation.place(other)
+  }
+}
+
 spec fn whose_turn(board: Board, id: Int, now: Moment) -> [Text] {
   opening = board.openings.get(id) else return []
-  (_, room) = opening.next_round(board.ward.ladder, board.ward.staff.size, now)
-  if is_asking(opening) and room > 0 { board.next_in_line(opening, room, now) } else { [] }
+  (round, room) = opening.next_round(board.ward.ladder, board.ward.staff.size, now)
+  if is_asking(opening) and room > 0 { board.next_in_line(opening, round, room, now) } else { [] }
 }
 
 // Just these people have been offered the opening, apart from any who were being sent another

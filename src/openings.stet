@@ -21,6 +21,7 @@ pub data Offer {
   delivery: Delivery = :queued,
   failures: Int = 0,  // how many sends in a row have failed
   answer: Answer = :awaited,
+  retry_of: Moment? = none,  // the try before this one, if it failed in the same round
 }
 
 // An offer that didn't get through leaves its room in the round to someone else.
@@ -186,6 +187,24 @@ pub fn Opening.may_ask(self, name: Str, ladder: Ladder, now: Moment) -> Bool {
   }
 }
 
+// Returns when this person was last tried in a round, if that send failed. An offer that's dropped
+// isn't a try.
+pub fn Opening.failed_try(self, name: Str, round: Int) -> Moment? {
+  claim if @offers.get(name) is some(last) and last.round == round and last.delivery is not :sent {
+    last.delivery is not :failed(_) or result == last.made_at
+  } else {
+    result is none
+  }
+
+  offer = try @offers.get(name)
+  if offer.round != round { return none }
+  match offer.delivery {
+    :failed(_) => offer.made_at
+    :queued | :dropped => offer.retry_of
+    :sent => none
+  }
+}
+
 pub fn Opening.enter_round(edit self, round: Round) {
   if @round == round { return }
   @round = round
@@ -210,7 +229,8 @@ pub fn Opening.offer(
   require @status is :open
 
   failures = @offers.get(name)?.failures else 0
-  @offers[name] = Offer { contact, round, place, made_at: now, expires, failures }
+  retry_of = @failed_try(name, round)
+  @offers[name] = Offer { contact, round, place, made_at: now, expires, failures, retry_of }
   @last_skips.swap_remove(name)
 }
 

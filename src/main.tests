@@ -678,3 +678,24 @@ test "when every phone hangs, they're tried again in turn" {
     for name in ["ed", "flo"] { expect output("show 1").contains("12:25  asked {name}") }
   })
 }
+
+test "someone who was passed over is asked again once they're free, unless they said no" {
+  with_nurses("ann", _ => {
+    set_clock("03T06:30")
+    expect tried_by_posting("03T07:00", "03T15:00") == "offer 1 ann"
+    expect tried_by_posting("03T07:00", "03T19:30") == "offer 2 ann"
+    expect tried_by("accept 1 ann") == "chosen 1 ann"
+    is_willing = each(true, false)
+    if is_willing { expect run("accept 2 ann").exit_code == 1 } else { _ = output("decline 2 ann") }
+
+    set_clock("03T06:40")
+    if is_willing {
+      expect tried_by("cancel 1") == "canceled 1 ann, offer 2 ann"
+      expect tried_in(1m) == "" and output("list").ends_with("Open: waiting for ann")
+      expect output("accept 2 ann").starts_with("Confirmed:")
+    } else {
+      expect tried_by("cancel 1") == "canceled 1 ann"
+      expect output("list").ends_with("Open: nobody can be asked now")
+    }
+  })
+}

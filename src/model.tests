@@ -127,6 +127,7 @@ pub fn is_due_an_offer(board: Board, name: Str, id: Int, now: Moment) -> Bool {
   if offer.answer is :no or is_awaited(offer, now) { return false }
   match offer.delivery {
     :queued => false
+    :sent if offer.answer is :passed_over => true
     :sent => stages_over(board, id, offer.made_at) < stages_over(board, id, now)
     :failed(retry_at) => retry_at <= now
     :dropped => true

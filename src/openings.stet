@@ -176,6 +176,9 @@ pub proof fn room_never_shrinks(
 pub fn Opening.may_ask(self, name: Str, ladder: Ladder, now: Moment) -> Bool {
   claim if not @offers.has(name) { result }
   claim if @offers.get(name)?.answer == :no { not result }
+  claim if @offers.get(name) is some(last) and last.answer is :passed_over {
+    result or last.delivery is :queued or (last.delivery is :failed(retry_at) and now < retry_at)
+  }
 
   offer = @offers.get(name) else return true
   if offer.answer is :yes(_) | :no { return false }

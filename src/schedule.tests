@@ -288,3 +288,30 @@ test "the rules hold when most sends fail" (start: Start, slot: days.Slot, outag
     check_step(edit bench, outage.then)
   }
 }
+
+type Hindrance = other_cover | leave | rota | role | dismissal
+
+// Someone says yes to opening 2 while something rules them out, which then ends.
+test "the rules hold when someone who was passed over is free again" (
+  start: Start,
+  holder: days.Few,
+  hindrance: Hindrance,
+  meanwhile: [Step; 2],
+  last: [Step; 3],
+) {
+  var bench = days.begin(start)
+  yes = days.reply_in(bench, :answer_offer(1, holder, true)) else panic("offers have been made")
+  who = days.Who.from_name(yes.name) else panic("only these people are on the staff")
+  check_step(edit bench, match hindrance {
+    :other_cover => :accept(0, who)
+    :leave => :load(:set_leave(who, 2))
+    :rota => :load(:set_rota(who, 4, :near))
+    :role => :load(:set_roles(who, :porter, :porter))
+    :dismissal => :load(:dismiss(who))
+  })
+
+  check_step(edit bench, :accept(1, who))
+  for step in meanwhile { check_step(edit bench, step) }
+  check_step(edit bench, if hindrance is :other_cover { :cancel(0) } else { :load(:hire(who)) })
+  for step in last { check_step(edit bench, step) }
+}

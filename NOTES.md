@@ -1,7 +1,6 @@
 # Notes
 
 ## Open questions
-- **Should someone whose yes was passed over be asked again as soon as they're free?** Today that waits for a later stage, so it never happens in the last hour, though they can still say yes again until their offer expires.
 - **Does the daemon have to survive a clock that's set wrong?** Today it trusts the clock. One that runs ahead closes openings for good as unfilled, and a posting made while it's over a week past a cover archives that cover, which then stops counting toward rest. The alternative is to reopen and restore them when the clock goes back.
 
 ## Rules that always hold
@@ -33,7 +32,8 @@
 - A round is never larger than the staff, and goes by the stages of the ward that was loaded last.
 - Being sent an offer costs a place in the rotation, whatever the answer. It's the offers that are shared out fairly, and not the shifts.
 - A round ends early once nobody in it is left to answer, and a new one begins at each stage. Earlier offers still stand until they expire.
-- Someone who let an offer expire, or was passed over, is asked again at a later stage. Someone who said no isn't.
+- Someone who let an offer expire is asked again at a later stage. Someone who said no isn't.
+- Someone whose yes was passed over is due another offer as soon as they're eligible, and has to say yes again. They wait for their turn and for room, and for the retry if their last send failed. A round counts only each person's latest offer.
 - When several openings need people at the same moment, the earliest shift goes first.
 - Someone who is skipped keeps their place. New staff join at the back, in the file's order.
 - Someone who was asked and then left the staff still counts toward that round's `ask`. A newcomer is asked at once if that leaves room, as it always does after the last stage.

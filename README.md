@@ -101,7 +101,7 @@ Whatever receives the replies runs `accept` or `decline`, and should pass on wha
 - The people picked for a round are all eligible and due an offer, and nobody else who is both is left out unless it's full of people ahead of them. After the last stage, they're all picked. Nobody is picked while a yes is waiting.
 - "Ahead" goes by the rotation, except that those whose latest offer failed in this round go last, beginning with whoever was tried longest ago. So nobody is picked for another try while someone who can be asked is left out of a first. That they stay last if a retry is dropped unsent is only tested.
 - Each person who is picked has an offer queued to be sent, unless they're still being sent another, and nobody else does. An offer that's made before the shift hasn't expired yet, and will have when the shift begins.
-- Someone who has had no offer for an opening is due one, and someone who said no isn't. Who else is asked again, and when, is only tested.
+- Someone who has had no offer for an opening is due one, and someone who said no isn't. Someone whose yes was passed over is due one, unless their last is still being sent or waits for its retry. Who else is asked again, and when, is only tested.
 
 **Saving**
 - The daemon's board only changes once a save of the new board has succeeded, and the daemon only starts a send after its change to the board has gone through.

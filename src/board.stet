@@ -253,8 +253,8 @@ fn Board.next_in_line(self, opening: Opening, round: Round, room: Size, now: Mom
   line
 }
 
-// Fills whatever room this opening's round has.
-pub fn Board.ask(edit self, id: Int, now: Moment) {
+// Picks as many people as this opening's round has room for, and returns whether it made an offer.
+pub fn Board.ask(edit self, id: Int, now: Moment) -> Bool {
   claim only_changes(old self, self, id) and @openings[id].status == (old @openings)[id].status
 
   // Each person whose turn it is gets an offer, and nobody else does.
@@ -274,13 +274,14 @@ pub fn Board.ask(edit self, id: Int, now: Moment) {
   claim @openings[id].round == if turns.is_empty() { before.round } else { next }
 
   opening = @openings[id]
-  if opening.status is not :open or not opening.volunteers().is_empty() { return }
+  if opening.status is not :open or not opening.volunteers().is_empty() { return false }
   (round, room) = opening.next_round(@ward.ladder, @ward.staff.size, now)
-  if room == 0 { return }
+  if room == 0 { return false }
 
   picked = @next_in_line(opening, round, room, now)
   if not picked.is_empty() { @openings[id].enter_round(round) }
   @note_skips(id, round, picked.get(room - 1), now)
+  queued = @outbox.messages.size
 
   // If someone is being sent another offer, their room is kept until that ends. Only then is it
   // known whether it's still their turn.
@@ -291,6 +292,8 @@ pub fn Board.ask(edit self, id: Int, now: Moment) {
 
     if not @rotation.is_sending(name) { @offer(id, name, round.number, now) }
   }
+
+  @outbox.messages.size > queued
 }
 
 // Only those whose turn it would have been count as skipped. `last` took the last of the round's

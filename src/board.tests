@@ -329,3 +329,39 @@ test "a notice waits for an offer that's still being sent" {
   bench.board.record_send(offer, :sent, bench.now)
   expect bench.send() == "canceled 1 ann"
 }
+
+// Ann says yes to opening 1 while she's on leave.
+fn pass_over_ann(edit bench: Bench) {
+  var ward = bench.board.ward
+  ward.staff["ann"].leave = [bench.board.openings[1].posting.shift]
+  bench.board.load(ward)
+  expect bench.accept(1, "ann") fails :on_leave
+}
+
+test "someone who is free again waits for their turn, and the new offer costs a place" {
+  var bench = offered()
+  pass_over_ann(edit bench)
+  bench.board.load(five())
+  expect bench.send() == ""
+  bench.decline(1, "bo")
+  expect bench.send() == "offer 1 cy, offer 1 di"
+  for name in ["cy", "di"] { bench.decline(1, name) }
+  expect bench.send() == "offer 1 ed, offer 1 ann" and bench.queue() == "bo cy di ed ann"
+
+  // Her old yes doesn't stand, and now she has let an offer expire.
+  bench.wait(2h)
+  expect bench.send() == "" and bench.status(1) is :open
+}
+
+test "someone who is asked twice in a round counts toward it once" {
+  var ward = ward_of(["ann", "bo", "cy", "di"])
+  for name in ["cy", "di"] { ward.staff[name].roles = ["porter"] }
+  var bench = Bench.new(ward)
+  _ = bench.post(hours(40, 52))  // The round is for three.
+  _ = bench.post(hours(100, 112), "porter")
+  expect bench.send() == "offer 1 ann, offer 1 bo, offer 2 cy, offer 2 di"
+  pass_over_ann(edit bench)
+  bench.board.load(ward_of(["ann", "bo", "cy", "di"]))
+  bench.wait(0s)
+  expect bench.board.outbox.messages.map(message => message.name) == ["ann", "cy"]
+}

@@ -172,7 +172,8 @@ pub proof fn room_never_shrinks(
   }
 }
 
-// Someone who let an offer expire, or was passed over, is asked again, but only once at each stage.
+// Someone who let an offer expire is asked again, but only once at each stage. Someone who was
+// passed over is willing, so they don't wait for a stage.
 pub fn Opening.may_ask(self, name: Str, ladder: Ladder, now: Moment) -> Bool {
   claim if not @offers.has(name) { result }
   claim if @offers.get(name)?.answer == :no { not result }
@@ -184,6 +185,7 @@ pub fn Opening.may_ask(self, name: Str, ladder: Ladder, now: Moment) -> Bool {
   if offer.answer is :yes(_) | :no { return false }
   match offer.delivery {
     :queued => false
+    :sent if offer.answer is :passed_over => true
     :sent => offer.answer is not :awaited and not @is_same_stage(ladder, offer.made_at, now)
     :failed(retry_at) => now >= retry_at
     :dropped => true

@@ -25,7 +25,10 @@ pub fn advance(edit board: Board, now: Moment) {
     decide(edit board, id, now)
   }
 
-  for id in ids { board.ask(id, now) }
+  // Someone who is asked again in a round counts toward it only once, so that leaves room to fill.
+  for id in ids {
+    while board.ask(id, now) {}
+  }
 }
 
 spec fn is_answered(before: Board, after: Board, id: Int, name: Str) -> Bool {

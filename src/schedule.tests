@@ -210,6 +210,7 @@ fn check_step(edit bench: Bench, step: Step) {
 }
 
 test "the rules hold whatever happens" (start: Start, steps: List<Step>) {
+  set_time_limit(120s)  // A long search draws hundreds of postings.
   var bench = days.begin(start)
   for step in steps { check_step(edit bench, step) }
 }

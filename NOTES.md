@@ -1,7 +1,6 @@
 # Notes
 
 ## Open questions
-- **Does the daemon have to survive a clock that's set wrong?** Today it trusts the clock. One that runs ahead closes openings for good as unfilled, and a posting made while it's over a week past a cover archives that cover, which then stops counting toward rest. The alternative is to reopen and restore them when the clock goes back.
 
 ## Rules that always hold
 1. An opening goes to at most one person.

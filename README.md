@@ -62,6 +62,12 @@ A cover that's canceled after it began counts as that person's work from its sta
 | 1h | 10 | 15m |
 | it begins | everyone | until it begins |
 
+## The clock
+**The machine's clock has to be right,** since the daemon trusts it. If it runs ahead, setting it back undoes none of this:
+- Offers expire early, and an opening whose shift seems to have begun is closed as unfilled. You have to post it again.
+- Canceling a cover that seems to have begun counts hours that weren't worked.
+- A posting that's made while the clock is over a week past a cover archives that cover. It leaves `list` and stops counting toward the rest rules, so put it on that person's rota.
+
 ## The send command
 It's run once for each message, with no arguments and the daemon's environment, and has to exit with 0 only if it sent it. It's stopped after 30 seconds, or `--send-timeout`. If it fails, the manager sees the last line of its standard error. That's closed once it exits, so anything that it leaves running has to write its errors elsewhere, or may be killed by SIGPIPE after the message has counted as sent.
 

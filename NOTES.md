@@ -1,6 +1,8 @@
 # Notes
 
 ## Open questions
+- **Should one opening's retry give way to another opening's first try?** Today the earliest shift goes first, and a later one keeps room for anyone who is being sent an offer. So if sends hang for the first two people, with `--send-timeout 5m`, two earlier openings with nobody else to ask can take turns retrying them. A third then asks nobody until its round grows, and `list` says "nobody can be asked now". Giving way would end that, but would delay the earlier shifts' retries.
+- **Does someone who is being sent another message count as "can be asked" in rule 11?** Today they don't. Their room is kept, and a retry can use what room is left, so it may go out before their first try but never in its place. Holding it back would let a phone that hangs for one opening stop the retries for another.
 
 ## Rules that always hold
 1. An opening goes to at most one person.
@@ -62,7 +64,7 @@
 - People are known by name, so someone who is renamed is a new person.
 - An opening leaves `list` at the first posting that's a week after its shift ended, or `min_rest` if that's longer. `show` still finds it, and nothing is deleted.
 - While the disk can't be written, changes are refused and nothing new is sent, but the manager can still look. A change that failed to save is undone as soon as the disk works, but may stand if the daemon is stopped before then.
-- The daemon won't start on a damaged board, and `show` fails for a damaged archived opening. Files from releases that wrote no checksum are still read, but those releases can't read today's.
+- The daemon won't start on a damaged board, and `show` fails for a damaged archived opening. Files from earlier releases are still read, even without a checksum, but those releases can't read today's.
 - Only the daemon's own user and root may use the socket, for every request. Whatever passes replies on is trusted to say who they came from.
 - A request can be up to 64 MiB, and a caller that's silent for 30 seconds is dropped.
 - If nobody reads the daemon's standard error, its log lines are dropped once 1 MB of them are waiting.

@@ -61,14 +61,20 @@ pub fn can_work(board: Board, name: Str, id: Int) -> Bool {
 }
 
 // The shifts that this person has during an opening's hours. A rota shift with just the times of a
-// canceled opening is taken to be that opening.
+// canceled opening is taken to be that opening, if it's this one or they had begun to work it.
 pub fn work_during(board: Board, name: Str, id: Int) -> List<Span> {
   opening = board.openings[id]
   shift = opening.posting.shift
 
   var work = List<Span>()
   for other in board.ward.staff.get(name)?.shifts else [] {
-    if other != shift or opening.status is not :canceled { work.push(other) }
+    is_canceled = board.openings.any((number, it) => {
+      it.status is :canceled
+        and it.posting.shift == other
+        and (number == id or hours_given(it, name) is not none)
+    })
+
+    if not is_canceled { work.push(other) }
   }
 
   for _, other in board.openings {

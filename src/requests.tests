@@ -120,3 +120,19 @@ test "the hours of a canceled cover count toward the weekly limit, and in its wa
   expect load(edit bench.board, ward_with([], 19h), Zone.new_utc(), bench.now).text
     == "Loaded 1 person.\nWarning: ann can no longer work opening 3: would work 20h in seven days"
 }
+
+test "someone who was sent home isn't still working that cover, even if it's on their rota" {
+  var ward = ward_of(["ann"])
+  var bench = Bench { ..Bench.new(ward), now: in_march("01T12:00") }
+  expect bench.post_in_march("03T07:00", "03T19:30") == "offer 1 ann"
+  expect bench.post_in_march("03T19:00", "04T07:30") == "offer 2 ann" and bench.confirms_ann(1)
+  if each(false, true) {
+    ward.staff["ann"].shifts = [bench.board.openings[1].posting.shift]
+  }
+
+  bench.board.load(ward)
+  bench.now = in_march("03T15:00")
+  for id in [1, 2] { _ = bench.board.cancel(id, bench.now) }
+  expect accept(edit bench.board, From { opening: 2, name: "ann" }, Zone.new_utc(), bench.now).text
+    == "the opening was canceled"
+}

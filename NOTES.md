@@ -52,7 +52,7 @@
 - An offer whose send failed can still be answered until it expires, and still costs no place. A yes from behind that person waits the tie window for them.
 - A yes that the daemon was down too long to settle before the shift began doesn't fill it.
 - Those who still hold an offer are told when it's filled or canceled, if it was sent or they said yes to it. That's tried until it works or the shift ends, and `list` warns of it meanwhile.
-- If someone has other cover or a rota shift during an opening's hours, the notice or refusal that says it's gone or canceled also says that they're still working that shift. A canceled cover doesn't count, and nor does a rota shift with a canceled opening's exact times.
+- If someone has other cover or a rota shift during an opening's hours, the notice or refusal that says it's gone or canceled also says that they're still working that shift. A canceled cover doesn't count, and nor does a rota shift with the exact times of that canceled opening, or of a cover of theirs that was canceled after it began.
 
 **Reasons**
 - A length of time that a manager or a nurse reads is in hours and minutes, as in `50h`, `45h30m` or `45m`, and never in days. A part that's zero is left out, and any part of a minute is rounded up.

@@ -150,9 +150,15 @@ pub fn Board.kept_shift(self, name: Str, id: Int) -> Span? {
   opening = @openings[id]
   shift = opening.posting.shift
   rota = (@ward.staff.get(name)?.shifts else []).filter(
-    other => other != shift or opening.status is not :canceled
+    other => (other != shift or opening.status is not :canceled) and not @was_sent_home(name, other)
   )
   copy (@covers(name) + rota).first_where(other => other.overlaps(shift))
+}
+
+fn Board.was_sent_home(self, name: Str, shift: Span) -> Bool {
+  @openings.any(
+    (_, it) => it.posting.shift == shift and it.worked is some(stint) and stint.name == name
+  )
 }
 
 fn Board.tell(edit self, names: [Text], kind: Kind, id: Int) {

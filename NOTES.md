@@ -1,8 +1,7 @@
 # Notes
 
 ## Open questions
-- **Should one opening's retry give way to another opening's first try?** Today the earliest shift goes first, and a later one keeps room for anyone who is being sent an offer. So if sends hang for the first two people, with `--send-timeout 5m`, two earlier openings with nobody else to ask can take turns retrying them. A third then asks nobody until its round grows, and `list` says "nobody can be asked now". Giving way would end that, but would delay the earlier shifts' retries.
-- **Does someone who is being sent another message count as "can be asked" in rule 11?** Today they don't. Their room is kept, and a retry can use what room is left, so it may go out before their first try but never in its place. Holding it back would let a phone that hangs for one opening stop the retries for another.
+None.
 
 ## Rules that always hold
 1. An opening goes to at most one person.
@@ -15,7 +14,7 @@
 8. Nobody is given a shift that takes them over the weekly limit, and exactly reaching it is allowed.
 9. The hours in a reason are that person's true total for their busiest seven days with the shift, rounded up to the minute.
 10. For rules 2, 8 and 9, a cover that's canceled after it began counts from its start until its first cancellation, or its end if that came first.
-11. In a round, nobody is tried again after a failed send while someone who can be asked still waits for a first try.
+11. In a round, nobody is tried again after a failed send while someone who can be asked still waits for a first try. Someone who is being sent another message can't be asked yet. Their room is kept, so a retry may go out before their first try, but never in its place.
 
 ## Other rules
 **Rest**
@@ -40,7 +39,7 @@
 - Someone who was asked and then left the staff still counts toward that round's `ask`. A newcomer is asked at once if that leaves room, as it always does after the last stage.
 - When a send fails, the next person is asked at once. The one it failed for can be asked again after 30 seconds, rising to 5 minutes.
 - For the rest of that round they go after everyone else who can be asked. Of several, whoever was last tried longest ago goes first, and a tie goes by the rotation. A try has the time and the round in which its offer was made.
-- While someone's offer is being sent, another opening keeps their room in its round until that send ends.
+- While someone's offer is being sent, another opening keeps their room in its round until that send ends. So phones that hang can hold up a later opening, which is a fault for a later ticket (see README.md).
 - At most 16 messages are sent at once, and one at a time to each person.
 
 **Replies**

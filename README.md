@@ -79,6 +79,8 @@ It's run once for each message, with no arguments and the daemon's environment, 
 | `OFFERCLOCK_OPENING` | The opening's number |
 | `OFFERCLOCK_ID` | The message's number. After a crash a message may be sent again, with the same one |
 
+**A known fault: phones that hang can hold up a later opening.** The earliest shift goes first, and a later one keeps room for anyone who is being sent an offer. So if sends hang for those at the front of the rotation, earlier openings can take turns retrying them, above all with a long `--send-timeout` such as `5m`. The later opening then asks nobody until its round grows, and `list` says "nobody can be asked now" though others are free. If you see that, mend those contacts or take those people out of the ward file.
+
 Whatever receives the replies runs `accept` or `decline`, and should pass on what that prints. Or it can connect to FOLDER/socket, write a line such as `{"do":"accept","opening":1,"name":"ann"}`, and read one such as `{"result":"pending","text":"…"}`. src/protocol.stet has every request and result.
 
 ## What's proved

@@ -1,7 +1,8 @@
 # Notes
 
 ## Open questions
-None.
+- **Should `back` give back a released cover that's also on the rota, once its new opening is canceled?** Today it doesn't, as the ticket says, so that rota shift goes on counting for nothing. If she works it after all, her rest isn't protected unless she takes it through an opening.
+- **Should `back` look at an opening that the manager posted by hand?** Today it follows only the replacements that sick calls made. If the manager cancels a released shift's opening, posts it again and someone takes it, `back` still says `Working again`, and two people have the shift.
 
 ## Rules that always hold
 1. An opening goes to at most one person.
@@ -15,6 +16,11 @@ None.
 9. The hours in a reason are that person's true total for their busiest seven days with the shift, rounded up to the minute.
 10. For rules 2, 8 and 9, a cover that's canceled after it began counts from its start until its first cancellation, or its end if that came first.
 11. In a round, nobody is tried again after a failed send while someone who can be asked still waits for a first try. Someone who is being sent another message can't be asked yet. Their room is kept, so a retry may go out before their first try, but never in its place.
+12. Nobody is picked for an offer of a shift that overlaps their absence, or given one.
+13. Every shift that's released gets exactly one new opening, however often the call is repeated, even across a crash.
+14. Coming back never gives me a shift whose opening is filled, or one that breaks my rest or the weekly limit.
+15. For rules 2, 8, 9 and 14, a released rota shift isn't work, even if later loads list it.
+16. Being off sick costs no place in the rotation.
 
 ## Other rules
 **Rest**
@@ -51,7 +57,19 @@ None.
 - An offer whose send failed can still be answered until it expires, and still costs no place. A yes from behind that person waits the tie window for them.
 - A yes that the daemon was down too long to settle before the shift began doesn't fill it.
 - Those who still hold an offer are told when it's filled or canceled, if it was sent or they said yes to it. That's tried until it works or the shift ends, and `list` warns of it meanwhile.
-- If someone has other cover or a rota shift during an opening's hours, the notice or refusal that says it's gone or canceled also says that they're still working that shift. A canceled cover doesn't count, and nor does a rota shift with the exact times of that canceled opening, or of a cover of theirs that was canceled after it began.
+- If someone has other cover or a rota shift during an opening's hours, the notice or refusal that says it's gone or canceled also says that they're still working that shift. A canceled cover doesn't count, and nor does a rota shift with the exact times of that canceled opening, or of a cover of theirs that was canceled after it began. A released shift doesn't count, but one that `back` gave back does, even for its own opening.
+
+**Sick calls**
+- A shift has begun at its start, and one that only touches an absence doesn't overlap it. A shift that a rota lists twice is one shift.
+- An offer that was sent, or was being sent, before the call still costs its place. One that was only queued is dropped.
+- After `back`, an offer that was passed over is like a yes that was: she's due another, and can still answer the old one until it expires.
+- A released cover's times are released on her rota too, even if a load only lists them afterward. `back` forgets them if they aren't on her rota then, so a later load makes them an ordinary shift.
+- A released rota shift that isn't on her rota at `back` stays released. If a load lists it again, another `back` goes through it.
+- `back` judges her by the role of the shift's opening. It can give back a shift that has begun, and sends her no message of its own.
+- If she takes the opening for her own released rota shift and falls sick again, it's still her rota shift, which `back` can give back.
+- A notice of a sick call says `You are off sick` even if it's sent late. It only gives way to "still working" once she's no longer off sick for that shift.
+- The warnings in the reply to `sick` are all of those that `list` has about her, including notices that haven't reached her.
+- Absences and released shifts are kept for someone who leaves the staff, in case they return.
 
 **Reasons**
 - A length of time that a manager or a nurse reads is in hours and minutes, as in `50h`, `45h30m` or `45m`, and never in days. A part that's zero is left out, and any part of a minute is rounded up.
@@ -61,7 +79,7 @@ None.
 - Leave needs no rest around it, and doesn't count as work.
 - Loading a ward never undoes a cover. If the two clash, `load`, `list` and `show` warn of it. A rota shift with a cover's exact times is taken to be that cover.
 - People are known by name, so someone who is renamed is a new person.
-- An opening leaves `list` at the first posting that's a week after its shift ended, or `min_rest` if that's longer. `show` still finds it, and nothing is deleted.
+- An opening leaves `list` at the first posting that's a week after its shift ended, or `min_rest` if that's longer. A sick call that releases a shift is a posting. `show` still finds it, and nothing is deleted.
 - While the disk can't be written, changes are refused and nothing new is sent, but the manager can still look. A change that failed to save is undone as soon as the disk works, but may stand if the daemon is stopped before then.
 - The daemon won't start on a damaged board, and `show` fails for a damaged archived opening. Files from earlier releases are still read, even without a checksum, but those releases can't read today's.
 - Only the daemon's own user and root may use the socket, for every request. Whatever passes replies on is trusted to say who they came from.

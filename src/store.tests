@@ -1,7 +1,7 @@
 import io
 import system { FakeDisk }
 import ./bench { Bench, ward_of }
-import ./helpers { hour, hours }
+import ./helpers { hour, hours, in_march }
 
 with Fs, Disk, FileInfo, FileControl = FakeDisk.new()
 
@@ -97,4 +97,17 @@ test "a folder that an earlier release saved still opens, and its round goes on"
   expect bench.send() == ""
   bench.wait(30s)
   expect bench.send() == "offer 4 ann"
+}
+
+// The release whose layout is in saved/0005 wrote this. Ann has opening 1, on 3 March 2031, and a
+// rota shift on the 4th. Bo hasn't been told that his cover, opening 2, is canceled.
+const board_before_sick_calls: [u8] = embed "golden/0005/board"
+
+test "a folder from before sick calls still opens, with its reasons and its notices" {
+  io.make_folders("ward")
+  io.save("ward/board", board_before_sick_calls)
+  var bench = Bench { board: Store.open("ward").board, now: in_march("01T12:00") }
+  expect bench.status(1) == :filled("ann")
+  expect bench.board.openings[2].history.any(it => it.event is :skipped("ann", :too_little_rest(_)))
+  expect bench.send() == "canceled 2 bo"
 }

@@ -4,6 +4,7 @@ import bytes { Bytes }
 import ./openings { Opening, Posting, Round }
 import ./outbox { Kind, Message, Outbox, Outcome }
 import ./rotation { Rotation }
+import ./sickness { Sickness }
 import ./spans { Span }
 import ./staff { Obstacle, RestRules }
 import ./ward { Ward }
@@ -16,6 +17,7 @@ pub type Board {
   pub readonly openings: Map<Int, Opening> = Map(),
   pub readonly outbox: Outbox,
   next_id: Int = 1,
+  pub readonly sickness: Map<Text, Sickness> = Map(),  // by name
 }
   claim every id, _ in @openings { id < @next_id }
   claim every name, _ in @ward.staff { @rotation.places.has(name) }
@@ -23,6 +25,7 @@ pub type Board {
   claim every method { @next_id >= old @next_id and openings_follow(old self, self) }
   // The rest rules go by the ward and the cover on the board, so neither may be lost on the way.
   claim every method except [load] { identical(@ward, old @ward) }
+  claim every method except [add_absence] { identical(@sickness, old @sickness) }
   claim every method except [forget] {
     every id, _ in old @openings { @openings.has(id) }
   }
@@ -122,6 +125,10 @@ fn Board.hours_covered(self, name: Str) -> List<Span> {
   covered
 }
 
+const never_sick = Sickness {}
+
+pub fn Board.sickness_of(self, name: Str) -> read Sickness { @sickness.get(name) else never_sick }
+
 pub fn Board.obstacle(self, name: Str, posting: Posting) -> Obstacle? {
   claim (result is none) == is_eligible(self, name, posting)
 
@@ -132,7 +139,7 @@ pub fn Board.obstacle(self, name: Str, posting: Posting) -> Obstacle? {
   prove every shift in checked { work.has(shift) }
   proof spans.fewer_shifts_stay_within(work, checked, posting.shift)
   proof spans.fewer_shifts_stay_within(checked, work, posting.shift)
-  person.obstacle(posting.role, posting.shift, @hours_covered(name), @ward.rest)
+  person.obstacle(posting.role, posting.shift, @hours_covered(name), @ward.rest, @sickness_of(name))
 }
 
 // Returns why someone can't work a cover that they already have, as may happen when a new ward is
@@ -141,7 +148,7 @@ pub fn Board.clash(self, name: Str, posting: Posting) -> Obstacle? {
   var person = copy (@ward.staff.get(name) else return :not_on_staff)
   person.shifts.retain(shift => shift != posting.shift)
   other_covers = @hours_covered(name).filter(shift => shift != posting.shift)
-  person.obstacle(posting.role, posting.shift, other_covers, @ward.rest)
+  person.obstacle(posting.role, posting.shift, other_covers, @ward.rest, @sickness_of(name))
 }
 
 // Returns a shift that this person still has during the hours of an opening that isn't theirs. A
@@ -207,6 +214,19 @@ pub fn Board.cancel(edit self, id: Int, now: Moment) -> Bool {
   @tell(@openings[id].hopefuls(), :canceled, id)
   @openings[id].cancel(now)
   true
+}
+
+pub fn Board.add_absence(edit self, name: Str, absence: Span) {
+  @sickness.get_or_insert(name, never_sick).absences.push_unique(absence)
+}
+
+// Passes over the unanswered offer or the waiting yes of someone who is off sick, if they have one.
+pub fn Board.excuse(edit self, id: Int, name: Str, now: Moment) {
+  opening = @openings[id]
+  answer = opening.offers.get(name)?.answer else return
+  if opening.status is not :open or answer is not :awaited | :yes(_) { return }
+  if answer is :yes(_) { @outbox.add(:not_chosen, id, name, is_sick_call: true) }
+  @openings[id].pass_over(name, :off_sick, now)
 }
 
 fn Board.can_ask(self, opening: Opening, name: Str, now: Moment) -> Bool {

@@ -24,7 +24,13 @@ spec fn new_covers_leave_rest(before: Board, after: Board) -> Bool {
   }
 }
 
-// They have the role and aren't on leave, and their rota and their other cover all leave them rest.
+// No absence of theirs overlaps this shift.
+pub spec fn is_well_for(board: Board, name: Str, shift: Span) -> Bool {
+  sickness = board.sickness.get(name) else return true
+  every away in sickness.absences { away.end <= shift.start or shift.end <= away.start }
+}
+
+// They have the role and aren't away, and their rota and their other cover all leave them rest.
 spec fn can_work(board: Board, name: Str, id: Int) -> Bool {
   person = board.ward.staff.get(name) else return false
   posting = board.openings.get(id)?.posting else return false
@@ -33,6 +39,7 @@ spec fn can_work(board: Board, name: Str, id: Int) -> Bool {
     and (every away in person.leave {
       away.end <= posting.shift.start or posting.shift.end <= away.start
     })
+    and is_well_for(board, name, posting.shift)
     and (every shift in person.shifts { staff.leaves_rest(shift, posting.shift, rest) })
     and (every other_id, other in board.openings {
       if other_id != id and other.hours_of(name) is some(hours) {
@@ -63,7 +70,7 @@ spec fn has_shift(board: Board, name: Str, shift: Span) -> Bool {
     or any _, opening in board.openings { opening.counts_as_work(name, shift) }
 }
 
-// They have the role and aren't on leave, and this shift beside all their work breaks no rest rule.
+// They have the role and aren't away, and this shift beside all their work breaks no rest rule.
 pub spec fn is_eligible(board: Board, name: Str, posting: Posting) -> Bool {
   opaque
   person = board.ward.staff.get(name) else return false
@@ -71,6 +78,7 @@ pub spec fn is_eligible(board: Board, name: Str, posting: Posting) -> Bool {
   work = all_work(board, name)
   person.roles.has(posting.role)
     and (every away in person.leave { away.end <= shift.start or shift.end <= away.start })
+    and is_well_for(board, name, shift)
     and (every other in work {
       staff.leaves_rest(other, shift, board.ward.rest.between_shifts)
     })
@@ -98,11 +106,14 @@ spec fn new_covers_win_fairly(before: Board, after: Board) -> Bool {
   }
 }
 
-// The ward and all of the other openings are as they were.
+// The ward, everyone's sickness and all of the other openings are as they were.
 pub spec fn only_changes(before: Board, after: Board, id: Int) -> Bool {
-  identical(after.ward, before.ward) and after.openings.has(id) and every other: Int {
-    other == id or identical(after.openings.get(other), before.openings.get(other))
-  }
+  identical(after.ward, before.ward)
+    and identical(after.sickness, before.sickness)
+    and after.openings.has(id)
+    and every other: Int {
+      other == id or identical(after.openings.get(other), before.openings.get(other))
+    }
 }
 
 spec fn only_takes_notes(before: Board, after: Board, id: Int) -> Bool {

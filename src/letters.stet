@@ -24,6 +24,8 @@ pub fn write(board: Board, message: Message, local: Zone) -> Letter {
   text = match message.kind {
     :offer => "Can you cover {shift}? Reply YES {id} or NO {id} by {times.format_moment(offer.expires, local)}."
     :chosen => confirmation(opening.posting, local)
+    :not_chosen | :canceled if says_off_sick(board, message) =>
+      "You are not working {shift}. You are off sick."
     // The times alone wouldn't tell this opening from the shift that they do have.
     :not_chosen | :canceled if board.kept_shift(message.name, id) is some(kept) => {
       news = if message.kind is :canceled { "is canceled" } else { "isn't yours" }
@@ -34,6 +36,13 @@ pub fn write(board: Board, message: Message, local: Zone) -> Letter {
   }
 
   Letter { contact: board.ward.staff.get(message.name)?.contact else offer.contact, text }
+}
+
+// A notice that's sent late mustn't undo a shift that they've been given since they came back.
+fn says_off_sick(board: Board, notice: Message) -> Bool {
+  notice.is_sick_call
+    and (board.sickness_of(notice.name).is_off_for(board.openings[notice.opening].posting.shift)
+      or board.kept_shift(notice.name, notice.opening) is none)
 }
 
 fn why_not(opening: Opening, name: Str) -> Text {

@@ -5,7 +5,7 @@ import sockets
 import system
 import ./client
 import ./daemon
-import ./protocol { About, From, Load, Post, Request }
+import ./protocol { About, From, Load, Post, Request, Sick }
 import ./sender
 
 // Offers unfilled ward shifts to staff, in timed rounds.
@@ -21,6 +21,7 @@ type Action =
   | load(ward_file: cli.File)  // replace the staff, the rota and the rules
   | post(role: Text, start: Text, end: Text, PostOptions)  // find cover for a shift
   | cancel(opening: Int)  // withdraw an opening, even one that's filled
+  | sick(name: Text, start: Text, end: Text)  // record an absence, and find cover for its shifts
   | accept(opening: Int, name: Text)  // pass on someone's yes
   | decline(opening: Int, name: Text)  // pass on someone's no
   | list  // say how each opening stands
@@ -73,6 +74,7 @@ fn main() -> u8 {
     :post(role, start, end, more) =>
       :post(Post { role, start, end, note: more.note, another: more.another })
     :cancel(opening) => :cancel(About { opening })
+    :sick(name, start, end) => :sick(Sick { name, start, end })
     :accept(opening, name) => :accept(From { opening, name })
     :decline(opening, name) => :decline(From { opening, name })
     :list => :list

@@ -699,3 +699,92 @@ test "someone who was passed over is asked again once they're free, unless they 
     }
   })
 }
+
+const six_nurses = `
+  {
+    "min_rest": "11h",
+    "staff": [
+      {"name": "ann", "contact": "+1", "roles": ["nurse"], "shifts": [
+        ["2031-03-04T07:00", "2031-03-04T19:30"],
+        ["2031-03-05T07:00", "2031-03-05T19:30"],
+        ["2031-03-08T07:00", "2031-03-08T19:30"]
+      ]},
+      {"name": "bo", "contact": "+2", "roles": ["nurse"]},
+      {"name": "cy", "contact": "+3", "roles": ["nurse"]},
+      {"name": "di", "contact": "+4", "roles": ["nurse"]},
+      {"name": "ed", "contact": "+5", "roles": ["nurse"]},
+      {"name": "flo", "contact": "+6", "roles": ["nurse"]}
+    ]
+  }
+  `
+
+fn load(file: Str) -> Text {
+  write_file("ward.json", file)
+  output("load ward.json")
+}
+
+fn with_six_nurses(scene: fn(HostProcess)) {
+  with_nurses("ann bo cy di ed flo", process => {
+    _ = load(six_nurses)
+    scene(process)
+  })
+}
+
+fn restart(process: HostProcess) {
+  process.signal(:kill)
+  expect process.wait_for_exit(20s) is not none
+  _ = start_daemon()
+}
+
+fn sick_on_the_10th(name: Str) -> Text { "sick {name} 2031-03-10T00:00 2031-03-11T00:00" }
+
+test "an absence outlasts a load and a restart, and costs no place" {
+  with_six_nurses(process => {
+    expect output(sick_on_the_10th("ann"))
+      == "ann is off sick Mon 10 Mar 2031 00:00 to Tue 11 Mar 00:00."
+    _ = load(six_nurses.replace(`"ann"`, `"gus"`))
+    _ = load(six_nurses)
+    restart(process)
+    expect tried_by_posting("10T07:00", "10T19:30") == "offer 1 bo, offer 1 cy"
+    expect has_line("show 1", "skipped ann: off sick") and output("rotation").starts_with("ann\n")
+  })
+}
+
+test "a tie doesn't wait for someone who has called in sick" {
+  with_six_nurses(_ => {
+    _ = tried_by_posting("10T07:00", "10T19:30")
+    expect output("accept 1 bo").starts_with("Noted")
+    wait(10s)
+    expect tried_by(sick_on_the_10th("ann")) == "chosen 1 bo" and tried_in(1m) == ""
+    expect has_line("show 1", "passed over ann: off sick")
+  })
+}
+
+test "a waiting yes is passed over at a sick call, and its sender is told why" {
+  with_six_nurses(_ => {
+    _ = tried_by_posting("10T07:00", "10T19:30")
+    expect output("accept 1 bo").starts_with("Noted")
+    wait(10s)
+    expect tried_by(sick_on_the_10th("bo")) == "not_chosen 1 bo"
+    expect last_text_to("bo")
+      == "You are not working nurse, Mon 10 Mar 2031 07:00 to 19:30. You are off sick."
+    expect run("accept 1 bo") == refusal(1, "off sick")
+    expect output("list").ends_with("Open: waiting for ann")
+    expect tried_by(sick_on_the_10th("bo")) == ""
+  })
+}
+
+test "a sick call that's refused or mistaken changes nothing" {
+  with_six_nurses(_ => {
+    _ = load(six_nurses.replace(`"+6", "roles": ["nurse"]`, `"+6", "roles": []`))
+    saved = scenarios.read_file_bytes("ward/board") else panic("the load was saved")
+    expect run(sick_on_the_10th("zed")) == refusal(1, `nobody on the staff is called "zed"`)
+    expect run(sick_on_the_10th("flo")) == refusal(1, "flo has no role to find cover for")
+    expect run("sick ann 2031-03-01T00:00 2031-03-01T11:00") == refusal(1, "that absence has ended")
+    for end in ["2031-03-04T00:00", "2031-03-03T00:00", "2031-03-05"] {
+      expect run("sick ann 2031-03-04T00:00 {end}").exit_code == 2
+    }
+
+    expect scenarios.read_file_bytes("ward/board") == saved
+  })
+}

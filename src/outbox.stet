@@ -11,6 +11,7 @@ pub data Message {
   name: Text,
   failures: Int = 0,
   retry_at: Moment? = none,
+  is_sick_call: Bool = false,  // They lost the shift by calling in sick.
 }
 
 pub fn Message.is_due(self, now: Moment) -> Bool { now >= (@retry_at else now) }
@@ -24,8 +25,8 @@ pub Outbox is Bytes
 
 pub fn Outbox.new() -> Outbox { Outbox {} }
 
-pub fn Outbox.add(edit self, kind: Kind, opening: Int, name: Str) {
-  @messages.push(Message { id: @next_id, kind, opening, name })
+pub fn Outbox.add(edit self, kind: Kind, opening: Int, name: Str, is_sick_call: Bool = false) {
+  @messages.push(Message { id: @next_id, kind, opening, name, is_sick_call })
   @next_id += 1
 }
 

@@ -9,6 +9,7 @@ pub type Request =
   | load(Load)
   | post(Post)
   | cancel(About)
+  | sick(Sick)
   | accept(From)
   | decline(From)
   | list
@@ -19,6 +20,7 @@ pub Request is Json { tag = :member("do") }
 
 pub data Load { ward_file: Text }  // This is the file's text, and not its name.
 pub data Post { role: Text, start: Text, end: Text, note: Text?, another: Bool = false }
+pub data Sick { name: Text, start: Text, end: Text }
 pub data About { opening: Int }
 pub data From { opening: Int, name: Text }
 

@@ -9,6 +9,7 @@ pub fn of_obstacle(obstacle: Obstacle, local: Zone) -> Text {
     :not_on_staff => "not on the staff"
     :wrong_role => "not listed for this role"
     :on_leave => "on leave"
+    :off_sick => "off sick"
     :working(shift) => "already working {times.format_span(shift, local)}"
     :too_little_rest(shift) => "too little rest beside {times.format_span(shift, local)}"
     :over_weekly_limit(total) => "would work {times.format_duration(total)} in seven days"

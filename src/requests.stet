@@ -10,6 +10,8 @@ import ./protocol { From, Post, Reply, Request }
 import ./reasons
 import ./reports
 import ./schedule
+import ./sick_calls { CallRefusal }
+import ./spans { Span }
 import ./staff { Obstacle }
 import ./store { Store }
 import ./times { BadInput }
@@ -52,6 +54,10 @@ fn carry_out(edit store: Store, request: Request, local: Zone, now: Moment) -> R
     }
     :cancel(about) =>
       change(edit store, now, (edit board) => cancel(edit board, about.opening, now))
+    :sick(given) => {
+      absence = times.parse_span(given.start, given.end, local)
+      change(edit store, now, (edit board) => sick(edit board, given.name, absence, local, now))
+    }
     :accept(from) => change(edit store, now, (edit board) => accept(edit board, from, local, now))
     :decline(from) => change(edit store, now, (edit board) => decline(edit board, from, local, now))
     :list => done(reports.list(store.board, local, now))
@@ -119,6 +125,19 @@ fn cancel(edit board: Board, id: Int, now: Moment) -> Reply {
       "Opening {id} was already canceled."
     }
   )
+}
+
+fn refuse_call(name: Str, refusal: CallRefusal) -> Reply {
+  refused(match refusal {
+    :has_ended => "that absence has ended"
+    :not_on_staff => "nobody on the staff is called \"{name}\""
+    :has_no_role => "{name} has no role to find cover for"
+  })
+}
+
+fn sick(edit board: Board, name: Str, absence: Span, local: Zone, now: Moment) -> Reply {
+  sick_calls.call_in(edit board, name, absence, now) catch e { return refuse_call(name, e) }
+  done("{name} is off sick {times.format_span(absence, local)}.")
 }
 
 fn refuse_reply(board: Board, from: From, refusal: Refusal, local: Zone) -> Reply {

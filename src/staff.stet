@@ -1,4 +1,5 @@
 // The ward's staff, and who may work a shift.
+import ./sickness { Sickness }
 import ./spans { Span }
 
 pub data Person {
@@ -17,6 +18,7 @@ pub type Obstacle =
   | not_on_staff
   | wrong_role
   | on_leave
+  | off_sick
   | working(Span)
   | too_little_rest(Span)
   | over_weekly_limit(Duration)
@@ -38,9 +40,11 @@ pub fn Person.obstacle(
   shift: Span,
   covers: [Span],
   rules: RestRules,
+  sickness: Sickness = Sickness {},
 ) -> Obstacle? {
   spec is_free = @roles.has(role)
     and (every away in @leave { away.end <= shift.start or shift.end <= away.start })
+    and (every away in sickness.absences { away.end <= shift.start or shift.end <= away.start })
     and (every other in @shifts { leaves_rest(other, shift, rules.between_shifts) })
     and (every other in covers { leaves_rest(other, shift, rules.between_shifts) })
   claim (result is none | some(:over_weekly_limit(_))) == is_free
@@ -58,6 +62,7 @@ pub fn Person.obstacle(
 
   if not @roles.has(role) { return :wrong_role }
   if @leave.any(away => away.overlaps(shift)) { return :on_leave }
+  if sickness.is_off_for(shift) { return :off_sick }
 
   worked = @shifts + covers
   if worked.first_where(other => other.overlaps(shift)) is some(other) { return :working(other) }

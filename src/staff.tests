@@ -25,3 +25,12 @@ test "the role has to match, and leave needs no rest around it" {
   expect ann.obstacle("nurse", hours(47, 60), [], rules) == :on_leave
   expect ann.obstacle("nurse", hours(48, 60), [], rules) is none
 }
+
+test "an absence ranks just after leave, and needs no rest around it" {
+  ann = Person { ..nurse("ann"), shifts: [hours(24, 36)], leave: [hours(0, 12)] }
+  sickness = Sickness { absences: [hours(200, 210), hours(0, 48)] }
+  expect ann.obstacle("nurse", hours(11, 30), [], rules, sickness) == :on_leave
+  expect ann.obstacle("nurse", hours(12, 30), [], rules, sickness) == :off_sick
+  expect ann.obstacle("nurse", hours(47, 60), [], rules, sickness) == :off_sick
+  expect ann.obstacle("nurse", each(hours(48, 60), hours(190, 200)), [], rules, sickness) is none
+}

@@ -2,7 +2,8 @@
 part of board
 
 proof fn same_work_is_eligible(before: Board, after: Board, name: Str, posting: Posting) {
-  require identical(after.ward, before.ward), is_eligible(before, name, posting)
+  require identical(after.ward, before.ward), identical(after.sickness, before.sickness)
+  require is_eligible(before, name, posting)
   require every shift in all_work(after, name) { has_shift(before, name, shift) }
   claim is_eligible(after, name, posting)
 

@@ -1,6 +1,7 @@
 // All of the daemon's state, and the changes that involve more than one opening or person. Nothing
 // here reads a clock or sends anything.
 import bytes { Bytes }
+import ./history { Event }
 import ./openings { Opening, Posting, Round }
 import ./outbox { Kind, Message, Outbox, Outcome }
 import ./rotation { Rotation }
@@ -25,7 +26,7 @@ pub type Board {
   claim every method { @next_id >= old @next_id and openings_follow(old self, self) }
   // The rest rules go by the ward and the cover on the board, so neither may be lost on the way.
   claim every method except [load] { identical(@ward, old @ward) }
-  claim every method except [add_absence] { identical(@sickness, old @sickness) }
+  claim every method except [add_absence, release] { identical(@sickness, old @sickness) }
   claim every method except [forget] {
     every id, _ in old @openings { @openings.has(id) }
   }
@@ -84,14 +85,18 @@ pub fn Board.post(edit self, posting: Posting, is_another: Bool, now: Moment) ->
     }
   }
 
+  @open(posting, :posted, now)
+}
+
+fn Board.open(edit self, posting: Posting, event: Event, now: Moment) -> Int {
   id = @next_id
   @next_id += 1
-  @openings[id] = Opening.new(posting, now)
+  @openings[id] = Opening.new(posting, event, now)
   id
 }
 
 // The shifts that this person has been given, and still has.
-fn Board.covers(self, name: Str) -> List<Span> {
+pub fn Board.covers(self, name: Str) -> List<Span> {
   claim every _, opening in @openings {
     if opening.status is :filled(chosen) and chosen == name { result.has(opening.posting.shift) }
   }
@@ -129,6 +134,12 @@ const never_sick = Sickness {}
 
 pub fn Board.sickness_of(self, name: Str) -> read Sickness { @sickness.get(name) else never_sick }
 
+// The shifts on this person's rota that haven't been released.
+pub fn Board.rota(self, name: Str) -> List<Span> {
+  sickness = @sickness_of(name)
+  (@ward.staff.get(name)?.shifts else []).filter(shift => not sickness.has_released(shift))
+}
+
 pub fn Board.obstacle(self, name: Str, posting: Posting) -> Obstacle? {
   claim (result is none) == is_eligible(self, name, posting)
 
@@ -156,7 +167,7 @@ pub fn Board.clash(self, name: Str, posting: Posting) -> Obstacle? {
 pub fn Board.kept_shift(self, name: Str, id: Int) -> Span? {
   opening = @openings[id]
   shift = opening.posting.shift
-  rota = (@ward.staff.get(name)?.shifts else []).filter(
+  rota = @rota(name).filter(
     other => (other != shift or opening.status is not :canceled) and not @was_sent_home(name, other)
   )
   copy (@covers(name) + rota).first_where(other => other.overlaps(shift))
@@ -168,10 +179,10 @@ fn Board.was_sent_home(self, name: Str, shift: Span) -> Bool {
   )
 }
 
-fn Board.tell(edit self, names: [Text], kind: Kind, id: Int) {
+fn Board.tell(edit self, names: [Text], kind: Kind, id: Int, is_sick_call: Bool = false) {
   proved require kind is not :offer
 
-  for name in names { @outbox.add(kind, id, name) }
+  for name in names { @outbox.add(kind, id, name, is_sick_call) }
 }
 
 pub fn Board.expire(edit self, id: Int, now: Moment) {
@@ -196,7 +207,7 @@ pub fn Board.expire(edit self, id: Int, now: Moment) {
 }
 
 // Returns false if it was canceled already.
-pub fn Board.cancel(edit self, id: Int, now: Moment) -> Bool {
+pub fn Board.cancel(edit self, id: Int, now: Moment, is_sick_call: Bool = false) -> Bool {
   claim only_changes(old self, self, id) and @openings[id].status is :canceled
 
   // A cover counts from its start until now, or until its end if that came first.
@@ -211,7 +222,7 @@ pub fn Board.cancel(edit self, id: Int, now: Moment) -> Bool {
   }
 
   if @openings[id].status is :canceled { return false }
-  @tell(@openings[id].hopefuls(), :canceled, id)
+  @tell(@openings[id].hopefuls(), :canceled, id, is_sick_call)
   @openings[id].cancel(now)
   true
 }
@@ -227,6 +238,18 @@ pub fn Board.excuse(edit self, id: Int, name: Str, now: Moment) {
   if opening.status is not :open or answer is not :awaited | :yes(_) { return }
   if answer is :yes(_) { @outbox.add(:not_chosen, id, name, is_sick_call: true) }
   @openings[id].pass_over(name, :off_sick, now)
+}
+
+// Stops counting a shift as this person's, and returns the opening that it's posted as.
+pub fn Board.release(edit self, name: Str, posting: Posting, now: Moment) -> Int {
+  edit sickness = @sickness.get_or_insert(name, never_sick)
+  if posting.rota_of == name {
+    sickness.released_shifts.add(posting.shift)
+  } else {
+    sickness.released_covers.add(posting.shift)
+  }
+
+  @open(posting, :released(name), now)
 }
 
 fn Board.can_ask(self, opening: Opening, name: Str, now: Moment) -> Bool {

@@ -40,7 +40,9 @@ spec fn can_work(board: Board, name: Str, id: Int) -> Bool {
       away.end <= posting.shift.start or posting.shift.end <= away.start
     })
     and is_well_for(board, name, posting.shift)
-    and (every shift in person.shifts { staff.leaves_rest(shift, posting.shift, rest) })
+    and (every shift in person.shifts {
+      is_released(board, name, shift) or staff.leaves_rest(shift, posting.shift, rest)
+    })
     and (every other_id, other in board.openings {
       if other_id != id and other.hours_of(name) is some(hours) {
         staff.leaves_rest(hours, posting.shift, rest)
@@ -57,16 +59,28 @@ spec fn new_covers_keep_weekly_limit(before: Board, after: Board) -> Bool {
   }
 }
 
-// Their rota, and all of their cover on the board, each up to its cancellation if it had one.
+// What's left of their rota, and their cover on the board, each up to any cancellation.
 spec fn all_work(board: Board, name: Str) -> [Span] {
   claim every shift: Span { result.has(shift) == has_shift(board, name, shift) }
 
   covered = board.openings.values().filter_map(it => it.hours_of(name))
-  (board.ward.staff.get(name)?.shifts else []) + covered
+  listed = board.ward.staff.get(name)?.shifts else []
+  listed.filter(shift => not is_released(board, name, shift)) + covered
+}
+
+pub spec fn is_released(board: Board, name: Str, shift: Span) -> Bool {
+  sickness = board.sickness.get(name) else return false
+  sickness.released_shifts.has(shift) or sickness.released_covers.has(shift)
+}
+
+// The ward lists this shift for them, and it hasn't been released.
+pub spec fn is_down_for(board: Board, name: Str, shift: Span) -> Bool {
+  person = board.ward.staff.get(name) else return false
+  person.shifts.has(shift) and not is_released(board, name, shift)
 }
 
 spec fn has_shift(board: Board, name: Str, shift: Span) -> Bool {
-  (board.ward.staff.get(name) is some(person) and person.shifts.has(shift))
+  is_down_for(board, name, shift)
     or any _, opening in board.openings { opening.counts_as_work(name, shift) }
 }
 

@@ -6,6 +6,7 @@ pub data Entry { at: Moment, event: Event }
 
 pub type Event =
   | posted
+  | released(name: Text)
   | round_began(number: Int, size: Int)
   | skipped(name: Text, obstacle: Obstacle)
   | asked(name: Text, expires: Moment)

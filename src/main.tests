@@ -788,3 +788,87 @@ test "a sick call that's refused or mistaken changes nothing" {
     expect scenarios.read_file_bytes("ward/board") == saved
   })
 }
+
+const the_call = "sick ann 2031-03-04T00:00 2031-03-05T12:00"
+const ann_is_off = "ann is off sick Tue 4 Mar 2031 00:00 to Wed 5 Mar 12:00."
+const the_4th = "Tue 4 Mar 2031 07:00 to 19:30"
+const the_5th = "Wed 5 Mar 2031 07:00 to 19:30"
+
+// Returns what a command prints after its first line, and lets its messages go out.
+fn details(command: Str) -> Text {
+  printed = output(command)
+  wait(5s)
+  printed.lines()[1..].join("\n")
+}
+
+fn with_ann_also_on(start: Str, end: Str) -> Text {
+  six_nurses.replace(`"shifts": [`, `"shifts": [` + "[\"2031-03-{start}\", \"2031-03-{end}\"],")
+}
+
+test "a sick call posts each of her shifts, and she keeps her place" {
+  with_six_nurses(_ => {
+    reply = "{ann_is_off}\nOpening 1: nurse, {the_4th}\nOpening 2: nurse, {the_5th}"
+    expect tried_after(() => { expect output(the_call) == reply })
+      == "offer 1 bo, offer 1 cy, offer 2 di, offer 2 ed"
+    expect output("show 1").lines()[3] == "Sat 1 Mar 12:00  posted, since ann is off sick"
+    expect has_line("show 1", "skipped ann: off sick")
+    expect output("rotation") == "ann\nflo\nbo\ncy\ndi\ned"
+  })
+}
+
+test "repeating or extending an absence only posts what hasn't been released" {
+  with_six_nurses(process => {
+    _ = output(the_call)
+    _ = output("cancel 2")
+    expect load(six_nurses) == "Loaded 6 people."
+    restart(process)
+    expect output(the_call) == ann_is_off
+    expect details("sick ann 2031-03-04T00:00 2031-03-08T07:00") == ""
+    longer = "sick ann 2031-03-04T00:00 2031-03-08T07:01"
+    expect details(longer) == "Opening 3: nurse, Sat 8 Mar 2031 07:00 to 19:30"
+
+    _ = load(with_ann_also_on("07T07:00", "07T15:00"))
+    expect details(longer) == "Opening 4: nurse, Fri 7 Mar 2031 07:00 to 15:00"
+  })
+}
+
+test "a cover that's also on her rota is released once, with its note" {
+  with_six_nurses(_ => {
+    _ = tried_by("post nurse 2031-03-03T07:00 2031-03-03T15:00 --note 'Bay 4'")
+    _ = tried_by("accept 1 ann")
+    _ = load(with_ann_also_on("03T07:00", "03T15:00"))
+    cover = "nurse, Mon 3 Mar 2031 07:00 to 15:00 (Bay 4)"
+    tried = tried_after(() => {
+      expect details("sick ann 2031-03-03T00:00 2031-03-05T00:00")
+        == "Opening 2: {cover}\nOpening 3: nurse, {the_4th}"
+    })
+
+    expect tried == "canceled 1 ann, offer 2 di, offer 2 ed, offer 2 flo, offer 3 bo, offer 3 cy"
+    expect last_text_to("ann") == "You are not working {cover}. You are off sick."
+    expect has_line("show 1", "Canceled")
+  })
+}
+
+test "each shift gets one opening, whatever fails and however many take the call" {
+  with_six_nurses(first => {
+    simulate(() => _ = tasks.map([the_call, the_call], call => run(call)))
+    first.signal(:kill)
+    power_loss()
+    _ = start_daemon()
+    _ = output(the_call)
+    listed = output("list")
+    expect listed.lines().size == 2
+    expect listed.contains("1  nurse, {the_4th}") and listed.contains("2  nurse, {the_5th}")
+  })
+}
+
+test "a sick call archives old openings, but only if it posts one" {
+  with_offers(_ => {
+    set_clock("01T12:00")
+    _ = load(six_nurses)
+    _ = output(sick_on_the_10th("ann"))
+    expect output("list").starts_with("1  ")
+    _ = output(the_call)
+    expect output("list").starts_with("2  ")
+  })
+}

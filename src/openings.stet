@@ -6,7 +6,12 @@ import ./outbox { Kind, Message, Outcome }
 import ./spans { Span }
 import ./staff { Obstacle }
 
-pub data Posting { role: Text, shift: Span, note: Text? = none }
+pub data Posting {
+  role: Text,
+  shift: Span,
+  note: Text? = none,
+  rota_of: Text? = none,  // whose released rota shift this is, even after a taker has fallen sick
+}
 
 pub type Status = open | filled(Text) | unfilled | canceled
 pub type Delivery = queued | sent | failed(retry_at: Moment) | dropped
@@ -90,8 +95,8 @@ spec fn keeps_terms(before: Opening, after: Opening) -> Bool {
 
 pub Opening is Bytes { is_saved = true }
 
-pub fn Opening.new(posting: Posting, now: Moment) -> Opening {
-  Opening { posting, history: [Entry { at: now, event: :posted }] }
+pub fn Opening.new(posting: Posting, event: Event, now: Moment) -> Opening {
+  Opening { posting, history: [Entry { at: now, event }] }
 }
 
 fn Opening.note(edit self, take event: Event, now: Moment) {

@@ -4,7 +4,7 @@ import zone { Zone }
 import ./board { Board }
 import ./history { Event }
 import ./letters
-import ./openings { Opening }
+import ./openings { Opening, Posting }
 import ./outbox { Kind }
 import ./reasons
 import ./times
@@ -22,8 +22,12 @@ pub fn list(board: Board, local: Zone, now: Moment) -> Text {
   with_warnings(unicode.format_table(rows, [:right]).trim_end(), problems)
 }
 
+pub fn title(id: Int, posting: Posting, local: Zone) -> Text {
+  "Opening {id}: {letters.describe(posting, local)}"
+}
+
 pub fn show(id: Int, opening: Opening, problems: [Text], local: Zone) -> Text {
-  heading = "Opening {id}: {letters.describe(opening.posting, local)}\n{standing(opening)}"
+  heading = "{title(id, opening.posting, local)}\n{standing(opening)}"
   rows: List<List<Text>> = opening.history.map(entry => [
     times.format_moment(entry.at, local),
     describe(entry.event, local),
@@ -97,6 +101,7 @@ table news(kind: Kind) -> Str {
 fn describe(event: Event, local: Zone) -> Text {
   match event {
     :posted => "posted"
+    :released(name) => "posted, since {name} is off sick"
     :round_began(number, size) => "round {number}, for up to {size.with_noun("person", "people")}"
     :skipped(name, obstacle) => "skipped {name}: {reasons.of_obstacle(obstacle, local)}"
     :asked(name, expires) =>

@@ -38,19 +38,7 @@ fn carry_out(edit store: Store, request: Request, local: Zone, now: Moment) -> R
     }
     :post(given) => {
       posting = parse_posting(given, local)
-      reply = change(
-        edit store,
-        now,
-        (edit board) => post(edit board, posting, given.another, local, now),
-      )
-
-      // Only a posting makes the board grow. It also shows that the clock hasn't jumped past this
-      // shift, and a jump far ahead would make cover that's still to come look old.
-      if reply.result is :done {
-        store.archive_old(now) catch e { Log.line("can't archive old openings yet: {e}") }
-      }
-
-      reply
+      change(edit store, now, (edit board) => post(edit board, posting, given.another, local, now))
     }
     :cancel(about) =>
       change(edit store, now, (edit board) => cancel(edit board, about.opening, now))
@@ -68,10 +56,19 @@ fn carry_out(edit store: Store, request: Request, local: Zone, now: Moment) -> R
 
 // Whatever fell due before a request arrived happens before it.
 fn change(edit store: Store, now: Moment, update: fn(edit Board) -> Reply) -> Reply {
-  store.change((edit board) => {
+  count = store.board.openings.size
+  reply = store.change((edit board) => {
     schedule.advance(edit board, now)
     update(edit board)
   })
+
+  // Only a posting makes the board grow. It also shows that the clock hasn't jumped past that
+  // shift, and a jump far ahead would make cover that's still to come look old.
+  if store.board.openings.size > count {
+    store.archive_old(now) catch e { Log.line("can't archive old openings yet: {e}") }
+  }
+
+  reply
 }
 
 fn done(take text: Text) -> Reply { Reply { result: :done, text } }
@@ -101,8 +98,7 @@ fn post(edit board: Board, posting: Posting, is_another: Bool, local: Zone, now:
     })
   }
 
-  text = "Opening {id}: {letters.describe(posting, local)}"
-  Reply { result: :done, text, opening: id }
+  Reply { result: :done, text: reports.title(id, posting, local), opening: id }
 }
 
 fn no_such_opening(id: Int) -> Reply { refused("opening {id} isn't on the board") }
@@ -136,8 +132,13 @@ fn refuse_call(name: Str, refusal: CallRefusal) -> Reply {
 }
 
 fn sick(edit board: Board, name: Str, absence: Span, local: Zone, now: Moment) -> Reply {
-  sick_calls.call_in(edit board, name, absence, now) catch e { return refuse_call(name, e) }
-  done("{name} is off sick {times.format_span(absence, local)}.")
+  ids = sick_calls.call_in(edit board, name, absence, now) catch e { return refuse_call(name, e) }
+  var lines: List<Text> = ["{name} is off sick {times.format_span(absence, local)}."]
+  for id in ids {
+    lines.push(reports.title(id, board.openings[id].posting, local))
+  }
+
+  done(lines.join("\n"))
 }
 
 fn refuse_reply(board: Board, from: From, refusal: Refusal, local: Zone) -> Reply {

@@ -1,16 +1,43 @@
 // What happens when someone calls in sick.
 import ./board { Board }
+import ./openings { Posting }
 import ./spans { Span }
 
 pub type CallRefusal = has_ended | not_on_staff | has_no_role
 
-pub fn call_in(edit board: Board, name: Str, absence: Span, now: Moment) {
+// Returns the openings that it posted.
+pub fn call_in(edit board: Board, name: Str, absence: Span, now: Moment) -> List<Int> {
   if absence.end <= now { fail CallRefusal.has_ended }
   person = board.ward.staff.get(name) else fail CallRefusal.not_on_staff
-  if person.roles.is_empty() { fail CallRefusal.has_no_role }
+  role = person.roles.first() else fail CallRefusal.has_no_role
 
   board.add_absence(name, absence)
   for id in board.openings.keys() {
     if board.openings[id].posting.shift.overlaps(absence) { board.excuse(id, name, now) }
   }
+
+  var ids = List<Int>()
+  for shift in shifts_to_release(board, name, absence, now) {
+    ids.push(release(edit board, name, role, shift, now))
+  }
+
+  ids
+}
+
+fn shifts_to_release(board: Board, name: Str, absence: Span, now: Moment) -> List<Span> {
+  work = board.rota(name) + board.covers(name)
+  spans.in_order(work.filter(shift => shift.overlaps(absence) and now < shift.start))
+}
+
+fn release(edit board: Board, name: Str, role: Str, shift: Span, now: Moment) -> Int {
+  var posting = Posting { role, shift, rota_of: name }
+  for id in board.openings.keys() {
+    opening = board.openings[id]
+    if opening.posting.shift == shift and opening.status == :filled(name) {
+      posting = opening.posting
+      _ = board.cancel(id, now, is_sick_call: true)
+    }
+  }
+
+  board.release(name, posting, now)
 }

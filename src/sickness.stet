@@ -2,6 +2,15 @@
 // replaces.
 import ./spans { Span }
 
-pub data Sickness { absences: List<Span> = [] }
+pub data Sickness {
+  absences: List<Span> = [],
+  released_shifts: Set<Span> = Set(),  // from their rota
+  released_covers: Set<Span> = Set(),
+}
 
 pub fn Sickness.is_off_for(self, shift: Span) -> Bool { @absences.any(it => it.overlaps(shift)) }
+
+// A rota shift with a cover's very same times is taken to be that cover.
+pub fn Sickness.has_released(self, shift: Span) -> Bool {
+  @released_shifts.has(shift) or @released_covers.has(shift)
+}

@@ -12,6 +12,11 @@ pub fn Span.is_apart_from(self, other: Span, gap: Duration) -> Bool {
   other.start - @end >= gap or @start - other.end >= gap
 }
 
+// Returns each of the spans once, by start and then by end.
+pub fn in_order(spans: [Span]) -> List<Span> {
+  Set.of(spans).keys().sorted_by(span => (span.start, span.end))
+}
+
 // The claims count time in microseconds since 1970, one microsecond at a time.
 pub spec fn is_working(shifts: [Span], at: Int) -> Bool {
   any shift in shifts { shift.start.micros() <= at < shift.end.micros() }

@@ -42,16 +42,17 @@ pub fn Person.obstacle(
   rules: RestRules,
   sickness: Sickness = Sickness {},
 ) -> Obstacle? {
+  spec rota = @shifts.filter(other => not sickness.has_released(other))
   spec is_free = @roles.has(role)
     and (every away in @leave { away.end <= shift.start or shift.end <= away.start })
     and (every away in sickness.absences { away.end <= shift.start or shift.end <= away.start })
-    and (every other in @shifts { leaves_rest(other, shift, rules.between_shifts) })
+    and (every other in rota { leaves_rest(other, shift, rules.between_shifts) })
     and (every other in covers { leaves_rest(other, shift, rules.between_shifts) })
   claim (result is none | some(:over_weekly_limit(_))) == is_free
   claim if rules.weekly_limit is none { (result is none) == is_free }
 
   // Exactly reaching the limit is allowed, and a refusal gives the total of the busiest week.
-  spec work = @shifts + covers + [shift]
+  spec work = rota + covers + [shift]
   claim if rules.weekly_limit is some(limit) {
     (result is none) == (is_free and spans.stays_within(work, shift, limit))
   }
@@ -64,7 +65,7 @@ pub fn Person.obstacle(
   if @leave.any(away => away.overlaps(shift)) { return :on_leave }
   if sickness.is_off_for(shift) { return :off_sick }
 
-  worked = @shifts + covers
+  worked = @shifts.filter(other => not sickness.has_released(other)) + covers
   if worked.first_where(other => other.overlaps(shift)) is some(other) { return :working(other) }
   if worked.first_where(other => not other.is_apart_from(shift, rules.between_shifts))
       is some(other) {

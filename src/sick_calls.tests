@@ -1,0 +1,78 @@
+import zone { Zone }
+import ./bench { Bench, ward_of }
+import ./helpers { hour, hours }
+import ./letters
+import ./ward { Ward }
+
+fn ann_works(shifts: [Span]) -> Ward {
+  var ward = ward_of(["ann", "bo", "cy"])
+  ward.staff["ann"].shifts = shifts
+  ward.staff["ann"].roles.push("porter")
+  ward.tie_window = 0s
+  ward
+}
+
+fn Bench.call_in_ann(edit self, absence: Span) -> List<Span> {
+  call_in(edit @board, "ann", absence, @now).map(id => @board.openings[id].posting.shift)
+}
+
+fn Bench.give_ann(edit self, id: Int) {
+  _ = @send()
+  @accept(id, "ann")
+  _ = @send()
+  expect @status(id) == :filled("ann")
+}
+
+fn Bench.notice_to_ann(self) -> Text {
+  notice = @board.outbox.messages.first_where(it => it.name == "ann" and it.kind is not :offer)
+    else panic("she has a notice waiting")
+  letters.write(@board, notice, Zone.new_utc()).text
+}
+
+test "an unsorted rota with repeats is released once, by start and then end, among the covers" {
+  var bench = Bench.new(ann_works([hours(150, 162), hours(50, 62), hours(50, 58), hours(150, 162)]))
+  bench.give_ann(bench.post(hours(100, 112)))
+  expect bench.call_in_ann(hours(57, 151))
+    == [hours(50, 58), hours(50, 62), hours(100, 112), hours(150, 162)]
+}
+
+test "a shift has begun at its start, and an absence has ended at its end" {
+  var bench = Bench.new(ann_works([hours(0, 8), hours(24, 32)]))
+  expect bench.call_in_ann(hours(-10, 0)) fails :has_ended
+  expect bench.call_in_ann(hours(-10, 25)) == [hours(24, 32)]
+}
+
+test "a cover keeps its role even if nobody has it now, and a rota shift takes her first" {
+  var ward = ann_works([hours(50, 62)])
+  var bench = Bench.new(ward)
+  bench.give_ann(bench.post(hours(100, 112), "porter"))
+  ward.staff["ann"].roles = ["midwife", "nurse"]
+  bench.board.load(ward)
+  _ = bench.call_in_ann(hours(0, 200))
+  expect [2, 3].map(id => bench.board.openings[id].posting.role) == ["midwife", "porter"]
+}
+
+test "a released cover isn't posted again if it's put on the rota afterward" {
+  var bench = Bench.new(ann_works([]))
+  bench.give_ann(bench.post(hours(100, 112)))
+  expect bench.call_in_ann(hours(0, 200)) == [hours(100, 112)]
+  bench.board.load(ann_works([hours(100, 112)]))
+  expect bench.call_in_ann(hours(0, 200)) == []
+}
+
+test "an offer that's only queued at the call is dropped, and costs no place" {
+  var bench = Bench.new(ann_works([]))
+  _ = bench.post(hours(100, 112))
+  _ = bench.call_in_ann(hours(0, 200))
+  expect bench.send() == "offer 1 bo, offer 1 cy" and bench.queue() == "ann bo cy"
+}
+
+test "she isn't told that she's still working a released shift" {
+  var bench = Bench.new(ann_works([]))
+  _ = bench.post(hours(100, 112))
+  _ = bench.send()
+  bench.board.load(ann_works([hours(96, 104)]))
+  expect bench.call_in_ann(hours(90, 97)) == [hours(96, 104)]
+  bench.accept(1, "bo")
+  expect bench.notice_to_ann().ends_with("It has gone to someone else.")
+}

@@ -827,8 +827,11 @@ test "repeating or extending an absence only posts what hasn't been released" {
     longer = "sick ann 2031-03-04T00:00 2031-03-08T07:01"
     expect details(longer) == "Opening 3: nurse, Sat 8 Mar 2031 07:00 to 19:30"
 
-    _ = load(with_ann_also_on("07T07:00", "07T15:00"))
+    warning = "Warning: ann is off sick, but is down to work Fri 7 Mar 2031 07:00 to 15:00"
+    expect load(with_ann_also_on("07T07:00", "07T15:00")) == "Loaded 6 people.\n{warning}"
+    expect output("list").lines()[3..] == [warning]
     expect details(longer) == "Opening 4: nurse, Fri 7 Mar 2031 07:00 to 15:00"
+    expect not output("list").contains("Warning")
   })
 }
 
@@ -870,5 +873,39 @@ test "a sick call archives old openings, but only if it posts one" {
     expect output("list").starts_with("1  ")
     _ = output(the_call)
     expect output("list").starts_with("2  ")
+  })
+}
+
+test "a rota shift that has begun is left alone, and warned of until it ends" {
+  with_six_nurses(_ => {
+    set_clock("04T09:00")
+    warning = "Warning: ann is off sick, but is down to work {the_4th}"
+    expect details(the_call) == "Opening 1: nurse, {the_5th}\n{warning}"
+    expect details(sick_on_the_10th("flo")) == ""
+    set_clock("04T19:29")
+    expect has_line("list", warning)
+    set_clock("04T19:30")
+    expect not output("list").contains("Warning")
+  })
+}
+
+test "the list warns of a sick nurse's shift even if there are no openings" {
+  with_six_nurses(_ => {
+    set_clock("04T09:00")
+    _ = output("sick ann 2031-03-04T09:00 2031-03-05T00:00")
+    expect output("list")
+      == "There are no openings.\nWarning: ann is off sick, but is down to work {the_4th}"
+  })
+}
+
+test "a cover that has begun gets only its usual warning, and its usual notice" {
+  with_six_nurses(_ => {
+    _ = tried_by_posting("03T07:00", "03T15:00")
+    _ = tried_by("accept 1 ann")
+    if each(false, true) { _ = load(with_ann_also_on("03T07:00", "03T15:00")) }
+    set_clock("03T09:00")
+    expect details("sick ann 2031-03-03T09:00 2031-03-04T00:00")
+      == "Warning: ann can no longer work opening 1: off sick"
+    expect tried_by("cancel 1") == "canceled 1 ann" and last_text_to("ann").starts_with("Canceled:")
   })
 }

@@ -7,26 +7,28 @@ import ./letters
 import ./openings { Opening, Posting }
 import ./outbox { Kind }
 import ./reasons
+import ./spans
 import ./times
 
 pub fn list(board: Board, local: Zone, now: Moment) -> Text {
-  if board.openings.is_empty() { return "There are no openings." }
+  on_rota = rota_warnings(board, local, now)
+  if board.openings.is_empty() { return with_warnings("There are no openings.", on_rota) }
 
-  var rows = List<List<Text>>(), problems = List<Text>()
+  var rows = List<List<Text>>(), problems = List<Warning>()
   for id in board.openings.keys().sorted_by(id => board.openings[id].posting.shift.start) {
     opening = board.openings[id]
     rows.push(["{id}", letters.describe(opening.posting, local), standing(opening)])
     problems.extend(warnings(board, id, local, now))
   }
 
-  with_warnings(unicode.format_table(rows, [:right]).trim_end(), problems)
+  with_warnings(unicode.format_table(rows, [:right]).trim_end(), problems + on_rota)
 }
 
 pub fn title(id: Int, posting: Posting, local: Zone) -> Text {
   "Opening {id}: {letters.describe(posting, local)}"
 }
 
-pub fn show(id: Int, opening: Opening, problems: [Text], local: Zone) -> Text {
+pub fn show(id: Int, opening: Opening, problems: [Warning], local: Zone) -> Text {
   heading = "{title(id, opening.posting, local)}\n{standing(opening)}"
   rows: List<List<Text>> = opening.history.map(entry => [
     times.format_moment(entry.at, local),
@@ -41,23 +43,48 @@ pub fn rotation(board: Board) -> Text {
   board.rotation.first(names, names.size).join("\n")
 }
 
-pub fn with_warnings(text: Str, problems: [Text]) -> Text {
-  "{text}{problems.map(problem => "\nWarning: {problem}").join("")}"
+// What the manager has to put right herself.
+pub data Warning { name: Text, problem: Text }
+
+pub fn with_warnings(text: Str, problems: [Warning]) -> Text {
+  "{text}{problems.map(it => "\nWarning: {it.name} {it.problem}").join("")}"
 }
 
-// What the manager has to put right herself.
-pub fn warnings(board: Board, id: Int, local: Zone, now: Moment) -> List<Text> {
-  var found = List<Text>()
+pub fn all_warnings(board: Board, local: Zone, now: Moment) -> List<Warning> {
+  board.openings.keys().flat_map(id => warnings(board, id, local, now))
+    + rota_warnings(board, local, now)
+}
+
+pub fn warnings(board: Board, id: Int, local: Zone, now: Moment) -> List<Warning> {
+  var found = List<Warning>()
   opening = board.openings[id]
   if now >= opening.posting.shift.end { return found }
 
   if opening.status is :filled(name) and board.clash(name, opening.posting) is some(obstacle) {
-    found.push("{name} can no longer work opening {id}: {reasons.of_obstacle(obstacle, local)}")
+    problem = "can no longer work opening {id}: {reasons.of_obstacle(obstacle, local)}"
+    found.push(Warning { name, problem })
   }
 
   for message in board.outbox.messages {
     if message.opening == id and message.failures > 0 and board.is_wanted(message, now) {
-      found.push("{message.name} hasn't been told {news(message.kind)} (opening {id})")
+      problem = "hasn't been told {news(message.kind)} (opening {id})"
+      found.push(Warning { name: message.name, problem })
+    }
+  }
+
+  found
+}
+
+// A rota shift with a cover's very same times is that cover, which has a warning of its own.
+fn rota_warnings(board: Board, local: Zone, now: Moment) -> List<Warning> {
+  var found = List<Warning>()
+  for name, _ in board.ward.staff {
+    sickness = board.sickness.get(name) else continue
+    missed = board.rota(name).filter(shift => now < shift.end and sickness.is_off_for(shift))
+    for shift in spans.in_order(missed) {
+      if board.covers(name).has(shift) { continue }
+      problem = "is off sick, but is down to work {times.format_span(shift, local)}"
+      found.push(Warning { name, problem })
     }
   }
 

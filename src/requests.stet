@@ -76,7 +76,7 @@ fn refused(take text: Text) -> Reply { Reply { result: :refused, text } }
 
 fn load(edit board: Board, loaded: Ward, local: Zone, now: Moment) -> Reply {
   board.load(loaded)
-  problems = board.openings.keys().flat_map(id => reports.warnings(board, id, local, now))
+  problems = reports.all_warnings(board, local, now)
   done(reports.with_warnings("Loaded {loaded.staff.size.with_noun("person", "people")}.", problems))
 }
 
@@ -138,7 +138,8 @@ fn sick(edit board: Board, name: Str, absence: Span, local: Zone, now: Moment) -
     lines.push(reports.title(id, board.openings[id].posting, local))
   }
 
-  done(lines.join("\n"))
+  problems = reports.all_warnings(board, local, now).filter(warning => warning.name == name)
+  done(reports.with_warnings(lines.join("\n"), problems))
 }
 
 fn refuse_reply(board: Board, from: From, refusal: Refusal, local: Zone) -> Reply {

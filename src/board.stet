@@ -26,7 +26,9 @@ pub type Board {
   claim every method { @next_id >= old @next_id and openings_follow(old self, self) }
   // The rest rules go by the ward and the cover on the board, so neither may be lost on the way.
   claim every method except [load] { identical(@ward, old @ward) }
-  claim every method except [add_absence, release] { identical(@sickness, old @sickness) }
+  claim every method except [add_absence, release, end_absences, give_back] {
+    identical(@sickness, old @sickness)
+  }
   claim every method except [forget] {
     every id, _ in old @openings { @openings.has(id) }
   }
@@ -163,13 +165,14 @@ pub fn Board.clash(self, name: Str, posting: Posting) -> Obstacle? {
 }
 
 // Returns a shift that this person still has during the hours of an opening that isn't theirs. A
-// rota shift with a canceled opening's very same times is taken to be that cover.
+// rota shift with a canceled opening's very same times is taken to be that cover, unless the
+// opening was for that rota shift, which they've been given back.
 pub fn Board.kept_shift(self, name: Str, id: Int) -> Span? {
   opening = @openings[id]
   shift = opening.posting.shift
-  rota = @rota(name).filter(
-    other => (other != shift or opening.status is not :canceled) and not @was_sent_home(name, other)
-  )
+  is_lost = opening.status is :canceled and opening.posting.rota_of != name
+  rota = @rota(name)
+    .filter(other => not (other == shift and is_lost) and not @was_sent_home(name, other))
   copy (@covers(name) + rota).first_where(other => other.overlaps(shift))
 }
 
@@ -250,6 +253,37 @@ pub fn Board.release(edit self, name: Str, posting: Posting, now: Moment) -> Int
   }
 
   @open(posting, :released(name), now)
+}
+
+pub fn Board.end_absences(edit self, name: Str) {
+  listed = @ward.staff[name].shifts
+  edit sickness = @sickness.get(name) else return
+  sickness.absences.clear()
+
+  // If the manager lists a released cover's times only after this, she means it to be worked.
+  sickness.released_covers.retain(shift => listed.has(shift))
+}
+
+// Returns the opening for this person's released rota shift, or its latest replacement.
+pub fn Board.latest_opening(self, name: Str, shift: Span) -> Int? {
+  @openings
+    .filter_map((id, it) => if it.posting.shift == shift and it.posting.rota_of == name {
+      id
+    } else {
+      none
+    })
+    .max()
+}
+
+// Makes the released rota shift of this opening theirs again, or returns false if it can't be.
+pub fn Board.give_back(edit self, name: Str, id: Int) -> Bool {
+  opening = @openings[id]
+  if opening.status is :filled(_) or @obstacle(name, opening.posting) is not none { return false }
+
+  edit sickness = @sickness[name]
+  sickness.released_shifts.swap_remove(opening.posting.shift)
+  sickness.released_covers.swap_remove(opening.posting.shift)
+  true
 }
 
 fn Board.can_ask(self, opening: Opening, name: Str, now: Moment) -> Bool {

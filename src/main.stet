@@ -5,7 +5,7 @@ import sockets
 import system
 import ./client
 import ./daemon
-import ./protocol { About, From, Load, Post, Request, Sick }
+import ./protocol { About, Back, From, Load, Post, Request, Sick }
 import ./sender
 
 // Offers unfilled ward shifts to staff, in timed rounds.
@@ -22,6 +22,7 @@ type Action =
   | post(role: Text, start: Text, end: Text, PostOptions)  // find cover for a shift
   | cancel(opening: Int)  // withdraw an opening, even one that's filled
   | sick(name: Text, start: Text, end: Text)  // record an absence, and find cover for its shifts
+  | back(name: Text)  // end someone's absences, and give back the rota shifts that they can have
   | accept(opening: Int, name: Text)  // pass on someone's yes
   | decline(opening: Int, name: Text)  // pass on someone's no
   | list  // say how each opening stands
@@ -75,6 +76,7 @@ fn main() -> u8 {
       :post(Post { role, start, end, note: more.note, another: more.another })
     :cancel(opening) => :cancel(About { opening })
     :sick(name, start, end) => :sick(Sick { name, start, end })
+    :back(name) => :back(Back { name })
     :accept(opening, name) => :accept(From { opening, name })
     :decline(opening, name) => :decline(From { opening, name })
     :list => :list

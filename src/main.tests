@@ -779,6 +779,8 @@ test "a sick call that's refused or mistaken changes nothing" {
     _ = load(six_nurses.replace(`"+6", "roles": ["nurse"]`, `"+6", "roles": []`))
     saved = scenarios.read_file_bytes("ward/board") else panic("the load was saved")
     expect run(sick_on_the_10th("zed")) == refusal(1, `nobody on the staff is called "zed"`)
+    expect run("back zed") == refusal(1, `nobody on the staff is called "zed"`)
+    expect output("back bo") == "bo is back." and output("back flo") == "flo is back."
     expect run(sick_on_the_10th("flo")) == refusal(1, "flo has no role to find cover for")
     expect run("sick ann 2031-03-01T00:00 2031-03-01T11:00") == refusal(1, "that absence has ended")
     for end in ["2031-03-04T00:00", "2031-03-03T00:00", "2031-03-05"] {
@@ -849,6 +851,11 @@ test "a cover that's also on her rota is released once, with its note" {
     expect tried == "canceled 1 ann, offer 2 di, offer 2 ed, offer 2 flo, offer 3 bo, offer 3 cy"
     expect last_text_to("ann") == "You are not working {cover}. You are off sick."
     expect has_line("show 1", "Canceled")
+
+    expect details("back ann") == "Working again: {the_4th}"
+    expect has_line("show 2", "Open: waiting for di, ed, flo")
+    for name in ["di", "ed"] { _ = output("decline 2 {name}") }
+    expect tried_by("decline 2 flo") == "offer 2 ann, offer 2 bo, offer 2 cy"
   })
 }
 
@@ -907,5 +914,41 @@ test "a cover that has begun gets only its usual warning, and its usual notice" 
     expect details("sick ann 2031-03-03T09:00 2031-03-04T00:00")
       == "Warning: ann can no longer work opening 1: off sick"
     expect tried_by("cancel 1") == "canceled 1 ann" and last_text_to("ann").starts_with("Canceled:")
+  })
+}
+
+test "coming back gives her only the shifts that her rest and the weekly limit allow" {
+  (limit, has_room) = each((`"37h"`, true), ("null", true), (`"36h"`, false))
+  with_six_nurses(_ => {
+    _ = load(six_nurses.replace(`"11h",`, `"11h", "weekly_limit": ` + "{limit},"))
+    _ = tried_by(the_call)
+    expect tried_by_posting("05T20:00", "06T08:00") == "offer 3 ann, offer 3 flo"
+    expect tried_by("accept 3 ann") == "chosen 3 ann, not_chosen 3 flo"
+
+    first = if has_room {
+      "Working again: {the_4th}"
+    } else {
+      "Still released: {the_4th} (opening 1)"
+    }
+
+    reply = "ann is back.\n{first}\nStill released: {the_5th} (opening 2)"
+    expect tried_after(() => { expect output("back ann") == reply })
+      == if has_room { "canceled 1 bo, canceled 1 cy" } else { "" }
+    expect has_line("show 1", if has_room { "Canceled" } else { "Open: waiting for bo, cy" })
+    expect has_line("show 2", "Open: waiting for di, ed")
+  })
+}
+
+test "coming back goes by the latest replacement, and a shift that's given back is posted afresh" {
+  with_six_nurses(_ => {
+    _ = tried_by(the_call)
+    _ = tried_by("accept 1 bo")
+    expect tried_by("sick bo 2031-03-04T00:00 2031-03-05T00:00")
+      == "canceled 1 bo, offer 3 flo, offer 3 cy"
+    _ = tried_by("accept 3 flo")
+    expect details("back ann") == "Still released: {the_4th} (opening 3)\nWorking again: {the_5th}"
+    _ = tried_by("cancel 3")
+    expect details("back ann") == "Working again: {the_4th}"
+    expect details(the_call) == "Opening 4: nurse, {the_4th}\nOpening 5: nurse, {the_5th}"
   })
 }

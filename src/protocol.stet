@@ -10,6 +10,7 @@ pub type Request =
   | post(Post)
   | cancel(About)
   | sick(Sick)
+  | back(Back)
   | accept(From)
   | decline(From)
   | list
@@ -21,6 +22,7 @@ pub Request is Json { tag = :member("do") }
 pub data Load { ward_file: Text }  // This is the file's text, and not its name.
 pub data Post { role: Text, start: Text, end: Text, note: Text?, another: Bool = false }
 pub data Sick { name: Text, start: Text, end: Text }
+pub data Back { name: Text }
 pub data About { opening: Int }
 pub data From { opening: Int, name: Text }
 

@@ -46,6 +46,8 @@ fn carry_out(edit store: Store, request: Request, local: Zone, now: Moment) -> R
       absence = times.parse_span(given.start, given.end, local)
       change(edit store, now, (edit board) => sick(edit board, given.name, absence, local, now))
     }
+    :back(given) =>
+      change(edit store, now, (edit board) => back(edit board, given.name, local, now))
     :accept(from) => change(edit store, now, (edit board) => accept(edit board, from, local, now))
     :decline(from) => change(edit store, now, (edit board) => decline(edit board, from, local, now))
     :list => done(reports.list(store.board, local, now))
@@ -140,6 +142,20 @@ fn sick(edit board: Board, name: Str, absence: Span, local: Zone, now: Moment) -
 
   problems = reports.all_warnings(board, local, now).filter(warning => warning.name == name)
   done(reports.with_warnings(lines.join("\n"), problems))
+}
+
+fn back(edit board: Board, name: Str, local: Zone, now: Moment) -> Reply {
+  outcomes = sick_calls.come_back(edit board, name, now) catch e { return refuse_call(name, e) }
+  var lines: List<Text> = ["{name} is back."]
+  for outcome in outcomes {
+    lines.push(match outcome {
+      :working_again(shift) => "Working again: {times.format_span(shift, local)}"
+      :still_released(shift, id) =>
+        "Still released: {times.format_span(shift, local)} (opening {id})"
+    })
+  }
+
+  done(lines.join("\n"))
 }
 
 fn refuse_reply(board: Board, from: From, refusal: Refusal, local: Zone) -> Reply {

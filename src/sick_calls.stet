@@ -1,4 +1,4 @@
-// What happens when someone calls in sick.
+// What happens when someone calls in sick, and when they come back.
 import ./board { Board }
 import ./openings { Posting }
 import ./spans { Span }
@@ -40,4 +40,28 @@ fn release(edit board: Board, name: Str, role: Str, shift: Span, now: Moment) ->
   }
 
   board.release(name, posting, now)
+}
+
+pub type Outcome = working_again(Span) | still_released(shift: Span, opening: Int)
+
+// Returns what became of each shift that it went through.
+pub fn come_back(edit board: Board, name: Str, now: Moment) -> List<Outcome> {
+  person = board.ward.staff.get(name) else fail CallRefusal.not_on_staff
+  released = board.sickness_of(name).released_shifts
+  shifts = spans.in_order(person.shifts.filter(shift => released.has(shift) and now < shift.end))
+
+  board.end_absences(name)
+  var outcomes = List<Outcome>()
+  for shift in shifts {
+    // Only a clock that ran ahead can have archived it, and it may have been filled.
+    id = board.latest_opening(name, shift) else continue
+    if board.give_back(name, id) {
+      if board.openings[id].status is :open { _ = board.cancel(id, now) }
+      outcomes.push(:working_again(shift))
+    } else {
+      outcomes.push(:still_released(shift, id))
+    }
+  }
+
+  outcomes
 }

@@ -76,3 +76,78 @@ test "she isn't told that she's still working a released shift" {
   bench.accept(1, "bo")
   expect bench.notice_to_ann().ends_with("It has gone to someone else.")
 }
+
+fn Bench.ann_comes_back(edit self) -> List<Outcome> { come_back(edit @board, "ann", @now) }
+
+const shift = hours(100, 112)
+
+// Ann's one rota shift has been released as opening 1.
+fn ann_off_sick() -> Bench {
+  var bench = Bench.new(ann_works([shift]))
+  _ = bench.call_in_ann(shift)
+  bench
+}
+
+test "a shift that has begun without cover is given back, but not one that has ended" {
+  var bench = ann_off_sick()
+  has_ended = each(false, true)
+  bench.wait(if has_ended { 112h } else { 112h - 1us })
+  expect bench.ann_comes_back() == if has_ended { [] } else { [:working_again(shift)] }
+  expect bench.status(1) is :unfilled and bench.board.rota("ann").is_empty() == has_ended
+}
+
+test "a shift whose opening was archived by a wrong clock stays released" {
+  var bench = ann_off_sick()
+  bench.wait(1000h)
+  bench.board.forget(1, bench.now)
+  bench.now = hour(0)
+  expect bench.ann_comes_back() == [] and bench.board.rota("ann") == []
+}
+
+// She came back while it was off her rota, so it's still released, and she's offered it.
+fn offered_her_own_shift() -> Bench {
+  var bench = ann_off_sick()
+  bench.board.load(ann_works([]))
+  expect bench.ann_comes_back() == []
+  bench.board.load(ann_works([shift]))
+  expect bench.send() == "offer 1 ann, offer 1 bo"
+  bench
+}
+
+test "the cancellation of her own shift's opening doesn't read as losing the shift" {
+  var bench = offered_her_own_shift()
+  expect bench.ann_comes_back() == [:working_again(shift)]
+  expect bench.notice_to_ann().starts_with("You are still working")
+}
+
+test "her own shift can be given back after she has taken it as cover and lost it again" {
+  var bench = offered_her_own_shift()
+  bench.give_ann(1)
+  expect bench.ann_comes_back() == [:still_released(shift, 1)]
+  expect bench.call_in_ann(shift) == [shift]
+  expect bench.ann_comes_back() == [:working_again(shift)] and bench.status(2) is :canceled
+  expect bench.notice_to_ann().starts_with("You are still working")
+}
+
+fn back_after_losing_a_cover() -> Bench {
+  var bench = Bench.new(ann_works([]))
+  bench.give_ann(bench.post(shift))
+  _ = bench.call_in_ann(shift)
+  expect bench.ann_comes_back() == []
+  bench
+}
+
+test "a released cover that's put on her rota once she's back counts as her work" {
+  var bench = back_after_losing_a_cover()
+  bench.board.load(ann_works([shift]))
+  night = Posting { role: "nurse", shift: hours(112, 124) }
+  expect bench.board.obstacle("ann", night) == :too_little_rest(shift)
+}
+
+test "a late notice of a sick call doesn't undo a newer confirmation" {
+  var bench = back_after_losing_a_cover()
+  _ = bench.send(unreachable: ["ann"])
+  expect bench.notice_to_ann().ends_with("You are off sick.")
+  bench.accept(2, "ann")
+  expect bench.notice_to_ann().starts_with("You are still working")
+}

@@ -19,6 +19,8 @@ pub data Bench {
   board: Board,
   now: Moment,
   last_tries: Map<(Int, Text), Offer> = Map(),  // by opening and name, as each send left its offer
+  // the drawn days' opening for each released rota shift
+  stand_ins: Map<(Text, Span), Int> = Map(),
 }
 
 pub fn Bench.new(ward: Ward) -> Bench {

@@ -3,6 +3,7 @@ import ./bench { Bench, ward_of }
 import ./helpers { hours, nurse }
 import ./openings { Posting }
 import ./schedule
+import ./sick_calls
 import ./spans { Span }
 import ./ward { Ward }
 
@@ -35,6 +36,7 @@ pub table Limit | length: Duration? {
 
 pub type WardChange =
   | set_rota(Who, Slot, Distance)
+  | add_to_rota(Who, Slot)
   | set_leave(Who, Slot)
   | set_roles(Who, Role, Role)
   | set_limit(Limit)
@@ -46,6 +48,9 @@ fn changed(take ward: Ward, change: WardChange) -> Ward {
   match change {
     :set_rota(who, slot, distance) => if edit ward.staff.get(who.name) is some(person) {
       person.shifts = [slot_span(slot, distance)]
+    }
+    :add_to_rota(who, slot) => if edit ward.staff.get(who.name) is some(person) {
+      person.shifts.push(slot_span(slot))
     }
     :set_leave(who, slot) => if edit ward.staff.get(who.name) is some(person) {
       person.leave = [slot_span(slot)]
@@ -101,12 +106,18 @@ pub table Pause | length: Duration {
   nearly_window | 30s - 1us
 }
 
+pub data Absence { from: Slot, length: Few }
+
+pub fn Absence.span(self) -> Span { hours(40 + 6 * @from, 46 + 6 * @from + 12 * @length) }
+
 pub type Step =
   | post(Slot, Role)
   | accept(Few, Who)
   | decline(Few, Who)
   | answer_offer(Few, holder: Few, is_yes: Bool)
   | cancel(Few)
+  | sick(Who, Absence)
+  | back(Who)
   | send_one(Few, works: Bool)
   | send_all
   | load(WardChange)
@@ -114,7 +125,7 @@ pub type Step =
   | wait_for_deadline
   | sleep_through(Slot)
 
-fn opening_id(bench: Bench, at: Few) -> Int { at % bench.board.openings.size + 1 }
+pub fn opening_id(bench: Bench, at: Few) -> Int { at % bench.board.openings.size + 1 }
 
 pub data Reply { id: Int, name: Text, is_yes: Bool }
 
@@ -153,6 +164,15 @@ pub fn take_step(edit bench: Bench, step: Step) {
       }
     }
     :cancel(at) => _ = bench.board.cancel(opening_id(bench, at), now)
+    :sick(who, absence) => _ = sick_calls.call_in(
+      edit bench.board,
+      who.name,
+      absence.span(),
+      now,
+    ) catch _ {
+      []
+    }
+    :back(who) => _ = sick_calls.come_back(edit bench.board, who.name, now) catch _ { [] }
     :send_one(at, works) => {
       message = copy (bench.board.outbox.messages.get(at) else return)
       bench.end_send(message, works)

@@ -35,7 +35,7 @@ fn busiest_week(work: [Span], shift: Span) -> Duration {
 }
 
 // What an opening's history says that this person has worked of it, or is going to.
-fn hours_given(opening: Opening, name: Str) -> Span? {
+pub fn hours_given(opening: Opening, name: Str) -> Span? {
   if not opening.history.any(it => it.event is :chosen(who, _) and who == name) { return none }
   shift = opening.posting.shift
   canceled_at = opening.history.first_where(it => it.event is :canceled)?.at else return shift
@@ -43,13 +43,36 @@ fn hours_given(opening: Opening, name: Str) -> Span? {
   if canceled_at < shift.end { Span { start: shift.start, end: canceled_at } } else { shift }
 }
 
+pub fn share_time(one: Span, other: Span) -> Bool {
+  max(one.start, other.start) < min(one.end, other.end)
+}
+
+pub fn absences(board: Board, name: Str) -> Set<Span> {
+  Set.of(board.sickness.get(name)?.absences else [])
+}
+
+pub fn is_off_sick(board: Board, name: Str, id: Int) -> Bool {
+  absences(board, name).any(away => share_time(away, board.openings[id].posting.shift))
+}
+
+// The shifts that the ward lists for this person, less those that are released.
+pub fn rota(board: Board, name: Str) -> Set<Span> {
+  listed = Set.of(board.ward.staff.get(name)?.shifts else [])
+  sickness = board.sickness.get(name) else return listed
+  listed.difference(sickness.released_shifts).difference(sickness.released_covers)
+}
+
 pub fn can_work(board: Board, name: Str, id: Int) -> Bool {
+  not is_off_sick(board, name, id) and could_work_if_well(board, name, id, [])
+}
+
+pub fn could_work_if_well(board: Board, name: Str, id: Int, more_work: [Span]) -> Bool {
   person = board.ward.staff.get(name) else return false
   posting = board.openings[id].posting
   shift = posting.shift
   rest = board.ward.rest.between_shifts
 
-  var work = person.shifts
+  var work = rota(board, name).keys() + more_work
   for other_id, other in board.openings {
     if other_id != id and hours_given(other, name) is some(hours) { work.push(hours) }
   }
@@ -61,17 +84,18 @@ pub fn can_work(board: Board, name: Str, id: Int) -> Bool {
 }
 
 // The shifts that this person has during an opening's hours. A rota shift with just the times of a
-// canceled opening is taken to be that opening, if it's this one or they had begun to work it.
+// canceled opening is taken to be that opening, if it's this one or they had begun to work it. But
+// canceling the opening for their own rota shift doesn't take that from them.
 pub fn work_during(board: Board, name: Str, id: Int) -> List<Span> {
   opening = board.openings[id]
   shift = opening.posting.shift
 
   var work = List<Span>()
-  for other in board.ward.staff.get(name)?.shifts else [] {
+  for other in rota(board, name) {
     is_canceled = board.openings.any((number, it) => {
       it.status is :canceled
         and it.posting.shift == other
-        and (number == id or hours_given(it, name) is not none)
+        and ((number == id and it.posting.rota_of != name) or hours_given(it, name) is not none)
     })
 
     if not is_canceled { work.push(other) }
@@ -142,7 +166,7 @@ pub fn is_due_an_offer(board: Board, name: Str, id: Int, now: Moment) -> Bool {
 
 // When this person was last tried, if that failed and its round isn't over.
 fn failed_at(bench: Bench, name: Text, id: Int) -> Moment? {
-  Bench { board, now, last_tries } = bench
+  Bench { board, now, last_tries, .. } = bench
   tried = try last_tries.get((id, name))
   round = try board.openings[id].round
   asked = board.openings[id].offers.values()

@@ -5,6 +5,7 @@ import ./days { Reply, Start, Step }
 import ./helpers { hour }
 import ./letters
 import ./model
+import ./sick_model
 import ./times
 
 fn check_new_cover(before: Bench, after: Bench, id: Int, name: Str) {
@@ -119,6 +120,11 @@ fn check_eligibility(board: Board, id: Int) {
     obstacle = board.obstacle(who.name, board.openings[id].posting)
     expect (obstacle is none) == model.can_work(board, who.name, id)
   }
+
+  // No round or tie waits for someone who is off sick.
+  for name, offer in board.openings[id].offers {
+    expect offer.answer is not :awaited | :yes(_) or not model.is_off_sick(board, name, id)
+  }
 }
 
 fn check_advance(before: Bench, after: Bench) {
@@ -177,6 +183,9 @@ fn check_notices(board: Board, now: Moment) {
     work = model.work_during(board, message.name, message.opening)
     if board.openings[message.opening].status == :filled(message.name) {
       expect text.starts_with("Confirmed:")
+    } else if message.is_sick_call
+        and (work.is_empty() or model.is_off_sick(board, message.name, message.opening)) {
+      expect text.starts_with("You are not working") and text.ends_with("You are off sick.")
     } else if work.is_empty() {
       expect text.starts_with("You are not working") or text.starts_with("Canceled:")
     } else {
@@ -189,6 +198,11 @@ fn check_step(edit bench: Bench, step: Step) {
   before = copy bench
   days.take_step(edit bench, step)
   if days.reply_in(before, step) is some(reply) { check_reply(before, bench, reply) }
+  match step {
+    :sick(who, absence) => sick_model.check_call(before, edit bench, who.name, absence.span())
+    :back(who) => sick_model.check_return(before, edit bench, who.name)
+    else => expect bench.board.sickness == before.board.sickness
+  }
 
   stepped = copy bench
   bench.wait(0s)
@@ -315,4 +329,43 @@ test "the rules hold when someone who was passed over is free again" (
   for step in meanwhile { check_step(edit bench, step) }
   check_step(edit bench, if hindrance is :other_cover { :cancel(0) } else { :load(:hire(who)) })
   for step in last { check_step(edit bench, step) }
+}
+
+type Twist = is_taken | taker_falls_sick | ann_is_back | ann_is_sick(days.Absence) | other(Step)
+data Turn { opening: days.Few, twist: Twist }
+
+fn fill_opening(edit bench: Bench, opening: days.Few) {
+  check_step(edit bench, :send_all)
+  check_step(edit bench, :answer_offer(opening, 0, true))
+  bench.wait(bench.board.ward.tie_window)
+}
+
+// Ann has shifts to lose here, and the openings for them are often taken and given up again.
+test "the rules hold through sick calls and recoveries" (
+  start: Start,
+  has_cover: Bool,
+  rota: [days.Slot; 2],
+  absence: days.Absence,
+  turns: [Turn; 4],
+) {
+  var bench = days.begin(start)
+  if has_cover { check_step(edit bench, :accept(1, :ann)) }
+  for slot in rota[..] + [absence.from] { check_step(edit bench, :load(:add_to_rota(:ann, slot))) }
+  check_step(edit bench, :sick(:ann, absence))
+  for turn in turns {
+    match turn.twist {
+      :is_taken => fill_opening(edit bench, turn.opening)
+      :taker_falls_sick => {
+        fill_opening(edit bench, turn.opening)
+        :filled(name) = bench.status(days.opening_id(bench, turn.opening)) else continue
+        who = days.Who.from_name(name) else panic("only these people are on the staff")
+        check_step(edit bench, :sick(who, absence))
+      }
+      :ann_is_back => check_step(edit bench, :back(:ann))
+      :ann_is_sick(again) => check_step(edit bench, :sick(:ann, again))
+      :other(step) => check_step(edit bench, step)
+    }
+  }
+
+  check_step(edit bench, :back(:ann))
 }

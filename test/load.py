@@ -79,6 +79,21 @@ def check_large_ward():
     assert len({(opening % 2, name) for opening, name in chosen}) == OPENINGS
 
 
+def check_sick_calls():
+    """Ten people are each called in sick for their whole rota, by three callers at once."""
+    names = [f"n{n}" for n in range(5, 75, 7)]
+    start, end = shift(4, 0)[0], shift(ROTA_DAYS, 0)[0]
+    count = len(range(5, ROTA_DAYS, 7))
+    with concurrent.futures.ThreadPoolExecutor(30) as pool:
+        replies = list(pool.map(lambda name: call("sick", name=name, start=start, end=end), names * 3))
+    assert {reply["result"] for reply in replies} == {"done"}
+    assert sorted(reply["text"].count("\nOpening ") for reply in replies) == [0] * 20 + [count] * 10
+
+    for name in names:
+        assert call("back", name=name)["text"].count("\nWorking again: ") == count
+    assert call("list")["text"].count("Canceled") == 10 * count
+
+
 def wait_for_messages(kind, count):
     deadline = time.monotonic() + 120
     while True:
@@ -100,6 +115,7 @@ try:
     assert b"ready" in daemon.stderr.readline()
     check_bad_callers()
     check_large_ward()
+    check_sick_calls()
 finally:
     daemon.terminate()
     print(daemon.communicate()[1].decode(), end="")

@@ -138,15 +138,15 @@ pub fn Board.sickness_of(self, name: Str) -> read Sickness { @sickness.get(name)
 
 // The shifts on this person's rota that haven't been released.
 pub fn Board.rota(self, name: Str) -> List<Span> {
-  sickness = @sickness_of(name)
-  (@ward.staff.get(name)?.shifts else []).filter(shift => not sickness.has_released(shift))
+  @sickness_of(name).unreleased(@ward.staff.get(name)?.shifts else [])
 }
 
 pub fn Board.obstacle(self, name: Str, posting: Posting) -> Obstacle? {
   claim (result is none) == is_eligible(self, name, posting)
 
   person = @ward.staff.get(name) else return :not_on_staff
-  spec checked = person.shifts + @hours_covered(name) + [posting.shift]
+  spec checked =
+    @sickness_of(name).unreleased(person.shifts) + @hours_covered(name) + [posting.shift]
   spec work = all_work(self, name) + [posting.shift]
   prove every shift in work { checked.has(shift) }
   prove every shift in checked { work.has(shift) }

@@ -14,3 +14,13 @@ pub fn Sickness.is_off_for(self, shift: Span) -> Bool { @absences.any(it => it.o
 pub fn Sickness.has_released(self, shift: Span) -> Bool {
   @released_shifts.has(shift) or @released_covers.has(shift)
 }
+
+pub fn Sickness.unreleased(self, shifts: [Span]) -> List<Span> {
+  claim every shift: Span {
+    result.has(shift) == (shifts.has(shift) and not @has_released(shift))
+  }
+
+  // Each round asks this of everyone, and most have released nothing.
+  if @released_shifts.is_empty() and @released_covers.is_empty() { return shifts }
+  shifts.filter(shift => not @has_released(shift))
+}

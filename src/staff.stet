@@ -42,7 +42,7 @@ pub fn Person.obstacle(
   rules: RestRules,
   sickness: Sickness = Sickness {},
 ) -> Obstacle? {
-  spec rota = @shifts.filter(other => not sickness.has_released(other))
+  spec rota = sickness.unreleased(@shifts)
   spec is_free = @roles.has(role)
     and (every away in @leave { away.end <= shift.start or shift.end <= away.start })
     and (every away in sickness.absences { away.end <= shift.start or shift.end <= away.start })
@@ -65,7 +65,7 @@ pub fn Person.obstacle(
   if @leave.any(away => away.overlaps(shift)) { return :on_leave }
   if sickness.is_off_for(shift) { return :off_sick }
 
-  worked = @shifts.filter(other => not sickness.has_released(other)) + covers
+  worked = sickness.unreleased(@shifts) + covers
   if worked.first_where(other => other.overlaps(shift)) is some(other) { return :working(other) }
   if worked.first_where(other => not other.is_apart_from(shift, rules.between_shifts))
       is some(other) {

@@ -33,7 +33,10 @@ pub type Board {
     every id, _ in old @openings { @openings.has(id) }
   }
   claim every method except [cancel] { cancels_nothing(old self, self) }
-  // Nobody is given a shift that breaks their rest.
+  // Only coming back ends an absence, or undoes a release.
+  claim every method except [end_absences] { keeps_absences(old self, self) }
+  claim every method except [end_absences, give_back] { keeps_releases(old self, self) }
+  // Nobody is given a shift that breaks their rest, or that overlaps their absence.
   claim every method { new_covers_leave_rest(old self, self) }
   // Nobody is given a shift that takes them over the weekly limit.
   claim every method { new_covers_keep_weekly_limit(old self, self) }
@@ -143,6 +146,7 @@ pub fn Board.rota(self, name: Str) -> List<Span> {
 
 pub fn Board.obstacle(self, name: Str, posting: Posting) -> Obstacle? {
   claim (result is none) == is_eligible(self, name, posting)
+  claim if result is none { is_well_for(self, name, posting.shift) }
 
   person = @ward.staff.get(name) else return :not_on_staff
   spec checked =
@@ -236,6 +240,8 @@ pub fn Board.add_absence(edit self, name: Str, absence: Span) {
 
 // Passes over the unanswered offer or the waiting yes of someone who is off sick, if they have one.
 pub fn Board.excuse(edit self, id: Int, name: Str, now: Moment) {
+  claim only_changes(old self, self, id) and @openings[id].status == (old @openings)[id].status
+
   opening = @openings[id]
   answer = opening.offers.get(name)?.answer else return
   if opening.status is not :open or answer is not :awaited | :yes(_) { return }
@@ -304,6 +310,7 @@ fn Board.turn(self, opening: Opening, round: Round, name: Str) -> (Bool, Moment,
 fn Board.next_in_line(self, opening: Opening, round: Round, room: Size, now: Moment) -> List<Text> {
   claim result.size <= room and result.all_distinct(name => name)
   claim every name in result { @can_ask(opening, name, now) }
+  claim every name in result { is_well_for(self, name, opening.posting.shift) }
 
   // Someone who can be asked is only left out if the round is full of people who are ahead of them.
   claim every other, _ in @ward.staff {

@@ -16,6 +16,19 @@ spec fn cancels_nothing(before: Board, after: Board) -> Bool {
   }
 }
 
+pub spec fn keeps_absences(before: Board, after: Board) -> Bool {
+  every name, earlier in before.sickness {
+    after.sickness.get(name) is some(sickness)
+      and every away in earlier.absences { sickness.absences.has(away) }
+  }
+}
+
+spec fn keeps_releases(before: Board, after: Board) -> Bool {
+  every name: Text, shift: Span {
+    if is_released(before, name, shift) { is_released(after, name, shift) }
+  }
+}
+
 spec fn new_covers_leave_rest(before: Board, after: Board) -> Bool {
   every id, opening in after.openings {
     if opening.status is :filled(name) and before.openings.get(id)?.status != opening.status {

@@ -14,6 +14,9 @@ pub fn Span.is_apart_from(self, other: Span, gap: Duration) -> Bool {
 
 // Returns each of the spans once, by start and then by end.
 pub fn in_order(spans: [Span]) -> List<Span> {
+  claim every span: Span { result.has(span) == spans.has(span) }
+  claim result.all_distinct(span => span)
+
   Set.of(spans).keys().sorted_by(span => (span.start, span.end))
 }
 

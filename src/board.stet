@@ -262,6 +262,12 @@ pub fn Board.release(edit self, name: Str, posting: Posting, now: Moment) -> Int
 }
 
 pub fn Board.end_absences(edit self, name: Str) {
+  claim every shift: Span { is_well_for(self, name, shift) }
+  claim only_changes_sickness(old self, self, name)
+  claim every shift: Span {
+    is_down_for(self, name, shift) == is_down_for(old self, name, shift)
+  }
+
   listed = @ward.staff[name].shifts
   edit sickness = @sickness.get(name) else return
   sickness.absences.clear()
@@ -272,23 +278,47 @@ pub fn Board.end_absences(edit self, name: Str) {
 
 // Returns the opening for this person's released rota shift, or its latest replacement.
 pub fn Board.latest_opening(self, name: Str, shift: Span) -> Int? {
-  @openings
-    .filter_map((id, it) => if it.posting.shift == shift and it.posting.rota_of == name {
-      id
-    } else {
-      none
-    })
+  claim match result {
+    some(id) => is_latest_opening(self, id, name) and @openings[id].posting.shift == shift
+    none => every _, it in @openings { it.posting.shift != shift or it.posting.rota_of != name }
+  }
+
+  @openings.keys()
+    .filter(id => @openings[id].posting.shift == shift and @openings[id].posting.rota_of == name)
     .max()
 }
 
 // Makes the released rota shift of this opening theirs again, or returns false if it can't be.
 pub fn Board.give_back(edit self, name: Str, id: Int) -> Bool {
+  proved require is_latest_opening(self, id, name)
+
+  spec before = (old @openings)[id]
+  spec shift = before.posting.shift
+  claim result == (before.status is not :filled(_) and is_eligible(old self, name, before.posting))
+  claim only_changes_sickness(old self, self, name)
+  claim every other: Span {
+    is_released(self, name, other)
+      == (is_released(old self, name, other) and not (result and other == shift))
+  }
+
+  // Coming back never breaks their rest or the weekly limit.
+  claim if result {
+    every other in all_work(old self, name) {
+      staff.leaves_rest(other, shift, @ward.rest.between_shifts)
+    }
+  }
+
+  claim if result and @ward.rest.weekly_limit is some(limit) {
+    spans.stays_within(all_work(self, name), shift, limit)
+  }
+
   opening = @openings[id]
   if opening.status is :filled(_) or @obstacle(name, opening.posting) is not none { return false }
 
   edit sickness = @sickness[name]
   sickness.released_shifts.swap_remove(opening.posting.shift)
   sickness.released_covers.swap_remove(opening.posting.shift)
+  proof eligible_shift_is_safe(old self, self, name, before.posting)
   true
 }
 

@@ -143,6 +143,20 @@ pub spec fn only_changes(before: Board, after: Board, id: Int) -> Bool {
     }
 }
 
+spec fn only_changes_sickness(before: Board, after: Board, name: Str) -> Bool {
+  identical(after.openings, before.openings) and every other: Text {
+    other == name or identical(after.sickness.get(other), before.sickness.get(other))
+  }
+}
+
+// This opening is for a rota shift of theirs, and none has been posted for that shift since.
+pub spec fn is_latest_opening(board: Board, id: Int, name: Str) -> Bool {
+  posting = board.openings.get(id)?.posting else return false
+  posting.rota_of == name and every other, opening in board.openings {
+    other <= id or opening.posting.rota_of != name or opening.posting.shift != posting.shift
+  }
+}
+
 spec fn only_takes_notes(before: Board, after: Board, id: Int) -> Bool {
   earlier = before.openings.get(id) else return false
   only_changes(before, after, id)

@@ -107,6 +107,9 @@ pub type Outcome = working_again(Span) | still_released(shift: Span, opening: In
 
 // Returns what became of each shift that it went through.
 pub fn come_back(edit board: Board, name: Str, now: Moment) -> List<Outcome> {
+  claim succeeds == (old board).ward.staff.has(name)
+  claim if fails { identical(board, old board) }
+
   person = board.ward.staff.get(name) else fail CallRefusal.not_on_staff
   released = board.sickness_of(name).released_shifts
   shifts = spans.in_order(person.shifts.filter(shift => released.has(shift) and now < shift.end))

@@ -42,3 +42,20 @@ proof fn eligible_cover_is_safe(before: Board, after: Board, id: Int, name: Str)
   prove every worked in all_work(after, name) { worked == shift or has_shift(before, name, worked) }
   spans.fewer_shifts_stay_within(all_work(after, name), all_work(before, name) + [shift], shift)
 }
+
+proof fn eligible_shift_is_safe(before: Board, after: Board, name: Str, posting: Posting) {
+  spec shift = posting.shift
+
+  require is_eligible(before, name, posting)
+  require every it in all_work(after, name) { it == shift or has_shift(before, name, it) }
+
+  claim every other in all_work(before, name) {
+    staff.leaves_rest(other, shift, before.ward.rest.between_shifts)
+  }
+
+  claim if before.ward.rest.weekly_limit is some(limit) {
+    spans.stays_within(all_work(after, name), shift, limit)
+  }
+
+  spans.fewer_shifts_stay_within(all_work(after, name), all_work(before, name) + [shift], shift)
+}

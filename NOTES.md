@@ -66,7 +66,7 @@
 - A released cover's times are released on her rota too, even if a load only lists them afterward. `back` forgets them if they aren't on her rota then, so a later load makes them an ordinary shift.
 - A released rota shift that isn't on her rota at `back` stays released. If a load lists it again, another `back` goes through it.
 - `back` judges her by the role of the shift's opening. It can give back a shift that has begun, and sends her no message of its own.
-- If she takes the opening for her own released rota shift and falls sick again, it's still her rota shift, which `back` can give back.
+- If she takes the opening for her own released rota shift and falls sick again, it's still her rota shift, which `back` can give back. If it was another opening with those times, the rota shift is that cover, and isn't given back.
 - A notice of a sick call says `You are off sick` even if it's sent late. It only gives way to "still working" once she's no longer off sick for that shift.
 - The warnings in the reply to `sick` are all of those that `list` has about her, including notices that haven't reached her.
 - Absences and released shifts are kept for someone who leaves the staff, in case they return.

@@ -298,7 +298,11 @@ pub fn Board.give_back(edit self, name: Str, id: Int) -> Bool {
   claim only_changes_sickness(old self, self, name)
   claim every other: Span {
     is_released(self, name, other)
-      == (is_released(old self, name, other) and not (result and other == shift))
+      == if result and other == shift {
+        (old self).sickness_of(name).released_covers.has(other)
+      } else {
+        is_released(old self, name, other)
+      }
   }
 
   // Coming back never breaks their rest or the weekly limit.
@@ -315,9 +319,7 @@ pub fn Board.give_back(edit self, name: Str, id: Int) -> Bool {
   opening = @openings[id]
   if opening.status is :filled(_) or @obstacle(name, opening.posting) is not none { return false }
 
-  edit sickness = @sickness[name]
-  sickness.released_shifts.swap_remove(opening.posting.shift)
-  sickness.released_covers.swap_remove(opening.posting.shift)
+  @sickness[name].released_shifts.swap_remove(opening.posting.shift)
   proof eligible_shift_is_safe(old self, self, name, before.posting)
   true
 }

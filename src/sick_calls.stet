@@ -111,7 +111,8 @@ pub fn come_back(edit board: Board, name: Str, now: Moment) -> List<Outcome> {
   claim if fails { identical(board, old board) }
 
   person = board.ward.staff.get(name) else fail CallRefusal.not_on_staff
-  released = board.sickness_of(name).released_shifts
+  sickness = board.sickness_of(name)
+  released = sickness.released_shifts.difference(sickness.released_covers)
   shifts = spans.in_order(person.shifts.filter(shift => released.has(shift) and now < shift.end))
 
   board.end_absences(name)

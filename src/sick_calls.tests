@@ -151,3 +151,14 @@ test "a late notice of a sick call doesn't undo a newer confirmation" {
   bench.accept(2, "ann")
   expect bench.notice_to_ann().starts_with("You are still working")
 }
+
+test "her released shift isn't given back once it has been released again as another cover" {
+  var bench = offered_her_own_shift()
+  expect bench.board.cancel(1, bench.now)
+  _ = bench.post(shift)
+  bench.give_ann(2)
+  expect bench.call_in_ann(shift) == [shift]
+  _ = bench.send()
+  bench.accept(3, "bo")
+  expect bench.ann_comes_back() == [] and bench.board.rota("ann") == []
+}

@@ -75,6 +75,7 @@ pub fn check_return(before: Bench, edit after: Bench, name: Text) {
   var given = List<Span>(), canceled = List<Int>()
   for shift in Set.of(person.shifts).keys().sorted_by(shift => shift.start) {
     id = before.stand_ins.get((name, shift)) else continue
+    if board.sickness[name].released_covers.has(shift) { continue }
     if now >= shift.end or before.status(id) is :filled(_) { continue }
     was_sent_home = model.hours_given(board.openings[id], name) is not none
     if was_sent_home or not model.could_work_if_well(board, name, id, given) { continue }

@@ -38,7 +38,33 @@ cat phones.txt
 kill $!
 ```
 
-The first argument is the daemon's folder, which holds its socket and its data. The other commands are `decline OPENING NAME`, `cancel OPENING`, `list` and `rotation`. They exit with 0 if it's done, 1 if it's refused, 2 for a mistake in the request, and 3 if the daemon or its disk failed, when it may or may not have been done. One that can't write its output exits with 101. Any of them is safe to repeat, apart from `post --another`.
+The first argument is the daemon's folder, which holds its socket and its data. The other commands are `decline OPENING NAME`, `cancel OPENING`, `sick NAME START END`, `back NAME`, `list` and `rotation`. They exit with 0 if it's done, 1 if it's refused, 2 for a mistake in the request, and 3 if the daemon or its disk failed, when it may or may not have been done. One that can't write its output exits with 101. Any of them is safe to repeat, apart from `post --another`.
+
+## Sick calls
+```
+$ offerclock ward sick ann 2031-03-04T00:00 2031-03-05T12:00
+ann is off sick Tue 4 Mar 2031 00:00 to Wed 5 Mar 12:00.
+Opening 1: nurse, Tue 4 Mar 2031 07:00 to 19:30
+Opening 2: nurse, Wed 5 Mar 2031 07:00 to 19:30
+```
+
+`sick` records an absence, which outlasts loads and restarts, so you needn't edit the ward file. START may be past, but END may not.
+- She isn't offered or given any shift that overlaps it, and keeps her place in the rotation. Her unanswered offers and waiting yeses for those shifts are passed over.
+- Each of her rota shifts and covers that overlaps it and hasn't begun is *released*: it's posted whole, and stops counting as her work even if later loads list it. A rota shift takes her first role. A cover is canceled, and its role and note carry over.
+- Whatever has begun is left alone, and `load` releases nothing. `sick`, `load` and `list` warn of those shifts. Repeat the call to release one that was loaded later. That never posts a shift twice.
+
+```
+$ offerclock ward back ann
+ann is back.
+Working again: Tue 4 Mar 2031 07:00 to 19:30
+Still released: Wed 5 Mar 2031 07:00 to 19:30 (opening 2)
+```
+
+`back` removes all her absences, and goes through the released rota shifts that are still on her rota and haven't ended, earliest first. Each is hers again, and its opening is canceled if it's open. But it stays released if she isn't eligible for it, or if its opening is filled, going by the latest replacement where a taker fell sick. Run `back` again once that changes. It sends her no list of her shifts, so tell her yourself.
+
+Released covers aren't given back, though she can be offered them. **A shift that's still released doesn't count toward her rest, even if it's on her rota.** So if she's to work one after all, have her take it through an opening.
+
+The requests on the socket are `{"do":"sick","name":…,"start":…,"end":…}` and `{"do":"back","name":…}`.
 
 ## Canceling a cover
 A cover that's canceled after it began counts as that person's work from its start until the cancellation, or until its end if that came first. Those hours count for both `min_rest` and `weekly_limit`. **The daemon can't tell someone who was sent home from someone who never came, so the hours count for both.** A cover that's canceled at or before its start counts for nothing, and so does one that was canceled under a release that didn't keep these hours. If you've also put the cover on their rota, that shift counts in full until you take it off.
@@ -66,7 +92,7 @@ A cover that's canceled after it began counts as that person's work from its sta
 **The machine's clock has to be right,** since the daemon trusts it. If it runs ahead, setting it back undoes none of this:
 - Offers expire early, and an opening whose shift seems to have begun is closed as unfilled. You have to post it again.
 - Canceling a cover that seems to have begun counts hours that weren't worked.
-- A posting that's made while the clock is over a week past a cover archives that cover. It leaves `list` and stops counting toward the rest rules, so put it on that person's rota.
+- A posting that's made while the clock is over a week past a cover archives that cover. It leaves `list` and stops counting toward the rest rules, so put it on that person's rota. If a released shift's opening is archived that way, `back` leaves the shift out, and it stays released.
 
 ## The send command
 It's run once for each message, with no arguments and the daemon's environment, and has to exit with 0 only if it sent it. It's stopped after 30 seconds, or `--send-timeout`. If it fails, the manager sees the last line of its standard error. That's closed once it exits, so anything that it leaves running has to write its errors elsewhere, or may be killed by SIGPIPE after the message has counted as sent.
@@ -86,12 +112,19 @@ Whatever receives the replies runs `accept` or `decline`, and should pass on wha
 ## What's proved
 **Who gets a shift**
 - An opening goes to at most one person. Once it's filled, it can only be canceled.
-- When someone is given a shift, they have its role, aren't on leave, and get `min_rest` between it and each shift on their rota and each other cover on the board.
+- When someone is given a shift, they have its role, aren't on leave or off sick, and get `min_rest` between it and each shift on their rota and each other cover on the board.
 - When someone is given a shift, no seven days that touch it hold more than `weekly_limit` of their rota and their cover on the board.
-- In both of those rules, a canceled cover counts from its start until its cancellation, or its end if that came first. Nothing moves those hours afterward, and one that's canceled by its start has none.
+- In both of those rules, a released rota shift doesn't count, and a canceled cover counts from its start until its cancellation, or its end if that came first. Nothing moves those hours afterward, and one that's canceled by its start has none.
 - Given someone's rota and cover, the check of the weekly limit allows exactly reaching it, and the total that it refuses with is that of their busiest seven days with the shift.
-- Someone on the staff is only found ineligible if they lack the role, are on leave, or would break one of those two rest rules.
+- Someone on the staff is only found ineligible if they lack the role, are on leave or off sick, or would break one of those two rest rules.
 - Only a load changes the ward. Only canceling shortens a cover, and it stays on the board until its shift has been over for a week and for `min_rest`. That last part is checked on every call.
+
+**Sick calls**
+- Nobody is picked for an offer of a shift that overlaps their absence, or given one. Only coming back ends an absence or undoes a release.
+- A sick call is refused just when its end has come, or that person isn't on the staff or has no role, and then it changes nothing. Otherwise it records the absence.
+- It takes from them just the rota shifts and covers that overlap the absence and haven't begun, and posts exactly one new opening with the times of each, and no others. It leaves none for a repeat to release.
+- Coming back is refused just when they aren't on the staff. When a shift is given back, its latest opening isn't filled, they're eligible for it, and it breaks neither rest rule beside the work that they then have.
+- Passing over offers, the order, roles and notes of the new openings, tying a replacement to its rota shift, which shifts `back` goes through, and canceling their openings are only tested.
 
 **Replies**
 - An opening only goes to someone whose yes was taken before their offer expired.
@@ -117,4 +150,4 @@ Whatever receives the replies runs `accept` or `decline`, and should pass on wha
 
 These proofs are about calls that return, and most stop at the board. The rest is only tested: that every open opening gets its turn to ask, and in what order, just how long an offer lasts, when the daemon wakes, running the command for each queued message and passing its outcome to the board, passing replies to the board, writing a weekly total in hours and minutes, which shifts a warning counts, who is listed as skipped, reading times and the ward file, the messages, the reports, the socket, the bytes that are saved and noticing damage to them, and coming back after a kill, a power cut or a full disk.
 
-src/schedule.tests draws days at random, with ties, failed sends, a weekly limit, leave, two roles and changes of staff, and checks each step against the plain rules in src/model.tests. src/main.tests runs the daemon on a simulated machine. The scripts in test/ run the real one, with 300 staff and 1,000 racing replies, and with a log that nobody reads.
+src/schedule.tests draws days at random, with ties, failed sends, a weekly limit, leave, two roles, sick calls and changes of staff, and checks each step against the plain rules in src/model.tests and src/sick_model.tests. src/main.tests runs the daemon on a simulated machine. The scripts in test/ run the real one, with 300 staff and 1,000 racing replies, and with a log that nobody reads.

@@ -1,8 +1,7 @@
 # Notes
 
 ## Open questions
-- **Should `back` give back a released cover that's also on the rota, once its new opening is canceled?** Today it doesn't, as the ticket says, so that rota shift goes on counting for nothing. If she works it after all, her rest isn't protected unless she takes it through an opening.
-- **Should `back` look at an opening that the manager posted by hand?** Today it follows only the replacements that sick calls made. If the manager cancels a released shift's opening, posts it again and someone takes it, `back` still says `Working again`, and two people have the shift.
+None.
 
 ## Rules that always hold
 1. An opening goes to at most one person.

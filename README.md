@@ -62,7 +62,9 @@ Still released: Wed 5 Mar 2031 07:00 to 19:30 (opening 2)
 
 `back` removes all her absences, and goes through the released rota shifts that are still on her rota and haven't ended, earliest first. Each is hers again, and its opening is canceled if it's open. But it stays released if she isn't eligible for it, or if its opening is filled, going by the latest replacement where a taker fell sick. Run `back` again once that changes. It sends her no list of her shifts, so tell her yourself.
 
-Released covers aren't given back, though she can be offered them. **A shift that's still released doesn't count toward her rest, even if it's on her rota.** So if she's to work one after all, have her take it through an opening.
+**`back` doesn't follow an opening that you posted by hand.** If you cancel a released shift's opening, post it again and someone takes it, `back` still says `Working again`, and two people have the shift until you cancel that opening.
+
+Released covers aren't given back, even if they're on her rota, though she can be offered them. **A shift that's still released doesn't count toward her rest, even if it's on her rota.** So if she's to work one after all, have her take it through an opening.
 
 The requests on the socket are `{"do":"sick","name":…,"start":…,"end":…}` and `{"do":"back","name":…}`.
 

@@ -1,7 +1,9 @@
 # Notes
 
 ## Open questions
-None.
+- **Should a move be refused when she isn't eligible for the new times?** The ticket's refusals don't include it, but rules 2, 8 and 12 always hold. So today it's judged as a yes is: by her rest, the weekly limit, sickness, leave, her role and being on the staff. The manager can't override that.
+- **Should a cover that's also on her rota take that rota shift with it when it moves?** Today it doesn't, since a move leaves the ward alone. The old times go on counting as a rota shift, so a move of a few hours is refused until the manager takes them off.
+- **Should a notice also give the times that its reader last heard?** Today each has only the new times, as the ticket says. If a cover goes to another day and is canceled before she hears of the move, the cancellation names a day that she never knew of, and she may still come on the old one.
 
 ## Rules that always hold
 1. An opening goes to at most one person.
@@ -20,6 +22,10 @@ None.
 14. Coming back never gives me a shift whose opening is filled, or one that breaks my rest or the weekly limit.
 15. For rules 2, 8, 9 and 14, a released rota shift isn't work, even if later loads list it.
 16. Being off sick costs no place in the rotation.
+17. A move never changes who has the cover.
+18. Once a move is done, its taker is sent its latest times, even across a crash, unless the cover is canceled or ends first.
+19. For rules 2, 8, 9 and 12, a move gives its taker a shift with the new times, and the cover's old times no longer count.
+20. For rule 14, a released shift's opening is still its opening after a move, and so is any replacement.
 
 ## Other rules
 **Rest**
@@ -71,6 +77,14 @@ None.
 - A canceled cover that's still on her rota is a rota shift to `sick`, which releases it or warns of it.
 - Absences and released shifts are kept for someone who leaves the staff, in case they return.
 
+**Moves**
+- A move to the times that a cover already has is still refused if it has begun, but not because she's no longer eligible for it.
+- A rota shift with just the new times is another shift, so the move is refused. It's only taken to be the cover if it's loaded after the move.
+- Each move has a notice of its own, so after two moves she may be sent the same times twice. `list` warns once, for as long as any of them has failed and is waiting.
+- Any other notice that's sent after a move has the new times too, even one to someone who was offered the old ones.
+- `back` judges and gives back a rota shift at its own times, wherever its opening has been moved, and cancels an open replacement even if that has other times.
+- If she takes the opening for her own released rota shift, and it's moved before she falls sick again, the new times are a released cover.
+
 **Reasons**
 - A length of time that a manager or a nurse reads is in hours and minutes, as in `50h`, `45h30m` or `45m`, and never in days. A part that's zero is left out, and any part of a minute is rounded up.
 - When a message fails several times in a row, `show` gives only the first reason, and the daemon's log has each.
@@ -79,7 +93,7 @@ None.
 - Leave needs no rest around it, and doesn't count as work.
 - Loading a ward never undoes a cover. If the two clash, `load`, `list` and `show` warn of it. A rota shift with a cover's exact times is taken to be that cover.
 - People are known by name, so someone who is renamed is a new person.
-- An opening leaves `list` at the first posting that's a week after its shift ended, or `min_rest` if that's longer. A sick call that releases a shift is a posting. `show` still finds it, and nothing is deleted.
+- An opening leaves `list` at the first posting that's a week after its shift ended, or `min_rest` if that's longer. A sick call that releases a shift is a posting. One that was moved also stays until any rota shift that it's for has ended. `show` still finds it, and nothing is deleted.
 - While the disk can't be written, changes are refused and nothing new is sent, but the manager can still look. A change that failed to save is undone as soon as the disk works, but may stand if the daemon is stopped before then.
 - The daemon won't start on a damaged board, and `show` fails for a damaged archived opening. Files from earlier releases are still read, even without a checksum, but those releases can't read today's.
 - Only the daemon's own user and root may use the socket, for every request. Whatever passes replies on is trusted to say who they came from.

@@ -2,6 +2,7 @@ import io
 import system { FakeDisk }
 import ./bench { Bench, ward_of }
 import ./helpers { hour, hours, in_march }
+import ./sick_calls
 
 with Fs, Disk, FileInfo, FileControl = FakeDisk.new()
 
@@ -110,4 +111,21 @@ test "a folder from before sick calls still opens, with its reasons and its noti
   expect bench.status(1) == :filled("ann")
   expect bench.board.openings[2].history.any(it => it.event is :skipped("ann", :too_little_rest(_)))
   expect bench.send() == "canceled 2 bo"
+}
+
+// The release whose layout is in saved/0006 wrote this. Ann's rota shift on 4 March 2031 has been
+// released as opening 1, and Bo hasn't been told that it's his.
+const board_before_moves: [u8] = embed "golden/0006/board"
+
+fn bench_before_moves() -> Bench {
+  io.make_folders("ward")
+  io.save("ward/board", board_before_moves)
+  Bench { board: Store.open("ward").board, now: in_march("01T12:00") }
+}
+
+test "a folder from before moves still opens, with its released shift and its notice" {
+  var bench = bench_before_moves()
+  shift = bench.board.ward.staff["ann"].shifts[0]
+  expect bench.send() == "chosen 1 bo"
+  expect sick_calls.come_back(edit bench.board, "ann", bench.now) == [:still_released(shift, 1)]
 }

@@ -234,6 +234,34 @@ pub fn Board.cancel(edit self, id: Int, now: Moment, is_sick_call: Bool = false)
   true
 }
 
+pub type MoveRefusal = not_filled | has_begun | start_has_come | ineligible(name: Text, Obstacle)
+
+// Gives a cover new times. That gives its taker a shift, so they have to be eligible for it.
+pub fn Board.move(edit self, id: Int, shift: Span, now: Moment) {
+  opening = @openings[id]
+  :filled(name) = opening.status else fail MoveRefusal.not_filled
+  if opening.posting.shift.start <= now { fail MoveRefusal.has_begun }
+  if shift.start <= now { fail MoveRefusal.start_has_come }
+  if shift == opening.posting.shift { return }
+  if @obstacle_to_move(name, id, shift) is some(obstacle) {
+    fail MoveRefusal.ineligible(name, obstacle)
+  }
+
+  // An earlier move's notice can't stand in for this one, since it may be on its way already.
+  @outbox.add(:moved, id, name)
+  @openings[id].move(shift, now)
+}
+
+// Only the cover's own hours make way. Unlike in `clash`, a rota shift with its very same times
+// counts, since that stays where it is.
+fn Board.obstacle_to_move(self, name: Str, id: Int, shift: Span) -> Obstacle? {
+  person = @ward.staff.get(name) else return :not_on_staff
+  other_covers = @openings.keys()
+    .filter(other => other != id)
+    .filter_map(other => @openings[other].hours_of(name))
+  person.obstacle(@openings[id].posting.role, shift, other_covers, @ward.rest, @sickness_of(name))
+}
+
 pub fn Board.add_absence(edit self, name: Str, absence: Span) {
   @sickness.get_or_insert(name, never_sick).absences.push_unique(absence)
 }

@@ -1,5 +1,6 @@
 // What has happened to an opening, for the manager to read. No decision depends on it.
 import ./outbox { Kind }
+import ./spans { Span }
 import ./staff { Obstacle }
 
 pub data Entry { at: Moment, event: Event }
@@ -19,6 +20,7 @@ pub type Event =
   | chosen(name: Text, ahead_of: List<Text>)
   | told(name: Text, kind: Kind)
   | not_told(name: Text, kind: Kind, reason: Text)
+  | moved(from: Span)
   | canceled
   | left_unfilled
 

@@ -24,6 +24,7 @@ pub fn write(board: Board, message: Message, local: Zone) -> Letter {
   text = match message.kind {
     :offer => "Can you cover {shift}? Reply YES {id} or NO {id} by {times.format_moment(offer.expires, local)}."
     :chosen => confirmation(opening.posting, local)
+    :moved => "Changed: you are now working {shift}."
     :not_chosen | :canceled if says_off_sick(board, message) =>
       "You are not working {shift}. You are off sick."
     // The times alone wouldn't tell this opening from the shift that they do have.

@@ -278,7 +278,7 @@ pub fn Opening.is_wanted(self, kind: Kind, name: Str, now: Moment) -> Bool {
   knows_of_it = offer.delivery is :sent or offer.answer is :yes(_) | :passed_over
   now < @posting.shift.end and match kind {
     :offer => @status is :open and offer.answer is :awaited and now < offer.expires
-    :chosen => is_chosen
+    :chosen | :moved => is_chosen
     :not_chosen if @status is :open => offer.answer is :passed_over
     :not_chosen => knows_of_it and not is_chosen
     :canceled => knows_of_it
@@ -333,6 +333,13 @@ pub fn Opening.cancel(edit self, now: Moment) {
 
   @status = :canceled
   @note(:canceled, now)
+}
+
+pub fn Opening.move(edit self, shift: Span, now: Moment) {
+  require @status is :filled(_)
+
+  @note(:moved(@posting.shift), now)
+  @posting.shift = shift
 }
 
 // Returns the hours of this opening that count toward this person's rest rules.

@@ -1,8 +1,9 @@
 // The messages that are waiting for the send command, or are with it now.
 import bytes { Bytes }
 
-// Every kind but an offer is a *notice*, which tells someone how their offer turned out.
-pub type Kind = offer | chosen | not_chosen | canceled
+// Every kind but an offer is a *notice*, which tells someone how their offer turned out, or that
+// their cover has changed.
+pub type Kind = offer | chosen | not_chosen | canceled | moved
 
 pub data Message {
   id: Int,

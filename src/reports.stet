@@ -68,7 +68,7 @@ pub fn warnings(board: Board, id: Int, local: Zone, now: Moment) -> List<Warning
   for message in board.outbox.messages {
     if message.opening == id and message.failures > 0 and board.is_wanted(message, now) {
       problem = "hasn't been told {news(message.kind)} (opening {id})"
-      found.push(Warning { name: message.name, problem })
+      found.push_unique(Warning { name: message.name, problem })  // Each move has its own notice.
     }
   }
 
@@ -123,6 +123,7 @@ table news(kind: Kind) -> Str {
   :chosen     => "that the shift is theirs"
   :not_chosen => "that the shift isn't theirs"
   :canceled   => "that it's canceled"
+  :moved      => "that it's moved"
 }
 
 fn describe(event: Event, local: Zone) -> Text {
@@ -143,6 +144,7 @@ fn describe(event: Event, local: Zone) -> Text {
     :chosen(name, others) => "chose {name}: earlier in the rotation than {others.join(", ")}"
     :told(name, kind) => "told {name} {news(kind)}"
     :not_told(name, kind, reason) => "couldn't tell {name} {news(kind)}: {reason}"
+    :moved(from) => "moved from {times.format_span(from, local)}"
     :canceled => "canceled"
     :left_unfilled => "the shift began without cover"
   }

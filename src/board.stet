@@ -174,7 +174,7 @@ pub fn Board.clash(self, name: Str, posting: Posting) -> Obstacle? {
 pub fn Board.kept_shift(self, name: Str, id: Int) -> Span? {
   opening = @openings[id]
   shift = opening.posting.shift
-  is_lost = opening.status is :canceled and opening.posting.rota_of != name
+  is_lost = opening.status is :canceled and not opening.posting.stands_for(name, shift)
   rota = @rota(name)
     .filter(other => not (other == shift and is_lost) and not @was_sent_home(name, other))
   copy (@covers(name) + rota).first_where(other => other.overlaps(shift))
@@ -280,7 +280,7 @@ pub fn Board.excuse(edit self, id: Int, name: Str, now: Moment) {
 // Stops counting a shift as this person's, and returns the opening that it's posted as.
 pub fn Board.release(edit self, name: Str, posting: Posting, now: Moment) -> Int {
   edit sickness = @sickness.get_or_insert(name, never_sick)
-  if posting.rota_of == name {
+  if posting.stands_for(name, posting.shift) {
     sickness.released_shifts.add(posting.shift)
   } else {
     sickness.released_covers.add(posting.shift)
@@ -307,13 +307,11 @@ pub fn Board.end_absences(edit self, name: Str) {
 // Returns the opening for this person's released rota shift, or its latest replacement.
 pub fn Board.latest_opening(self, name: Str, shift: Span) -> Int? {
   claim match result {
-    some(id) => is_latest_opening(self, id, name) and @openings[id].posting.shift == shift
-    none => every _, it in @openings { it.posting.shift != shift or it.posting.rota_of != name }
+    some(id) => is_latest_opening(self, id, name) and @openings[id].posting.rota_shift() == shift
+    none => every _, it in @openings { not it.posting.stands_for(name, shift) }
   }
 
-  @openings.keys()
-    .filter(id => @openings[id].posting.shift == shift and @openings[id].posting.rota_of == name)
-    .max()
+  @openings.keys().filter(id => @openings[id].posting.stands_for(name, shift)).max()
 }
 
 // Makes the released rota shift of this opening theirs again, or returns false if it can't be.
@@ -321,8 +319,10 @@ pub fn Board.give_back(edit self, name: Str, id: Int) -> Bool {
   proved require is_latest_opening(self, id, name)
 
   spec before = (old @openings)[id]
-  spec shift = before.posting.shift
-  claim result == (before.status is not :filled(_) and is_eligible(old self, name, before.posting))
+  spec shift = before.posting.rota_shift()
+  claim result
+    == (before.status is not :filled(_)
+      and is_eligible(old self, name, Posting { ..before.posting, shift }))
   claim only_changes_sickness(old self, self, name)
   claim every other: Span {
     is_released(self, name, other)
@@ -345,10 +345,11 @@ pub fn Board.give_back(edit self, name: Str, id: Int) -> Bool {
   }
 
   opening = @openings[id]
-  if opening.status is :filled(_) or @obstacle(name, opening.posting) is not none { return false }
+  on_rota = Posting { ..opening.posting, shift: opening.posting.rota_shift() }
+  if opening.status is :filled(_) or @obstacle(name, on_rota) is not none { return false }
 
-  @sickness[name].released_shifts.swap_remove(opening.posting.shift)
-  proof eligible_shift_is_safe(old self, self, name, before.posting)
+  @sickness[name].released_shifts.swap_remove(on_rota.shift)
+  proof eligible_shift_is_safe(old self, self, name, on_rota)
   true
 }
 
@@ -584,11 +585,13 @@ pub fn Board.record_send(edit self, message: Message, outcome: Outcome, now: Mom
   }
 }
 
-// Whether an opening is so far in the past that no rest rule can reach it from a new shift.
+// Whether an opening is so far in the past that no rest rule can reach it from a new shift. One
+// that was moved earlier still shows whether its rota shift can be given back.
 pub fn Board.is_history(self, id: Int, now: Moment) -> Bool {
   opening = @openings[id]
   opening.status is not :open
     and now - opening.posting.shift.end >= max(spans.week, @ward.rest.between_shifts)
+    and now >= opening.posting.rota_shift().end
     and not @outbox.messages.any(message => message.opening == id)
 }
 

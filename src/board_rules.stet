@@ -153,7 +153,7 @@ spec fn only_changes_sickness(before: Board, after: Board, name: Str) -> Bool {
 pub spec fn is_latest_opening(board: Board, id: Int, name: Str) -> Bool {
   posting = board.openings.get(id)?.posting else return false
   posting.rota_of == name and every other, opening in board.openings {
-    other <= id or opening.posting.rota_of != name or opening.posting.shift != posting.shift
+    other <= id or not opening.posting.stands_for(name, posting.rota_shift())
   }
 }
 

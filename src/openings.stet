@@ -11,6 +11,14 @@ pub data Posting {
   shift: Span,
   note: Text? = none,
   rota_of: Text? = none,  // whose released rota shift this is, even after a taker has fallen sick
+  rota_times: Span? = none,  // that rota shift's own times, once this has been moved
+}
+
+// The times that `rota_of` has on their rota.
+pub fn Posting.rota_shift(self) -> Span { @rota_times else @shift }
+
+pub fn Posting.stands_for(self, name: Str, shift: Span) -> Bool {
+  @rota_of == name and @rota_shift() == shift
 }
 
 pub type Status = open | filled(Text) | unfilled | canceled
@@ -339,6 +347,7 @@ pub fn Opening.move(edit self, shift: Span, now: Moment) {
   require @status is :filled(_)
 
   @note(:moved(@posting.shift), now)
+  if @posting.rota_of is not none { @posting.rota_times = @posting.rota_shift() }
   @posting.shift = shift
 }
 

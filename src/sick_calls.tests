@@ -162,3 +162,70 @@ test "her released shift isn't given back once it has been released again as ano
   bench.accept(3, "bo")
   expect bench.ann_comes_back() == [] and bench.board.rota("ann") == []
 }
+
+// Bo took the opening for Ann's rota shift, which was then moved, and moved again to `to`.
+fn moved_for_bo(to: Span) -> Bench {
+  var bench = ann_off_sick()
+  _ = bench.send()
+  bench.accept(1, "bo")
+  for times in [hours(101, 113), to] { bench.board.move(1, times, bench.now) }
+  _ = bench.send()
+  bench
+}
+
+test "a released shift's opening is still its opening after a move" {
+  var bench = moved_for_bo(each(hours(102, 114), hours(200, 212), shift))
+  expect bench.ann_comes_back() == [:still_released(shift, 1)]
+  expect bench.board.cancel(1, bench.now)
+  expect bench.ann_comes_back() == [:working_again(shift)] and bench.board.rota("ann") == [shift]
+}
+
+test "so is the replacement for one that was moved" {
+  var bench = moved_for_bo(hours(200, 212))
+  expect call_in(edit bench.board, "bo", hours(200, 201), bench.now) == [2]
+  expect bench.board.openings[2].posting.shift == hours(200, 212)
+  expect bench.ann_comes_back() == [:working_again(shift)] and bench.status(2) is :canceled
+}
+
+test "she's judged by her rota shift's own times, and not by where its opening went" {
+  var bench = moved_for_bo(hours(200, 212))
+  expect bench.board.cancel(1, bench.now)
+  (night, fits) = each((hours(112, 124), false), (hours(212, 224), true))
+  bench.board.load(ann_works([shift, night]))
+  expect bench.ann_comes_back()
+    == if fits { [:working_again(shift)] } else { [:still_released(shift, 1)] }
+}
+
+test "a filled replacement that was moved earlier stays on the board until her shift has ended" {
+  far = hours(500, 512)
+  var bench = Bench.new(ann_works([far]))
+  _ = bench.call_in_ann(far)
+  _ = bench.send()
+  bench.accept(1, "bo")
+  expect call_in(edit bench.board, "bo", far, bench.now) == [2]
+  _ = bench.send()
+  bench.accept(2, "cy")
+  bench.board.move(2, shift, bench.now)
+  _ = bench.send()
+
+  bench.now = far.end - 1us
+  expect not bench.board.is_history(2, bench.now) and bench.board.is_history(2, far.end)
+  expect bench.ann_comes_back() == [:still_released(far, 2)]
+}
+
+test "her own shift's opening is an ordinary cover at the times that it's moved to" {
+  later = hours(200, 212)
+  var bench = offered_her_own_shift()
+  bench.give_ann(1)
+  bench.board.move(1, later, bench.now)
+  _ = bench.send()
+
+  var canceled = copy bench
+  canceled.board.load(ann_works([shift, later]))
+  expect canceled.board.cancel(1, bench.now) and canceled.notice_to_ann().starts_with("Canceled:")
+
+  expect bench.call_in_ann(later) == [later]
+  expect bench.ann_comes_back() == [:working_again(shift)]
+  bench.board.load(ann_works([shift, later]))
+  expect bench.board.rota("ann") == [shift, later]
+}

@@ -3,6 +3,7 @@ import system { FakeDisk }
 import ./bench { Bench, ward_of }
 import ./helpers { hour, hours, in_march }
 import ./sick_calls
+import ./spans { Span }
 
 with Fs, Disk, FileInfo, FileControl = FakeDisk.new()
 
@@ -127,5 +128,9 @@ test "a folder from before moves still opens, with its released shift and its no
   var bench = bench_before_moves()
   shift = bench.board.ward.staff["ann"].shifts[0]
   expect bench.send() == "chosen 1 bo"
+  if each(false, true) {
+    bench.board.move(1, Span { ..shift, start: shift.start + 2h }, bench.now)
+  }
+
   expect sick_calls.come_back(edit bench.board, "ann", bench.now) == [:still_released(shift, 1)]
 }

@@ -5,7 +5,7 @@ import sockets
 import system
 import ./client
 import ./daemon
-import ./protocol { About, Back, From, Load, Post, Request, Sick }
+import ./protocol { About, Back, From, Load, Move, Post, Request, Sick }
 import ./sender
 
 // Offers unfilled ward shifts to staff, in timed rounds.
@@ -20,6 +20,7 @@ type Action =
   | serve(ServeOptions)  // run the daemon
   | load(ward_file: cli.File)  // replace the staff, the rota and the rules
   | post(role: Text, start: Text, end: Text, PostOptions)  // find cover for a shift
+  | move(opening: Int, start: Text, end: Text)  // give a filled opening new times
   | cancel(opening: Int)  // withdraw an opening, even one that's filled
   | sick(name: Text, start: Text, end: Text)  // record an absence, and find cover for its shifts
   | back(name: Text)  // end someone's absences, and give back the rota shifts that they can have
@@ -74,6 +75,7 @@ fn main() -> u8 {
       :load(Load { ward_file: io.read_text(file.path()) catch e { return report(2, "{e}") } })
     :post(role, start, end, more) =>
       :post(Post { role, start, end, note: more.note, another: more.another })
+    :move(opening, start, end) => :move(Move { opening, start, end })
     :cancel(opening) => :cancel(About { opening })
     :sick(name, start, end) => :sick(Sick { name, start, end })
     :back(name) => :back(Back { name })

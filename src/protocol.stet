@@ -8,6 +8,7 @@ pub fn socket_path(folder: Path) -> Path { "{folder}/socket" }
 pub type Request =
   | load(Load)
   | post(Post)
+  | move(Move)
   | cancel(About)
   | sick(Sick)
   | back(Back)
@@ -21,6 +22,7 @@ pub Request is Json { tag = :member("do") }
 
 pub data Load { ward_file: Text }  // This is the file's text, and not its name.
 pub data Post { role: Text, start: Text, end: Text, note: Text?, another: Bool = false }
+pub data Move { opening: Int, start: Text, end: Text }
 pub data Sick { name: Text, start: Text, end: Text }
 pub data Back { name: Text }
 pub data About { opening: Int }

@@ -40,6 +40,10 @@ fn carry_out(edit store: Store, request: Request, local: Zone, now: Moment) -> R
       posting = parse_posting(given, local)
       change(edit store, now, (edit board) => post(edit board, posting, given.another, local, now))
     }
+    :move(given) => {
+      shift = times.parse_span(given.start, given.end, local)
+      change(edit store, now, (edit board) => move(edit board, given.opening, shift, local, now))
+    }
     :cancel(about) =>
       change(edit store, now, (edit board) => cancel(edit board, about.opening, now))
     :sick(given) => {
@@ -112,6 +116,33 @@ fn show(store: Store, id: Int, local: Zone, now: Moment) -> Reply {
 
   archived = store.archived(id) else return no_such_opening(id)
   done(reports.show(id, archived, [], local))
+}
+
+fn move(edit board: Board, id: Int, shift: Span, local: Zone, now: Moment) -> Reply {
+  if not board.openings.has(id) { return no_such_opening(id) }
+  board.move(id, shift, now) catch refusal {
+    return refused(match refusal {
+      :not_filled => "opening {id} isn't filled, so there's no cover to move"
+      :has_begun => "opening {id} has begun"
+      :start_has_come => "the new start has come"
+      :ineligible(name, obstacle) => {
+        reason = reasons.of_obstacle(obstacle, local)
+        "{name} can't work those times: {reason}{rota_hint(board, name, id, obstacle)}"
+      }
+    })
+  }
+
+  Reply { result: :done, text: reports.title(id, board.openings[id].posting, local), opening: id }
+}
+
+// Without this, a cover that's also on the rota would seem to be in its own way.
+fn rota_hint(board: Board, name: Str, id: Int, obstacle: Obstacle) -> Str {
+  is_about_work = obstacle is :working(_) | :too_little_rest(_) | :over_weekly_limit(_)
+  if is_about_work and board.rota(name).has(board.openings[id].posting.shift) {
+    " (this cover is also on their rota, where it counts until you take it off)"
+  } else {
+    ""
+  }
 }
 
 fn cancel(edit board: Board, id: Int, now: Moment) -> Reply {

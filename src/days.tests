@@ -110,11 +110,21 @@ pub data Absence { from: Slot, length: Few }
 
 pub fn Absence.span(self) -> Span { hours(40 + 6 * @from, 46 + 6 * @from + 12 * @length) }
 
+pub type Length = Int where 1 <= it <= 3  // in blocks of six hours
+
+pub data NewTimes { from: Slot, distance: Distance, length: Length }
+
+pub fn NewTimes.span(self) -> Span {
+  start = slot_span(@from, @distance).start
+  Span { start, end: start + 6h * @length }
+}
+
 pub type Step =
   | post(Slot, Role)
   | accept(Few, Who)
   | decline(Few, Who)
   | answer_offer(Few, holder: Few, is_yes: Bool)
+  | move(Few, NewTimes)
   | cancel(Few)
   | sick(Who, Absence)
   | back(Who)
@@ -163,6 +173,7 @@ pub fn take_step(edit bench: Bench, step: Step) {
         bench.board.decline(reply.id, reply.name, now) catch _ {}
       }
     }
+    :move(at, to) => bench.board.move(opening_id(bench, at), to.span(), now) catch _ {}
     :cancel(at) => _ = bench.board.cancel(opening_id(bench, at), now)
     :sick(who, absence) => _ = sick_calls.call_in(
       edit bench.board,

@@ -63,13 +63,24 @@ pub fn rota(board: Board, name: Str) -> Set<Span> {
 }
 
 pub fn can_work(board: Board, name: Str, id: Int) -> Bool {
-  not is_off_sick(board, name, id) and could_work_if_well(board, name, id, [])
+  can_work_at(board, name, id, board.openings[id].posting.shift)
 }
 
-pub fn could_work_if_well(board: Board, name: Str, id: Int, more_work: [Span]) -> Bool {
+// Whether this person could work an opening if it had these times.
+pub fn can_work_at(board: Board, name: Str, id: Int, shift: Span) -> Bool {
+  not absences(board, name).any(away => share_time(away, shift))
+    and could_work_if_well(board, name, id, shift, [])
+}
+
+pub fn could_work_if_well(
+  board: Board,
+  name: Str,
+  id: Int,
+  shift: Span,
+  more_work: [Span],
+) -> Bool {
   person = board.ward.staff.get(name) else return false
   posting = board.openings[id].posting
-  shift = posting.shift
   rest = board.ward.rest.between_shifts
 
   var work = rota(board, name).keys() + more_work
@@ -85,17 +96,19 @@ pub fn could_work_if_well(board: Board, name: Str, id: Int, more_work: [Span]) -
 
 // The shifts that this person has during an opening's hours. A rota shift with just the times of a
 // canceled opening is taken to be that opening, if it's this one or they had begun to work it. But
-// canceling the opening for their own rota shift doesn't take that from them.
+// canceling the opening for their own rota shift doesn't take that from them, unless it has been
+// moved to other times.
 pub fn work_during(board: Board, name: Str, id: Int) -> List<Span> {
   opening = board.openings[id]
   shift = opening.posting.shift
+  is_own = opening.posting.rota_of == name and (opening.posting.rota_times else shift) == shift
 
   var work = List<Span>()
   for other in rota(board, name) {
     is_canceled = board.openings.any((number, it) => {
       it.status is :canceled
         and it.posting.shift == other
-        and ((number == id and it.posting.rota_of != name) or hours_given(it, name) is not none)
+        and ((number == id and not is_own) or hours_given(it, name) is not none)
     })
 
     if not is_canceled { work.push(other) }

@@ -6,6 +6,7 @@ import ./helpers { hour }
 import ./letters
 import ./model
 import ./sick_model
+import ./spans { Span }
 import ./times
 
 fn check_new_cover(before: Bench, after: Bench, id: Int, name: Str) {
@@ -182,7 +183,8 @@ fn check_notices(board: Board, now: Moment) {
     text = letters.write(board, message, utc).text
     work = model.work_during(board, message.name, message.opening)
     if board.openings[message.opening].status == :filled(message.name) {
-      expect text.starts_with("Confirmed:")
+      expect text.starts_with(if message.kind is :moved { "Changed:" } else { "Confirmed:" })
+      expect text.contains(times.format_span(board.openings[message.opening].posting.shift, utc))
     } else if message.is_sick_call
         and (work.is_empty() or model.is_off_sick(board, message.name, message.opening)) {
       expect text.starts_with("You are not working") and text.ends_with("You are off sick.")
@@ -194,10 +196,51 @@ fn check_notices(board: Board, now: Moment) {
   }
 }
 
+// A move is done just when it may be, and changes nothing but the times, the history and the
+// outbox.
+fn check_move(before: Bench, after: Bench, id: Int, shift: Span) {
+  Bench { board, now, .. } = before
+  was = board.openings[id].posting
+  name = if before.status(id) is :filled(taker) { taker } else { "nobody" }
+  if now >= min(was.shift.start, shift.start)
+      or shift == was.shift
+      or not model.can_work_at(board, name, id, shift) {
+    expect after.board == board
+    return
+  }
+
+  opening = after.board.openings[id]
+  expect opening.status == :filled(name) and opening.posting.shift == shift
+  expect opening.posting.role == was.role and opening.history.last()?.event == :moved(was.shift)
+  expect after.board.ward == board.ward and after.board.rotation == board.rotation
+  for other, earlier in board.openings {
+    expect other == id or after.board.openings[other] == earlier
+  }
+
+  added = after.board.outbox.messages[board.outbox.messages.size..]
+  expect added.map(it => (it.kind, it.opening, it.name)) == [(:moved, id, name)]
+}
+
+// Whoever has a cover that was moved has been told since, or is still going to be.
+fn check_moves_are_told(board: Board, now: Moment) {
+  for id, opening in board.openings {
+    :filled(name) = opening.status else continue
+    last = opening.history.last_where(it => it.event is :moved(_) | :told(_, :moved)) else continue
+    if last.event is :told(_, _) or now >= opening.posting.shift.end { continue }
+    expect board.outbox.messages.any(
+      it => it.kind is :moved and it.opening == id and it.name == name and board.is_wanted(it, now)
+    )
+  }
+}
+
 fn check_step(edit bench: Bench, step: Step) {
   before = copy bench
   days.take_step(edit bench, step)
   if days.reply_in(before, step) is some(reply) { check_reply(before, bench, reply) }
+  if step is :move(at, to) {
+    check_move(before, bench, days.opening_id(before, at), to.span())
+  }
+
   match step {
     :sick(who, absence) => sick_model.check_call(before, edit bench, who.name, absence.span())
     :back(who) => sick_model.check_return(before, edit bench, who.name)
@@ -208,6 +251,7 @@ fn check_step(edit bench: Bench, step: Step) {
   bench.wait(0s)
   check_advance(stepped, bench)
   check_notices(bench.board, bench.now)
+  check_moves_are_told(bench.board, bench.now)
 
   if step is not :send_one(_, true) | :send_all { check_places_kept(before.board, bench.board) }
 
@@ -331,7 +375,14 @@ test "the rules hold when someone who was passed over is free again" (
   for step in last { check_step(edit bench, step) }
 }
 
-type Twist = is_taken | taker_falls_sick | ann_is_back | ann_is_sick(days.Absence) | other(Step)
+type Twist =
+  | is_taken
+  | is_moved(days.NewTimes)
+  | taker_falls_sick
+  | ann_is_back
+  | ann_is_sick(days.Absence)
+  | other(Step)
+
 data Turn { opening: days.Few, twist: Twist }
 
 fn fill_opening(edit bench: Bench, opening: days.Few) {
@@ -355,6 +406,10 @@ test "the rules hold through sick calls and recoveries" (
   for turn in turns {
     match turn.twist {
       :is_taken => fill_opening(edit bench, turn.opening)
+      :is_moved(to) => {
+        fill_opening(edit bench, turn.opening)
+        check_step(edit bench, :move(turn.opening, to))
+      }
       :taker_falls_sick => {
         fill_opening(edit bench, turn.opening)
         :filled(name) = bench.status(days.opening_id(bench, turn.opening)) else continue
@@ -368,4 +423,16 @@ test "the rules hold through sick calls and recoveries" (
   }
 
   check_step(edit bench, :back(:ann))
+}
+
+data Shuffle { opening: days.Few, to: days.NewTimes, then: Step }
+
+// A move that's drawn freely seldom finds a cover, so here both openings are filled first.
+test "the rules hold when covers are moved" (start: Start, shuffles: [Shuffle; 4]) {
+  var bench = days.begin(start)
+  for opening in [0, 1] { fill_opening(edit bench, opening) }
+  for shuffle in shuffles {
+    check_step(edit bench, :move(shuffle.opening, shuffle.to))
+    check_step(edit bench, shuffle.then)
+  }
 }

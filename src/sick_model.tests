@@ -77,8 +77,9 @@ pub fn check_return(before: Bench, edit after: Bench, name: Text) {
     id = before.stand_ins.get((name, shift)) else continue
     if board.sickness[name].released_covers.has(shift) { continue }
     if now >= shift.end or before.status(id) is :filled(_) { continue }
-    was_sent_home = model.hours_given(board.openings[id], name) is not none
-    if was_sent_home or not model.could_work_if_well(board, name, id, given) { continue }
+    var more_work = copy given
+    if model.hours_given(board.openings[id], name) is some(worked) { more_work.push(worked) }
+    if not model.could_work_if_well(board, name, id, shift, more_work) { continue }
 
     given.push(shift)
     after.stand_ins.swap_remove((name, shift))

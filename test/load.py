@@ -79,6 +79,18 @@ def check_large_ward():
     assert len({(opening % 2, name) for opening, name in chosen}) == OPENINGS
 
 
+def check_moves():
+    """Each cover is moved by four callers at once, who ask for two different times."""
+    moves = [(n + 1, *shift(2 + n % 2, hour)) for n in range(OPENINGS) for hour in [7.5, 8, 8, 7.5]]
+    with concurrent.futures.ThreadPoolExecutor(50) as pool:
+        replies = list(pool.map(lambda move: call("move", opening=move[0], start=move[1], end=move[2]), moves))
+    assert [(reply["result"], reply["opening"]) for reply in replies] == [("done", move[0]) for move in moves]
+
+    count = sum(call("show", opening=n + 1)["text"].count("moved from") for n in range(OPENINGS))
+    assert count >= 2 * OPENINGS
+    assert set(wait_for_messages("moved", count)) == set(wait_for_messages("chosen", OPENINGS))
+
+
 def check_sick_calls():
     """Ten people are each called in sick for their whole rota, by three callers at once."""
     names = [f"n{n}" for n in range(5, 75, 7)]
@@ -115,6 +127,7 @@ try:
     assert b"ready" in daemon.stderr.readline()
     check_bad_callers()
     check_large_ward()
+    check_moves()
     check_sick_calls()
 finally:
     daemon.terminate()

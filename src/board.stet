@@ -33,10 +33,15 @@ pub type Board {
     every id, _ in old @openings { @openings.has(id) }
   }
   claim every method except [cancel] { cancels_nothing(old self, self) }
+  claim every method except [move] { moves_nothing(old self, self) }
+  // A message only leaves the outbox with the outcome of a send.
+  claim every method except [record_send] {
+    every message in (old self).outbox.messages { @outbox.messages.has(message) }
+  }
   // Only coming back ends an absence, or undoes a release.
   claim every method except [end_absences] { keeps_absences(old self, self) }
   claim every method except [end_absences, give_back] { keeps_releases(old self, self) }
-  // Nobody is given a shift that breaks their rest, or that overlaps their absence.
+  // Nobody is given a shift that breaks their rest, or that overlaps their absence, even by a move.
   claim every method { new_covers_leave_rest(old self, self) }
   // Nobody is given a shift that takes them over the weekly limit.
   claim every method { new_covers_keep_weekly_limit(old self, self) }
@@ -238,6 +243,26 @@ pub type MoveRefusal = not_filled | has_begun | start_has_come | ineligible(name
 
 // Gives a cover new times. That gives its taker a shift, so they have to be eligible for it.
 pub fn Board.move(edit self, id: Int, shift: Span, now: Moment) {
+  spec before = (old @openings)[id]
+  claim succeeds
+    == (before.status is :filled(taker)
+      and now < before.posting.shift.start
+      and now < shift.start
+      and (shift == before.posting.shift or can_move(old self, taker, id, shift)))
+  claim if fails or shift == before.posting.shift { identical(self, old self) }
+  claim if succeeds { @openings[id].posting.shift == shift }
+
+  // A move never changes who has the cover, or anyone's place.
+  claim only_changes(old self, self, id) and @openings[id].status == before.status
+  claim identical(@rotation, old @rotation)
+
+  // Its taker gets a new notice, and nobody else gets anything.
+  spec queued = (old @outbox).messages
+  claim if succeeds and shift != before.posting.shift {
+    @outbox.messages.size == queued.size + 1
+      and is_news_of_move(self, @outbox.messages[queued.size], id)
+  }
+
   opening = @openings[id]
   :filled(name) = opening.status else fail MoveRefusal.not_filled
   if opening.posting.shift.start <= now { fail MoveRefusal.has_begun }
@@ -249,16 +274,27 @@ pub fn Board.move(edit self, id: Int, shift: Span, now: Moment) {
 
   // An earlier move's notice can't stand in for this one, since it may be on its way already.
   @outbox.add(:moved, id, name)
+  spec taker = name
   @openings[id].move(shift, now)
+  proof moved_cover_is_safe(old self, self, id, taker)
 }
 
 // Only the cover's own hours make way. Unlike in `clash`, a rota shift with its very same times
 // counts, since that stays where it is.
 fn Board.obstacle_to_move(self, name: Str, id: Int, shift: Span) -> Obstacle? {
+  proved require @openings.has(id)
+  claim (result is none) == can_move(self, name, id, shift)
+
   person = @ward.staff.get(name) else return :not_on_staff
   other_covers = @openings.keys()
     .filter(other => other != id)
     .filter_map(other => @openings[other].hours_of(name))
+  spec checked = @sickness_of(name).unreleased(person.shifts) + other_covers + [shift]
+  spec work = other_work(self, name, id) + [shift]
+  prove every it in work { checked.has(it) }
+  prove every it in checked { work.has(it) }
+  proof spans.fewer_shifts_stay_within(work, checked, shift)
+  proof spans.fewer_shifts_stay_within(checked, work, shift)
   person.obstacle(@openings[id].posting.role, shift, other_covers, @ward.rest, @sickness_of(name))
 }
 
@@ -572,6 +608,14 @@ pub fn Board.record_send(edit self, message: Message, outcome: Outcome, now: Mom
       not @rotation.reserved.has(name)
     } else {
       @rotation.reserved.get(name) == (old @rotation).reserved.get(name)
+    }
+  }
+
+  // A notice of a move is kept until it's sent or dropped, whatever becomes of other messages.
+  claim every id: Int {
+    if has_news_of_move(old self, id) {
+      has_news_of_move(self, id)
+        or (is_news_of_move(old self, message, id) and outcome is :sent | :dropped)
     }
   }
 

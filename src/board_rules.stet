@@ -16,6 +16,12 @@ spec fn cancels_nothing(before: Board, after: Board) -> Bool {
   }
 }
 
+spec fn moves_nothing(before: Board, after: Board) -> Bool {
+  every id, opening in after.openings {
+    if before.openings.get(id) is some(earlier) { opening.posting == earlier.posting }
+  }
+}
+
 pub spec fn keeps_absences(before: Board, after: Board) -> Bool {
   every name, earlier in before.sickness {
     after.sickness.get(name) is some(sickness)
@@ -29,9 +35,15 @@ spec fn keeps_releases(before: Board, after: Board) -> Bool {
   }
 }
 
+// A cover is new if it has just been filled, or has just been moved.
+spec fn has_changed(before: Board, id: Int, opening: Opening) -> Bool {
+  earlier = before.openings.get(id) else return true
+  earlier.status != opening.status or earlier.posting.shift != opening.posting.shift
+}
+
 spec fn new_covers_leave_rest(before: Board, after: Board) -> Bool {
   every id, opening in after.openings {
-    if opening.status is :filled(name) and before.openings.get(id)?.status != opening.status {
+    if opening.status is :filled(name) and has_changed(before, id, opening) {
       can_work(after, name, id)
     }
   }
@@ -66,7 +78,7 @@ spec fn can_work(board: Board, name: Str, id: Int) -> Bool {
 spec fn new_covers_keep_weekly_limit(before: Board, after: Board) -> Bool {
   limit = after.ward.rest.weekly_limit else return true
   every id, opening in after.openings {
-    if opening.status is :filled(name) and before.openings.get(id)?.status != opening.status {
+    if opening.status is :filled(name) and has_changed(before, id, opening) {
       spans.stays_within(all_work(after, name), opening.posting.shift, limit)
     }
   }
@@ -100,10 +112,32 @@ spec fn has_shift(board: Board, name: Str, shift: Span) -> Bool {
 // They have the role and aren't away, and this shift beside all their work breaks no rest rule.
 pub spec fn is_eligible(board: Board, name: Str, posting: Posting) -> Bool {
   opaque
+  fits(board, name, posting.role, posting.shift, all_work(board, name))
+}
+
+// The same goes for a cover's new times, beside all their work but that cover.
+spec fn can_move(board: Board, name: Str, id: Int, shift: Span) -> Bool {
+  opening = board.openings.get(id) else return false
+  fits(board, name, opening.posting.role, shift, other_work(board, name, id))
+}
+
+spec fn other_work(board: Board, name: Str, id: Int) -> [Span] {
+  claim every shift: Span {
+    result.has(shift)
+      == (is_down_for(board, name, shift) or any other, opening in board.openings {
+        other != id and opening.counts_as_work(name, shift)
+      })
+  }
+
+  covered = board.openings.keys()
+    .filter_map(other => if other == id { none } else { board.openings.get(other)?.hours_of(name) })
+  listed = board.ward.staff.get(name)?.shifts else []
+  listed.filter(shift => not is_released(board, name, shift)) + covered
+}
+
+spec fn fits(board: Board, name: Str, role: Str, shift: Span, work: [Span]) -> Bool {
   person = board.ward.staff.get(name) else return false
-  shift = posting.shift
-  work = all_work(board, name)
-  person.roles.has(posting.role)
+  person.roles.has(role)
     and (every away in person.leave { away.end <= shift.start or shift.end <= away.start })
     and is_well_for(board, name, shift)
     and (every other in work {
@@ -229,6 +263,17 @@ spec fn has_new_offer(before: Board, after: Board, id: Int, name: Str, now: Mome
 
 spec fn is_offer_of(message: Message, id: Int) -> Bool {
   message.kind is :offer and message.opening == id
+}
+
+// This message tells whoever has the opening that it has been moved.
+spec fn is_news_of_move(board: Board, message: Message, id: Int) -> Bool {
+  message.kind is :moved
+    and message.opening == id
+    and board.openings.get(id)?.status == :filled(message.name)
+}
+
+pub spec fn has_news_of_move(board: Board, id: Int) -> Bool {
+  any message in board.outbox.messages { is_news_of_move(board, message, id) }
 }
 
 spec fn queues_no_offer(before: Board, after: Board) -> Bool {

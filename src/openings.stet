@@ -65,15 +65,24 @@ pub type Opening {
   }
   claim if @status is :filled(name) { @offers.has(name) and @offers[name].answer is :yes(_) }
   claim every method { follows(old self, self) }
+  claim every method except [move] { @posting == old @posting }
   claim every method except [accept] { has_no_new_yes(old self, self) }
   claim every method except [offer] { keeps_terms(old self, self) }
 
-// Once an opening is closed it can only be canceled, so it never goes to a second person. The hours
-// that a cancellation leaves never move.
+// Once an opening is closed its status can only become canceled, so it never goes to a second
+// person. Only a cover's times can change, and the hours that a cancellation leaves never do.
 pub spec fn follows(before: Opening, after: Opening) -> Bool {
-  after.posting == before.posting
+  (after.posting == before.posting
+      or (before.status is :filled(_) and is_same_job(before.posting, after.posting)))
     and (before.status is :open or after.status == before.status or after.status is :canceled)
     and (before.status is not :canceled or after.worked == before.worked)
+}
+
+spec fn is_same_job(before: Posting, after: Posting) -> Bool {
+  after.role == before.role
+    and after.note == before.note
+    and after.rota_of == before.rota_of
+    and (before.rota_of is none or after.rota_shift() == before.rota_shift())
 }
 
 // These hours are this person's cover, or what they had worked of it when it was canceled.
@@ -166,8 +175,9 @@ spec fn Opening.is_over(self, round: Round, ladder: Ladder, now: Moment) -> Bool
     })
 }
 
-// Whatever has happened to an opening between two times, the later round has room for as many as
-// the earlier one had, counting those it has asked, unless there are no longer that many staff.
+// Whatever has happened to an opening between two times, short of a move, the later round has room
+// for as many as the earlier one had, counting those it has asked, unless there are no longer that
+// many staff. One that has been moved is filled, and has no more rounds.
 pub proof fn room_never_shrinks(
   ladder: Ladder,
   earlier: Opening,
@@ -177,7 +187,7 @@ pub proof fn room_never_shrinks(
   now: Moment,
   staff_now: Size,
 ) {
-  require then <= now and follows(earlier, later)
+  require then <= now and follows(earlier, later) and later.posting == earlier.posting
 
   claim if earlier.next_round(ladder, staff_then, then) returns (_, room_then)
       and later.next_round(ladder, staff_now, now) returns (round, room) {
@@ -281,6 +291,10 @@ pub fn Opening.record_notice(edit self, notice: Message, outcome: Outcome, now: 
 
 // Whether a message is still true and worth sending.
 pub fn Opening.is_wanted(self, kind: Kind, name: Str, now: Moment) -> Bool {
+  claim if kind is :moved {
+    result == (@status == :filled(name) and now < @posting.shift.end)
+  }
+
   offer = @offers[name]
   is_chosen = @status is :filled(chosen) and chosen == name
   knows_of_it = offer.delivery is :sent or offer.answer is :yes(_) | :passed_over

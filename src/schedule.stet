@@ -1,5 +1,5 @@
 // What happens as time passes.
-import ./board { Board, is_owed_answer }
+import ./board { Board, has_news_of_move, is_owed_answer }
 import ./outbox { Message }
 
 // Does everything that's due. The shift that begins soonest gets first call on people.
@@ -72,10 +72,17 @@ fn decide(edit board: Board, id: Int, now: Moment) {
 // now. Each person gets one at a time, and `busy` are getting one now. A notice that has to be
 // tried again may arrive after later ones.
 pub fn dispatch(edit board: Board, busy: [Text], now: Moment) -> List<Message> {
+  // The notice of a move isn't dropped while the cover stands and hasn't ended.
+  claim keeps_news_of_moves(old board, board, now)
+
   loop {
+    invariant keeps_news_of_moves(old board, board, now)
+
     advance(edit board, now)
     var ready = List<Message>(), taken = Set.of(busy), has_dropped = false
     for message in board.outbox.messages.filter(it => it.is_due(now)) {
+      invariant keeps_news_of_moves(old board, board, now)
+
       if taken.has(message.name) { continue }
       if board.is_wanted(message, now) {
         taken.add(message.name)
@@ -88,6 +95,14 @@ pub fn dispatch(edit board: Board, busy: [Text], now: Moment) -> List<Message> {
 
     // A dropped offer leaves room for another.
     if not has_dropped { return ready }
+  }
+}
+
+spec fn keeps_news_of_moves(before: Board, after: Board, now: Moment) -> Bool {
+  every id, opening in before.openings {
+    if has_news_of_move(before, id) and now < opening.posting.shift.end {
+      has_news_of_move(after, id) and after.openings.get(id)?.posting == opening.posting
+    }
   }
 }
 

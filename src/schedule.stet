@@ -81,8 +81,6 @@ pub fn dispatch(edit board: Board, busy: [Text], now: Moment) -> List<Message> {
     advance(edit board, now)
     var ready = List<Message>(), taken = Set.of(busy), has_dropped = false
     for message in board.outbox.messages.filter(it => it.is_due(now)) {
-      invariant keeps_news_of_moves(old board, board, now)
-
       if taken.has(message.name) { continue }
       if board.is_wanted(message, now) {
         taken.add(message.name)

@@ -68,7 +68,10 @@ pub fn warnings(board: Board, id: Int, local: Zone, now: Moment) -> List<Warning
   for message in board.outbox.messages {
     if message.opening == id and message.failures > 0 and board.is_wanted(message, now) {
       problem = "hasn't been told {news(message.kind)} (opening {id})"
-      found.push_unique(Warning { name: message.name, problem })  // Each move has its own notice.
+      warning = Warning { name: message.name, problem }
+
+      // Each move has a notice of its own, but one warning does for them all.
+      if message.kind is :moved { found.push_unique(warning) } else { found.push(warning) }
     }
   }
 

@@ -38,7 +38,7 @@ cat phones.txt
 kill $!
 ```
 
-The first argument is the daemon's folder, which holds its socket and its data. The other commands are `decline OPENING NAME`, `cancel OPENING`, `sick NAME START END`, `back NAME`, `list` and `rotation`. They exit with 0 if it's done, 1 if it's refused, 2 for a mistake in the request, and 3 if the daemon or its disk failed, when it may or may not have been done. One that can't write its output exits with 101. Any of them is safe to repeat, apart from `post --another`.
+The first argument is the daemon's folder, which holds its socket and its data. The other commands are `decline OPENING NAME`, `move OPENING START END`, `cancel OPENING`, `sick NAME START END`, `back NAME`, `list` and `rotation`. They exit with 0 if it's done, 1 if it's refused, 2 for a mistake in the request, and 3 if the daemon or its disk failed, when it may or may not have been done. One that can't write its output exits with 101. Any of them is safe to repeat, apart from `post --another`.
 
 ## Sick calls
 ```
@@ -67,6 +67,21 @@ Still released: Wed 5 Mar 2031 07:00 to 19:30 (opening 2)
 Released covers aren't given back, even if they're on her rota, though she can be offered them. **A shift that's still released doesn't count toward her rest, even if it's on her rota.** So if she's to work one after all, have her take it through an opening.
 
 The requests on the socket are `{"do":"sick","name":…,"start":…,"end":…}` and `{"do":"back","name":…}`.
+
+## Moving a cover
+```
+$ offerclock ward move 1 2031-03-10T09:00 2031-03-10T21:00
+Opening 1: nurse, Mon 10 Mar 2031 09:00 to 21:00 (Bay 4)
+```
+
+`move` gives a filled opening new times, of any length and on any day. It keeps its number, role, note, history and taker, who needn't say yes again. She alone is sent `Changed: you are now working …`, with the times that it has when that's sent. If the send fails it's retried, and `list` warns of it, until it works or the cover is canceled or ends. A move to the times that it already has changes and sends nothing.
+- It's refused if the opening isn't filled or has begun, or if START has come.
+- **It's also refused if she isn't eligible for the new times,** just as her yes would be: by `min_rest`, `weekly_limit`, sickness, leave, her role or having left the staff. The cover's own old hours don't count against it.
+- It doesn't change the ward. **If you've also put the cover on her rota, take it off first,** since that shift goes on counting as her work. You can list the new times after the move.
+- If it's the opening for someone's released rota shift, it still stands for that shift, which `back` judges and gives back at its own times.
+- If you cancel it before she has heard of the move, the cancellation has only the new times, so tell her yourself.
+
+The request on the socket is `{"do":"move","opening":…,"start":…,"end":…}`.
 
 ## Canceling a cover
 A cover that's canceled after it began counts as that person's work from its start until the cancellation, or until its end if that came first. Those hours count for both `min_rest` and `weekly_limit`. **The daemon can't tell someone who was sent home from someone who never came, so the hours count for both.** A cover that's canceled at or before its start counts for nothing, and so does one that was canceled under a release that didn't keep these hours. If you've also put the cover on their rota, that shift counts in full until you take it off.
@@ -103,7 +118,7 @@ It's run once for each message, with no arguments and the daemon's environment, 
 |-|-|
 | `OFFERCLOCK_TO`, `OFFERCLOCK_NAME` | The person's contact and name |
 | `OFFERCLOCK_TEXT` | The message, which asks for a reply such as `YES 1` |
-| `OFFERCLOCK_KIND` | `offer`, `chosen`, `not_chosen` or `canceled` |
+| `OFFERCLOCK_KIND` | `offer`, `chosen`, `not_chosen`, `moved` or `canceled` |
 | `OFFERCLOCK_OPENING` | The opening's number |
 | `OFFERCLOCK_ID` | The message's number. After a crash a message may be sent again, with the same one |
 
@@ -113,13 +128,13 @@ Whatever receives the replies runs `accept` or `decline`, and should pass on wha
 
 ## What's proved
 **Who gets a shift**
-- An opening goes to at most one person. Once it's filled, it can only be canceled.
+- An opening goes to at most one person. Once it's filled, it can only be moved or canceled.
 - When someone is given a shift, they have its role, aren't on leave or off sick, and get `min_rest` between it and each shift on their rota and each other cover on the board.
 - When someone is given a shift, no seven days that touch it hold more than `weekly_limit` of their rota and their cover on the board.
-- In both of those rules, a released rota shift doesn't count, and a canceled cover counts from its start until its cancellation, or its end if that came first. Nothing moves those hours afterward, and one that's canceled by its start has none.
+- Both of those rules hold for a move's new times too. In both, a released rota shift doesn't count, and a canceled cover counts from its start until its cancellation, or its end if that came first. Nothing moves those hours afterward, and one that's canceled by its start has none.
 - Given someone's rota and cover, the check of the weekly limit allows exactly reaching it, and the total that it refuses with is that of their busiest seven days with the shift.
 - Someone on the staff is only found ineligible if they lack the role, are on leave or off sick, or would break one of those two rest rules.
-- Only a load changes the ward. Only canceling shortens a cover, and it stays on the board until its shift has been over for a week and for `min_rest`. That last part is checked on every call.
+- Only a load changes the ward. Only moving or canceling changes a cover's hours, and it stays on the board until its shift has been over for a week and for `min_rest`. That last part is checked on every call.
 
 **Sick calls**
 - Nobody is picked for an offer of a shift that overlaps their absence, or given one. Only coming back ends an absence or undoes a release.
@@ -127,6 +142,12 @@ Whatever receives the replies runs `accept` or `decline`, and should pass on wha
 - It takes from them just the rota shifts and covers that overlap the absence and haven't begun, and posts exactly one new opening with the times of each, and no others. It leaves none for a repeat to release.
 - Coming back is refused just when they aren't on the staff. When a shift is given back, its latest opening isn't filled, they're eligible for it, and it breaks neither rest rule beside the work that they then have.
 - Passing over offers, the order, roles and notes of the new openings, tying a replacement to its rota shift, which shifts `back` goes through, and canceling their openings are only tested.
+
+**Moves**
+- A move never changes who has the cover, its role, its note, the released rota shift that it's for, any other opening, the ward or the rotation.
+- A move is done just when the opening is filled, neither its start nor the new one has come, and its taker is eligible for the new times beside the rest of their work, or the times are the same. One that's refused, or to the same times, changes nothing.
+- Any other move queues one notice, for its taker. While the cover stands and hasn't ended, that isn't dropped, and a failed send leaves it queued.
+- That the notice is then sent, with the latest times and even after a crash, is only tested. So are the history, and keeping an opening that was moved earlier on the board until its rota shift has ended.
 
 **Replies**
 - An opening only goes to someone whose yes was taken before their offer expired.
@@ -152,4 +173,4 @@ Whatever receives the replies runs `accept` or `decline`, and should pass on wha
 
 These proofs are about calls that return, and most stop at the board. The rest is only tested: that every open opening gets its turn to ask, and in what order, just how long an offer lasts, when the daemon wakes, running the command for each queued message and passing its outcome to the board, passing replies to the board, writing a weekly total in hours and minutes, which shifts a warning counts, who is listed as skipped, reading times and the ward file, the messages, the reports, the socket, the bytes that are saved and noticing damage to them, and coming back after a kill, a power cut or a full disk.
 
-src/schedule.tests draws days at random, with ties, failed sends, a weekly limit, leave, two roles, sick calls and changes of staff, and checks each step against the plain rules in src/model.tests and src/sick_model.tests. src/main.tests runs the daemon on a simulated machine. The scripts in test/ run the real one, with 300 staff and 1,000 racing replies, and with a log that nobody reads.
+src/schedule.tests draws days at random, with ties, failed sends, a weekly limit, leave, two roles, sick calls, moves and changes of staff, and checks each step against the plain rules in src/model.tests and src/sick_model.tests. src/main.tests runs the daemon on a simulated machine. The scripts in test/ run the real one, with 300 staff and 1,000 racing replies, and with a log that nobody reads.

@@ -127,11 +127,13 @@ It's run once for each message, with no arguments and the daemon's environment, 
 Whatever receives the replies runs `accept` or `decline`, and should pass on what that prints. Or it can connect to FOLDER/socket, write a line such as `{"do":"accept","opening":1,"name":"ann"}`, and read one such as `{"result":"pending","text":"…"}`. src/protocol.stet has every request and result.
 
 ## What's proved
+The *board* is all that the daemon keeps track of: the ward, absences, the rotation, the openings and the messages that wait to be sent. A *cover* is an opening that someone has been given, and a *notice* is any message but an offer.
+
 **Who gets a shift**
 - An opening goes to at most one person. Once it's filled, it can only be moved or canceled.
 - When someone is given a shift, they have its role, aren't on leave or off sick, and get `min_rest` between it and each shift on their rota and each other cover on the board.
 - When someone is given a shift, no seven days that touch it hold more than `weekly_limit` of their rota and their cover on the board.
-- Both of those rules hold for a move's new times too. In both, a released rota shift doesn't count, and a canceled cover counts from its start until its cancellation, or its end if that came first. Nothing moves those hours afterward, and one that's canceled by its start has none.
+- Both of those rules hold for a move's new times too. In both, a released rota shift doesn't count, and a canceled cover counts from its start until its cancellation, or its end if that came first. Nothing changes those hours afterward, and one that's canceled by its start has none.
 - Given someone's rota and cover, the check of the weekly limit allows exactly reaching it, and the total that it refuses with is that of their busiest seven days with the shift.
 - Someone on the staff is only found ineligible if they lack the role, are on leave or off sick, or would break one of those two rest rules.
 - Only a load changes the ward. Only moving or canceling changes a cover's hours, and it stays on the board until its shift has been over for a week and for `min_rest`. That last part is checked on every call.
@@ -145,9 +147,10 @@ Whatever receives the replies runs `accept` or `decline`, and should pass on wha
 
 **Moves**
 - A move never changes who has the cover, its role, its note, the released rota shift that it's for, any other opening, the ward or the rotation.
-- A move is done just when the opening is filled, neither its start nor the new one has come, and its taker is eligible for the new times beside the rest of their work, or the times are the same. One that's refused, or to the same times, changes nothing.
-- Any other move queues one notice, for its taker. While the cover stands and hasn't ended, that isn't dropped, and a failed send leaves it queued.
-- That the notice is then sent, with the latest times and even after a crash, is only tested. So are the history, and keeping an opening that was moved earlier on the board until its rota shift has ended.
+- A move is refused just when the opening isn't filled, it has begun, the new start has come, or the times change and its taker isn't eligible for the new ones. The cover's own old hours don't count against it.
+- A move that's refused, or is to the same times, changes nothing. Any other queues one notice, for its taker.
+- At least one notice that it has moved then stays queued, even if sends fail, until one is sent or the cover is canceled or ends.
+- That the taker is sent the latest times is only tested, including after a crash, or when a second move comes while the first one's notice is on its way. So are the history, and keeping an opening that was moved earlier on the board until its rota shift has ended.
 
 **Replies**
 - An opening only goes to someone whose yes was taken before their offer expired.
@@ -156,8 +159,9 @@ Whatever receives the replies runs `accept` or `decline`, and should pass on wha
 - When the board is brought up to date after an eligible yes has waited that window, and before the shift, the opening is filled, unless that person is given another shift at the same moment. Waking up in time to do that is only tested.
 
 **The rotation**
-- Only an offer that was sent moves anyone, and only the person it was sent to. A send only counts as sent if the command exited with 0.
-- An offer that was sent always moves that person behind every place that was held when it was made. No two people ever share a place.
+- Only an offer that was sent costs a place, and only that of the person it was sent to. A send only counts as sent if the command exited with 0.
+- Once an offer is recorded as sent, that person goes behind every place that was held when it was made. One that gets through just before the daemon is killed may never be recorded.
+- No two people ever share a place.
 
 **Rounds**
 - A round has room for its stage's `ask`, less those it has asked, up to the number of staff. It ends when the stage does, or when none of those it asked is left to answer.

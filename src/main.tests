@@ -1,10 +1,11 @@
 // These tests run the daemon and its clients on a simulated machine, whose clock starts just after
 // 09:00 UTC on Monday 2027-03-01.
 import exec { Script }
+import io
 import tasks
 import server/scenarios {
-  CommandResult, HostProcess, becomes_true, move_clock, power_loss, run_command, set_disk_fault,
-  start_command, wait, write_file,
+  CommandResult, HostProcess, becomes_true, main_host, move_clock, power_loss, run_command,
+  set_disk_fault, start_command, wait, write_file,
 }
 import ./helpers { in_march, read_lengths }
 
@@ -1111,5 +1112,49 @@ test "whatever fails, and however many move it at once, she's last sent the time
     if replies.any(reply => reply.exit_code == 0) or not cover.contains("07:00") {
       expect last_text_to("ann") == "Changed: you are now working {cover}."
     }
+  })
+}
+
+// The same hours on three days, as they're typed and as they're read.
+table Day | typed: Str                          | shown: Str {
+  mon     | "2031-03-10T07:00 2031-03-10T19:30" | "Mon 10 Mar 2031 07:00 to 19:30"
+  wed     | "2031-03-12T07:00 2031-03-12T19:30" | "Wed 12 Mar 2031 07:00 to 19:30"
+  thu     | "2031-03-13T07:00 2031-03-13T19:30" | "Thu 13 Mar 2031 07:00 to 19:30"
+}
+
+// Ann and Bo hold offers for opening 1, on Monday.
+fn with_monday_offered(scene: fn(HostProcess)) {
+  with_nurses("ann bo cy di", process => {
+    expect tried_by("post nurse {Day.mon.typed}") == "offer 1 ann, offer 1 bo"
+    scene(process)
+  })
+}
+
+fn replace_folder() {
+  main_host().run_function(() => {
+    {
+      io.rename("ward", "old")
+      io.make_private_folders("ward")
+      for name in ["board", "lock"] { io.copy_file("old/{name}", "ward/{name}") }
+    } catch e {
+      panic("{e}")
+    }
+  })
+}
+
+const folder_was_replaced = "offerclock: the folder has been replaced, so this daemon has stopped\n"
+
+test "a daemon whose folder is replaced stops, and leaves the next daemon's cover alone" {
+  with_monday_offered(first => {
+    replace_folder()
+    second = start_daemon()
+    expect tried_by("accept 1 ann") == "chosen 1 ann, not_chosen 1 bo"
+    expect tried_after(() => if each(false, true) { first.signal(:term) } else { move_clock(2h) })
+      == ""
+    expect first.exit_code() == 3 and first.stderr().ends_with(folder_was_replaced)
+
+    restart(second)
+    expect output("list").ends_with("Filled by ann")
+    expect run("accept 1 cy") == refusal(1, "there's no such offer")
   })
 }

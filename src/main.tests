@@ -2,6 +2,7 @@
 // 09:00 UTC on Monday 2027-03-01.
 import exec { Script }
 import io
+import sim
 import tasks
 import server/scenarios {
   CommandResult, HostProcess, becomes_true, main_host, move_clock, power_loss, run_command,
@@ -1156,5 +1157,62 @@ test "a daemon whose folder is replaced stops, and leaves the next daemon's cove
     restart(second)
     expect output("list").ends_with("Filled by ann")
     expect run("accept 1 cy") == refusal(1, "there's no such offer")
+  })
+}
+
+// All that a daemon does to the world.
+data Traces { files: Map<Text, List<u8>>, send_count: Int }
+
+fn traces() -> Traces {
+  var files = main_host().edit_disk(disk => copy disk.files)
+  files.retain((path, _) => path.starts_with("ward/"))
+  Traces { files, send_count: Exec.start_settings.size }
+}
+
+type Occasion = request | archiving | next_round | retry | shutdown
+
+test "at whatever point its folder is replaced, a daemon saves nothing there and sends no more" {
+  set_time_limit(120s)
+  occasion = each(Occasion.all)
+  operation = each(1..=40)
+  with_monday_offered(process => {
+    if occasion is :archiving { set_clock("20T12:00") }
+    if occasion is :retry {
+      Exec.register_once("sms", Script { code: 1 })
+      _ = output("cancel 1")
+    }
+
+    wait(5s)
+    if occasion is :shutdown { _ = output("cancel 1") }
+
+    (is_confirmed, copied) = sim.pause_at_file_operation(
+      operation,
+      1m,
+      () => {
+        var is_confirmed = false
+        match occasion {
+          :request => is_confirmed = run("accept 1 ann").exit_code == 0
+          :archiving => _ = run("post nurse 2031-03-25T07:00 2031-03-25T19:30")
+          :next_round | :retry => move_clock(2h)
+          :shutdown => process.signal(:term)
+        }
+
+        wait(5s)
+        is_confirmed
+      },
+      _ => {
+        replace_folder()
+        traces()
+      },
+    )
+
+    before = copied else return
+    wait(5s)
+    process.signal(:term)
+    exit_code = process.wait_for_exit(20s)
+    expect before.files.has("ward/board") and traces() == before
+    expect exit_code == 3 and process.stderr().ends_with(folder_was_replaced)
+    _ = start_daemon()
+    if is_confirmed { expect output("list").ends_with("Filled by ann") }
   })
 }

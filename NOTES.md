@@ -26,6 +26,7 @@
 18. Once a move is done, its taker is sent its latest times, even across a crash, unless the cover is canceled or ends first.
 19. For rules 2, 8, 9 and 12, a move gives its taker a shift with the new times, and the cover's old times no longer count.
 20. For rule 14, a released shift's opening is still its opening after a move, and so is any replacement.
+21. A daemon never saves over what another running daemon has saved.
 
 ## Other rules
 **Rest**
@@ -95,6 +96,8 @@
 - People are known by name, so someone who is renamed is a new person.
 - An opening leaves `list` at the first posting that's a week after its shift ended, or `min_rest` if that's longer. A sick call that releases a shift is a posting. One that was moved also stays until any rota shift that it's for has ended. `show` still finds it, and nothing is deleted.
 - While the disk can't be written, changes are refused and nothing new is sent, but the manager can still look. A change that failed to save is undone as soon as the disk works, but may stand if the daemon is stopped before then.
+- A folder has been replaced if its name leads to another folder, or it has another lock file. One that's only missing is like a disk that can't be written, since it may be put back. A board that's copied over the running daemon's isn't noticed, and is saved over.
+- A daemon that finds its folder replaced stops the sends in progress, and answers no more callers.
 - The daemon won't start on a damaged board, and `show` fails for a damaged archived opening. Files from earlier releases are still read, even without a checksum, but those releases can't read today's.
 - Only the daemon's own user and root may use the socket, for every request. Whatever passes replies on is trusted to say who they came from.
 - A request can be up to 64 MiB, and a caller that's silent for 30 seconds is dropped.

@@ -111,6 +111,9 @@ A cover that's canceled after it began counts as that person's work from its sta
 - Canceling a cover that seems to have begun counts hours that weren't worked.
 - A posting that's made while the clock is over a week past a cover archives that cover. It leaves `list` and stops counting toward the rest rules, so put it on that person's rota. If a released shift's opening is archived that way, `back` leaves the shift out, and it stays released.
 
+## Restoring the folder
+Stop the daemon before you replace its folder with a copy. If you don't, it looks dead, since its socket went with the old folder. It saves nothing more and starts no more sends, and by the time that it would, it logs `the folder has been replaced` and exits with 3. You needn't wait for that to start another in the copy.
+
 ## The send command
 It's run once for each message, with no arguments and the daemon's environment, and has to exit with 0 only if it sent it. It's stopped after 30 seconds, or `--send-timeout`. If it fails, the manager sees the last line of its standard error. That's closed once it exits, so anything that it leaves running has to write its errors elsewhere, or may be killed by SIGPIPE after the message has counted as sent.
 

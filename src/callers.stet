@@ -28,7 +28,7 @@ pub fn Callers.listen(path: Path) -> Callers {
 pub fn Callers.wait(edit self) { @connections.wait_and_accept([@listener.id()]) }
 
 // Answers the requests that have arrived, one at a time.
-pub fn Callers.serve(edit self, answer: fn([u8]) -> Reply) {
+pub fn Callers.serve<E>(edit self, answer: fn([u8]) -> Reply fails E) {
   while @connections.next() is some(event) {
     match take event {
       :accepted(connection, _) => @admit(connection)

@@ -1,6 +1,5 @@
 // The event loop. One task owns the board, so replies that arrive together are taken in turn.
 import clock
-import error
 import io
 import serving
 import system
@@ -19,15 +18,9 @@ pub const shutdown_wait = 5s
 
 type Daemon { store: Store, callers: Callers, sender: Sender, local: Zone, can_save: Bool = true }
 
-// Runs until the task is canceled.
+// Runs until the task is canceled, or fails once its folder has been replaced.
 pub fn run(folder: Path, send: sender.Options) {
   local = zone.local(system.time_zone())
-  io.make_private_folders(folder)
-
-  // The system releases the lock however this process ends, so it's never left stale.
-  _lock = io.lock("{folder}/lock", 0s) catch io.Error { reason: :busy, .. } {
-    fail error.other("another daemon is using this folder")
-  }
 
   // From here on, a log that nobody reads loses lines, and doesn't hold up the daemon.
   _serving = serving.begin()
@@ -57,7 +50,7 @@ fn Daemon.catch_up(edit self, now: Moment) -> Moment? {
   ready = @store.change((edit board) => {
     for (message, outcome) in @sender.ended { board.record_send(message, outcome, now) }
     schedule.dispatch(edit board, @sender.busy(), now)
-  }) catch e {
+  }) catch io.Error(e) {
     if @can_save and not tasks.is_canceled() {
       Log.line("can't save, so nothing is being sent: {e}")
     }

@@ -1174,7 +1174,7 @@ type Occasion = request | archiving | next_round | retry | shutdown
 test "at whatever point its folder is replaced, a daemon saves nothing there and sends no more" {
   set_time_limit(120s)
   occasion = each(Occasion.all)
-  operation = each(1..=40)
+  operation = each(1..=200)
   with_monday_offered(process => {
     if occasion is :archiving { set_clock("20T12:00") }
     if occasion is :retry {
@@ -1207,6 +1207,7 @@ test "at whatever point its folder is replaced, a daemon saves nothing there and
     )
 
     before = copied else return
+    expect operation < 200  // So none is left out.
     wait(5s)
     process.signal(:term)
     exit_code = process.wait_for_exit(20s)
@@ -1214,5 +1215,27 @@ test "at whatever point its folder is replaced, a daemon saves nothing there and
     expect exit_code == 3 and process.stderr().ends_with(folder_was_replaced)
     _ = start_daemon()
     if is_confirmed { expect output("list").ends_with("Filled by ann") }
+  })
+}
+
+test "a folder that's moved away and put back only holds the daemon up" {
+  with_monday_offered(process => {
+    main_host().run_function(() => io.rename("ward", "away") catch e { panic("{e}") })
+    expect tried_after(() => move_clock(2h)) == "" and process.stderr().contains("can't save")
+    main_host().run_function(() => io.rename("away", "ward") catch e { panic("{e}") })
+    expect tried_in(1s) == "offer 1 cy, offer 1 di"
+  })
+}
+
+test "deleting the lock file lets no second daemon in, and replacing it stops the first" {
+  with_monday_offered(process => {
+    scenarios.remove_file("ward/lock")
+    expect run("serve --send sms") == refusal(3, "another daemon is using this folder")
+    expect tried_by("decline 1 bo") == ""
+
+    write_file("ward/lock", "")
+    before = traces()
+    expect run("accept 1 ann").exit_code == 3 and process.wait_for_exit(20s) == 3
+    expect traces() == before
   })
 }

@@ -3,6 +3,7 @@ import io
 import json
 import zone { Zone }
 import ./board { Board }
+import ./folders { Replaced }
 import ./history { Refusal }
 import ./letters
 import ./openings { Posting }
@@ -26,6 +27,7 @@ pub fn answer(edit store: Store, line: [u8], local: Zone, now: Moment) -> Reply 
     match e {
       BadInput(bad) => Reply { result: :invalid, text: bad.message }
       io.Error(cause) => Reply { result: :failed, text: "the daemon's disk failed: {cause}" }
+      Replaced(replaced) => fail replaced
     }
   }
 }
@@ -71,7 +73,7 @@ fn change(edit store: Store, now: Moment, update: fn(edit Board) -> Reply) -> Re
   // Only a posting makes the board grow. It also shows that the clock hasn't jumped past that
   // shift, and a jump far ahead would make cover that's still to come look old.
   if store.board.openings.size > count {
-    store.archive_old(now) catch e { Log.line("can't archive old openings yet: {e}") }
+    store.archive_old(now) catch io.Error(e) { Log.line("can't archive old openings yet: {e}") }
   }
 
   reply

@@ -5,19 +5,19 @@ import crc
 import error
 import io
 import ./board { Board }
+import ./folders { Folder }
 import ./openings { Opening }
 
 pub type Store {
-  folder: Path,
+  folder: Folder,
   pub readonly board: Board,
   is_file_in_doubt: Bool = false,  // A save that fails may still have replaced the file.
 }
 
-pub fn Store.open(folder: Path) -> Store {
-  path: Path = "{folder}/board"
+pub fn Store.open(path: Path) -> Store {
+  folder = Folder.open(path)
   var board = Board.new()
-  if io.exists(path) {
-    saved = io.read(path)
+  if folder.read("board") is some(saved) {
     board = bytes.try_decode<Board>(without_checksum(saved))
       else fail error.other("the saved board is damaged")
   }
@@ -27,14 +27,14 @@ pub fn Store.open(folder: Path) -> Store {
   Store { folder, board }
 }
 
-fn save(folder: Path, board: Board) {
-  claim if succeeds { io.save_private returned _ }
+fn save(folder: Folder, board: Board) {
+  claim if succeeds { io.Folder.save returned _ }
 
-  io.save_private("{folder}/board", with_checksum(bytes.encode(board)))
+  folder.save("board", with_checksum(bytes.encode(board)))
 }
 
 pub fn Store.change<R: Owned>(edit self, update: fn(edit Board) -> R) -> R {
-  claim if @board != old @board { io.save_private returned _ }
+  claim if @board != old @board { io.Folder.save returned _ }
   claim if @board != old @board { last save(_, saved) returned _ and identical(saved, @board) }
   claim if fails { identical(@board, old @board) }
 
@@ -44,28 +44,34 @@ pub fn Store.change<R: Owned>(edit self, update: fn(edit Board) -> R) -> R {
     last save(_, saved) returned _ and identical(saved, @board)
   }
 
+  // Even a change that alters nothing fails once the folder has been replaced.
+  claim if succeeds { last Folder.check_in_place returned _ }
+
   var next = copy @board
   answer = update(edit next)
-  if next != @board or @is_file_in_doubt {
-    @is_file_in_doubt = true
+  needs_save = next != @board or @is_file_in_doubt
+  @is_file_in_doubt = true
+  if needs_save {
     save(@folder, next)
-    @is_file_in_doubt = false
     @board = next
+  } else {
+    @folder.check_in_place()
   }
 
+  @is_file_in_doubt = false
   answer
 }
 
-fn Store.archive_path(self, id: Int) -> Path { "{@folder}/archive/{id}" }
+fn archive_name(id: Int) -> Text { "archive/{id}" }
 
 // Moves old openings to files of their own, since the whole board is written at each change.
 pub fn Store.archive_old(edit self, now: Moment) {
   ids = @board.openings.keys().filter(id => @board.is_history(id, now))
   if ids.is_empty() { return }
 
-  io.make_private_folders("{@folder}/archive")
+  @folder.make_subfolder("archive")
   for id in ids {
-    io.save_private(@archive_path(id), with_checksum(bytes.encode(@board.openings[id])))
+    @folder.save(archive_name(id), with_checksum(bytes.encode(@board.openings[id])))
   }
 
   @change((edit board) => {
@@ -75,8 +81,8 @@ pub fn Store.archive_old(edit self, now: Moment) {
 }
 
 pub fn Store.archived(self, id: Int) -> Opening? {
-  saved = io.read(@archive_path(id)) catch io.Error { reason: :missing, .. } { return none }
-  bytes.try_decode<Opening>(without_checksum(saved)) else fail io.error(@archive_path(id), :invalid)
+  saved = try @folder.read(archive_name(id))
+  bytes.try_decode<Opening>(without_checksum(saved)) else fail @folder.damaged(archive_name(id))
 }
 
 fn with_checksum(contents: [u8]) -> List<u8> {

@@ -66,8 +66,10 @@ test "files that were saved without checksums are still read" {
   opening = store.archived(1) else panic("it was archived")
   Fs.files["ward/board"] = bytes.encode(store.board)
   Fs.files["ward/archive/1"] = bytes.encode(opening)
+  board = copy store.board
+  _ = take store  // This releases its lock.
   reopened = Store.open("ward")
-  expect reopened.board == store.board and reopened.archived(1) == opening
+  expect reopened.board == board and reopened.archived(1) == opening
 }
 
 test "a board without a checksum is refused if someone on its staff has no place" {

@@ -96,7 +96,9 @@ eventually grep -q '^chosen 3 ' sent
 "$PROGRAM" ward list > before
 kill -KILL $daemon
 wait $daemon || true
+chmod 644 ward/board
 start
+[ "$(stat -c %a ward/board)" = 600 ] || fail "the board wasn't made private again"
 "$PROGRAM" ward list | diff before -
 
 kill -TERM $daemon

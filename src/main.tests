@@ -1239,3 +1239,55 @@ test "deleting the lock file lets no second daemon in, and replacing it stops th
     expect traces() == before
   })
 }
+
+// Loads Ann, Bo, Cy and Di, with rota shifts such as `("ann", Day.mon.typed)`.
+fn load_rotas(shifts: [(Str, Str)]) -> Text {
+  entry = `{"name": "NAME", "contact": "NAME", "roles": ["nurse"], "shifts": [ROTA]}`
+  staff = ["ann", "bo", "cy", "di"].map(name => {
+    rota = shifts.filter(it => it.0 == name).map(it => "[\"{it.1.replace(" ", `", "`)}\"]")
+    entry.replace("NAME", name).replace("ROTA", rota.join(", "))
+  })
+
+  load(`{"min_rest": "11h", "staff": [STAFF]}`.replace("STAFF", staff.join(", ")))
+}
+
+// Runs commands such as "sick ann MON", and lets each one's messages go out.
+fn run_each(commands: [Str]) {
+  for command in commands {
+    var typed = "{command}"
+    for day in Day.all { typed = typed.replace(day.name.upper_ascii(), day.typed) }
+    _ = tried_by(typed)
+  }
+}
+
+// Writes out MON, WED and THU as a message does.
+fn in_full(take text: Text) -> Text {
+  for day in Day.all { text = text.replace(day.name.upper_ascii(), day.shown) }
+  text
+}
+
+test "a shift that was given back isn't lost with another opening for the same hours" {
+  with_nurses("ann bo cy di", _ => {
+    _ = load_rotas([("ann", Day.mon.typed), ("bo", Day.mon.typed)])
+    run_each(["sick ann MON", "accept 1 cy", "back ann", "sick bo MON"])
+    run_each(["cancel 1", "back ann", "back bo"])
+    expect last_text_to("ann")
+      == in_full("You are still working MON. A separate opening, 2, is canceled: nurse, MON.")
+    expect last_text_to("di") == in_full("Canceled: cover is no longer needed for nurse, MON.")
+    expect run("accept 2 ann")
+      == refusal(1, in_full("the opening was canceled, but you are still working MON"))
+  })
+}
+
+test "a rota shift is only taken to be a canceled cover for the person who had it" {
+  with_monday_offered(_ => {
+    (name, notice) = each(
+      ("bo", "You are still working MON. A separate opening, 1, is canceled: nurse, MON."),
+      ("ann", "Canceled: cover is no longer needed for nurse, MON."),
+    )
+    if name == "ann" { run_each(["accept 1 ann"]) }
+    _ = load_rotas([(name, Day.mon.typed)])
+    run_each(["cancel 1"])
+    expect last_text_to(name) == in_full(notice)
+  })
+}

@@ -34,9 +34,13 @@ fn busiest_week(work: [Span], shift: Span) -> Duration {
   most
 }
 
+fn was_chosen(opening: Opening, name: Str) -> Bool {
+  opening.history.any(it => it.event is :chosen(who, _) and who == name)
+}
+
 // What an opening's history says that this person has worked of it, or is going to.
 pub fn hours_given(opening: Opening, name: Str) -> Span? {
-  if not opening.history.any(it => it.event is :chosen(who, _) and who == name) { return none }
+  if not was_chosen(opening, name) { return none }
   shift = opening.posting.shift
   canceled_at = opening.history.first_where(it => it.event is :canceled)?.at else return shift
   if canceled_at <= shift.start { return none }
@@ -95,9 +99,9 @@ pub fn could_work_if_well(
 }
 
 // The shifts that this person has during an opening's hours. A rota shift with just the times of a
-// canceled opening is taken to be that opening, if it's this one or they had begun to work it. But
-// canceling the opening for their own rota shift doesn't take that from them, unless it has been
-// moved to other times.
+// canceled opening is taken to be that opening, if it's this one and was theirs, or they had begun
+// to work it. But canceling the opening for their own rota shift doesn't take that from them,
+// unless it has been moved to other times.
 pub fn work_during(board: Board, name: Str, id: Int) -> List<Span> {
   opening = board.openings[id]
   shift = opening.posting.shift
@@ -108,7 +112,8 @@ pub fn work_during(board: Board, name: Str, id: Int) -> List<Span> {
     is_canceled = board.openings.any((number, it) => {
       it.status is :canceled
         and it.posting.shift == other
-        and ((number == id and not is_own) or hours_given(it, name) is not none)
+        and ((number == id and was_chosen(it, name) and not is_own)
+          or hours_given(it, name) is not none)
     })
 
     if not is_canceled { work.push(other) }

@@ -196,6 +196,17 @@ fn check_notices(board: Board, now: Moment) {
   }
 }
 
+// Anyone who was offered an opening can still reply, and the refusal reminds them in the same way.
+fn check_reminders(board: Board) {
+  for id, opening in board.openings {
+    if opening.status is :open { continue }
+    for name, _ in opening.offers {
+      work = model.work_during(board, name, id)
+      expect if board.kept_shift(name, id) is some(kept) { work.has(kept) } else { work.is_empty() }
+    }
+  }
+}
+
 // A move is done just when it may be, and changes nothing but the times, the history and the
 // outbox.
 fn check_move(before: Bench, after: Bench, id: Int, shift: Span) {
@@ -434,5 +445,58 @@ test "the rules hold when covers are moved" (start: Start, shuffles: [Shuffle; 4
   for shuffle in shuffles {
     check_step(edit bench, :move(shuffle.opening, shuffle.to))
     check_step(edit bench, shuffle.then)
+  }
+}
+
+// Opening 1 has the first of these times, and opening 2 the second.
+table Hours   | slot: days.Slot {
+  first       | 1
+  overlapping | 2
+  next_day    | 5
+}
+
+table Reader | who: days.Who {
+  ann        | :ann
+  bo         | :bo
+}
+
+type Mixup =
+  | post(Hours)
+  | accept(days.Few, Reader)
+  | put_on_rota(Reader, Hours)
+  | move(Hours)
+  | cancel(days.Few)
+  | sick(Reader, Hours)
+  | back(Reader)
+  | send_one(days.Few, works: Bool)
+  | send_all
+  | sleep_through(days.Slot)
+
+fn Mixup.step(self) -> Step {
+  match self {
+    :post(hours) => :post(hours.slot, :nurse)
+    :accept(at, reader) => :accept(at, reader.who)
+    :put_on_rota(reader, hours) => :load(:add_to_rota(reader.who, hours.slot))
+    :move(hours) => :move(0, days.NewTimes { from: hours.slot, distance: :near, length: 2 })
+    :cancel(at) => :cancel(at)
+    :sick(reader, hours) => :sick(reader.who, days.Absence { from: hours.slot, length: 0 })
+    :back(reader) => :back(reader.who)
+    :send_one(at, works) => :send_one(at, works)
+    :send_all => :send_all
+    :sleep_through(slot) => :sleep_through(slot)
+  }
+}
+
+// Here a few people's rotas, covers, absences and openings keep having the very same times.
+test "nobody is misled when shifts have the same times" (is_taken: Bool, mixups: [Mixup; 14]) {
+  start = Start { limit: :unlimited, tie_window: :first_wins, outset: :early, unreachable: none }
+  var bench = days.begin(start)
+  if is_taken { check_step(edit bench, :accept(0, :ann)) }
+  for mixup in mixups {
+    check_step(edit bench, mixup.step())
+    check_reminders(bench.board)
+
+    var canceled = copy bench
+    check_step(edit canceled, :cancel(0))
   }
 }

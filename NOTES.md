@@ -27,6 +27,7 @@
 19. For rules 2, 8, 9 and 12, a move gives its taker a shift with the new times, and the cover's old times no longer count.
 20. For rule 14, a released shift's opening is still its opening after a move, and so is any replacement.
 21. A daemon never saves over what another running daemon has saved.
+22. Unless they're off sick, whoever is told that an opening is gone or canceled is reminded of other work during the times named.
 
 ## Other rules
 **Rest**
@@ -63,7 +64,7 @@
 - An offer whose send failed can still be answered until it expires, and still costs no place. A yes from behind that person waits the tie window for them.
 - A yes that the daemon was down too long to settle before the shift began doesn't fill it.
 - Those who still hold an offer are told when it's filled or canceled, if it was sent or they said yes to it. That's tried until it works or the shift ends, and `list` warns of it meanwhile.
-- If someone has other cover or a rota shift during an opening's hours, the notice or refusal that says it's gone or canceled also says that they're still working that shift. A canceled cover doesn't count, and nor does a rota shift with the exact times of that canceled opening, or of a cover of theirs that was canceled after it began. A released shift doesn't count, but one that `back` gave back does, even for its own opening.
+- If someone has other cover or a rota shift during an opening's hours, the notice or refusal that says it's gone or canceled also says that they're still working that shift. A canceled cover doesn't count, and nor does a rota shift with the exact times of that canceled opening if it was their cover, or of a cover of theirs that was canceled after it began. A released shift doesn't count, but one that `back` gave back does, even for its own opening.
 
 **Sick calls**
 - A shift has begun at its start, and one that only touches an absence doesn't overlap it. A shift that a rota lists twice is one shift.

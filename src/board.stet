@@ -173,13 +173,15 @@ pub fn Board.clash(self, name: Str, posting: Posting) -> Obstacle? {
   person.obstacle(posting.role, posting.shift, other_covers, @ward.rest, @sickness_of(name))
 }
 
-// Returns a shift that this person still has during the hours of an opening that isn't theirs. A
-// rota shift with a canceled opening's very same times is taken to be that cover, unless the
+// Returns a shift that this person still has during the hours of an opening that isn't theirs. If
+// it was their cover, a rota shift with its very same times is taken to be that cover, unless the
 // opening was for that rota shift, which they've been given back.
 pub fn Board.kept_shift(self, name: Str, id: Int) -> Span? {
   opening = @openings[id]
   shift = opening.posting.shift
-  is_lost = opening.status is :canceled and not opening.posting.stands_for(name, shift)
+  is_lost = opening.status is :canceled
+    and opening.was_given_to(name)
+    and not opening.posting.stands_for(name, shift)
   rota = @rota(name)
     .filter(other => not (other == shift and is_lost) and not @was_sent_home(name, other))
   copy (@covers(name) + rota).first_where(other => other.overlaps(shift))

@@ -307,6 +307,11 @@ pub fn Opening.is_wanted(self, kind: Kind, name: Str, now: Moment) -> Bool {
   }
 }
 
+// Whether this person was given it, even if it has been canceled since.
+pub fn Opening.was_given_to(self, name: Str) -> Bool {
+  @history.any(entry => entry.event is :chosen(taker, _) and taker == name)
+}
+
 // Those who may think that the shift could still be theirs.
 pub fn Opening.hopefuls(self) -> List<Text> {
   match @status {

@@ -1291,3 +1291,151 @@ test "a rota shift is only taken to be a canceled cover for the person who had i
     expect last_text_to(name) == in_full(notice)
   })
 }
+
+// Runs commands while every send fails, and returns what each person is sent once they work again.
+fn sent_after_outage(process: HostProcess, commands: [Str]) -> Map<Text, List<Text>> {
+  Exec.register("sms", Script { code: 1 })
+  run_each(commands)
+  if each(false, true) { restart(process) }
+
+  Exec.register("sms", Script { steps: [:sleep(1s)] })
+  failed = Exec.start_settings.size
+  wait(10m)
+  var texts = Map<Text, List<Text>>()
+  for at in failed..Exec.start_settings.size {
+    texts.get_or_insert(sent("OFFERCLOCK_NAME")[at], []).push(sent("OFFERCLOCK_TEXT")[at])
+  }
+
+  texts
+}
+
+test "someone who didn't get a cover hears of the times that were offered, wherever it has gone" {
+  with_monday_offered(process => {
+    _ = load_rotas([("bo", Day.wed.typed)])
+    expect sent_after_outage(process, ["accept 1 ann", "move 1 WED", "cancel 1"])["bo"]
+      == [in_full("You are not working nurse, MON. The offer has closed.")]
+  })
+}
+
+test "nobody is told that they're off sick on the day that someone else's cover went to" {
+  with_monday_offered(process => {
+    commands = ["accept 1 bo", "sick bo MON", "accept 1 ann", "move 1 WED"]
+    expect sent_after_outage(process, commands)["bo"]
+      == [in_full("You are not working nurse, MON. You are off sick.")]
+  })
+}
+
+test "a late reply is answered by the times that were offered" {
+  with_monday_offered(_ => {
+    run_each(["accept 1 ann"])
+    _ = load_rotas([("bo", Day.mon.typed)])
+    run_each(["move 1 WED"])
+    expect run("accept 1 bo")
+      == refusal(1, in_full("the shift has gone to someone else, but you are still working MON"))
+  })
+}
+
+test "a cancellation names the times that she was last sent" {
+  canceled = "Canceled: cover is no longer needed for nurse,"
+  (heard, unheard, notice) = each(
+    ("", "move 1 WED,cancel 1", "{canceled} WED. It was moved from MON."),
+    (
+      "",
+      "move 1 WED,sick ann WED",
+      "You are not working nurse, WED. You are off sick. It was moved from MON.",
+    ),
+    ("move 1 WED", "move 1 THU,cancel 1", "{canceled} THU. It was moved from WED."),
+    ("move 1 WED", "cancel 1", "{canceled} WED."),
+    ("", "move 1 WED,move 1 MON,cancel 1", "{canceled} MON."),
+  )
+  with_monday_offered(process => {
+    run_each(["accept 1 ann"])
+    if heard != "" { run_each([heard]) }
+    expect sent_after_outage(process, unheard.split(',').list())["ann"] == [in_full(notice)]
+  })
+}
+
+test "those are the offered ones if she was sent none" {
+  with_monday_offered(process => {
+    expect sent_after_outage(process, [
+      "accept 1 ann", "move 1 WED", "move 1 THU", "cancel 1",
+    ])["ann"]
+      == [in_full("Canceled: cover is no longer needed for nurse, THU. It was moved from MON.")]
+  })
+}
+
+test "a message that was on its way during a move counts for the times that it had" {
+  with_monday_offered(_ => {
+    run_each(["accept 1 ann"])
+    Exec.register_once("sms", Script { steps: [:sleep(1m)] })
+    run_each(["move 1 WED", "move 1 THU", "cancel 1"])
+    expect tried_in(1m) == "canceled 1 ann"
+    expect last_text_to("ann")
+      == in_full("Canceled: cover is no longer needed for nurse, THU. It was moved from WED.")
+  })
+}
+
+test "a notice is retried and warned of until the times that it names have ended" {
+  (moved_to, now, untold) = each(
+    ("05", "10T19:29", ["bo", "ann"]),
+    ("05", "10T19:30", []),
+    ("12", "10T19:30", ["ann"]),
+    ("12", "12T19:30", []),
+  )
+  with_monday_offered(_ => {
+    Exec.register("sms", Script { code: 1 })
+    run_each([
+      "accept 1 ann",
+      "move 1 2031-03-{moved_to}T07:00 2031-03-{moved_to}T19:30",
+      "cancel 1",
+    ])
+    tried = tried_after(() => set_clock(now))
+    for name in ["ann", "bo"] {
+      expect tried.contains(name) == untold.has(name)
+      expect output("list").contains("Warning: {name} hasn't been told") == untold.has(name)
+    }
+  })
+}
+
+test "she's reminded of other work during either times, but not of the cover on her rota" {
+  with_monday_offered(process => {
+    day = each(Day.mon, Day.wed)
+    is_cover = each(true, false)
+    run_each(["accept 1 ann"])
+    Exec.register("sms", Script { code: 1 })
+    run_each(["move 1 WED"])
+    _ = load_rotas([("ann", day.typed.replace("19:30", if is_cover { "19:30" } else { "15:00" }))])
+    news = if is_cover {
+      "Canceled: cover is no longer needed for"
+    } else {
+      "You are still working {day.shown.replace("19:30", "15:00")}. A separate opening, 1, is canceled:"
+    }
+
+    expect sent_after_outage(process, ["cancel 1"])["ann"]
+      == [in_full("{news} nurse, WED. It was moved from MON.")]
+  })
+}
+
+test "being off sick for the new times doesn't hide her work during the old ones" {
+  with_monday_offered(process => {
+    run_each(["accept 1 ann"])
+    _ = load_rotas([("ann", "2031-03-10T07:00 2031-03-10T15:00")])
+    reminder = "You are still working Mon 10 Mar 2031 07:00 to 15:00."
+    expect sent_after_outage(process, ["move 1 WED", "sick ann WED"])["ann"] == [
+      in_full("{reminder} A separate opening, 1, is canceled: nurse, WED. It was moved from MON."),
+    ]
+  })
+}
+
+test "a rota shift that was given back isn't taken to be her canceled cover" {
+  with_monday_offered(process => {
+    _ = load_rotas([("ann", Day.mon.typed)])
+    run_each(["sick ann MON", "accept 2 cy", "back ann", "accept 1 ann"])
+    expect sent_after_outage(process, ["move 1 WED", "cancel 2", "back ann", "cancel 1"])["ann"]
+      == [
+        in_full(
+          "You are still working MON. A separate opening, 1, is canceled: nurse, WED. It was moved from MON."
+        ),
+      ]
+  })
+}

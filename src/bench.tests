@@ -21,6 +21,9 @@ pub data Bench {
   last_tries: Map<(Int, Text), Offer> = Map(),  // by opening and name, as each send left its offer
   // the drawn days' opening for each released rota shift
   stand_ins: Map<(Text, Span), Int> = Map(),
+  given_back: Set<(Text, Span)> = Set(),
+  // the times of the last message that said that an opening is theirs
+  confirmed: Map<(Int, Text), Span> = Map(),
 }
 
 pub fn Bench.new(ward: Ward) -> Bench {
@@ -55,6 +58,10 @@ pub fn Bench.status(self, id: Int) -> Status { @board.openings[id].status }
 pub fn Bench.end_send(edit self, message: Message, works: Bool) {
   outcome: Outcome = if works { :sent } else { :failed("no signal") }
   @board.record_send(message, outcome, @now)
+  if works and message.kind is :chosen | :moved {
+    @confirmed[(message.opening, message.name)] = @board.openings[message.opening].posting.shift
+  }
+
   if message.kind is :offer {
     @last_tries[(message.opening, message.name)] =
       @board.openings[message.opening].offers[message.name]

@@ -98,32 +98,43 @@ pub fn could_work_if_well(
     and busiest_week(work, shift) <= (board.ward.rest.weekly_limit else 168h)
 }
 
-// The shifts that this person has during an opening's hours. A rota shift with just the times of a
-// canceled opening is taken to be that opening, if it's this one and was theirs, or they had begun
-// to work it. But canceling the opening for their own rota shift doesn't take that from them,
-// unless it has been moved to other times.
-pub fn work_during(board: Board, name: Str, id: Int) -> List<Span> {
-  opening = board.openings[id]
-  shift = opening.posting.shift
-  is_own = opening.posting.rota_of == name and (opening.posting.rota_times else shift) == shift
+// The times that someone has to be given when they're told that an opening isn't theirs. Whoever
+// had it gets its latest, and then the last that reached them if those differ.
+pub fn times_to_name(bench: Bench, name: Text, id: Int) -> List<Span> {
+  opening = bench.board.openings[id]
+  latest = opening.posting.shift
+  var offered = latest
+  for entry in reverse opening.history {
+    if entry.event is :moved(from) { offered = from }
+  }
 
+  if not was_chosen(opening, name) { return [offered] }
+  known = bench.confirmed.get((id, name)) else offered
+  if known == latest { [latest] } else { [latest, known] }
+}
+
+// The shifts that this person has during those times. A rota shift is taken to be a canceled cover
+// of theirs if they had begun to work it, or if it has just those times and wasn't given back.
+pub fn work_during(bench: Bench, name: Text, id: Int) -> List<Span> {
+  board = bench.board
+  named = times_to_name(bench, name, id)
   var work = List<Span>()
   for other in rota(board, name) {
-    is_canceled = board.openings.any((number, it) => {
-      it.status is :canceled
-        and it.posting.shift == other
-        and ((number == id and was_chosen(it, name) and not is_own)
-          or hours_given(it, name) is not none)
+    is_this_cover = was_chosen(board.openings[id], name)
+      and named.has(other)
+      and not bench.given_back.has((name, other))
+    was_begun = board.openings.any((_, it) => {
+      it.status is :canceled and it.posting.shift == other and hours_given(it, name) is not none
     })
 
-    if not is_canceled { work.push(other) }
+    if not is_this_cover and not was_begun { work.push(other) }
   }
 
   for _, other in board.openings {
     if other.status == :filled(name) { work.push(other.posting.shift) }
   }
 
-  work.filter(other => max(other.start, shift.start) < min(other.end, shift.end))
+  work.filter(other => named.any(shift => share_time(other, shift)))
 }
 
 pub fn is_in_time(opening: Opening, name: Str, now: Moment) -> Bool {

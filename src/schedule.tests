@@ -176,33 +176,56 @@ fn check_cost(bench: Bench, offer: Message) {
 }
 
 // Any notice may be the last that someone reads, so it has to say rightly whether they're working.
-fn check_notices(board: Board, now: Moment) {
-  utc = Zone.new_utc()
+fn check_notices(bench: Bench) {
+  Bench { board, now, .. } = bench
   for message in board.outbox.messages {
-    if message.kind is :offer or not board.is_wanted(message, now) { continue }
-    text = letters.write(board, message, utc).text
-    work = model.work_during(board, message.name, message.opening)
-    if board.openings[message.opening].status == :filled(message.name) {
+    if message.kind is :offer or not board.is_wanted(message, hour(0)) { continue }
+    opening = board.openings[message.opening]
+    if opening.status != :filled(message.name) {
+      check_bad_news(bench, message)
+    } else if board.is_wanted(message, now) {
+      text = letters.write(board, message, Zone.new_utc()).text
       expect text.starts_with(if message.kind is :moved { "Changed:" } else { "Confirmed:" })
-      expect text.contains(times.format_span(board.openings[message.opening].posting.shift, utc))
-    } else if message.is_sick_call
-        and (work.is_empty() or model.is_off_sick(board, message.name, message.opening)) {
-      expect text.starts_with("You are not working") and text.ends_with("You are off sick.")
-    } else if work.is_empty() {
-      expect text.starts_with("You are not working") or text.starts_with("Canceled:")
-    } else {
-      expect work.any(it => text.starts_with("You are still working {times.format_span(it, utc)}."))
+      expect text.contains(in_words(opening.posting.shift))
     }
   }
 }
 
+fn in_words(shift: Span) -> Text { times.format_span(shift, Zone.new_utc()) }
+
+fn check_bad_news(bench: Bench, notice: Message) {
+  Bench { board, now, .. } = bench
+  named = model.times_to_name(bench, notice.name, notice.opening)
+  expect board.is_wanted(notice, now) == named.any(it => now < it.end)
+  if not board.is_wanted(notice, now) { return }
+
+  whole = letters.write(board, notice, Zone.new_utc()).text
+  (text, moved_from) = whole.cut_text(" It was moved from ")
+  expect text.contains(", {in_words(named[0])}.")
+  expect (moved_from else "") == named[1..].map(it => "{in_words(it)}.").join("")
+
+  // A sick call's notice only reminds them of work during times that they aren't off sick for.
+  away = if notice.is_sick_call { model.absences(board, notice.name) } else { Set<Span>() }
+  well = named.filter(shift => not away.any(it => model.share_time(it, shift)))
+  work = model.work_during(bench, notice.name, notice.opening)
+    .filter(other => well.any(shift => model.share_time(other, shift)))
+  if not work.is_empty() {
+    expect work.any(it => text.starts_with("You are still working {in_words(it)}."))
+  } else if notice.is_sick_call {
+    expect text.starts_with("You are not working") and text.ends_with("You are off sick.")
+  } else {
+    expect text.starts_with("You are not working") or text.starts_with("Canceled:")
+  }
+}
+
 // Anyone who was offered an opening can still reply, and the refusal reminds them in the same way.
-fn check_reminders(board: Board) {
-  for id, opening in board.openings {
-    if opening.status is :open { continue }
+fn check_reminders(bench: Bench) {
+  for id, opening in bench.board.openings {
     for name, _ in opening.offers {
-      work = model.work_during(board, name, id)
-      expect if board.kept_shift(name, id) is some(kept) { work.has(kept) } else { work.is_empty() }
+      if opening.status is :open or opening.status == :filled(name) { continue }
+      work = model.work_during(bench, name, id)
+      kept = bench.board.kept_shift(name, id)
+      expect if kept is some(shift) { work.has(shift) } else { work.is_empty() }
     }
   }
 }
@@ -261,7 +284,7 @@ fn check_step(edit bench: Bench, step: Step) {
   stepped = copy bench
   bench.wait(0s)
   check_advance(stepped, bench)
-  check_notices(bench.board, bench.now)
+  check_notices(bench)
   check_moves_are_told(bench.board, bench.now)
 
   if step is not :send_one(_, true) | :send_all { check_places_kept(before.board, bench.board) }
@@ -494,7 +517,7 @@ test "nobody is misled when shifts have the same times" (is_taken: Bool, mixups:
   if is_taken { check_step(edit bench, :accept(0, :ann)) }
   for mixup in mixups {
     check_step(edit bench, mixup.step())
-    check_reminders(bench.board)
+    check_reminders(bench)
 
     var canceled = copy bench
     check_step(edit canceled, :cancel(0))

@@ -82,6 +82,7 @@ pub fn check_return(before: Bench, edit after: Bench, name: Text) {
     if not model.could_work_if_well(board, name, id, shift, more_work) { continue }
 
     given.push(shift)
+    after.given_back.add((name, shift))
     after.stand_ins.swap_remove((name, shift))
     if before.status(id) is :open { canceled.push(id) }
   }

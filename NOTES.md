@@ -1,9 +1,8 @@
 # Notes
 
 ## Open questions
-- **Should a move be refused when she isn't eligible for the new times?** The ticket's refusals don't include it, but rules 2, 8 and 12 always hold. So today it's judged as a yes is: by her rest, the weekly limit, sickness, leave, her role and being on the staff. The manager can't override that.
-- **Should a cover that's also on her rota take that rota shift with it when it moves?** Today it doesn't, since a move leaves the ward alone. The old times go on counting as a rota shift, so a move of a few hours is refused until the manager takes them off.
-- **Should a notice also give the times that its reader last heard?** Today each has only the new times, as the ticket says. If a cover goes to another day and is canceled before she hears of the move, the cancellation names a day that she never knew of, and she may still come on the old one.
+- **Should a sick call's notice remind her of work during the times that her cover was moved from?** Today it does if she isn't off sick for those times, and then says "still working" in place of `You are off sick`. Otherwise she might miss a shift that she's well for.
+- **Should a canceled cover that's left on her rota count as work in a notice about another opening?** Today it does, unless it was canceled after it began, so she's told that she's still working it until the manager takes it off.
 
 ## Rules that always hold
 1. An opening goes to at most one person.
@@ -28,6 +27,7 @@
 20. For rule 14, a released shift's opening is still its opening after a move, and so is any replacement.
 21. A daemon never saves over what another running daemon has saved.
 22. Unless they're off sick, whoever is told that an opening is gone or canceled is reminded of other work during the times named.
+23. A cancellation always names the times that its reader was last sent.
 
 ## Other rules
 **Rest**
@@ -63,8 +63,9 @@
 - An answer can be changed until the offer expires, and a yes can be taken back until it's settled. After that, the manager has to cancel and post again.
 - An offer whose send failed can still be answered until it expires, and still costs no place. A yes from behind that person waits the tie window for them.
 - A yes that the daemon was down too long to settle before the shift began doesn't fill it.
-- Those who still hold an offer are told when it's filled or canceled, if it was sent or they said yes to it. That's tried until it works or the shift ends, and `list` warns of it meanwhile.
-- If someone has other cover or a rota shift during an opening's hours, the notice or refusal that says it's gone or canceled also says that they're still working that shift. A canceled cover doesn't count, and nor does a rota shift with the exact times of that canceled opening if it was their cover, or of a cover of theirs that was canceled after it began. A released shift doesn't count, but one that `back` gave back does, even for its own opening.
+- Those who still hold an offer are told when it's filled or canceled, if it was sent or they said yes to it. That's tried until it works or all the times that it names have ended, and `list` warns of it meanwhile.
+- If someone has other cover or a rota shift during the times named, the notice or refusal that says an opening is gone or canceled also says that they're still working that shift. It names only one, and looks at the opening's latest times before any that it was moved from.
+- A canceled cover or a released shift isn't such work, and nor is a rota shift with the exact times of a cover of theirs that was canceled after it began. For the person who had the canceled opening, and nobody else, a rota shift with exactly the times named is taken to be that cover, unless `back` has given them a shift with those times.
 
 **Sick calls**
 - A shift has begun at its start, and one that only touches an absence doesn't overlap it. A shift that a rota lists twice is one shift.
@@ -83,7 +84,8 @@
 - A move to the times that a cover already has is still refused if it has begun, but not because she's no longer eligible for it.
 - A rota shift with just the new times is another shift, so the move is refused. It's only taken to be the cover if it's loaded after the move.
 - Each move has a notice of its own, so after two moves she may be sent the same times twice. `list` warns once, for as long as any of them has failed and is waiting.
-- Any other notice that's sent after a move has the new times too, even one to someone who was offered the old ones.
+- Once a cover is canceled, its taker's refusals and any older notice of hers go by the same times as the cancellation.
+- The times that she was last sent are those in her last confirmation or change, even if the cover moved while that was on its way. A reply to `accept` doesn't count, and nor does a send whose end was lost in a crash.
 - `back` judges and gives back a rota shift at its own times, wherever its opening has been moved, and cancels an open replacement even if that has other times.
 - If she takes the opening for her own released rota shift, and it's moved before she falls sick again, the new times are a released cover.
 

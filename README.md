@@ -79,7 +79,8 @@ Opening 1: nurse, Mon 10 Mar 2031 09:00 to 21:00 (Bay 4)
 - **It's also refused if she isn't eligible for the new times,** just as her yes would be: by `min_rest`, `weekly_limit`, sickness, leave, her role or having left the staff. The cover's own old hours don't count against it.
 - It doesn't change the ward. **If you've also put the cover on her rota, take it off first,** since that shift goes on counting as her work. You can list the new times after the move.
 - If it's the opening for someone's released rota shift, it still stands for that shift, which `back` judges and gives back at its own times.
-- If you cancel it before she has heard of the move, the cancellation has only the new times, so tell her yourself.
+- If it's canceled before she has heard of its latest times, by you or by a sick call, her notice ends with `It was moved from …`. Those are the times that she was last sent, or else the offered ones. It's retried, and `list` warns of it, until both times have ended.
+- Everyone else's notices and refusals go by the times that were offered.
 
 The request on the socket is `{"do":"move","opening":…,"start":…,"end":…}`.
 

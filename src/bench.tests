@@ -56,10 +56,11 @@ pub fn Bench.decline(edit self, id: Int, name: Str) {
 pub fn Bench.status(self, id: Int) -> Status { @board.openings[id].status }
 
 pub fn Bench.end_send(edit self, message: Message, works: Bool) {
-  outcome: Outcome = if works { :sent } else { :failed("no signal") }
+  shift = @board.openings[message.opening].posting.shift
+  outcome: Outcome = if works { :sent(shift) } else { :failed("no signal") }
   @board.record_send(message, outcome, @now)
   if works and message.kind is :chosen | :moved {
-    @confirmed[(message.opening, message.name)] = @board.openings[message.opening].posting.shift
+    @confirmed[(message.opening, message.name)] = shift
   }
 
   if message.kind is :offer {

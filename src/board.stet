@@ -173,18 +173,40 @@ pub fn Board.clash(self, name: Str, posting: Posting) -> Obstacle? {
   person.obstacle(posting.role, posting.shift, other_covers, @ward.rest, @sickness_of(name))
 }
 
-// Returns a shift that this person still has during the hours of an opening that isn't theirs. If
-// it was their cover, a rota shift with its very same times is taken to be that cover, unless the
-// opening was for that rota shift, which they've been given back.
+// Returns a shift that this person still has, during the times that they're told aren't theirs.
 pub fn Board.kept_shift(self, name: Str, id: Int) -> Span? {
-  opening = @openings[id]
-  shift = opening.posting.shift
-  is_lost = opening.status is :canceled
-    and opening.was_given_to(name)
-    and not opening.posting.stands_for(name, shift)
+  @kept_shift_during(name, id, @openings[id].times_for(name))
+}
+
+pub fn Board.kept_shift_during(self, name: Str, id: Int, times: [Span]) -> Span? {
+  // No cover is overlooked, and nor is a rota shift, unless they've had a cover canceled that it
+  // could be.
+  claim if result is none {
+    every named in times {
+      (every shift in @covers(name) { not shift.overlaps(named) }) and every shift in @rota(name) {
+        not shift.overlaps(named) or may_be_canceled_cover(self, name, shift)
+      }
+    }
+  }
+
   rota = @rota(name)
-    .filter(other => not (other == shift and is_lost) and not @was_sent_home(name, other))
-  copy (@covers(name) + rota).first_where(other => other.overlaps(shift))
+    .filter(shift => not @is_lost_cover(name, id, shift) and not @was_sent_home(name, shift))
+  work = @covers(name) + rota
+  for named in times {
+    if work.first_where(shift => shift.overlaps(named)) is some(shift) { return shift }
+  }
+
+  none
+}
+
+// Whether a shift on this person's rota is taken to be their canceled cover. If it has had an
+// opening of its own and isn't released now, then it was given back.
+fn Board.is_lost_cover(self, name: Str, id: Int, shift: Span) -> Bool {
+  opening = @openings[id]
+  opening.status is :canceled
+    and opening.cover?.taker == name
+    and opening.times_for(name).has(shift)
+    and @latest_opening(name, shift) is none
 }
 
 fn Board.was_sent_home(self, name: Str, shift: Span) -> Bool {
@@ -595,11 +617,11 @@ pub fn Board.record_send(edit self, message: Message, outcome: Outcome, now: Mom
   // Only an offer that was sent costs a place, and only that of the person it was sent to.
   claim every name, place in (old self).rotation.places {
     @rotation.places.get(name) == place
-      or (message.kind is :offer and outcome is :sent and name == message.name)
+      or (message.kind is :offer and outcome is :sent(_) and name == message.name)
   }
 
   // And it does cost them their place: they go to the one that was reserved when it was made.
-  claim if message.kind is :offer and outcome is :sent {
+  claim if message.kind is :offer and outcome is :sent(_) {
     @rotation.places.get(message.name) == (old @rotation).reserved.get(message.name)
       and @rotation.place(message.name) > (old @rotation).place(message.name)
   }
@@ -617,13 +639,13 @@ pub fn Board.record_send(edit self, message: Message, outcome: Outcome, now: Mom
   claim every id: Int {
     if has_news_of_move(old self, id) {
       has_news_of_move(self, id)
-        or (is_news_of_move(old self, message, id) and outcome is :sent | :dropped)
+        or (is_news_of_move(old self, message, id) and outcome is :sent(_) | :dropped)
     }
   }
 
   if message.kind is :offer {
     @outbox.remove(message)
-    @rotation.end_send(message.name, was_sent: outcome is :sent)
+    @rotation.end_send(message.name, was_sent: outcome is :sent(_))
     @openings[message.opening].record_delivery(message.name, outcome, now)
   } else {
     if outcome is :failed(_) { @outbox.retry_later(message, now) } else { @outbox.remove(message) }

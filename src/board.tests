@@ -326,7 +326,7 @@ test "a notice waits for an offer that's still being sent" {
   offer = schedule.dispatch(edit bench.board, [], bench.now)[0]
   expect bench.board.cancel(1, bench.now)
   expect schedule.dispatch(edit bench.board, ["ann"], bench.now) == []
-  bench.board.record_send(offer, :sent, bench.now)
+  bench.end_send(offer, works: true)
   expect bench.send() == "canceled 1 ann"
 }
 

@@ -1,4 +1,4 @@
-// What has happened to an opening, for the manager to read.
+// What has happened to an opening, for the manager to read. No decision depends on it.
 import ./outbox { Kind }
 import ./spans { Span }
 import ./staff { Obstacle }

@@ -3,9 +3,14 @@ import zone { Zone }
 import ./board { Board }
 import ./openings { Opening, Posting }
 import ./outbox { Message }
+import ./spans { Span }
 import ./times
 
-pub data Letter { contact: Text, text: Text }
+pub data Letter {
+  contact: Text,
+  text: Text,
+  shift: Span,  // the times that it gives for the opening
+}
 
 pub fn describe(posting: Posting, local: Zone) -> Text {
   text = "{posting.role}, {times.format_span(posting.shift, local)}"
@@ -20,30 +25,38 @@ pub fn write(board: Board, message: Message, local: Zone) -> Letter {
   opening = board.openings[message.opening]
   offer = opening.offers[message.name]
   id = message.opening
-  shift = describe(opening.posting, local)
-  text = match message.kind {
+  posting = opening.posting_for(message.name)
+  shift = describe(posting, local)
+  var text = match message.kind {
     :offer => "Can you cover {shift}? Reply YES {id} or NO {id} by {times.format_moment(offer.expires, local)}."
-    :chosen => confirmation(opening.posting, local)
+    :chosen => confirmation(posting, local)
     :moved => "Changed: you are now working {shift}."
-    :not_chosen | :canceled if says_off_sick(board, message) =>
-      "You are not working {shift}. You are off sick."
     // The times alone wouldn't tell this opening from the shift that they do have.
-    :not_chosen | :canceled if board.kept_shift(message.name, id) is some(kept) => {
+    :not_chosen | :canceled if reminder(board, message) is some(kept) => {
       news = if message.kind is :canceled { "is canceled" } else { "isn't yours" }
       "You are still working {times.format_span(kept, local)}. A separate opening, {id}, {news}: {shift}."
     }
+    :not_chosen | :canceled if message.is_sick_call =>
+      "You are not working {shift}. You are off sick."
     :not_chosen => "You are not working {shift}. {why_not(opening, message.name)}"
     :canceled => "Canceled: cover is no longer needed for {shift}."
   }
 
-  Letter { contact: board.ward.staff.get(message.name)?.contact else offer.contact, text }
+  if opening.moved_from(message.name) is some(earlier) {
+    text += " It was moved from {times.format_span(earlier, local)}."
+  }
+
+  contact = board.ward.staff.get(message.name)?.contact else offer.contact
+  Letter { contact, text, shift: posting.shift }
 }
 
-// A notice that's sent late mustn't undo a shift that they've been given since they came back.
-fn says_off_sick(board: Board, notice: Message) -> Bool {
-  notice.is_sick_call
-    and (board.sickness_of(notice.name).is_off_for(board.openings[notice.opening].posting.shift)
-      or board.kept_shift(notice.name, notice.opening) is none)
+// Returns a shift that a notice mustn't seem to undo. One of a sick call only looks at the times
+// that they're well for, as when it's sent after they've come back.
+fn reminder(board: Board, notice: Message) -> Span? {
+  sickness = board.sickness_of(notice.name)
+  named = board.openings[notice.opening].times_for(notice.name)
+    .filter(shift => not (notice.is_sick_call and sickness.is_off_for(shift)))
+  board.kept_shift_during(notice.name, notice.opening, named)
 }
 
 fn why_not(opening: Opening, name: Str) -> Text {

@@ -6,6 +6,8 @@ import ./outbox { Kind, Message, Outcome }
 import ./spans { Span }
 import ./staff { Obstacle }
 
+part old_openings
+
 pub data Posting {
   role: Text,
   shift: Span,
@@ -50,6 +52,13 @@ pub data Round { number: Int, began: Moment, size: Size }
 
 pub data Stint { name: Text, hours: Span }
 
+// What's kept of a filled opening, even once it's canceled.
+pub data Cover {
+  taker: Text,
+  offered: Span,    // its times before any move
+  last_sent: Span,  // the times that its taker was last sent as theirs, or else the offered ones
+}
+
 pub type Opening {
   pub readonly posting: Posting,
   pub readonly status: Status = :open,
@@ -58,16 +67,19 @@ pub type Opening {
   pub readonly history: List<Entry> = [],
   last_skips: Map<Text, Obstacle> = Map(),  // These keep the history from repeating itself.
   pub readonly worked: Stint? = none,       // the part of a canceled cover that had passed
+  pub readonly cover: Cover? = none,
 }
   // A yes only counts if it came in time, and the shift only goes to someone who said yes.
   claim every _, offer in @offers {
     if offer.answer is :yes(at) { at < offer.expires }
   }
   claim if @status is :filled(name) { @offers.has(name) and @offers[name].answer is :yes(_) }
+  claim if @status is :filled(name) { @cover?.taker == name }
   claim every method { follows(old self, self) }
   claim every method except [move] { @posting == old @posting }
   claim every method except [accept] { has_no_new_yes(old self, self) }
   claim every method except [offer] { keeps_terms(old self, self) }
+  claim every method except [fill, record_notice] { @cover == old @cover }
 
 // Once an opening is closed its status can only become canceled, so it never goes to a second
 // person. Only a cover's times can change, and the hours that a cancellation leaves never do.
@@ -110,7 +122,11 @@ spec fn keeps_terms(before: Opening, after: Opening) -> Bool {
   }
 }
 
-pub Opening is Bytes { is_saved = true }
+pub Opening is Bytes {
+  is_saved = true
+  version = 2
+  fn upgrade(take old: OpeningV1) -> Opening { from_version_1(old) }
+}
 
 pub fn Opening.new(posting: Posting, event: Event, now: Moment) -> Opening {
   Opening { posting, history: [Entry { at: now, event }] }
@@ -265,7 +281,7 @@ pub fn Opening.offer(
 pub fn Opening.record_delivery(edit self, name: Str, outcome: Outcome, now: Moment) {
   edit offer = @offers.get(name) else panic("an offer is made before it's sent")
   match outcome {
-    :sent => {
+    :sent(_) => {
       offer.delivery = :sent
       offer.failures = 0
       @note(:asked(name, offer.expires), now)
@@ -280,13 +296,50 @@ pub fn Opening.record_delivery(edit self, name: Str, outcome: Outcome, now: Mome
 }
 
 pub fn Opening.record_notice(edit self, notice: Message, outcome: Outcome, now: Moment) {
+  // Only a confirmation or a change that got through alters what the taker is taken to know.
+  claim @cover?.taker == (old @cover)?.taker and @cover?.offered == (old @cover)?.offered
+  claim if old @cover is some(was) {
+    @cover?.last_sent
+      == if outcome is :sent(shift) and notice.kind is :chosen | :moved {
+        shift
+      } else {
+        was.last_sent
+      }
+  }
+
   match outcome {
-    :sent => @note(:told(notice.name, notice.kind), now)
+    :sent(shift) => {
+      if notice.kind is :chosen | :moved and edit @cover is some(cover) { cover.last_sent = shift }
+      @note(:told(notice.name, notice.kind), now)
+    }
     :failed(reason) => if notice.failures == 0 {
       @note(:not_told(notice.name, notice.kind, reason), now)
     }
     :dropped => {}
   }
+}
+
+// The posting as this person is told of it. Only the taker hears of a move.
+pub fn Opening.posting_for(self, name: Str) -> Posting {
+  Posting { ..@posting, shift: @times_for(name)[0] }
+}
+
+// The times that a canceled cover's taker may still be counting on, if they aren't its latest.
+pub fn Opening.moved_from(self, name: Str) -> Span? {
+  cover = try @cover
+  is_behind = @status is :canceled and cover.taker == name and cover.last_sent != @posting.shift
+  if is_behind { cover.last_sent } else { none }
+}
+
+// All the times that a message to this person names, beginning with those of its posting.
+pub fn Opening.times_for(self, name: Str) -> List<Span> {
+  // A cancellation always names the times that its reader was last sent.
+  claim if @status is :canceled and @cover is some(cover) {
+    result.has(if cover.taker == name { cover.last_sent } else { cover.offered })
+  }
+
+  if @cover is some(cover) and cover.taker != name { return [cover.offered] }
+  if @moved_from(name) is some(earlier) { [@posting.shift, earlier] } else { [@posting.shift] }
 }
 
 // Whether a message is still true and worth sending.
@@ -298,18 +351,13 @@ pub fn Opening.is_wanted(self, kind: Kind, name: Str, now: Moment) -> Bool {
   offer = @offers[name]
   is_chosen = @status is :filled(chosen) and chosen == name
   knows_of_it = offer.delivery is :sent or offer.answer is :yes(_) | :passed_over
-  now < @posting.shift.end and match kind {
+  @times_for(name).any(shift => now < shift.end) and match kind {
     :offer => @status is :open and offer.answer is :awaited and now < offer.expires
     :chosen | :moved => is_chosen
     :not_chosen if @status is :open => offer.answer is :passed_over
     :not_chosen => knows_of_it and not is_chosen
     :canceled => knows_of_it
   }
-}
-
-// Whether this person was given it, even if it has been canceled since.
-pub fn Opening.was_given_to(self, name: Str) -> Bool {
-  @history.any(entry => entry.event is :chosen(taker, _) and taker == name)
 }
 
 // Those who may think that the shift could still be theirs.
@@ -496,7 +544,10 @@ pub fn Opening.pass_over(edit self, name: Str, obstacle: Obstacle, now: Moment) 
 
 pub fn Opening.fill(edit self, name: Str, now: Moment) {
   require @status is :open and @offers.get(name)?.answer is some(:yes(_))
+  claim every who: Text { @posting_for(who) == @posting }
+  claim @cover?.last_sent == @posting.shift
 
   @status = :filled(name)
+  @cover = Cover { taker: name, offered: @posting.shift, last_sent: @posting.shift }
   @note(:chosen(name, @volunteers().filter(other => other != name)), now)
 }

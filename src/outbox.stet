@@ -1,5 +1,6 @@
 // The messages that are waiting for the send command, or are with it now.
 import bytes { Bytes }
+import ./spans { Span }
 
 // Every kind but an offer is a *notice*, which tells someone how their offer turned out, or that
 // their cover has changed.
@@ -18,7 +19,8 @@ pub data Message {
 pub fn Message.is_due(self, now: Moment) -> Bool { now >= (@retry_at else now) }
 
 // How an attempt ended. A message is dropped if it's out of date by the time that its turn comes.
-pub type Outcome = sent | failed(reason: Text) | dropped
+// One that was sent has the times that it gave, since its cover may have been moved meanwhile.
+pub type Outcome = sent(shift: Span) | failed(reason: Text) | dropped
 
 pub type Outbox { pub readonly messages: List<Message> = [], next_id: Int = 1 }
 

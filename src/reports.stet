@@ -58,9 +58,9 @@ pub fn all_warnings(board: Board, local: Zone, now: Moment) -> List<Warning> {
 pub fn warnings(board: Board, id: Int, local: Zone, now: Moment) -> List<Warning> {
   var found = List<Warning>()
   opening = board.openings[id]
-  if now >= opening.posting.shift.end { return found }
-
-  if opening.status is :filled(name) and board.clash(name, opening.posting) is some(obstacle) {
+  if now < opening.posting.shift.end
+      and opening.status is :filled(name)
+      and board.clash(name, opening.posting) is some(obstacle) {
     problem = "can no longer work opening {id}: {reasons.of_obstacle(obstacle, local)}"
     found.push(Warning { name, problem })
   }

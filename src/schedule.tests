@@ -165,7 +165,7 @@ fn check_places_kept(before: Board, after: Board) {
 // Sending a new offer would put its person behind everyone, and failing to would move nobody.
 fn check_cost(bench: Bench, offer: Message) {
   var sent = copy bench.board, failed = copy bench.board
-  sent.record_send(offer, :sent, bench.now)
+  sent.record_send(offer, :sent(sent.openings[offer.opening].posting.shift), bench.now)
   for name, place in bench.board.rotation.places {
     expect sent.rotation.places[offer.name] > place
     expect name == offer.name or sent.rotation.places[name] == place

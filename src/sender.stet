@@ -6,13 +6,14 @@ import printf
 import tasks
 import ./letters { Letter }
 import ./outbox { Message, Outcome }
+import ./spans { Span }
 
 pub data Options { program: cli.Setting, timeout: Duration }
 
 const max_running = 16
 const kept_error_bytes = 200
 
-type Attempt { message: Message, errors: List<u8> = [] }
+type Attempt { message: Message, shift: Span, errors: List<u8> = [] }
 
 // Each person has one command at most, so their name is its key.
 pub type Sender {
@@ -56,7 +57,7 @@ pub fn Sender.start(edit self, message: Message, letter: Letter) {
     panic("a person is sent one message at a time")
   }
 
-  @running[message.name] = Attempt { message }
+  @running[message.name] = Attempt { message, shift: letter.shift }
 }
 
 // Waits until a command has ended. Nothing is lost if it's canceled.
@@ -82,7 +83,7 @@ pub fn Sender.wait(edit self) {
 
 fn Sender.finish(edit self, name: Str, status: exec.ExitStatus) {
   attempt = @running.swap_remove(name) else panic("only a running command ends")
-  outcome = outcome_of(status, attempt.errors)
+  outcome = outcome_of(status, attempt)
   if outcome is :failed(reason) {
     Log.line("opening {attempt.message.opening}: can't send to {name}: {reason}")
   }
@@ -90,11 +91,11 @@ fn Sender.finish(edit self, name: Str, status: exec.ExitStatus) {
   @ended.push((attempt.message, outcome))
 }
 
-fn outcome_of(status: exec.ExitStatus, errors: [u8]) -> Outcome {
-  claim (result is :sent) == (status is :exited(0))
+fn outcome_of(status: exec.ExitStatus, attempt: Attempt) -> Outcome {
+  claim (result is :sent(_)) == (status is :exited(0))
 
   problem: Text = match status {
-    :exited(0) => return :sent
+    :exited(0) => return :sent(attempt.shift)
     :exited(code) => "the command exited with {code}"
     :killed(signal) => "the command was killed by signal {signal}"
     :timed_out => "the command took too long"
@@ -103,7 +104,7 @@ fn outcome_of(status: exec.ExitStatus, errors: [u8]) -> Outcome {
     :failed(cause) => "the command didn't start: {cause}"
   }
 
-  said = errors.utf8_lossy()
+  said = attempt.errors.utf8_lossy()
   last_line = said.trim().lines().last() else return :failed(problem)
   :failed("{problem}: {printf.replace_control_chars(last_line)}")
 }

@@ -1,7 +1,9 @@
 import io
 import system { FakeDisk }
+import zone { Zone }
 import ./bench { Bench, ward_of }
 import ./helpers { hour, hours, in_march }
+import ./letters
 import ./sick_calls
 import ./spans { Span }
 
@@ -135,4 +137,24 @@ test "a folder from before moves still opens, with its released shift and its no
   }
 
   expect sick_calls.come_back(edit bench.board, "ann", bench.now) == [:still_released(shift, 1)]
+}
+
+// The release whose layout is in saved/0007 wrote this. Ann took opening 1, for 10 March 2031, and
+// was told of its move to the 12th. She hasn't heard that it went to the 13th and was canceled, and
+// Bo hasn't heard that it was filled.
+const board_before_last_sent: [u8] = embed "golden/0007/board"
+
+test "a folder that didn't keep what was sent still opens, and its notices name the right days" {
+  io.make_folders("ward")
+  io.save("ward/board", board_before_last_sent)
+  store = Store.open("ward")
+  board = store.board
+  notices = board.outbox.messages.filter(it => board.is_wanted(it, in_march("01T12:00")))
+  expect notices.map(
+    it => letters.write(board, it, Zone.new_utc()).text.replace(" Mar 2031 07:00 to 19:30", "")
+  )
+    == [
+      "You are not working nurse, Mon 10. The offer has closed.",
+      "Canceled: cover is no longer needed for nurse, Thu 13. It was moved from Wed 12.",
+    ]
 }

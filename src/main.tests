@@ -1439,3 +1439,68 @@ test "a rota shift that was given back isn't taken to be her canceled cover" {
       ]
   })
 }
+
+const corrected = "Mon 10 Mar 2031 07:00 to 19:00"
+
+fn may_be_covered(shift: Str, id: Int) -> Text {
+  "Warning: ann has {shift} on the rota, which opening {id} may already cover"
+}
+
+fn listed_warnings() -> List<Text> {
+  output("list").lines().filter(line => line.starts_with("Warning")).map(line => "{line}")
+}
+
+// Ann's Monday was released as opening 1, and has since been loaded with an earlier end.
+fn with_corrected_shift(scene: fn()) {
+  with_nurses("ann bo cy di", _ => {
+    _ = load_rotas([("ann", Day.mon.typed)])
+    run_each(["sick ann MON"])
+    warnings = [
+      "Warning: ann is off sick, but is down to work {corrected}",
+      may_be_covered(corrected, 1),
+    ]
+    expect load_rotas([("ann", "2031-03-10T07:00 2031-03-10T19:00")])
+      == "Loaded 4 people.\n{warnings.join("\n")}"
+    expect listed_warnings() == warnings
+    scene()
+  })
+}
+
+test "a corrected shift that's released again is warned of until the first opening is canceled" {
+  with_corrected_shift(() => {
+    expect details("sick ann {Day.mon.typed}")
+      == "Opening 2: nurse, {corrected}\n{may_be_covered(corrected, 1)}"
+    run_each(["cancel 1"])
+    expect listed_warnings() == []
+  })
+}
+
+test "a corrected shift that she comes back to is warned of until it ends" {
+  with_corrected_shift(() => {
+    expect details("sick di {Day.wed.typed}") == "" and output("back di") == "di is back."
+    expect output("back ann") == "ann is back.\n{may_be_covered(corrected, 1)}"
+    run_each(["accept 1 bo"])
+    set_clock("10T18:59")
+    expect listed_warnings() == [may_be_covered(corrected, 1)]
+    set_clock("10T19:00")
+    expect listed_warnings() == []
+  })
+}
+
+test "that warning needs a shift in the old one's place, and names the latest opening" {
+  with_nurses("ann bo cy di", _ => {
+    _ = load_rotas([("ann", Day.mon.typed)])
+    run_each(["sick ann MON", "accept 1 bo"])
+    expect load_rotas([]) == "Loaded 4 people."
+    for day in [Day.mon, Day.wed] {
+      expect load_rotas([("ann", day.typed)]) == "Loaded 4 people."
+    }
+
+    later = "Mon 10 Mar 2031 09:00 to 21:00"
+    run_each([the_move])
+    _ = load_rotas([("ann", "2031-03-10T09:00 2031-03-10T21:00")])
+    expect output("back ann") == "ann is back.\n{may_be_covered(later, 1)}"
+    run_each(["sick bo MON"])
+    expect listed_warnings() == [may_be_covered(later, 2)]
+  })
+}

@@ -5,6 +5,7 @@ import ./days { Reply, Start, Step }
 import ./helpers { hour }
 import ./letters
 import ./model
+import ./reports
 import ./sick_model
 import ./spans { Span }
 import ./times
@@ -267,6 +268,18 @@ fn check_moves_are_told(board: Board, now: Moment) {
   }
 }
 
+// The manager is warned once of each shift that may have two people, and of no others.
+fn check_doubles_are_warned_of(bench: Bench) {
+  given = reports.all_warnings(bench.board, Zone.new_utc(), bench.now)
+    .map(it => "{it.name} {it.problem}")
+    .filter(line => line.ends_with("may already cover"))
+  due = sick_model.doubled_shifts(bench).map(((name, shift, id)) => {
+    "{name} has {in_words(shift)} on the rota, which opening {id} may already cover"
+  })
+
+  expect given.sorted() == due.sorted()
+}
+
 fn check_step(edit bench: Bench, step: Step) {
   before = copy bench
   days.take_step(edit bench, step)
@@ -286,6 +299,7 @@ fn check_step(edit bench: Bench, step: Step) {
   check_advance(stepped, bench)
   check_notices(bench)
   check_moves_are_told(bench.board, bench.now)
+  check_doubles_are_warned_of(bench)
 
   if step is not :send_one(_, true) | :send_all { check_places_kept(before.board, bench.board) }
 
@@ -415,6 +429,7 @@ type Twist =
   | taker_falls_sick
   | ann_is_back
   | ann_is_sick(days.Absence)
+  | ann_is_rescheduled(days.Slot)
   | other(Step)
 
 data Turn { opening: days.Few, twist: Twist }
@@ -452,6 +467,7 @@ test "the rules hold through sick calls and recoveries" (
       }
       :ann_is_back => check_step(edit bench, :back(:ann))
       :ann_is_sick(again) => check_step(edit bench, :sick(:ann, again))
+      :ann_is_rescheduled(slot) => check_step(edit bench, :load(:set_rota(:ann, slot, :near)))
       :other(step) => check_step(edit bench, step)
     }
   }

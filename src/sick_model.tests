@@ -97,3 +97,17 @@ pub fn check_return(before: Bench, edit after: Bench, name: Text) {
     }
   }
 }
+
+// The rota shifts that someone else may be covering under the times that they had when released.
+pub fn doubled_shifts(bench: Bench) -> List<(Text, Span, Int)> {
+  var found = List<(Text, Span, Int)>()
+  for (name, released), id in bench.stand_ins {
+    listed = Set.of(bench.board.ward.staff.get(name)?.shifts else [])
+    if listed.has(released) or bench.status(id) is :canceled | :unfilled { continue }
+    for shift in listed {
+      if share_time(shift, released) and shift.end > bench.now { found.push((name, shift, id)) }
+    }
+  }
+
+  found
+}

@@ -76,7 +76,7 @@
 - `back` judges her by the role of the shift's opening. It can give back a shift that has begun, and sends her no message of its own.
 - If she takes the opening for her own released rota shift and falls sick again, it's still her rota shift, which `back` can give back. If it was another opening with those times, the rota shift is that cover, and isn't given back.
 - A notice of a sick call says `You are off sick` even if it's sent late. It only gives way to "still working" once she's no longer off sick for that shift.
-- The warnings in the reply to `sick` are all of those that `list` has about her, including notices that haven't reached her.
+- The warnings in the reply to `sick` are all of those that `list` has about her, including notices that haven't reached her. `back` only gives those that say an opening may already cover a shift of hers, and an archived opening has none.
 - A canceled cover that's still on her rota is a rota shift to `sick`, which releases it or warns of it.
 - Absences and released shifts are kept for someone who leaves the staff, in case they return.
 

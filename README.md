@@ -66,6 +66,16 @@ Still released: Wed 5 Mar 2031 07:00 to 19:30 (opening 2)
 
 Released covers aren't given back, even if they're on her rota, though she can be offered them. **A shift that's still released doesn't count toward her rest, even if it's on her rota.** So if she's to work one after all, have her take it through an opening.
 
+**To correct a released shift's times,** cancel its opening, load the new times, and repeat `sick`, which posts them. Anyone who had taken it is told that it's canceled, and has to take the new opening. To keep its taker, `move` the opening instead, and leave the old times on her rota, where `back` will still find them.
+
+A shift is only known by its times, so the daemon takes a corrected one for a new shift. `sick` posts it again, and `back` leaves her on it beside her replacement. So while the old shift is off her rota and its latest opening is open or filled, `load`, `list` and her `sick` and `back` warn of each shift of hers that overlaps it and hasn't ended:
+
+```
+Warning: ann has Tue 4 Mar 2031 07:00 to 19:00 on the rota, which opening 1 may already cover
+```
+
+**A change to times that don't overlap the old ones isn't noticed.**
+
 The requests on the socket are `{"do":"sick","name":…,"start":…,"end":…}` and `{"do":"back","name":…}`.
 
 ## Moving a cover

@@ -593,7 +593,8 @@ test "wherever a save fails, what the daemon says next outlasts a restart" {
   })
 }
 
-fn set_clock(to: Str) { move_clock(in_march(to) - Clock.now()) }
+// The clock only moves by whole milliseconds, and mustn't stop short.
+fn set_clock(to: Str) { move_clock((in_march(to) - Clock.now()).round_up(1ms)) }
 
 // Begins at noon on 1 March 2031, with nurses who have empty rotas.
 fn with_nurses(names: Str, scene: fn(HostProcess)) {

@@ -89,6 +89,31 @@ fn rota_warnings(board: Board, local: Zone, now: Moment) -> List<Warning> {
       problem = "is off sick, but is down to work {times.format_span(shift, local)}"
       found.push(Warning { name, problem })
     }
+
+    found.extend(corrected_shift_warnings(board, name, local, now))
+  }
+
+  found
+}
+
+// A released shift that's loaded with other times looks like a new one, so two people may have it.
+pub fn corrected_shift_warnings(
+  board: Board,
+  name: Str,
+  local: Zone,
+  now: Moment,
+) -> List<Warning> {
+  var found = List<Warning>()
+  listed = board.ward.staff[name].shifts
+  for released in board.sickness_of(name).released_shifts {
+    if listed.has(released) { continue }
+    for shift in spans.in_order(listed.filter(it => it.overlaps(released) and now < it.end)) {
+      id = board.latest_opening(name, released) else continue
+      if board.openings[id].status is not :open | :filled(_) { continue }
+      hours = times.format_span(shift, local)
+      problem = "has {hours} on the rota, which opening {id} may already cover"
+      found.push(Warning { name, problem })
+    }
   }
 
   found

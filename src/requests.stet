@@ -188,7 +188,8 @@ fn back(edit board: Board, name: Str, local: Zone, now: Moment) -> Reply {
     })
   }
 
-  done(lines.join("\n"))
+  problems = reports.corrected_shift_warnings(board, name, local, now)
+  done(reports.with_warnings(lines.join("\n"), problems))
 }
 
 fn refuse_reply(board: Board, from: From, refusal: Refusal, local: Zone) -> Reply {

@@ -1,0 +1,62 @@
+#!/usr/bin/env python3
+"""Loads 1,000 nurses, with a year's rota each, while 156 openings have nobody to ask."""
+import datetime
+import json
+import os
+import subprocess
+
+PROGRAM = os.environ["PROGRAM"]
+FIRST_MONDAY = datetime.date(2431, 3, 3)  # The calendar repeats every 400 years, so this is like 2031.
+
+
+def nurse(n):
+    days = [FIRST_MONDAY + datetime.timedelta(7 * week + n % 5 + day) for week in range(52) for day in range(3)]
+    shifts = [[f"{day}T07:00", f"{day}T19:30"] for day in days]
+    return {"name": f"n{n}", "contact": f"+{n}", "roles": ["nurse"], "shifts": shifts}
+
+
+def write_ward(staff):
+    with open("ward.json", "w") as file:
+        json.dump({"min_rest": "11h", "weekly_limit": "48h", "staff": staff}, file, indent=2)
+
+
+def expect(command, text, count=1):
+    printed = subprocess.check_output([PROGRAM, "ward", *command.split()], text=True)
+    assert printed.count(text) == count, printed[:200]
+
+
+def cpu_seconds():
+    with open(f"/proc/{daemon.pid}/stat") as stat:
+        fields = stat.read().rpartition(")")[2].split()
+    return (int(fields[11]) + int(fields[12])) / os.sysconf("SC_CLK_TCK")
+
+
+def cost(action, *args):
+    """The daemon's processor time for an action, which a busy machine alters less than the clock's."""
+    before = cpu_seconds()
+    action(*args)
+    return cpu_seconds() - before
+
+
+def check_load():
+    staff = [nurse(n) for n in range(1000)]
+    write_ward(staff)
+    first_load = cost(expect, "load ward.json", "Loaded 1,000 people.")
+    expect("sick n0 2431-03-03T00:00 2432-03-01T00:00", "\nOpening ", 156)
+    listing = cost(expect, "list", "nobody can be asked now", 156)
+    limit = 3 * (first_load + listing) + 2
+
+    write_ward(staff + [{"name": "new", "contact": "+1", "roles": ["nurse"]}])
+    spent = cost(expect, "load ward.json", "Loaded 1,001 people.")
+    assert spent < limit, f"the load took {spent:.1f} s, and the limit is {limit:.1f} s"
+
+
+os.environ["TZ"] = "UTC"
+daemon = subprocess.Popen([PROGRAM, "ward", "serve", "--send", "true"], stderr=subprocess.PIPE)
+try:
+    assert b"ready" in daemon.stderr.readline()
+    check_load()
+finally:
+    daemon.terminate()
+    print(daemon.communicate()[1].decode(), end="")
+assert daemon.returncode == 0

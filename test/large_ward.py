@@ -1,5 +1,6 @@
 #!/usr/bin/env python3
 """Loads 1,000 nurses, with a year's rota each, while 156 openings have nobody to ask."""
+import concurrent.futures
 import datetime
 import json
 import os
@@ -38,6 +39,26 @@ def cost(action, *args):
     return cpu_seconds() - before
 
 
+def check_cost(when, action, limit):
+    spent = cost(action)
+    assert spent < limit, f"a load {when} took {spent:.1f} s, and the limit is {limit:.1f} s"
+
+
+def load():
+    expect("load ward.json", "Loaded 1,001 people.")
+
+
+def load_among_callers():
+    def keep_asking():
+        while not loading.done():
+            expect("show 1", "Opening 1:")
+
+    with concurrent.futures.ThreadPoolExecutor(4) as pool:
+        loading = pool.submit(load)
+        for caller in [loading] + [pool.submit(keep_asking) for _ in range(3)]:
+            caller.result()
+
+
 def check_load():
     staff = [nurse(n) for n in range(1000)]
     write_ward(staff)
@@ -46,9 +67,12 @@ def check_load():
     listing = cost(expect, "list", "nobody can be asked now", 156)
     limit = 3 * (first_load + listing) + 2
 
+    # The first of these also counts what the other callers cost.
+    write_ward(staff + [{"name": "new", "contact": "+1", "roles": ["porter"]}])
+    check_cost("among other callers", load_among_callers, 3 * limit)
     write_ward(staff + [{"name": "new", "contact": "+1", "roles": ["nurse"]}])
-    spent = cost(expect, "load ward.json", "Loaded 1,001 people.")
-    assert spent < limit, f"the load took {spent:.1f} s, and the limit is {limit:.1f} s"
+    check_cost("alone", load, limit)
+    check_cost("while the new nurse's offers go out", load, limit)
 
 
 os.environ["TZ"] = "UTC"

@@ -27,6 +27,10 @@ pub fn Callers.listen(path: Path) -> Callers {
 // Waits for something to happen. Nothing is lost if it's canceled.
 pub fn Callers.wait(edit self) { @connections.wait_and_accept([@listener.id()]) }
 
+pub fn Callers.has_partial_request(self) -> Bool {
+  @unfinished.any((_, request) => not request.is_empty())
+}
+
 // Answers the requests that have arrived, one at a time.
 pub fn Callers.serve<E>(edit self, answer: fn([u8]) -> Reply fails E) {
   while @connections.next() is some(event) {

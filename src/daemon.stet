@@ -33,9 +33,11 @@ pub fn run(folder: Path, send: sender.Options) {
 
   Log.line("ready")
   while not tasks.is_canceled() {
+    began = Clock.monotonic()
     deadline = daemon.catch_up(Clock.now())
+    spent = Clock.monotonic() - began
     daemon.wait(deadline)
-    daemon.callers.serve(line => requests.answer(edit daemon.store, line, local, Clock.now()))
+    daemon.serve(spent)
   }
 
   daemon.shut_down()
@@ -75,6 +77,18 @@ fn Daemon.wait(edit self, deadline: Moment?) {
     () => tasks.cancel_when(() => @callers.wait(), () => sleep_until(deadline)),
     (edit running) => running.wait(),
   )
+}
+
+// A large request comes in many pieces, and catching up after each would multiply its cost by that
+// of the board. So while one is arriving, callers get a `turn` as long as the last catching up.
+fn Daemon.serve(edit self, turn: Duration) {
+  turn_ends = Clock.monotonic() + turn
+  loop {
+    @callers.serve(line => requests.answer(edit @store, line, @local, Clock.now()))
+    time_left = turn_ends - Clock.monotonic()
+    if not @callers.has_partial_request() or time_left <= 0s or tasks.is_canceled() { return }
+    tasks.limit_waits(time_left, () => @callers.wait())
+  }
 }
 
 // Deadlines are on the wall clock, which may be set, and which runs on while the machine sleeps.

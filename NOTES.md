@@ -70,12 +70,12 @@
 **Sick calls**
 - A shift has begun at its start, and one that only touches an absence doesn't overlap it. A shift that a rota lists twice is one shift.
 - An offer that was sent, or was being sent, before the call still costs its place. One that was only queued is dropped.
-- After `back`, an offer that was passed over is like a yes that was: she's due another, and can still answer the old one until it expires.
+- After `back`, an offer that was passed over is like a yes that was: she's due another, and can still answer the old one until it expires, though she isn't told if it closes.
 - A released cover's times are released on her rota too, even if a load only lists them afterward. `back` forgets them if they aren't on her rota then, so a later load makes them an ordinary shift.
 - A released rota shift that isn't on her rota at `back` stays released. If a load lists it again, another `back` goes through it.
 - `back` judges her by the role of the shift's opening. It can give back a shift that has begun, and sends her no message of its own.
 - If she takes the opening for her own released rota shift and falls sick again, it's still her rota shift, which `back` can give back. If it was another opening with those times, the rota shift is that cover, and isn't given back.
-- A notice of a sick call says `You are off sick` even if it's sent late. It only gives way to "still working" once she's no longer off sick for that shift.
+- A notice of a sick call says `You are off sick` even if it's sent late. It only gives way to "still working" for work during times that it names and she isn't off sick for.
 - The warnings in the reply to `sick` are all of those that `list` has about her, including notices that haven't reached her. `back` only gives those that say an opening may already cover a shift of hers, and an archived opening has none.
 - A canceled cover that's still on her rota is a rota shift to `sick`, which releases it or warns of it.
 - Absences and released shifts are kept for someone who leaves the staff, in case they return.

@@ -166,6 +166,12 @@ The *board* is all that the daemon keeps track of: the ward, absences, the rotat
 - At least one notice that it has moved then stays queued, even if sends fail, until one is sent or the cover is canceled or ends.
 - That the taker is sent the latest times is only tested, including after a crash, or when a second move comes while the first one's notice is on its way. So are the history, and keeping an opening that was moved earlier on the board until its rota shift has ended.
 
+**Notices**
+- When an opening is filled, its times are recorded as the offered ones, and as those that its taker was last sent. After that, only a confirmation or a change whose send succeeded alters the second, and nothing alters the first.
+- The times that are chosen for a message about a canceled cover include the last sent ones for its taker, and the offered ones for anyone else.
+- The search for other work during those times overlooks no cover. Nor does it overlook an unreleased rota shift, unless that person had a cover that's now canceled, with just those times as its latest or its last sent.
+- That a send reports the times that it really gave, putting those times and that work into words, and how long a cancellation is retried are only tested.
+
 **Replies**
 - An opening only goes to someone whose yes was taken before their offer expired.
 - While an opening is open, an eligible yes to an offer that hasn't expired is taken. Nobody else's reply changes it, and nor does the offer's expiry.
@@ -188,7 +194,8 @@ The *board* is all that the daemon keeps track of: the ward, absences, the rotat
 **Saving**
 - The daemon's board only changes once a save of the new board has succeeded, and the daemon only starts a send after its change to the board has gone through.
 - After a save of the board has failed, no change goes through, even a repeat that alters nothing, until the board in use has been saved.
+- No change goes through without a check of the folder that passes. That the check notices a replaced folder, that a save can't land in the new one, and that the daemon then exits are only tested.
 
 These proofs are about calls that return, and most stop at the board. The rest is only tested: that every open opening gets its turn to ask, and in what order, just how long an offer lasts, when the daemon wakes, running the command for each queued message and passing its outcome to the board, passing replies to the board, writing a weekly total in hours and minutes, which shifts a warning counts, who is listed as skipped, reading times and the ward file, the messages, the reports, the socket, the bytes that are saved and noticing damage to them, and coming back after a kill, a power cut or a full disk.
 
-src/schedule.tests draws days at random, with ties, failed sends, a weekly limit, leave, two roles, sick calls, moves and changes of staff, and checks each step against the plain rules in src/model.tests and src/sick_model.tests. src/main.tests runs the daemon on a simulated machine. The scripts in test/ run the real one, with 300 staff and 1,000 racing replies, and with a log that nobody reads.
+src/schedule.tests draws days at random, with ties, failed sends, a weekly limit, leave, two roles, sick calls, moves and changes of staff, and checks each step against the plain rules in src/model.tests and src/sick_model.tests. src/main.tests runs the daemon on a simulated machine. The scripts in test/ run the real one, with 300 staff and 1,000 racing replies, with a year's rota for 1,000 staff, with a folder that's replaced, and with a log that nobody reads.

@@ -1,33 +1,25 @@
 # Notes
-
-## Open questions
-- **Should a sick call's notice remind her of work during the times that her cover was moved from?** Today it does if she isn't off sick for those times, and then says "still working" in place of `You are off sick`. Otherwise she might miss a shift that she's well for.
-- **Should a canceled cover that's left on her rota count as work in a notice about another opening?** Today it does, unless it was canceled after it began, so she's told that she's still working it until the manager takes it off.
+README.md defines the words that are used here, and lists the known limits.
 
 ## Rules that always hold
-1. An opening goes to at most one person.
-2. Nobody is given a shift that breaks their rest, even if they say yes to two offers at once.
-3. An offer that failed to send never costs me my place in the rotation.
-4. Nobody behind me in the rotation is asked instead of me, unless I can't be asked, or my offer failed to send in that round of that opening.
-5. Only someone who said yes to an offer before it expired gets the shift.
-6. Rounds never get smaller as the shift nears.
-7. Nothing that the daemon has told anyone is forgotten after a crash or a power cut.
-8. Nobody is given a shift that takes them over the weekly limit, and exactly reaching it is allowed.
-9. The hours in a reason are that person's true total for their busiest seven days with the shift, rounded up to the minute.
-10. For rules 2, 8 and 9, a cover that's canceled after it began counts from its start until its first cancellation, or its end if that came first.
-11. In a round, nobody is tried again after a failed send while someone who can be asked still waits for a first try. Someone who is being sent another message can't be asked yet. Their room is kept, so a retry may go out before their first try, but never in its place.
-12. Nobody is picked for an offer of a shift that overlaps their absence, or given one.
-13. Every shift that's released gets exactly one new opening, however often the call is repeated, even across a crash.
-14. Coming back never gives me a shift whose opening is filled, or one that breaks my rest or the weekly limit.
-15. For rules 2, 8, 9 and 14, a released rota shift isn't work, even if later loads list it.
-16. Being off sick costs no place in the rotation.
-17. A move never changes who has the cover.
-18. Once a move is done, its taker is sent its latest times, even across a crash, unless the cover is canceled or ends first.
-19. For rules 2, 8, 9 and 12, a move gives its taker a shift with the new times, and the cover's old times no longer count.
-20. For rule 14, a released shift's opening is still its opening after a move, and so is any replacement.
-21. A daemon never saves over what another running daemon has saved.
-22. Unless they're off sick, whoever is told that an opening is gone or canceled is reminded of other work during the times named.
-23. A cancellation always names the times that its reader was last sent.
+A person's *work* is their rota shifts that aren't released, and their covers at their latest times. A cover that's canceled after it began is work from its start until its first cancellation, or its end if that came first. Someone is *given* a shift when their yes is chosen, when their cover is moved, or when `back` returns it to them.
+
+1. An opening goes to at most one person, and a move never changes who that is.
+2. An opening only goes to someone who said yes to its offer before that expired.
+3. Nobody is given a shift that breaks their rest or takes their work over the weekly limit, even if they say yes to two offers at once. Exactly reaching the limit is allowed.
+4. The hours in a reason are the true total of that person's work in their busiest seven days with the shift, rounded up to the minute.
+5. Nobody is picked for an offer of a shift that overlaps their absence, or given one.
+6. Neither an offer that failed to send nor being off sick costs anyone their place in the rotation.
+7. Nobody is asked in place of someone who is ahead of them in the rotation, unless that person can't be asked, or their offer failed to send in that round of that opening.
+8. In a round, nobody is tried again after a failed send while someone who can be asked still waits for a first try. Someone who is being sent another message can't be asked yet. Their room is kept, so a retry may go out before their first try, but never in its place.
+9. Rounds never get smaller as the shift nears.
+10. Every shift that's released gets exactly one new opening, however often the call is repeated, even across a crash.
+11. Coming back never gives someone a shift whose opening is filled. That goes by the opening that its release posted, or the latest replacement for it, wherever either has been moved.
+12. Once a move is done, its taker is sent its latest times, even across a crash, unless the cover is canceled or ends first.
+13. Whoever is told that an opening is gone or canceled is reminded of other work during the times named. A sick call's notice only does so for those of its times that they're well for.
+14. A cancellation names the times in its reader's last recorded confirmation or change, or else the offered ones. A send that a kill cuts short isn't recorded, even if it arrived.
+15. No change that the daemon has told anyone of is lost in a crash or a power cut. It can only forget that it has sent a message, if that send was cut short.
+16. A daemon never saves in a folder that another running daemon holds.
 
 ## Other rules
 **Rest**
@@ -52,7 +44,7 @@
 - Someone who was asked and then left the staff still counts toward that round's `ask`. A newcomer is asked at once if that leaves room, as it always does after the last stage.
 - When a send fails, the next person is asked at once. The one it failed for can be asked again after 30 seconds, rising to 5 minutes.
 - For the rest of that round they go after everyone else who can be asked. Of several, whoever was last tried longest ago goes first, and a tie goes by the rotation. A try has the time and the round in which its offer was made.
-- While someone's offer is being sent, another opening keeps their room in its round until that send ends. So phones that hang can hold up a later opening, which is a fault for a later ticket (see README.md).
+- While someone's offer is being sent, another opening keeps their room in its round until that send ends.
 - At most 16 messages are sent at once, and one at a time to each person.
 
 **Replies**
@@ -65,7 +57,7 @@
 - A yes that the daemon was down too long to settle before the shift began doesn't fill it.
 - Those who still hold an offer are told when it's filled or canceled, if it was sent or they said yes to it. That's tried until it works or all the times that it names have ended, and `list` warns of it meanwhile.
 - If someone has other cover or a rota shift during the times named, the notice or refusal that says an opening is gone or canceled also says that they're still working that shift. It names only one, and looks at the opening's latest times before any that it was moved from.
-- A canceled cover or a released shift isn't such work, and nor is a rota shift with the exact times of a cover of theirs that was canceled after it began. For the person who had the canceled opening, and nobody else, a rota shift with exactly the times named is taken to be that cover, unless `back` has given them a shift with those times.
+- A canceled cover or a released shift isn't such work, and nor is a rota shift with the exact times of a cover of theirs that was canceled after it began. For the person who had the canceled opening, and nobody else, a rota shift with exactly the times named is taken to be that cover, unless `back` has given them a shift with those times. So a cover that was canceled before it began, and is left on their rota, does count as work in a notice about another opening.
 
 **Sick calls**
 - A shift has begun at its start, and one that only touches an absence doesn't overlap it. A shift that a rota lists twice is one shift.
@@ -75,7 +67,7 @@
 - A released rota shift that isn't on her rota at `back` stays released. If a load lists it again, another `back` goes through it.
 - `back` judges her by the role of the shift's opening. It can give back a shift that has begun, and sends her no message of its own.
 - If she takes the opening for her own released rota shift and falls sick again, it's still her rota shift, which `back` can give back. If it was another opening with those times, the rota shift is that cover, and isn't given back.
-- A notice of a sick call says `You are off sick` even if it's sent late. It only gives way to "still working" for work during times that it names and she isn't off sick for.
+- A notice of a sick call says `You are off sick` even if it's sent late, unless it has a reminder to give.
 - The warnings in the reply to `sick` are all of those that `list` has about her, including notices that haven't reached her. `back` only gives those that say an opening may already cover a shift of hers, and an archived opening has none.
 - A canceled cover that's still on her rota is a rota shift to `sick`, which releases it or warns of it.
 - Absences and released shifts are kept for someone who leaves the staff, in case they return.

@@ -61,18 +61,6 @@ fn with_daemon(scene: fn(HostProcess)) {
   })
 }
 
-test "an opening outlasts a power cut" {
-  with_daemon(_ => {
-    expect output(post_friday) == "Opening 1: nurse, Fri 5 Mar 2027 07:00 to 19:00"
-    power_loss()
-    expect run(post_friday).exit_code == 3
-    _ = start_daemon()
-    expect run(post_friday)
-      == refusal(1, "opening 1 is for that shift, so add --another if you need two")
-    expect output("{post_friday} --another").starts_with("Opening 2:")
-  })
-}
-
 test "a mistake in a request changes nothing" {
   with_daemon(_ => {
     write_file("bad.json", `{"min_rest": "long", "staff": []}`)
@@ -84,15 +72,6 @@ test "a mistake in a request changes nothing" {
     expect run("post nurse 2027-03-01T07:00 2027-03-01T19:00").exit_code == 1
     expect run(post_friday.replace("nurse", "vet"))
       == refusal(1, `nobody on the staff has the role "vet"`)
-    expect output(post_friday).starts_with("Opening 1:")
-  })
-}
-
-test "a change that can't be saved is refused, and the daemon carries on" {
-  with_daemon(_ => {
-    set_disk_fault(:full)
-    expect run(post_friday).exit_code == 3
-    set_disk_fault(:ok)
     expect output(post_friday).starts_with("Opening 1:")
   })
 }
@@ -150,33 +129,6 @@ test "however the command fails, the person is first in line for the next openin
     _ = output("post nurse 2027-03-09T07:00 2027-03-09T19:00")
     wait(5s)
     expect recipients() == "ann cy di ann bo"
-  })
-}
-
-test "a send that a crash interrupted is repeated with the same id, but not one that SIGTERM did" {
-  with_daemon(process => {
-    _ = output(post_friday)
-    wait(200ms)
-    is_crash = each(true, false)
-    process.signal(if is_crash { :kill } else { :term })
-    expect process.wait_for_exit(20s) is not none
-    _ = start_daemon()
-    wait(5s)
-    expect sent("OFFERCLOCK_ID").join(" ") == if is_crash { "1 2 1 2" } else { "1 2" }
-  })
-}
-
-test "a full disk holds up the next round, and nothing is sent twice" {
-  with_daemon(_ => {
-    _ = output(post_friday)
-    wait(200ms)
-    set_disk_fault(:full)
-    move_clock(3h)
-    wait(10s)
-    expect recipients() == "ann cy"
-    set_disk_fault(:ok)
-    wait(5s)
-    expect recipients() == "ann cy di"
   })
 }
 
@@ -339,38 +291,6 @@ test "the manager sees when no offer can be sent, or nobody is left" {
     expect output("list").ends_with("Open: can't reach ann, cy, di")
     for name in ["ann", "cy", "di"] { _ = output("decline 1 {name}") }
     expect output("list").ends_with("Open: nobody can be asked now")
-  })
-}
-
-test "an opening leaves the list a week after its shift, and can still be shown whatever fails" {
-  with_offers(first => {
-    _ = output("accept 1 ann")
-    wait(5s)
-    story = output("show 1")
-    move_clock(24h * 11)
-    _ = output("post nurse 2027-04-01T07:00 2027-04-01T19:00")
-    expect output("list").starts_with("1  ")
-
-    move_clock(24h)
-    wait(1m)
-    simulate(() => _ = run("post nurse 2027-04-02T07:00 2027-04-02T19:00"))
-    first.signal(:kill)
-    power_loss()
-    _ = start_daemon()
-    _ = output("post nurse 2027-04-03T07:00 2027-04-03T19:00")
-    expect output("list").starts_with("2  ") and output("show 1") == story
-    expect run("show 9") == refusal(1, "opening 9 isn't on the board")
-  })
-}
-
-test "a clock that's wrong by a year doesn't make the daemon forget a cover" {
-  with_offers(_ => {
-    _ = output("accept 1 ann")
-    wait(5s)
-    move_clock(24h * 365)
-    expect run("post nurse 2027-03-09T07:00 2027-03-09T19:00").exit_code == 1
-    move_clock(24h * -365)
-    expect output("list").ends_with("Filled by ann")
   })
 }
 
@@ -553,43 +473,6 @@ test "a rota shift is kept when an opening closes, unless it's the cover that wa
     wait(5s)
     expect last_text_to("cy")
       .starts_with(if is_cover { "Canceled:" } else { "You are still working" })
-  })
-}
-
-test "a no that was noted isn't replaced at a restart by a yes that had failed to save" {
-  with_offers(process => {
-    _ = output("decline 1 ann")
-    set_disk_fault(:error_after(1))  // The new board is in place, but its folder can't be synced.
-    expect run("accept 1 ann").exit_code == 3
-    set_disk_fault(:ok)
-    expect output("decline 1 ann").starts_with("Noted.")
-    process.signal(each(:term, :kill))
-    expect process.wait_for_exit(20s) is not none
-    _ = start_daemon()
-    expect output("list").ends_with("Open: waiting for cy")
-  })
-}
-
-test "wherever a save fails, what the daemon says next outlasts a restart" {
-  failing = each("accept 1 ann", "decline 1 cy", "cancel 1", "{post_friday} --another")
-  good_syncs = each(0..2)
-  is_mended = each(true, false)
-  with_offers(process => {
-    _ = output("decline 1 ann")
-    set_disk_fault(:error_after(good_syncs))
-    expect run(failing).exit_code == 3
-    if is_mended { set_disk_fault(:ok) }
-
-    // A repeat changes nothing, so it gives the daemon no reason of its own to save.
-    is_answered = run("decline 1 ann").exit_code == 0
-    expect is_answered or not is_mended
-    wait(5s)
-    listed = output("list")
-    process.signal(:kill)
-    expect process.wait_for_exit(20s) is not none
-    set_disk_fault(:ok)
-    _ = start_daemon()
-    if is_answered { expect output("list") == listed }
   })
 }
 

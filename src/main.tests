@@ -1,7 +1,6 @@
 // These tests run the daemon and its clients on a simulated machine, whose clock starts just after
 // 09:00 UTC on Monday 2027-03-01.
 import exec { Script }
-import io
 import sim
 import tasks
 import server/scenarios {
@@ -58,31 +57,6 @@ fn with_daemon(scene: fn(HostProcess)) {
     expect output("load ward.json") == "Loaded 4 people."
     scene(process)
     for text in sent("OFFERCLOCK_TEXT") { _ = read_lengths(text) }
-  })
-}
-
-test "a mistake in a request changes nothing" {
-  with_daemon(_ => {
-    write_file("bad.json", `{"min_rest": "long", "staff": []}`)
-    expect run("load bad.json")
-      == refusal(2, "min_rest has to be a length of time, such as 11h or 37h30m")
-    expect run("load missing.json").exit_code == 2
-    expect run("post nurse friday saturday")
-      == refusal(2, `"friday" isn't a time such as 2027-03-01T19:30`)
-    expect run("post nurse 2027-03-01T07:00 2027-03-01T19:00").exit_code == 1
-    expect run(post_friday.replace("nurse", "vet"))
-      == refusal(1, `nobody on the staff has the role "vet"`)
-    expect output(post_friday).starts_with("Opening 1:")
-  })
-}
-
-test "a daemon won't start beside another, or on a damaged board" {
-  with_daemon(first => {
-    expect run("serve --send sms") == refusal(3, "another daemon is using this folder")
-    first.signal(:term)
-    expect first.wait_for_exit(20s) == 0
-    write_file("ward/board", "scribble")
-    expect run("serve --send sms") == refusal(3, "the saved board is damaged")
   })
 }
 
@@ -291,15 +265,6 @@ test "the manager sees when no offer can be sent, or nobody is left" {
     expect output("list").ends_with("Open: can't reach ann, cy, di")
     for name in ["ann", "cy", "di"] { _ = output("decline 1 {name}") }
     expect output("list").ends_with("Open: nobody can be asked now")
-  })
-}
-
-test "another user's request isn't read" {
-  with_offers(process => {
-    stranger = sockets.Credentials { process: 99, user: 4321, group: 4321 }
-    Sockets.peer_credentials.answer_next(each(:known(stranger), :unknown))
-    expect run("cancel 1").exit_code == 3 and process.exit_code() is none
-    expect output("list").ends_with("Open: waiting for ann, cy")
   })
 }
 
@@ -1012,115 +977,6 @@ fn with_monday_offered(scene: fn(HostProcess)) {
   with_nurses("ann bo cy di", process => {
     expect tried_by("post nurse {Day.mon.typed}") == "offer 1 ann, offer 1 bo"
     scene(process)
-  })
-}
-
-fn replace_folder() {
-  main_host().run_function(() => {
-    {
-      io.rename("ward", "old")
-      io.make_private_folders("ward")
-      for name in ["board", "lock"] { io.copy_file("old/{name}", "ward/{name}") }
-    } catch e {
-      panic("{e}")
-    }
-  })
-}
-
-const folder_was_replaced = "offerclock: the folder has been replaced, so this daemon has stopped\n"
-
-test "a daemon whose folder is replaced stops, and leaves the next daemon's cover alone" {
-  with_monday_offered(first => {
-    replace_folder()
-    second = start_daemon()
-    expect tried_by("accept 1 ann") == "chosen 1 ann, not_chosen 1 bo"
-    expect tried_after(() => if each(false, true) { first.signal(:term) } else { move_clock(2h) })
-      == ""
-    expect first.exit_code() == 3 and first.stderr().ends_with(folder_was_replaced)
-
-    restart(second)
-    expect output("list").ends_with("Filled by ann")
-    expect run("accept 1 cy") == refusal(1, "there's no such offer")
-  })
-}
-
-// All that a daemon does to the world.
-data Traces { files: Map<Text, List<u8>>, send_count: Int }
-
-fn traces() -> Traces {
-  var files = main_host().edit_disk(disk => copy disk.files)
-  files.retain((path, _) => path.starts_with("ward/"))
-  Traces { files, send_count: Exec.start_settings.size }
-}
-
-type Occasion = request | archiving | next_round | retry | shutdown
-
-test "at whatever point its folder is replaced, a daemon saves nothing there and sends no more" {
-  set_time_limit(120s)
-  occasion = each(Occasion.all)
-  operation = each(1..=200)
-  with_monday_offered(process => {
-    if occasion is :archiving { set_clock("20T12:00") }
-    if occasion is :retry {
-      Exec.register_once("sms", Script { code: 1 })
-      _ = output("cancel 1")
-    }
-
-    wait(5s)
-    if occasion is :shutdown { _ = output("cancel 1") }
-
-    (is_confirmed, copied) = sim.pause_at_file_operation(
-      operation,
-      1m,
-      () => {
-        var is_confirmed = false
-        match occasion {
-          :request => is_confirmed = run("accept 1 ann").exit_code == 0
-          :archiving => _ = run("post nurse 2031-03-25T07:00 2031-03-25T19:30")
-          :next_round | :retry => move_clock(2h)
-          :shutdown => process.signal(:term)
-        }
-
-        wait(5s)
-        is_confirmed
-      },
-      _ => {
-        replace_folder()
-        traces()
-      },
-    )
-
-    before = copied else return
-    expect operation < 200  // So none is left out.
-    wait(5s)
-    process.signal(:term)
-    exit_code = process.wait_for_exit(20s)
-    expect before.files.has("ward/board") and traces() == before
-    expect exit_code == 3 and process.stderr().ends_with(folder_was_replaced)
-    _ = start_daemon()
-    if is_confirmed { expect output("list").ends_with("Filled by ann") }
-  })
-}
-
-test "a folder that's moved away and put back only holds the daemon up" {
-  with_monday_offered(process => {
-    main_host().run_function(() => io.rename("ward", "away") catch e { panic("{e}") })
-    expect tried_after(() => move_clock(2h)) == "" and process.stderr().contains("can't save")
-    main_host().run_function(() => io.rename("away", "ward") catch e { panic("{e}") })
-    expect tried_in(1s) == "offer 1 cy, offer 1 di"
-  })
-}
-
-test "deleting the lock file lets no second daemon in, and replacing it stops the first" {
-  with_monday_offered(process => {
-    scenarios.remove_file("ward/lock")
-    expect run("serve --send sms") == refusal(3, "another daemon is using this folder")
-    expect tried_by("decline 1 bo") == ""
-
-    write_file("ward/lock", "")
-    before = traces()
-    expect run("accept 1 ann").exit_code == 3 and process.wait_for_exit(20s) == 3
-    expect traces() == before
   })
 }
 

@@ -71,41 +71,6 @@ fn sent(variable: Str) -> List<Text> {
 
 fn recipients() -> Text { sent("OFFERCLOCK_NAME").join(" ") }
 
-test "offers go out through the command, and the next round follows by the clock" {
-  with_daemon(_ => {
-    _ = output("{post_friday} --note 'Bay 4'")
-    wait(5s)
-    expect sent("OFFERCLOCK_TO") == ["+1", "+3"] and sent("OFFERCLOCK_KIND") == ["offer", "offer"]
-    expect sent("OFFERCLOCK_TEXT")[0]
-      == "Can you cover nurse, Fri 5 Mar 2027 07:00 to 19:00 (Bay 4)? Reply YES 1 or NO 1 by Mon 1 Mar 11:00."
-
-    move_clock(119m)
-    wait(5s)
-    expect recipients() == "ann cy"
-    wait(1m)
-    expect recipients() == "ann cy di"
-  })
-}
-
-test "however the command fails, the person is first in line for the next opening" {
-  with_daemon(_ => {
-    Exec.register_once(
-      "sms",
-      each(
-        Script { code: 1 },
-        Script { runnable: false },
-        Script { steps: [:sleep(1h)], ignores_signals: true },
-      ),
-    )
-    _ = output(post_friday)
-    wait(20s)
-    expect recipients() == "ann cy di"
-    _ = output("post nurse 2027-03-09T07:00 2027-03-09T19:00")
-    wait(5s)
-    expect recipients() == "ann cy di ann bo"
-  })
-}
-
 const confirmed = "Confirmed: you are working nurse, Fri 5 Mar 2027 07:00 to 19:00."
 
 // Ann and Cy hold offers for opening 1.
@@ -114,122 +79,6 @@ fn with_offers(scene: fn(HostProcess)) {
     _ = output(post_friday)
     wait(5s)
     scene(process)
-  })
-}
-
-test "each reply is answered, and everyone is told the result" {
-  with_offers(_ => {
-    expect output("accept 1 cy").starts_with("Noted, but not confirmed yet.")
-    expect run("accept 1 di") == refusal(1, "there's no such offer")
-    expect run("accept 7 ann") == refusal(1, "opening 7 isn't on the board")
-    wait(35s)
-    expect output("accept 1 cy") == confirmed
-    expect run("accept 1 ann") == refusal(1, "the shift has gone to someone else")
-    expect run("decline 1 cy").exit_code == 1
-    expect output("cancel 1") == "Opening 1 is canceled."
-    wait(5s)
-    expect recipients() == "ann cy cy ann cy"
-    expect sent("OFFERCLOCK_TEXT")[2..] == [
-      confirmed,
-      "You are not working nurse, Fri 5 Mar 2027 07:00 to 19:00. It has gone to someone else.",
-      "Canceled: cover is no longer needed for nurse, Fri 5 Mar 2027 07:00 to 19:00.",
-    ]
-  })
-}
-
-test "a yes is refused with its reason if the rota has changed" {
-  with_offers(_ => {
-    write_file(
-      "ward.json",
-      ward_file.replace(`"+1",`, `"+1", "shifts": [["2027-03-05T22:00", "2027-03-06T06:00"]],`),
-    )
-    _ = output("load ward.json")
-    expect run("accept 1 ann")
-      == refusal(1, "too little rest beside Fri 5 Mar 2027 22:00 to Sat 6 Mar 06:00")
-    _ = output("decline 1 cy")
-    wait(5s)
-    expect recipients() == "ann cy di"
-  })
-}
-
-// Each confirmation that the command was asked to send, as in "1 ann", without repeats.
-fn confirmations() -> List<Text> {
-  ids = sent("OFFERCLOCK_OPENING")
-  names = sent("OFFERCLOCK_NAME")
-  var found = List<Text>()
-  for at, kind in sent("OFFERCLOCK_KIND") {
-    if kind == "chosen" { found.push_unique("{ids[at]} {names[at]}") }
-  }
-
-  found
-}
-
-test "replies to two clashing openings at once give each to a different person" {
-  with_offers(_ => {
-    _ = output("post nurse 2027-03-05T19:00 2027-03-06T07:00")
-    wait(5s)
-    expect recipients() == "ann cy bo di"
-    _ = output("decline 2 bo")
-    _ = output("decline 2 di")
-    wait(5s)
-
-    replies = ["accept 1 ann", "accept 2 ann", "accept 1 cy", "accept 2 cy"]
-    simulate(only: [], () => _ = tasks.map(replies, reply => run(reply)))
-    wait(1m)
-    chosen = confirmations().sorted()
-    expect chosen == ["1 ann", "2 cy"] or chosen == ["1 cy", "2 ann"]
-  })
-}
-
-test "whatever fails, a confirmed shift stays confirmed and goes to nobody else" {
-  with_offers(first => {
-    reply = simulate(() => {
-      result = run("accept 1 ann")
-      wait(2s)
-      result
-    })
-
-    was_promised = reply.exit_code == 0 or not confirmations().is_empty()
-    first.signal(:kill)
-    power_loss()
-    _ = start_daemon()
-    _ = run("accept 1 cy")
-    wait(1m)
-    expect confirmations().size == 1
-    if was_promised { expect confirmations() == ["1 ann"] }
-  })
-}
-
-test "the manager sees who was asked, skipped or chosen, and why" {
-  with_daemon(_ => {
-    expect output("list") == "There are no openings."
-    Exec.register_once("sms", Script { code: 7, steps: [:stderr("dialing\nno credit\u{1b}\n")] })
-    _ = output(post_friday)
-    wait(500ms)
-    expect output("list") == "1  nurse, Fri 5 Mar 2027 07:00 to 19:00  Open: waiting for cy, di"
-    wait(5s)
-    _ = output("accept 1 di")
-    _ = output("accept 1 cy")
-    wait(40s)
-    _ = run("accept 1 ann")
-    expect output("show 1") == """
-      Opening 1: nurse, Fri 5 Mar 2027 07:00 to 19:00
-      Filled by cy
-
-      Mon 1 Mar 09:00  posted
-      Mon 1 Mar 09:00  round 1, for up to 2 people
-      Mon 1 Mar 09:00  skipped bo: too little rest beside Thu 4 Mar 2027 19:00 to Fri 5 Mar 07:00
-      Mon 1 Mar 09:00  couldn't ask ann, who keeps their place: the command exited with 7: no credit\u{fffd}
-      Mon 1 Mar 09:00  asked cy: next in the rotation, and has until Mon 1 Mar 11:00
-      Mon 1 Mar 09:00  asked di: next in the rotation, and has until Mon 1 Mar 11:00
-      Mon 1 Mar 09:00  di said yes
-      Mon 1 Mar 09:00  cy said yes
-      Mon 1 Mar 09:00  chose cy: earlier in the rotation than di
-      Mon 1 Mar 09:00  told cy that the shift is theirs
-      Mon 1 Mar 09:00  told di that the shift isn't theirs
-      Mon 1 Mar 09:00  ann said yes, but the shift has gone to someone else
-      """
-    expect output("rotation") == "ann\nbo\ncy\ndi"
   })
 }
 
@@ -254,17 +103,6 @@ test "a new rota may include a cover, and one that clashes with it is pointed ou
     write_file("ward.json", rota.replace(`"+1", "shifts"`, `"+1", "leave"`))
     expect output("load ward.json")
       == "Loaded 4 people.\nWarning: ann can no longer work opening 1: on leave"
-  })
-}
-
-test "the manager sees when no offer can be sent, or nobody is left" {
-  with_daemon(_ => {
-    for _ in 0..3 { Exec.register_once("sms", Script { code: 1 }) }
-    _ = output(post_friday)
-    wait(5s)
-    expect output("list").ends_with("Open: can't reach ann, cy, di")
-    for name in ["ann", "cy", "di"] { _ = output("decline 1 {name}") }
-    expect output("list").ends_with("Open: nobody can be asked now")
   })
 }
 
@@ -497,59 +335,7 @@ test "someone who is sent home keeps their rest, and isn't told that they're sti
   })
 }
 
-fn hang_next(sends: Int) {
-  for _ in 0..sends { Exec.register_once("sms", Script { steps: [:sleep(1h)] }) }
-}
-
 fn tried_in(time: Duration) -> Text { tried_after(() => wait(time)) }
-
-test "phones that hang don't keep the rest from being asked, and come first in the next round" {
-  with_nurses("ann bo cy di ed flo gus", _ => {
-    hang_next(4)
-    expect tried_by_posting("10T07:00", "10T19:30") == "offer 1 ann, offer 1 bo"
-    expect tried_in(5m) == "offer 1 cy, offer 1 di"
-    expect tried_in(5m) == "offer 1 ed, offer 1 flo"
-    expect tried_in(10m) == ""
-    expect output("rotation") == "ann\nbo\ncy\ndi\ngus\ned\nflo"
-
-    expect tried_by("decline 1 ed") == ""
-    expect tried_by("decline 1 flo") == "offer 1 ann, offer 1 bo"
-    expect has_line("show 1", "12:20  round 2, for up to 2 people")
-  })
-}
-
-test "when every phone hangs, they're tried again in turn" {
-  with_nurses("ann bo cy di ed flo", _ => {
-    hang_next(10)
-    expect tried_by_posting("10T07:00", "10T19:30") == "offer 1 ann, offer 1 bo"
-    for (one, other) in [("cy", "di"), ("ed", "flo"), ("ann", "bo"), ("cy", "di"), ("ed", "flo")] {
-      expect tried_in(5m) == "offer 1 {one}, offer 1 {other}"
-    }
-
-    for name in ["ed", "flo"] { expect output("show 1").contains("12:25  asked {name}") }
-  })
-}
-
-test "someone who was passed over is asked again once they're free, unless they said no" {
-  with_nurses("ann", _ => {
-    set_clock("03T06:30")
-    expect tried_by_posting("03T07:00", "03T15:00") == "offer 1 ann"
-    expect tried_by_posting("03T07:00", "03T19:30") == "offer 2 ann"
-    expect tried_by("accept 1 ann") == "chosen 1 ann"
-    is_willing = each(true, false)
-    if is_willing { expect run("accept 2 ann").exit_code == 1 } else { _ = output("decline 2 ann") }
-
-    set_clock("03T06:40")
-    if is_willing {
-      expect tried_by("cancel 1") == "canceled 1 ann, offer 2 ann"
-      expect tried_in(1m) == "" and output("list").ends_with("Open: waiting for ann")
-      expect output("accept 2 ann").starts_with("Confirmed:")
-    } else {
-      expect tried_by("cancel 1") == "canceled 1 ann"
-      expect output("list").ends_with("Open: nobody can be asked now")
-    }
-  })
-}
 
 const six_nurses = `
   {

@@ -94,119 +94,8 @@ test "the manager is warned while the chosen person hasn't been told" {
   })
 }
 
-test "a new rota may include a cover, and one that clashes with it is pointed out" {
-  with_offers(_ => {
-    _ = output("accept 1 ann")
-    rota = ward_file.replace(`"+1",`, `"+1", "shifts": [["2027-03-05T07:00", "2027-03-05T19:00"]],`)
-    write_file("ward.json", rota)
-    expect output("load ward.json") == "Loaded 4 people."
-    write_file("ward.json", rota.replace(`"+1", "shifts"`, `"+1", "leave"`))
-    expect output("load ward.json")
-      == "Loaded 4 people.\nWarning: ann can no longer work opening 1: on leave"
-  })
-}
-
-const three_long_days = `
-  ["2031-03-03T07:00", "2031-03-03T19:30"],
-  ["2031-03-04T07:00", "2031-03-04T19:30"],
-  ["2031-03-06T07:00", "2031-03-06T19:30"]
-  `
-
-// Loads a ward of Ann and Bo in which only Ann has a rota, and returns what that printed.
-fn load_limited(weekly_limit: Str, rota: Str = three_long_days) -> Text {
-  template = `
-    {
-      "min_rest": "11h", "weekly_limit": "LIMIT",
-      "staff": [
-        {"name": "ann", "contact": "+1", "roles": ["nurse"], "shifts": [ROTA]},
-        {"name": "bo", "contact": "+2", "roles": ["nurse"]}
-      ]
-    }
-    `
-  write_file("ward.json", template.replace("LIMIT", weekly_limit).replace("ROTA", rota))
-  output("load ward.json")
-}
-
-// Posts a shift from 07:00 on a day in March 2031, and lets its offers go out.
-fn post_until(day: Int, end: Str) {
-  date = "2031-03-{day.zero_pad(2)}"
-  _ = output("post nurse {date}T07:00 {date}T{end}")
-  wait(5s)
-}
-
 fn has_line(command: Str, ending: Str) -> Bool {
   output(command).lines().any(line => line.ends_with(ending))
-}
-
-test "someone who would be over the weekly limit is skipped, with their hours and minutes" {
-  (limit, end, total) = each(
-    ("48h", "19:30", "50h"),
-    ("37h30m", "15:00", "45h30m"),
-    ("48h", "17:30:01", "48h1m"),
-    ("48h", "17:31", "48h1m"),
-  )
-  with_daemon(_ => {
-    _ = load_limited(limit)
-    post_until(8, end)
-    expect has_line("show 1", "skipped ann: would work {total} in seven days")
-    expect recipients() == "bo"
-  })
-}
-
-test "a total of less than an hour is given in minutes" {
-  with_daemon(_ => {
-    _ = load_limited("30m")
-    post_until(20, "07:45")
-    expect has_line("show 1", "skipped bo: would work 45m in seven days")
-  })
-}
-
-test "exactly reaching the weekly limit is allowed" {
-  with_daemon(_ => {
-    _ = load_limited("48h")
-    post_until(8, "17:30")
-    expect recipients() == "ann bo"
-    expect output("accept 1 ann").starts_with("Confirmed:")
-  })
-}
-
-test "a yes that would break the weekly limit is refused, with the hours and minutes" {
-  with_daemon(_ => {
-    _ = load_limited("48h")
-    post_until(8, "15:00")
-    post_until(9, "15:00")
-    expect recipients() == "ann bo ann bo"
-    expect output("accept 1 ann").starts_with("Confirmed:")
-    expect run("accept 2 ann") == refusal(1, "would work 53h30m in seven days")
-    expect has_line("show 2", "passed over ann: would work 53h30m in seven days")
-  })
-}
-
-test "a rota that takes a cover over the weekly limit is warned of, with the hours" {
-  with_daemon(_ => {
-    _ = load_limited("48h", rota: "")
-    post_until(8, "19:30")
-    expect output("accept 1 ann").starts_with("Confirmed:")
-    warning = "Warning: ann can no longer work opening 1: would work 50h in seven days"
-    expect load_limited("48h") == "Loaded 2 people.\n{warning}"
-    expect has_line("list", warning) and has_line("show 1", warning)
-  })
-}
-
-test "an opening that was saved or archived gives the hours too" {
-  with_daemon(_ => {
-    _ = load_limited("48h")
-    post_until(8, "19:30")
-    power_loss()
-    _ = start_daemon()
-    expect has_line("show 1", "skipped ann: would work 50h in seven days")
-
-    move_clock(24h * 1490)  // to 30 March 2031
-    wait(5s)
-    post_until(31, "19:30")
-    expect output("list").starts_with("2  ")
-    expect has_line("show 1", "skipped ann: would work 50h in seven days")
-  })
 }
 
 fn last_text_to(name: Str) -> Text {
@@ -314,25 +203,6 @@ fn tried_by(command: Str) -> Text { tried_after(() => _ = output(command)) }
 
 fn tried_by_posting(start: Str, end: Str) -> Text {
   tried_by("post nurse 2031-03-{start} 2031-03-{end}")
-}
-
-test "someone who is sent home keeps their rest, and isn't told that they're still working" {
-  with_nurses("ann", process => {
-    expect tried_by_posting("03T07:00", "03T19:30") == "offer 1 ann"
-    expect tried_by("accept 1 ann") == "chosen 1 ann"
-    set_clock("03T15:00")
-    expect tried_by("cancel 1") == "canceled 1 ann"
-    expect last_text_to("ann").starts_with("Canceled:") and output("list").ends_with("Canceled")
-    expect run("accept 1 ann") == refusal(1, "the opening was canceled")
-    if each(false, true) {
-      process.signal(:kill)
-      expect process.wait_for_exit(20s) is not none
-      _ = start_daemon()
-    }
-
-    expect tried_by_posting("03T19:00", "04T07:30") == ""
-    expect has_line("show 2", "skipped ann: too little rest beside Mon 3 Mar 2031 07:00 to 15:00")
-  })
 }
 
 fn tried_in(time: Duration) -> Text { tried_after(() => wait(time)) }

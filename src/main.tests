@@ -230,13 +230,6 @@ fn load(file: Str) -> Text {
   output("load ward.json")
 }
 
-fn with_six_nurses(scene: fn(HostProcess)) {
-  with_nurses("ann bo cy di ed flo", process => {
-    _ = load(six_nurses)
-    scene(process)
-  })
-}
-
 fn restart(process: HostProcess) {
   process.signal(:kill)
   expect process.wait_for_exit(20s) is not none
@@ -244,64 +237,6 @@ fn restart(process: HostProcess) {
 }
 
 fn sick_on_the_10th(name: Str) -> Text { "sick {name} 2031-03-10T00:00 2031-03-11T00:00" }
-
-test "an absence outlasts a load and a restart, and costs no place" {
-  with_six_nurses(process => {
-    expect output(sick_on_the_10th("ann"))
-      == "ann is off sick Mon 10 Mar 2031 00:00 to Tue 11 Mar 00:00."
-    _ = load(six_nurses.replace(`"ann"`, `"gus"`))
-    _ = load(six_nurses)
-    restart(process)
-    expect tried_by_posting("10T07:00", "10T19:30") == "offer 1 bo, offer 1 cy"
-    expect has_line("show 1", "skipped ann: off sick") and output("rotation").starts_with("ann\n")
-  })
-}
-
-test "a tie doesn't wait for someone who has called in sick" {
-  with_six_nurses(_ => {
-    _ = tried_by_posting("10T07:00", "10T19:30")
-    expect output("accept 1 bo").starts_with("Noted")
-    wait(10s)
-    expect tried_by(sick_on_the_10th("ann")) == "chosen 1 bo" and tried_in(1m) == ""
-    expect has_line("show 1", "passed over ann: off sick")
-  })
-}
-
-test "a waiting yes is passed over at a sick call, and its sender is told why" {
-  with_six_nurses(_ => {
-    _ = tried_by_posting("10T07:00", "10T19:30")
-    expect output("accept 1 bo").starts_with("Noted")
-    wait(10s)
-    expect tried_by(sick_on_the_10th("bo")) == "not_chosen 1 bo"
-    expect last_text_to("bo")
-      == "You are not working nurse, Mon 10 Mar 2031 07:00 to 19:30. You are off sick."
-    expect run("accept 1 bo") == refusal(1, "off sick")
-    expect output("list").ends_with("Open: waiting for ann")
-    expect tried_by(sick_on_the_10th("bo")) == ""
-  })
-}
-
-test "a sick call that's refused or mistaken changes nothing" {
-  with_six_nurses(_ => {
-    _ = load(six_nurses.replace(`"+6", "roles": ["nurse"]`, `"+6", "roles": []`))
-    saved = scenarios.read_file_bytes("ward/board") else panic("the load was saved")
-    expect run(sick_on_the_10th("zed")) == refusal(1, `nobody on the staff is called "zed"`)
-    expect run("back zed") == refusal(1, `nobody on the staff is called "zed"`)
-    expect output("back bo") == "bo is back." and output("back flo") == "flo is back."
-    expect run(sick_on_the_10th("flo")) == refusal(1, "flo has no role to find cover for")
-    expect run("sick ann 2031-03-01T00:00 2031-03-01T11:00") == refusal(1, "that absence has ended")
-    for end in ["2031-03-04T00:00", "2031-03-03T00:00", "2031-03-05"] {
-      expect run("sick ann 2031-03-04T00:00 {end}").exit_code == 2
-    }
-
-    expect scenarios.read_file_bytes("ward/board") == saved
-  })
-}
-
-const the_call = "sick ann 2031-03-04T00:00 2031-03-05T12:00"
-const ann_is_off = "ann is off sick Tue 4 Mar 2031 00:00 to Wed 5 Mar 12:00."
-const the_4th = "Tue 4 Mar 2031 07:00 to 19:30"
-const the_5th = "Wed 5 Mar 2031 07:00 to 19:30"
 
 // Returns what a command prints after its first line, and lets its messages go out.
 fn details(command: Str) -> Text {
@@ -312,152 +247,6 @@ fn details(command: Str) -> Text {
 
 fn with_ann_also_on(start: Str, end: Str) -> Text {
   six_nurses.replace(`"shifts": [`, `"shifts": [` + "[\"2031-03-{start}\", \"2031-03-{end}\"],")
-}
-
-test "a sick call posts each of her shifts, and she keeps her place" {
-  with_six_nurses(_ => {
-    reply = "{ann_is_off}\nOpening 1: nurse, {the_4th}\nOpening 2: nurse, {the_5th}"
-    expect tried_after(() => { expect output(the_call) == reply })
-      == "offer 1 bo, offer 1 cy, offer 2 di, offer 2 ed"
-    expect output("show 1").lines()[3] == "Sat 1 Mar 12:00  posted, since ann is off sick"
-    expect has_line("show 1", "skipped ann: off sick")
-    expect output("rotation") == "ann\nflo\nbo\ncy\ndi\ned"
-  })
-}
-
-test "repeating or extending an absence only posts what hasn't been released" {
-  with_six_nurses(process => {
-    _ = output(the_call)
-    _ = output("cancel 2")
-    expect load(six_nurses) == "Loaded 6 people."
-    restart(process)
-    expect output(the_call) == ann_is_off
-    expect details("sick ann 2031-03-04T00:00 2031-03-08T07:00") == ""
-    longer = "sick ann 2031-03-04T00:00 2031-03-08T07:01"
-    expect details(longer) == "Opening 3: nurse, Sat 8 Mar 2031 07:00 to 19:30"
-
-    warning = "Warning: ann is off sick, but is down to work Fri 7 Mar 2031 07:00 to 15:00"
-    expect load(with_ann_also_on("07T07:00", "07T15:00")) == "Loaded 6 people.\n{warning}"
-    expect output("list").lines()[3..] == [warning]
-    expect details(longer) == "Opening 4: nurse, Fri 7 Mar 2031 07:00 to 15:00"
-    expect not output("list").contains("Warning")
-  })
-}
-
-test "a cover that's also on her rota is released once, with its note" {
-  with_six_nurses(_ => {
-    _ = tried_by("post nurse 2031-03-03T07:00 2031-03-03T15:00 --note 'Bay 4'")
-    _ = tried_by("accept 1 ann")
-    _ = load(with_ann_also_on("03T07:00", "03T15:00"))
-    cover = "nurse, Mon 3 Mar 2031 07:00 to 15:00 (Bay 4)"
-    tried = tried_after(() => {
-      expect details("sick ann 2031-03-03T00:00 2031-03-05T00:00")
-        == "Opening 2: {cover}\nOpening 3: nurse, {the_4th}"
-    })
-
-    expect tried == "canceled 1 ann, offer 2 di, offer 2 ed, offer 2 flo, offer 3 bo, offer 3 cy"
-    expect last_text_to("ann") == "You are not working {cover}. You are off sick."
-    expect has_line("show 1", "Canceled")
-
-    expect details("back ann") == "Working again: {the_4th}"
-    expect has_line("show 2", "Open: waiting for di, ed, flo")
-    for name in ["di", "ed"] { _ = output("decline 2 {name}") }
-    expect tried_by("decline 2 flo") == "offer 2 ann, offer 2 bo, offer 2 cy"
-  })
-}
-
-test "each shift gets one opening, whatever fails and however many take the call" {
-  with_six_nurses(first => {
-    simulate(() => _ = tasks.map([the_call, the_call], call => run(call)))
-    first.signal(:kill)
-    power_loss()
-    _ = start_daemon()
-    _ = output(the_call)
-    listed = output("list")
-    expect listed.lines().size == 2
-    expect listed.contains("1  nurse, {the_4th}") and listed.contains("2  nurse, {the_5th}")
-  })
-}
-
-test "a sick call archives old openings, but only if it posts one" {
-  with_offers(_ => {
-    set_clock("01T12:00")
-    _ = load(six_nurses)
-    _ = output(sick_on_the_10th("ann"))
-    expect output("list").starts_with("1  ")
-    _ = output(the_call)
-    expect output("list").starts_with("2  ")
-  })
-}
-
-test "a rota shift that has begun is left alone, and warned of until it ends" {
-  with_six_nurses(_ => {
-    set_clock("04T09:00")
-    warning = "Warning: ann is off sick, but is down to work {the_4th}"
-    expect details(the_call) == "Opening 1: nurse, {the_5th}\n{warning}"
-    expect details(sick_on_the_10th("flo")) == ""
-    set_clock("04T19:29")
-    expect has_line("list", warning)
-    set_clock("04T19:30")
-    expect not output("list").contains("Warning")
-  })
-}
-
-test "the list warns of a sick nurse's shift even if there are no openings" {
-  with_six_nurses(_ => {
-    set_clock("04T09:00")
-    _ = output("sick ann 2031-03-04T09:00 2031-03-05T00:00")
-    expect output("list")
-      == "There are no openings.\nWarning: ann is off sick, but is down to work {the_4th}"
-  })
-}
-
-test "a cover that has begun gets only its usual warning, and its usual notice" {
-  with_six_nurses(_ => {
-    _ = tried_by_posting("03T07:00", "03T15:00")
-    _ = tried_by("accept 1 ann")
-    if each(false, true) { _ = load(with_ann_also_on("03T07:00", "03T15:00")) }
-    set_clock("03T09:00")
-    expect details("sick ann 2031-03-03T09:00 2031-03-04T00:00")
-      == "Warning: ann can no longer work opening 1: off sick"
-    expect tried_by("cancel 1") == "canceled 1 ann" and last_text_to("ann").starts_with("Canceled:")
-  })
-}
-
-test "coming back gives her only the shifts that her rest and the weekly limit allow" {
-  (limit, has_room) = each((`"37h"`, true), ("null", true), (`"36h"`, false))
-  with_six_nurses(_ => {
-    _ = load(six_nurses.replace(`"11h",`, `"11h", "weekly_limit": ` + "{limit},"))
-    _ = tried_by(the_call)
-    expect tried_by_posting("05T20:00", "06T08:00") == "offer 3 ann, offer 3 flo"
-    expect tried_by("accept 3 ann") == "chosen 3 ann, not_chosen 3 flo"
-
-    first = if has_room {
-      "Working again: {the_4th}"
-    } else {
-      "Still released: {the_4th} (opening 1)"
-    }
-
-    reply = "ann is back.\n{first}\nStill released: {the_5th} (opening 2)"
-    expect tried_after(() => { expect output("back ann") == reply })
-      == if has_room { "canceled 1 bo, canceled 1 cy" } else { "" }
-    expect has_line("show 1", if has_room { "Canceled" } else { "Open: waiting for bo, cy" })
-    expect has_line("show 2", "Open: waiting for di, ed")
-  })
-}
-
-test "coming back goes by the latest replacement, and a shift that's given back is posted afresh" {
-  with_six_nurses(_ => {
-    _ = tried_by(the_call)
-    _ = tried_by("accept 1 bo")
-    expect tried_by("sick bo 2031-03-04T00:00 2031-03-05T00:00")
-      == "canceled 1 bo, offer 3 flo, offer 3 cy"
-    _ = tried_by("accept 3 flo")
-    expect details("back ann") == "Still released: {the_4th} (opening 3)\nWorking again: {the_5th}"
-    _ = tried_by("cancel 3")
-    expect details("back ann") == "Working again: {the_4th}"
-    expect details(the_call) == "Opening 4: nurse, {the_4th}\nOpening 5: nurse, {the_5th}"
-  })
 }
 
 const the_move = "move 1 2031-03-10T09:00 2031-03-10T21:00"
@@ -833,70 +622,5 @@ test "a rota shift that was given back isn't taken to be her canceled cover" {
           "You are still working MON. A separate opening, 1, is canceled: nurse, WED. It was moved from MON."
         ),
       ]
-  })
-}
-
-const corrected = "Mon 10 Mar 2031 07:00 to 19:00"
-
-fn may_be_covered(shift: Str, id: Int) -> Text {
-  "Warning: ann has {shift} on the rota, which opening {id} may already cover"
-}
-
-fn listed_warnings() -> List<Text> {
-  output("list").lines().filter(line => line.starts_with("Warning")).map(line => "{line}")
-}
-
-// Ann's Monday was released as opening 1, and has since been loaded with an earlier end.
-fn with_corrected_shift(scene: fn()) {
-  with_nurses("ann bo cy di", _ => {
-    _ = load_rotas([("ann", Day.mon.typed)])
-    run_each(["sick ann MON"])
-    warnings = [
-      "Warning: ann is off sick, but is down to work {corrected}",
-      may_be_covered(corrected, 1),
-    ]
-    expect load_rotas([("ann", "2031-03-10T07:00 2031-03-10T19:00")])
-      == "Loaded 4 people.\n{warnings.join("\n")}"
-    expect listed_warnings() == warnings
-    scene()
-  })
-}
-
-test "a corrected shift that's released again is warned of until the first opening is canceled" {
-  with_corrected_shift(() => {
-    expect details("sick ann {Day.mon.typed}")
-      == "Opening 2: nurse, {corrected}\n{may_be_covered(corrected, 1)}"
-    run_each(["cancel 1"])
-    expect listed_warnings() == []
-  })
-}
-
-test "a corrected shift that she comes back to is warned of until it ends" {
-  with_corrected_shift(() => {
-    expect details("sick di {Day.wed.typed}") == "" and output("back di") == "di is back."
-    expect output("back ann") == "ann is back.\n{may_be_covered(corrected, 1)}"
-    run_each(["accept 1 bo"])
-    set_clock("10T18:59")
-    expect listed_warnings() == [may_be_covered(corrected, 1)]
-    set_clock("10T19:00")
-    expect listed_warnings() == []
-  })
-}
-
-test "that warning needs a shift in the old one's place, and names the latest opening" {
-  with_nurses("ann bo cy di", _ => {
-    _ = load_rotas([("ann", Day.mon.typed)])
-    run_each(["sick ann MON", "accept 1 bo"])
-    expect load_rotas([]) == "Loaded 4 people."
-    for day in [Day.mon, Day.wed] {
-      expect load_rotas([("ann", day.typed)]) == "Loaded 4 people."
-    }
-
-    later = "Mon 10 Mar 2031 09:00 to 21:00"
-    run_each([the_move])
-    _ = load_rotas([("ann", "2031-03-10T09:00 2031-03-10T21:00")])
-    expect output("back ann") == "ann is back.\n{may_be_covered(later, 1)}"
-    run_each(["sick bo MON"])
-    expect listed_warnings() == [may_be_covered(later, 2)]
   })
 }

@@ -39,6 +39,10 @@ test "only the rest and the staff are needed" {
   expect problem(`{"staff": []}`).contains("min_rest")
 }
 
+test "a null weekly limit is no limit" {
+  expect parse(full.replace(`"37h30m"`, "null"), Zone.new_utc()).rest.weekly_limit is none
+}
+
 test "each mistake is named" {
   expect problem(full.replace("weekly_limit", "weekly_limt")).contains("weekly_limt")
   expect problem(full.replace("11h", "-11h")).starts_with("min_rest has to be a length")

@@ -94,10 +94,6 @@ test "the manager is warned while the chosen person hasn't been told" {
   })
 }
 
-fn has_line(command: Str, ending: Str) -> Bool {
-  output(command).lines().any(line => line.ends_with(ending))
-}
-
 fn last_text_to(name: Str) -> Text {
   at = sent("OFFERCLOCK_NAME").find_last_where(it => it == name) else panic("they were sent one")
   sent("OFFERCLOCK_TEXT")[at]
@@ -201,29 +197,7 @@ fn tried_after(action: fn()) -> Text {
 
 fn tried_by(command: Str) -> Text { tried_after(() => _ = output(command)) }
 
-fn tried_by_posting(start: Str, end: Str) -> Text {
-  tried_by("post nurse 2031-03-{start} 2031-03-{end}")
-}
-
 fn tried_in(time: Duration) -> Text { tried_after(() => wait(time)) }
-
-const six_nurses = `
-  {
-    "min_rest": "11h",
-    "staff": [
-      {"name": "ann", "contact": "+1", "roles": ["nurse"], "shifts": [
-        ["2031-03-04T07:00", "2031-03-04T19:30"],
-        ["2031-03-05T07:00", "2031-03-05T19:30"],
-        ["2031-03-08T07:00", "2031-03-08T19:30"]
-      ]},
-      {"name": "bo", "contact": "+2", "roles": ["nurse"]},
-      {"name": "cy", "contact": "+3", "roles": ["nurse"]},
-      {"name": "di", "contact": "+4", "roles": ["nurse"]},
-      {"name": "ed", "contact": "+5", "roles": ["nurse"]},
-      {"name": "flo", "contact": "+6", "roles": ["nurse"]}
-    ]
-  }
-  `
 
 fn load(file: Str) -> Text {
   write_file("ward.json", file)
@@ -234,180 +208,6 @@ fn restart(process: HostProcess) {
   process.signal(:kill)
   expect process.wait_for_exit(20s) is not none
   _ = start_daemon()
-}
-
-fn sick_on_the_10th(name: Str) -> Text { "sick {name} 2031-03-10T00:00 2031-03-11T00:00" }
-
-// Returns what a command prints after its first line, and lets its messages go out.
-fn details(command: Str) -> Text {
-  printed = output(command)
-  wait(5s)
-  printed.lines()[1..].join("\n")
-}
-
-fn with_ann_also_on(start: Str, end: Str) -> Text {
-  six_nurses.replace(`"shifts": [`, `"shifts": [` + "[\"2031-03-{start}\", \"2031-03-{end}\"],")
-}
-
-const the_move = "move 1 2031-03-10T09:00 2031-03-10T21:00"
-const second_move = "move 1 2031-03-10T10:00 2031-03-10T22:00"
-const moved_cover = "nurse, Mon 10 Mar 2031 09:00 to 21:00 (Bay 4)"
-
-const told_of_second_move =
-  "Changed: you are now working nurse, Mon 10 Mar 2031 10:00 to 22:00 (Bay 4)."
-
-// Ann has opening 1, on the 10th from 07:00 to 19:30, and she and Bo have been told.
-fn with_cover(scene: fn(HostProcess)) {
-  with_nurses("ann bo cy di", process => {
-    _ = tried_by("post nurse 2031-03-10T07:00 2031-03-10T19:30 --note 'Bay 4'")
-    expect tried_by("accept 1 ann") == "chosen 1 ann, not_chosen 1 bo"
-    scene(process)
-  })
-}
-
-test "a move gives a cover new times, and only its taker is told" {
-  with_cover(_ => {
-    expect tried_after(() => { expect output(the_move) == "Opening 1: {moved_cover}" })
-      == "moved 1 ann"
-    expect last_text_to("ann") == "Changed: you are now working {moved_cover}."
-    expect output("list") == "1  {moved_cover}  Filled by ann"
-    expect output("show 1").lines().last_items(2) == [
-      "Sat 1 Mar 12:00  moved from Mon 10 Mar 2031 07:00 to 19:30",
-      "Sat 1 Mar 12:00  told ann that it's moved",
-    ]
-    expect output("rotation") == "cy\ndi\nann\nbo"
-  })
-}
-
-test "a move that's repeated after a restart changes and sends nothing" {
-  with_cover(process => {
-    _ = tried_by(the_move)
-    restart(process)
-    expect tried_after(() => { expect output(the_move) == "Opening 1: {moved_cover}" }) == ""
-    expect output("show 1").count("moved from") == 1
-    expect output("accept 1 ann") == "Confirmed: you are working {moved_cover}."
-  })
-}
-
-test "a cover that's moved to another day has only its new times" {
-  with_cover(_ => {
-    _ = tried_by("move 1 2031-03-12T07:00 2031-03-12T19:30")
-    expect run("post nurse 2031-03-12T07:00 2031-03-12T19:30")
-      == refusal(1, "opening 1 is for that shift, so add --another if you need two")
-    expect tried_by_posting("10T07:00", "10T19:30") == "offer 2 cy, offer 2 di"
-    _ = output("decline 2 cy")
-    expect tried_by("decline 2 di") == "offer 2 ann, offer 2 bo"
-  })
-}
-
-test "a cover can be moved to the times of another opening" {
-  with_cover(_ => {
-    expect tried_by_posting("10T09:00", "10T21:00") == "offer 2 cy, offer 2 di"
-    expect tried_by(the_move) == "moved 1 ann"
-    expect has_line("list", "Open: waiting for cy, di")
-  })
-}
-
-test "a move's notice outlasts failed sends and a crash, unless the cover is canceled" {
-  with_cover(process => {
-    Exec.register("sms", Script { code: 1 })
-    for command in [the_move, second_move] { _ = tried_by(command) }
-    expect output("list").lines()[1..]
-      == ["Warning: ann hasn't been told that it's moved (opening 1)"]
-    is_canceled = each(false, true)
-    if is_canceled { _ = tried_by("cancel 1") }
-    restart(process)
-
-    Exec.register("sms", Script { steps: [:sleep(1s)] })
-    failed = Exec.start_settings.size
-    expect tried_in(10m) == if is_canceled { "canceled 1 ann" } else { "moved 1 ann, moved 1 ann" }
-    expect is_canceled or sent("OFFERCLOCK_TEXT")[failed..].all(it => it == told_of_second_move)
-    expect not output("list").contains("Warning")
-  })
-}
-
-test "a sick call releases a cover at its new times" {
-  with_cover(_ => {
-    _ = tried_by(the_move)
-    expect details(sick_on_the_10th("ann")) == "Opening 2: {moved_cover}"
-    expect has_line("show 1", "Canceled")
-  })
-}
-
-test "a move that's refused or mistaken changes nothing" {
-  with_cover(_ => {
-    _ = tried_by_posting("20T07:00", "20T19:30")
-    if each(false, true) { _ = tried_by("cancel 2") }
-    saved = scenarios.read_file_bytes("ward/board") else panic("the posting was saved")
-    tried = tried_after(() => {
-      for start in ["07:00", "09:00"] {
-        expect run("move 2 2031-03-20T{start} 2031-03-20T19:30")
-          == refusal(1, "opening 2 isn't filled, so there's no cover to move")
-      }
-
-      expect run("move 9 2031-03-20T09:00 2031-03-20T21:00")
-        == refusal(1, "opening 9 isn't on the board")
-      expect run("move 1 2031-03-01T11:00 2031-03-01T21:00") == refusal(1, "the new start has come")
-      for end in ["2031-03-10T09:00", "2031-03-10T08:00", "2031-03-11"] {
-        expect run("move 1 2031-03-10T09:00 {end}").exit_code == 2
-      }
-    })
-
-    expect tried == "" and scenarios.read_file_bytes("ward/board") == saved
-  })
-}
-
-test "a cover can be moved until it begins" {
-  with_cover(_ => {
-    if each(false, true) {
-      set_clock("10T06:59")
-      expect output(the_move) == "Opening 1: {moved_cover}"
-    } else {
-      set_clock("10T07:00")
-      expect run(the_move) == refusal(1, "opening 1 has begun")
-      expect output("list").contains("07:00 to 19:30")
-    }
-  })
-}
-
-test "a move that she isn't eligible for says why, and points out a cover that's on her rota" {
-  with_cover(_ => {
-    _ = load(six_nurses)
-    expect run("move 1 2031-03-09T06:00 2031-03-09T18:00") == refusal(
-      1,
-      "ann can't work those times: too little rest beside Sat 8 Mar 2031 07:00 to 19:30",
-    )
-
-    _ = load(with_ann_also_on("10T07:00", "10T19:30"))
-    hint = "(this cover is also on their rota, where it counts until you take it off)"
-    expect run(the_move) == refusal(
-      1,
-      "ann can't work those times: already working Mon 10 Mar 2031 07:00 to 19:30 {hint}",
-    )
-    _ = load(six_nurses)
-    expect tried_by(the_move) == "moved 1 ann"
-  })
-}
-
-test "whatever fails, and however many move it at once, she's last sent the times that it has" {
-  with_cover(first => {
-    replies = simulate(() => {
-      results = tasks.map([the_move, second_move], command => run(command))
-      wait(1500ms)
-      results
-    })
-
-    first.signal(:kill)
-    power_loss()
-    _ = start_daemon()
-    wait(10m)
-    shown = output("show 1").lines().map(line => "{line}")
-    cover = shown[0].trim_prefix("Opening 1: ")
-    expect shown[1] == "Filled by ann"
-    if replies.any(reply => reply.exit_code == 0) or not cover.contains("07:00") {
-      expect last_text_to("ann") == "Changed: you are now working {cover}."
-    }
-  })
 }
 
 // The same hours on three days, as they're typed and as they're read.

@@ -1,4 +1,4 @@
-// Moving a cover, on the board. src/main.tests has the command.
+// Moving a cover, on the board. src/scenes/moves.tests has the command.
 import ./bench { Bench, ward_of }
 import ./helpers { hour, hours }
 import ./schedule

@@ -17,8 +17,7 @@ fn listed_warnings() -> List<Text> {
 
 // Ann's Monday was released as opening 1, and has since been loaded with an earlier end.
 fn with_corrected_shift(scene: fn()) {
-  with_daemon(nurses(), _ => {
-    _ = load(nurses().with_rota("ann", ["MON"]))
+  with_daemon(nurses().with_rota("ann", ["MON"]), _ => {
     run_each(["sick ann MON"])
     warnings = [
       "Warning: ann is off sick, but is down to work {corrected}",
@@ -53,8 +52,7 @@ test "a corrected shift that she comes back to is warned of until it ends" {
 }
 
 test "that warning needs a shift in the old one's place, and names the latest opening" {
-  with_daemon(nurses(), _ => {
-    _ = load(nurses().with_rota("ann", ["MON"]))
+  with_daemon(nurses().with_rota("ann", ["MON"]), _ => {
     run_each(["sick ann MON", "accept 1 bo"])
     expect load(nurses()) == "Loaded 4 people."
     for day in ["MON", "WED"] {

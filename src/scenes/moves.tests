@@ -3,7 +3,8 @@ import tasks
 import server/scenarios { HostProcess, wait }
 import ./machine {
   details, fail_every_send, has_line, last_text_to, let_sends_work, load, output, refusal, restart,
-  restart_after_power_cut, run, sent, set_clock, tried_after, tried_by, tried_in, with_daemon,
+  restart_after_power_cut, run, run_each, sent, set_clock, tried_after, tried_by, tried_in,
+  with_daemon,
 }
 import ./wards { nurses }
 
@@ -16,7 +17,7 @@ const moved_cover = "nurse, Mon 10 Mar 2031 09:00 to 21:00 (Bay 4)"
 const told_of_second_move =
   "Changed: you are now working nurse, Mon 10 Mar 2031 10:00 to 22:00 (Bay 4)."
 
-// Ann has opening 1, on the 10th from 07:00 to 19:30, and she and Bo have been told.
+// Ann has opening 1, on Monday, and she and Bo have been told.
 fn with_cover(scene: fn(HostProcess)) {
   with_daemon(nurses(), process => {
     _ = tried_by("post nurse MON --note 'Bay 4'")
@@ -92,7 +93,7 @@ test "a move that's refused or mistaken changes nothing" {
 
       expect run("move 9 20T09:00 20T21:00") == refusal(1, "opening 9 isn't on the board")
       expect run("move 1 01T11:00 01T21:00") == refusal(1, "the new start has come")
-      for end in ["10T09:00", "10T08:00", "11"] {
+      for end in ["10T09:00", "10T08:00", "2031-03-11"] {
         expect run("move 1 10T09:00 {end}").exit_code == 2
       }
     })
@@ -127,7 +128,7 @@ test "a sick call releases a cover at its new times" {
 test "a move's notice outlasts failed sends and a crash, unless the cover is canceled" {
   with_cover(process => {
     fail_every_send()
-    for command in [the_move, second_move] { _ = tried_by(command) }
+    run_each([the_move, second_move])
     expect output("list").lines()[1..]
       == ["Warning: ann hasn't been told that it's moved (opening 1)"]
     is_canceled = each(false, true)

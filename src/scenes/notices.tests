@@ -203,8 +203,7 @@ test "a rota shift is only taken to be a canceled cover for the person who had i
 }
 
 test "a shift that was given back isn't lost with another opening for the same hours" {
-  with_daemon(nurses(), _ => {
-    _ = load(nurses().with_rota("ann", ["MON"]).with_rota("bo", ["MON"]))
+  with_daemon(nurses().with_rota("ann", ["MON"]).with_rota("bo", ["MON"]), _ => {
     run_each(["sick ann MON", "accept 1 cy", "back ann", "sick bo MON"])
     run_each(["cancel 1", "back ann", "back bo"])
     expect last_text_to("ann")

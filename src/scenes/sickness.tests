@@ -28,15 +28,14 @@ test "a sick call posts each of her shifts, and she keeps her place" {
 }
 
 test "a sick call that's refused or mistaken changes nothing" {
-  with_daemon(six_nurses(), _ => {
-    _ = load(six_nurses().with_no_role("flo"))
+  with_daemon(six_nurses().with_no_role("flo"), _ => {
     saved = scenarios.read_file_bytes("ward/board") else panic("the load was saved")
     expect run("sick zed 10T00:00 11T00:00") == refusal(1, `nobody on the staff is called "zed"`)
     expect run("back zed") == refusal(1, `nobody on the staff is called "zed"`)
     expect output("back bo") == "bo is back." and output("back flo") == "flo is back."
     expect run("sick flo 10T00:00 11T00:00") == refusal(1, "flo has no role to find cover for")
     expect run("sick ann 01T00:00 01T11:00") == refusal(1, "that absence has ended")
-    for end in ["11T00:00", "10T00:00", "05"] {
+    for end in ["11T00:00", "10T00:00", "2031-03-12"] {
       expect run("sick ann 11T00:00 {end}").exit_code == 2
     }
 

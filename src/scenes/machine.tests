@@ -14,15 +14,20 @@ import ./wards { WardFile, nurses }
 
 with scenarios
 
-// Begins at noon on Saturday 1 March 2031, with this ward loaded and sends that work.
-pub fn with_daemon(ward: WardFile, send_timeout: Str = "10s", scene: fn(HostProcess)) {
+// Begins at noon on Saturday 1 March 2031, with sends that work.
+pub fn with_empty_daemon(send_timeout: Str = "10s", scene: fn(HostProcess)) {
   scenarios.run(main.main, autostart: false, () => {
     let_sends_work()
     set_clock("01T12:00")
-    process = start_daemon(send_timeout)
+    scene(start_daemon(send_timeout))
+    for text in sent("OFFERCLOCK_TEXT") { _ = read_lengths(text) }
+  })
+}
+
+pub fn with_daemon(ward: WardFile, send_timeout: Str = "10s", scene: fn(HostProcess)) {
+  with_empty_daemon(send_timeout, process => {
     expect load(ward) == "Loaded {ward.staff.size.with_noun("person", "people")}."
     scene(process)
-    for text in sent("OFFERCLOCK_TEXT") { _ = read_lengths(text) }
   })
 }
 

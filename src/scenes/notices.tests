@@ -202,6 +202,20 @@ test "a rota shift is only taken to be a canceled cover for the person who had i
   })
 }
 
+test "a canceled cover that's left on her rota is work in a notice about another opening" {
+  with_daemon(nurses("ann"), _ => {
+    run_each(["post nurse MON", "post nurse MON --another", "accept 1 ann"])
+    _ = load(nurses("ann").with_rota("ann", ["MON"]))
+    run_each(["cancel 1"])
+    expect last_text_to("ann") == "Canceled: cover is no longer needed for nurse, MON."
+    run_each(["cancel 2"])
+    expect last_text_to("ann")
+      == "You are still working MON. A separate opening, 2, is canceled: nurse, MON."
+    _ = load(nurses("ann"))
+    expect run("accept 2 ann") == refusal(1, "the opening was canceled")
+  })
+}
+
 test "a shift that was given back isn't lost with another opening for the same hours" {
   with_daemon(nurses().with_rota("ann", ["MON"]).with_rota("bo", ["MON"]), _ => {
     run_each(["sick ann MON", "accept 1 cy", "back ann", "sick bo MON"])

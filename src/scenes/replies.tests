@@ -1,10 +1,12 @@
 // Saying yes or no to an offer.
 import tasks
-import server/scenarios { wait }
+import server/scenarios { move_clock, wait }
 import ./machine {
-  bo_works_thursday_night, load, output, recipients, refusal, restart_after_power_cut, run, sent,
-  with_friday_offered,
+  bo_works_thursday_night, load, output, recipients, refusal, restart_after_power_cut, run,
+  run_each, sent, set_clock, tried_after, tried_by, tried_in, with_daemon, with_empty_daemon,
+  with_friday_offered, with_monday_offered,
 }
+import ./wards { nurses }
 
 with scenarios
 
@@ -84,5 +86,45 @@ test "whatever fails, a confirmed shift stays confirmed and goes to nobody else"
     wait(1m)
     expect confirmations().size == 1
     if was_promised { expect confirmations() == ["1 ann"] }
+  })
+}
+
+test "a no is noted, a confirmed shift can't be declined, and a second cancellation sends nothing" {
+  with_empty_daemon(_ => {
+    expect output("rotation") == "There are no staff."
+    _ = load(nurses())
+    _ = tried_by("post nurse MON")
+    expect output("decline 1 bo") == "Noted. You won't be asked about this opening again."
+    expect tried_by("accept 1 ann") == "chosen 1 ann"
+    expect run("decline 1 ann")
+      == refusal(1, "the shift is confirmed, and only the manager can cancel it")
+    expect tried_by("cancel 1") == "canceled 1 ann"
+    expect tried_after(() => {
+      expect output("cancel 1") == "Opening 1 was already canceled."
+    }) == ""
+  })
+}
+
+test "someone whose two yeses clash is given the earlier shift, and told why not the other" {
+  with_daemon(nurses("ann bo"), _ => {
+    run_each(["post nurse MON", "post nurse 10T19:30 11T07:00", "accept 1 bo", "accept 2 bo"])
+    expect tried_in(1m) == "chosen 1 bo, not_chosen 1 ann, not_chosen 2 bo"
+    expect sent("OFFERCLOCK_TEXT").last_items(3) == [
+      "Confirmed: you are working nurse, MON.",
+      "You are not working nurse, MON. It has gone to someone else.",
+      "You are not working nurse, Mon 10 Mar 2031 19:30 to Tue 11 Mar 07:00. It doesn't fit your rota or your rest.",
+    ]
+  })
+}
+
+test "a yes is refused once its offer has expired, and once the shift has begun" {
+  with_monday_offered(_ => {
+    expect tried_after(() => move_clock(2h)) == "offer 1 cy, offer 1 di"
+    expect run("accept 1 ann") == refusal(1, "the offer has expired")
+    set_clock("10T07:00")
+    wait(5s)
+    expect output("list").ends_with("Unfilled")
+    expect output("show 1").ends_with("the shift began without cover")
+    expect run("accept 1 ann") == refusal(1, "the shift has begun")
   })
 }

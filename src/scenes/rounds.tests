@@ -3,9 +3,9 @@ import exec { Script }
 import server/scenarios { move_clock, wait }
 import ./machine {
   bo_works_thursday_night, fail_next_send, has_line, output, recipients, run, sent, set_clock,
-  tried_by, tried_in, with_daemon,
+  start_daemon, tried_by, tried_in, with_daemon,
 }
-import ./wards { nurses }
+import ./wards { WardFile, nurses }
 
 with scenarios
 
@@ -138,5 +138,20 @@ test "the manager sees when no offer can be sent, or nobody is left" {
     expect output("list").ends_with("Open: can't reach ann, cy, di")
     for name in ["ann", "cy", "di"] { _ = output("decline 1 {name}") }
     expect output("list").ends_with("Open: nobody can be asked now")
+  })
+}
+
+test "sixteen offers are sent at once, and a signal leaves the rest for the next start" {
+  names = List.filled_by(20, n => "n{n}")
+  with_daemon(WardFile { ..nurses(names.join(" ")), rounds: [] }, process => {
+    Exec.register("sms", Script { steps: [:sleep(3s)] })
+    _ = output("post nurse MON")
+    wait(1s)
+    expect recipients() == names[..16].join(" ")
+    process.signal(each(:hup, :int))
+    expect process.wait_for_exit(20s) == 0 and recipients() == names[..16].join(" ")
+    _ = start_daemon()
+    wait(1m)
+    expect recipients() == names.join(" ")
   })
 }

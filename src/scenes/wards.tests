@@ -2,7 +2,14 @@
 import json { Json }
 import ./calendar
 
-pub data WardFile is Json { min_rest: Text, weekly_limit: Text? = none, staff: List<Entry> }
+pub data WardFile is Json {
+  min_rest: Text,
+  weekly_limit: Text? = none,
+  rounds: List<Stage>? = none,
+  staff: List<Entry>,
+}
+
+pub data Stage { until: Text, ask: Int, open_for: Text }
 
 pub data Entry {
   name: Text,

@@ -53,6 +53,15 @@ pub fn Bench.decline(edit self, id: Int, name: Str) {
   @wait(0s)
 }
 
+// This person takes the opening, and everyone is told.
+pub fn Bench.give(edit self, id: Int, name: Str) {
+  _ = @send()
+  @accept(id, name)
+  @wait(@board.ward.tie_window)
+  _ = @send()
+  expect @status(id) == :filled(name)
+}
+
 pub fn Bench.status(self, id: Int) -> Status { @board.openings[id].status }
 
 pub fn Bench.end_send(edit self, message: Message, works: Bool) {

@@ -8,14 +8,6 @@ import ./staff { Obstacle }
 
 const cover = hours(100, 112)
 
-fn Bench.give(edit self, id: Int, name: Str) {
-  _ = @send()
-  @accept(id, name)
-  @wait(1m)
-  _ = @send()
-  expect @status(id) == :filled(name)
-}
-
 fn Bench.move_to(edit self, id: Int, shift: Span) { @board.move(id, shift, @now) }
 
 // Ann is the only nurse, and has opening 1.

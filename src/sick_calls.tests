@@ -16,13 +16,6 @@ fn Bench.call_in_ann(edit self, absence: Span) -> List<Span> {
   call_in(edit @board, "ann", absence, @now).map(id => @board.openings[id].posting.shift)
 }
 
-fn Bench.give_ann(edit self, id: Int) {
-  _ = @send()
-  @accept(id, "ann")
-  _ = @send()
-  expect @status(id) == :filled("ann")
-}
-
 fn Bench.notice_to_ann(self) -> Text {
   notice = @board.outbox.messages.first_where(it => it.name == "ann" and it.kind is not :offer)
     else panic("she has a notice waiting")
@@ -31,7 +24,7 @@ fn Bench.notice_to_ann(self) -> Text {
 
 test "an unsorted rota with repeats is released once, by start and then end, among the covers" {
   var bench = Bench.new(ann_works([hours(150, 162), hours(50, 62), hours(50, 58), hours(150, 162)]))
-  bench.give_ann(bench.post(hours(100, 112)))
+  bench.give(bench.post(hours(100, 112)), "ann")
   expect bench.call_in_ann(hours(57, 151))
     == [hours(50, 58), hours(50, 62), hours(100, 112), hours(150, 162)]
 }
@@ -45,7 +38,7 @@ test "a shift has begun at its start, and an absence has ended at its end" {
 test "a cover keeps its role even if nobody has it now, and a rota shift takes her first" {
   var ward = ann_works([hours(50, 62)])
   var bench = Bench.new(ward)
-  bench.give_ann(bench.post(hours(100, 112), "porter"))
+  bench.give(bench.post(hours(100, 112), "porter"), "ann")
   ward.staff["ann"].roles = ["midwife", "nurse"]
   bench.board.load(ward)
   _ = bench.call_in_ann(hours(0, 200))
@@ -54,7 +47,7 @@ test "a cover keeps its role even if nobody has it now, and a rota shift takes h
 
 test "a released cover isn't posted again if it's put on the rota afterward" {
   var bench = Bench.new(ann_works([]))
-  bench.give_ann(bench.post(hours(100, 112)))
+  bench.give(bench.post(hours(100, 112)), "ann")
   expect bench.call_in_ann(hours(0, 200)) == [hours(100, 112)]
   bench.board.load(ann_works([hours(100, 112)]))
   expect bench.call_in_ann(hours(0, 200)) == []
@@ -122,7 +115,7 @@ test "the cancellation of her own shift's opening doesn't read as losing the shi
 
 test "her own shift can be given back after she has taken it as cover and lost it again" {
   var bench = offered_her_own_shift()
-  bench.give_ann(1)
+  bench.give(1, "ann")
   expect bench.ann_comes_back() == [:still_released(shift, 1)]
   expect bench.call_in_ann(shift) == [shift]
   expect bench.ann_comes_back() == [:working_again(shift)] and bench.status(2) is :canceled
@@ -131,7 +124,7 @@ test "her own shift can be given back after she has taken it as cover and lost i
 
 fn back_after_losing_a_cover() -> Bench {
   var bench = Bench.new(ann_works([]))
-  bench.give_ann(bench.post(shift))
+  bench.give(bench.post(shift), "ann")
   _ = bench.call_in_ann(shift)
   expect bench.ann_comes_back() == []
   bench
@@ -156,7 +149,7 @@ test "her released shift isn't given back once it has been released again as ano
   var bench = offered_her_own_shift()
   expect bench.board.cancel(1, bench.now)
   _ = bench.post(shift)
-  bench.give_ann(2)
+  bench.give(2, "ann")
   expect bench.call_in_ann(shift) == [shift]
   _ = bench.send()
   bench.accept(3, "bo")
@@ -216,7 +209,7 @@ test "a filled replacement that was moved earlier stays on the board until her s
 test "her own shift's opening is an ordinary cover at the times that it's moved to" {
   later = hours(200, 212)
   var bench = offered_her_own_shift()
-  bench.give_ann(1)
+  bench.give(1, "ann")
   bench.board.move(1, later, bench.now)
   _ = bench.send()
 

@@ -13,11 +13,7 @@ with Fs, Disk, FileInfo, FileControl = FakeDisk.new()
 fn saved_store() -> Store {
   var bench = Bench.new(ward_of(["ann", "bo"]))
   for (name, from) in [("ann", 10), ("bo", 300)] {
-    id = bench.post(hours(from, from + 12))
-    _ = bench.send()
-    bench.accept(id, name)
-    bench.wait(1m)
-    _ = bench.send()
+    bench.give(bench.post(hours(from, from + 12)), name)
   }
 
   io.make_folders("ward")
@@ -86,6 +82,16 @@ test "a board without a checksum is refused if someone on its staff has no place
   }
 }
 
+fn open_old_folder(board: [u8]) -> Store {
+  io.make_folders("ward")
+  io.save("ward/board", board)
+  Store.open("ward")
+}
+
+fn old_bench(board: [u8]) -> Bench {
+  Bench { board: open_old_folder(board).board, now: in_march("01T12:00") }
+}
+
 // The release whose layout is in saved/0003 wrote these at hour 200. Ann's covers 1 and 2 have been
 // canceled, Bo has opening 3, and the offers for 4 reached Bo but not Ann.
 const earlier_board: [u8] = embed "golden/0003/board"
@@ -93,9 +99,8 @@ const earlier_opening: [u8] = embed "golden/0003/archive/1"
 
 test "a folder that an earlier release saved still opens, and its round goes on" {
   io.make_folders("ward/archive")
-  io.save("ward/board", earlier_board)
   io.save("ward/archive/1", earlier_opening)
-  store = Store.open("ward")
+  store = open_old_folder(earlier_board)
   expect store.archived(1)?.status == :canceled
 
   var bench = Bench { board: store.board, now: hour(200) }
@@ -110,9 +115,7 @@ test "a folder that an earlier release saved still opens, and its round goes on"
 const board_before_sick_calls: [u8] = embed "golden/0005/board"
 
 test "a folder from before sick calls still opens, with its reasons and its notices" {
-  io.make_folders("ward")
-  io.save("ward/board", board_before_sick_calls)
-  var bench = Bench { board: Store.open("ward").board, now: in_march("01T12:00") }
+  var bench = old_bench(board_before_sick_calls)
   expect bench.status(1) == :filled("ann")
   expect bench.board.openings[2].history.any(it => it.event is :skipped("ann", :too_little_rest(_)))
   expect bench.send() == "canceled 2 bo"
@@ -122,14 +125,8 @@ test "a folder from before sick calls still opens, with its reasons and its noti
 // released as opening 1, and Bo hasn't been told that it's his.
 const board_before_moves: [u8] = embed "golden/0006/board"
 
-fn bench_before_moves() -> Bench {
-  io.make_folders("ward")
-  io.save("ward/board", board_before_moves)
-  Bench { board: Store.open("ward").board, now: in_march("01T12:00") }
-}
-
 test "a folder from before moves still opens, with its released shift and its notice" {
-  var bench = bench_before_moves()
+  var bench = old_bench(board_before_moves)
   shift = bench.board.ward.staff["ann"].shifts[0]
   expect bench.send() == "chosen 1 bo"
   if each(false, true) {
@@ -145,11 +142,8 @@ test "a folder from before moves still opens, with its released shift and its no
 const board_before_last_sent: [u8] = embed "golden/0007/board"
 
 test "a folder that didn't keep what was sent still opens, and its notices name the right days" {
-  io.make_folders("ward")
-  io.save("ward/board", board_before_last_sent)
-  store = Store.open("ward")
-  board = store.board
-  notices = board.outbox.messages.filter(it => board.is_wanted(it, in_march("01T12:00")))
+  Bench { board, now, .. } = old_bench(board_before_last_sent)
+  notices = board.outbox.messages.filter(it => board.is_wanted(it, now))
   expect notices.map(
     it => letters.write(board, it, Zone.new_utc()).text.replace(" Mar 2031 07:00 to 19:30", "")
   )

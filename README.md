@@ -198,4 +198,4 @@ The *board* is all that the daemon keeps track of: the ward, absences, the rotat
 
 These proofs are about calls that return, and most stop at the board. The rest is only tested: that every open opening gets its turn to ask, and in what order, just how long an offer lasts, when the daemon wakes, running the command for each queued message and passing its outcome to the board, passing replies to the board, writing a weekly total in hours and minutes, which shifts a warning counts, who is listed as skipped, reading times and the ward file, the messages, the reports, the socket, the bytes that are saved and noticing damage to them, and coming back after a kill, a power cut or a full disk.
 
-src/schedule.tests draws days at random, with ties, failed sends, a weekly limit, leave, two roles, sick calls, moves and changes of staff, and checks each step against the plain rules in src/model.tests and src/sick_model.tests. src/scenes/ runs the daemon on a simulated machine. The scripts in test/ run the real one, with 300 staff and 1,000 racing replies, with a year's rota for 1,000 staff, with a folder that's replaced, and with a log that nobody reads.
+src/days/ draws days at random, with ties, failed sends, a weekly limit, leave, two roles, sick calls, moves and changes of staff, and checks each step against the plain rules in its two models. src/scenes/ runs the daemon on a simulated machine. The scripts in test/ run the real one, with 300 staff and 1,000 racing replies, with a year's rota for 1,000 staff, with a folder that's replaced, and with a log that nobody reads.

@@ -1,10 +1,10 @@
 // The rules in NOTES.md, worked out plainly for the drawn days. These read the board's fields, and
 // call none of the code that they judge.
-import ./bench { Bench }
-import ./board { Board }
-import ./openings { Offer, Opening }
-import ./spans { Span }
-import ./staff { Obstacle }
+import ../bench { Bench }
+import ../board { Board }
+import ../openings { Offer, Opening }
+import ../spans { Span }
+import ../staff { Obstacle }
 
 // Every shift in the drawn days begins where a block does, though one that's canceled may end
 // inside another.

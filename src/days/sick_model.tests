@@ -1,9 +1,9 @@
 // What `sick` and `back` have to do, worked out plainly for the drawn days. These keep their own
 // record of which opening stands for each released rota shift.
-import ./bench { Bench }
+import ../bench { Bench }
 import ./model { share_time }
-import ./outbox { Kind }
-import ./spans { Span }
+import ../outbox { Kind }
+import ../spans { Span }
 
 pub fn check_call(before: Bench, edit after: Bench, name: Text, absence: Span) {
   Bench { board, now, .. } = before

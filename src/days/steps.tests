@@ -1,11 +1,11 @@
 // What can happen to a small ward, for the tests that draw its days at random.
-import ./bench { Bench, ward_of }
-import ./helpers { hours, nurse }
-import ./openings { Posting }
-import ./schedule
-import ./sick_calls
-import ./spans { Span }
-import ./ward { Ward }
+import ../bench { Bench, ward_of }
+import ../helpers { hours, nurse }
+import ../openings { Posting }
+import ../schedule
+import ../sick_calls
+import ../spans { Span }
+import ../ward { Ward }
 
 pub type Who = ann | bo | cy | di | ed | flo
 pub type Role = nurse | porter

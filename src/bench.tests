@@ -1,7 +1,7 @@
 // A board with a clock and a send command, for tests of the rules.
 import ./board { Board }
 import ./helpers { hour, nurse }
-import ./openings { Offer, Posting, Status }
+import ./openings { Posting, Status }
 import ./outbox { Message, Outcome }
 import ./schedule
 import ./spans { Span }
@@ -15,16 +15,7 @@ pub fn ward_of(names: [Str]) -> Ward {
   }
 }
 
-pub data Bench {
-  board: Board,
-  now: Moment,
-  last_tries: Map<(Int, Text), Offer> = Map(),  // by opening and name, as each send left its offer
-  // the drawn days' opening for each released rota shift
-  stand_ins: Map<(Text, Span), Int> = Map(),
-  given_back: Set<(Text, Span)> = Set(),
-  // the times of the last message that said that an opening is theirs
-  confirmed: Map<(Int, Text), Span> = Map(),
-}
+pub data Bench { board: Board, now: Moment }
 
 pub fn Bench.new(ward: Ward) -> Bench {
   var board = Board.new()
@@ -68,20 +59,16 @@ pub fn Bench.end_send(edit self, message: Message, works: Bool) {
   shift = @board.openings[message.opening].posting.shift
   outcome: Outcome = if works { :sent(shift) } else { :failed("no signal") }
   @board.record_send(message, outcome, @now)
-  if works and message.kind is :chosen | :moved {
-    @confirmed[(message.opening, message.name)] = shift
-  }
+}
 
-  if message.kind is :offer {
-    @last_tries[(message.opening, message.name)] =
-      @board.openings[message.opening].offers[message.name]
-  }
+pub fn Bench.next_message(edit self) -> Message? {
+  copy schedule.dispatch(edit @board, [], @now).first()
 }
 
 // Tries every message that's due, and returns those that were sent, as in "offer 1 ann".
 pub fn Bench.send(edit self, unreachable: [Str] = []) -> Text {
   var sent = List<Text>()
-  while schedule.dispatch(edit @board, [], @now).first() is some(message) {
+  while @next_message() is some(message) {
     works = not unreachable.has(message.name)
     if works {
       sent.push("{message.kind.name} {message.opening} {message.name}")

@@ -142,7 +142,7 @@ test "a folder from before moves still opens, with its released shift and its no
 const board_before_last_sent: [u8] = embed "golden/0007/board"
 
 test "a folder that didn't keep what was sent still opens, and its notices name the right days" {
-  Bench { board, now, .. } = old_bench(board_before_last_sent)
+  Bench { board, now } = old_bench(board_before_last_sent)
   notices = board.outbox.messages.filter(it => board.is_wanted(it, now))
   expect notices.map(
     it => letters.write(board, it, Zone.new_utc()).text.replace(" Mar 2031 07:00 to 19:30", "")

@@ -9,9 +9,10 @@ import ../reports
 import ../schedule { next_deadline }
 import ../spans { Span }
 import ../times
+import ./ledger { Ledger }
 import ./model
 import ./sick_model
-import ./steps { Reply, Step }
+import ./steps { Reply, Run, Step }
 
 fn check_new_cover(before: Bench, after: Bench, id: Int, name: Str) {
   opening = after.board.openings[id]
@@ -79,8 +80,8 @@ fn check_gets_filled(take bench: Bench, yes: Reply) {
 
 // The round had room for this person, and whoever was ahead of them either can't be asked or is
 // being sent another offer.
-fn check_new_offer(before: Bench, after: Bench, id: Int, name: Str) {
-  Bench { board, now, .. } = after
+fn check_new_offer(before: Bench, after: Bench, ledger: Ledger, id: Int, name: Str) {
+  Bench { board, now } = after
   places = board.rotation.places
   expect model.can_work(board, name, id)
   expect model.is_due_an_offer(before.board, name, id, now)
@@ -89,17 +90,17 @@ fn check_new_offer(before: Bench, after: Bench, id: Int, name: Str) {
     expect model.asked_in_round(board, id, now) <= limit
   }
 
-  for other in model.left_to_ask(after, id) {
-    expect model.goes_before(after, id, name, other) or model.is_being_offered(board, other)
+  for other in model.left_to_ask(after, ledger, id) {
+    expect model.goes_before(after, ledger, id, name, other) or model.is_being_offered(board, other)
   }
 }
 
 // The manager can see why each person who is ahead of this one, and due an offer, wasn't asked.
-fn check_skips(bench: Bench, id: Int, asked: Str) {
-  Bench { board, now, .. } = bench
+fn check_skips(bench: Bench, ledger: Ledger, id: Int, asked: Str) {
+  Bench { board, now } = bench
   opening = board.openings[id]
   for name, _ in board.ward.staff {
-    if model.goes_before(bench, id, name, asked)
+    if model.goes_before(bench, ledger, id, name, asked)
         and model.is_due_an_offer(board, name, id, now)
         and not model.can_work(board, name, id) {
       expect model.last_reason(opening, name) == board.obstacle(name, opening.posting)
@@ -109,10 +110,10 @@ fn check_skips(bench: Bench, id: Int, asked: Str) {
 
 // Someone is only left unasked if the round is full, counting the room that's kept for those ahead
 // of them. So in the last stage, nobody is.
-fn check_round_is_full(bench: Bench, id: Int) {
-  Bench { board, now, .. } = bench
+fn check_round_is_full(bench: Bench, ledger: Ledger, id: Int) {
+  Bench { board, now } = bench
   if board.openings[id].offers.any((_, offer) => offer.answer is :yes(_)) { return }
-  for ahead, name in model.left_to_ask(bench, id) {
+  for ahead, name in model.left_to_ask(bench, ledger, id) {
     if model.is_being_offered(board, name) { continue }
     expect model.round_limit(board, id, now) is some(limit)
       and model.asked_in_round(board, id, now) + ahead >= limit
@@ -132,13 +133,13 @@ fn check_eligibility(board: Board, id: Int) {
   }
 }
 
-fn check_advance(before: Bench, after: Bench) {
+fn check_advance(before: Bench, after: Bench, ledger: Ledger) {
   expect after.queue() == before.queue()
   for id, opening in after.board.openings {
     if opening.status is :open {
       check_eligibility(after.board, id)
       check_still_open(before, after, id)
-      check_round_is_full(after, id)
+      check_round_is_full(after, ledger, id)
     }
 
     if opening.status is :filled(name) and before.status(id) != opening.status {
@@ -149,8 +150,8 @@ fn check_advance(before: Bench, after: Bench) {
 
   for message in after.board.outbox.messages {
     if message.kind is :offer and not before.board.outbox.messages.has(message) {
-      check_new_offer(before, after, message.opening, message.name)
-      check_skips(after, message.opening, message.name)
+      check_new_offer(before, after, ledger, message.opening, message.name)
+      check_skips(after, ledger, message.opening, message.name)
       check_cost(after, message)
     }
   }
@@ -180,13 +181,13 @@ fn check_cost(bench: Bench, offer: Message) {
 }
 
 // Any notice may be the last that someone reads, so it has to say rightly whether they're working.
-fn check_notices(bench: Bench) {
-  Bench { board, now, .. } = bench
+fn check_notices(bench: Bench, ledger: Ledger) {
+  Bench { board, now } = bench
   for message in board.outbox.messages {
     if message.kind is :offer or not board.is_wanted(message, hour(0)) { continue }
     opening = board.openings[message.opening]
     if opening.status != :filled(message.name) {
-      check_bad_news(bench, message)
+      check_bad_news(bench, ledger, message)
     } else if board.is_wanted(message, now) {
       text = letters.write(board, message, Zone.new_utc()).text
       expect text.starts_with(if message.kind is :moved { "Changed:" } else { "Confirmed:" })
@@ -197,9 +198,9 @@ fn check_notices(bench: Bench) {
 
 fn in_words(shift: Span) -> Text { times.format_span(shift, Zone.new_utc()) }
 
-fn check_bad_news(bench: Bench, notice: Message) {
-  Bench { board, now, .. } = bench
-  named = model.times_to_name(bench, notice.name, notice.opening)
+fn check_bad_news(bench: Bench, ledger: Ledger, notice: Message) {
+  Bench { board, now } = bench
+  named = model.times_to_name(bench, ledger, notice.name, notice.opening)
   expect board.is_wanted(notice, now) == named.any(it => now < it.end)
   if not board.is_wanted(notice, now) { return }
 
@@ -211,7 +212,7 @@ fn check_bad_news(bench: Bench, notice: Message) {
   // A sick call's notice only reminds them of work during times that they aren't off sick for.
   away = if notice.is_sick_call { model.absences(board, notice.name) } else { Set<Span>() }
   well = named.filter(shift => not away.any(it => model.share_time(it, shift)))
-  work = model.work_during(bench, notice.name, notice.opening)
+  work = model.work_during(bench, ledger, notice.name, notice.opening)
     .filter(other => well.any(shift => model.share_time(other, shift)))
   if not work.is_empty() {
     expect work.any(it => text.starts_with("You are still working {in_words(it)}."))
@@ -223,11 +224,11 @@ fn check_bad_news(bench: Bench, notice: Message) {
 }
 
 // Anyone who was offered an opening can still reply, and the refusal reminds them in the same way.
-pub fn check_reminders(bench: Bench) {
+pub fn check_reminders(bench: Bench, ledger: Ledger) {
   for id, opening in bench.board.openings {
     for name, _ in opening.offers {
       if opening.status is :open or opening.status == :filled(name) { continue }
-      work = model.work_during(bench, name, id)
+      work = model.work_during(bench, ledger, name, id)
       kept = bench.board.kept_shift(name, id)
       expect if kept is some(shift) { work.has(shift) } else { work.is_empty() }
     }
@@ -237,7 +238,7 @@ pub fn check_reminders(bench: Bench) {
 // A move is done just when it may be, and changes nothing but the times, the history and the
 // outbox.
 fn check_move(before: Bench, after: Bench, id: Int, shift: Span) {
-  Bench { board, now, .. } = before
+  Bench { board, now } = before
   was = board.openings[id].posting
   name = if before.status(id) is :filled(taker) { taker } else { "nobody" }
   if now >= min(was.shift.start, shift.start)
@@ -272,37 +273,40 @@ fn check_moves_are_told(board: Board, now: Moment) {
 }
 
 // The manager is warned once of each shift that may have two people, and of no others.
-fn check_doubles_are_warned_of(bench: Bench) {
+fn check_doubles_are_warned_of(bench: Bench, ledger: Ledger) {
   given = reports.all_warnings(bench.board, Zone.new_utc(), bench.now)
     .map(it => "{it.name} {it.problem}")
     .filter(line => line.ends_with("may already cover"))
-  due = sick_model.doubled_shifts(bench).map(((name, shift, id)) => {
+  due = sick_model.doubled_shifts(bench, ledger).map(((name, shift, id)) => {
     "{name} has {in_words(shift)} on the rota, which opening {id} may already cover"
   })
 
   expect given.sorted() == due.sorted()
 }
 
-pub fn check_step(edit bench: Bench, step: Step) {
-  before = copy bench
-  steps.take_step(edit bench, step)
+pub fn check_step(edit run: Run, step: Step) {
+  before = copy run.bench
+  ledger_before = copy run.ledger
+  run.take_step(step)
+  ledger = run.ledger
+  edit bench = run.bench
   if steps.reply_in(before, step) is some(reply) { check_reply(before, bench, reply) }
   if step is :move(at, to) {
     check_move(before, bench, steps.opening_id(before, at), to.span())
   }
 
   match step {
-    :sick(who, absence) => sick_model.check_call(before, edit bench, who.name, absence.span())
-    :back(who) => sick_model.check_return(before, edit bench, who.name)
+    :sick(who, absence) => sick_model.check_call(before, bench, who.name, absence.span())
+    :back(who) => sick_model.check_return(before, bench, ledger_before, who.name)
     else => expect bench.board.sickness == before.board.sickness
   }
 
   stepped = copy bench
   bench.wait(0s)
-  check_advance(stepped, bench)
-  check_notices(bench)
+  check_advance(stepped, bench, ledger)
+  check_notices(bench, ledger)
   check_moves_are_told(bench.board, bench.now)
-  check_doubles_are_warned_of(bench)
+  check_doubles_are_warned_of(bench, ledger)
 
   if step is not :send_one(_, true) | :send_all { check_places_kept(before.board, bench.board) }
 

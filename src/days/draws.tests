@@ -1,14 +1,13 @@
 // The ways of drawing days at random. Each after the first makes some rare situation common.
-import ../bench { Bench }
 import ./checks { check_reminders, check_step }
 import ./steps {
-  Absence, Few, NewTimes, Pause, Slot, Start, Step, Who, begin, opening_id, reply_in,
+  Absence, Few, NewTimes, Pause, Run, Slot, Start, Step, Who, begin, opening_id, reply_in,
 }
 
 test "the rules hold whatever happens" (start: Start, steps: List<Step>) {
   set_time_limit(120s)  // A long search draws hundreds of postings.
-  var bench = begin(start)
-  for step in steps { check_step(edit bench, step) }
+  var run = begin(start)
+  for step in steps { check_step(edit run, step) }
 }
 
 data QuickYes { opening: Few, holder: Few, then: Pause }
@@ -20,14 +19,14 @@ test "the rules hold when replies come together" (
   flurry: [QuickYes; 4],
   last: [Step; 3],
 ) {
-  var bench = begin(start)
-  for step in first { check_step(edit bench, step) }
+  var run = begin(start)
+  for step in first { check_step(edit run, step) }
   for yes in flurry {
-    check_step(edit bench, :answer_offer(yes.opening, yes.holder, true))
-    check_step(edit bench, :pause(yes.then))
+    check_step(edit run, :answer_offer(yes.opening, yes.holder, true))
+    check_step(edit run, :pause(yes.then))
   }
 
-  for step in last { check_step(edit bench, step) }
+  for step in last { check_step(edit run, step) }
 }
 
 // These are counted from the start of a twelve-hour cover. One hour of it leaves just enough rest
@@ -52,13 +51,15 @@ test "the rules hold whenever a cover is canceled" (
   later: [Slot; 3],
   last: [Step; 4],
 ) {
-  var bench = begin(start)
-  check_step(edit bench, :answer_offer(0, holder, true))
-  bench.wait(bench.board.ward.tie_window)
-  bench.wait(max(bench.board.openings[1].posting.shift.start + when.after - bench.now, 0s))
-  check_step(edit bench, :cancel(0))
-  for slot in later { check_step(edit bench, :post(slot, :nurse)) }
-  for step in last { check_step(edit bench, step) }
+  var run = begin(start)
+  check_step(edit run, :answer_offer(0, holder, true))
+  run.bench.wait(run.bench.board.ward.tie_window)
+  run.bench.wait(
+    max(run.bench.board.openings[1].posting.shift.start + when.after - run.bench.now, 0s)
+  )
+  check_step(edit run, :cancel(0))
+  for slot in later { check_step(edit run, :post(slot, :nurse)) }
+  for step in last { check_step(edit run, step) }
 }
 
 table Hang      | length: Duration {
@@ -72,17 +73,17 @@ data Outage { failures: [Failure; 5], then: Step }
 
 // Here the sends for a new opening keep failing, some so slowly that earlier ones are due again.
 test "the rules hold when most sends fail" (start: Start, slot: Slot, outages: [Outage; 3]) {
-  var bench = begin(start)
-  check_step(edit bench, :post(slot, :nurse))
+  var run = begin(start)
+  check_step(edit run, :post(slot, :nurse))
   for outage in outages {
     for failure in outage.failures {
-      waiting = bench.board.outbox.messages.size
+      waiting = run.bench.board.outbox.messages.size
       if waiting == 0 { break }
-      bench.now += failure.after.length
-      check_step(edit bench, :send_one(failure.message % waiting, false))
+      run.bench.now += failure.after.length
+      check_step(edit run, :send_one(failure.message % waiting, false))
     }
 
-    check_step(edit bench, outage.then)
+    check_step(edit run, outage.then)
   }
 }
 
@@ -96,10 +97,10 @@ test "the rules hold when someone who was passed over is free again" (
   meanwhile: [Step; 2],
   last: [Step; 3],
 ) {
-  var bench = begin(start)
-  yes = reply_in(bench, :answer_offer(1, holder, true)) else panic("offers have been made")
+  var run = begin(start)
+  yes = reply_in(run.bench, :answer_offer(1, holder, true)) else panic("offers have been made")
   who = Who.from_name(yes.name) else panic("only these people are on the staff")
-  check_step(edit bench, match hindrance {
+  check_step(edit run, match hindrance {
     :other_cover => :accept(0, who)
     :leave => :load(:set_leave(who, 2))
     :rota => :load(:set_rota(who, 4, :near))
@@ -107,10 +108,10 @@ test "the rules hold when someone who was passed over is free again" (
     :dismissal => :load(:dismiss(who))
   })
 
-  check_step(edit bench, :accept(1, who))
-  for step in meanwhile { check_step(edit bench, step) }
-  check_step(edit bench, if hindrance is :other_cover { :cancel(0) } else { :load(:hire(who)) })
-  for step in last { check_step(edit bench, step) }
+  check_step(edit run, :accept(1, who))
+  for step in meanwhile { check_step(edit run, step) }
+  check_step(edit run, if hindrance is :other_cover { :cancel(0) } else { :load(:hire(who)) })
+  for step in last { check_step(edit run, step) }
 }
 
 type Twist =
@@ -124,10 +125,10 @@ type Twist =
 
 data Turn { opening: Few, twist: Twist }
 
-fn fill_opening(edit bench: Bench, opening: Few) {
-  check_step(edit bench, :send_all)
-  check_step(edit bench, :answer_offer(opening, 0, true))
-  bench.wait(bench.board.ward.tie_window)
+fn fill_opening(edit run: Run, opening: Few) {
+  check_step(edit run, :send_all)
+  check_step(edit run, :answer_offer(opening, 0, true))
+  run.bench.wait(run.bench.board.ward.tie_window)
 }
 
 // Ann has shifts to lose here, and the openings for them are often taken and given up again.
@@ -138,42 +139,42 @@ test "the rules hold through sick calls and recoveries" (
   absence: Absence,
   turns: [Turn; 4],
 ) {
-  var bench = begin(start)
-  if has_cover { check_step(edit bench, :accept(1, :ann)) }
-  for slot in rota[..] + [absence.from] { check_step(edit bench, :load(:add_to_rota(:ann, slot))) }
-  check_step(edit bench, :sick(:ann, absence))
+  var run = begin(start)
+  if has_cover { check_step(edit run, :accept(1, :ann)) }
+  for slot in rota[..] + [absence.from] { check_step(edit run, :load(:add_to_rota(:ann, slot))) }
+  check_step(edit run, :sick(:ann, absence))
   for turn in turns {
     match turn.twist {
-      :is_taken => fill_opening(edit bench, turn.opening)
+      :is_taken => fill_opening(edit run, turn.opening)
       :is_moved(to) => {
-        fill_opening(edit bench, turn.opening)
-        check_step(edit bench, :move(turn.opening, to))
+        fill_opening(edit run, turn.opening)
+        check_step(edit run, :move(turn.opening, to))
       }
       :taker_falls_sick => {
-        fill_opening(edit bench, turn.opening)
-        :filled(name) = bench.status(opening_id(bench, turn.opening)) else continue
+        fill_opening(edit run, turn.opening)
+        :filled(name) = run.bench.status(opening_id(run.bench, turn.opening)) else continue
         who = Who.from_name(name) else panic("only these people are on the staff")
-        check_step(edit bench, :sick(who, absence))
+        check_step(edit run, :sick(who, absence))
       }
-      :ann_is_back => check_step(edit bench, :back(:ann))
-      :ann_is_sick(again) => check_step(edit bench, :sick(:ann, again))
-      :ann_is_rescheduled(slot) => check_step(edit bench, :load(:set_rota(:ann, slot, :near)))
-      :other(step) => check_step(edit bench, step)
+      :ann_is_back => check_step(edit run, :back(:ann))
+      :ann_is_sick(again) => check_step(edit run, :sick(:ann, again))
+      :ann_is_rescheduled(slot) => check_step(edit run, :load(:set_rota(:ann, slot, :near)))
+      :other(step) => check_step(edit run, step)
     }
   }
 
-  check_step(edit bench, :back(:ann))
+  check_step(edit run, :back(:ann))
 }
 
 data Shuffle { opening: Few, to: NewTimes, then: Step }
 
 // A move that's drawn freely seldom finds a cover, so here both openings are filled first.
 test "the rules hold when covers are moved" (start: Start, shuffles: [Shuffle; 4]) {
-  var bench = begin(start)
-  for opening in [0, 1] { fill_opening(edit bench, opening) }
+  var run = begin(start)
+  for opening in [0, 1] { fill_opening(edit run, opening) }
   for shuffle in shuffles {
-    check_step(edit bench, :move(shuffle.opening, shuffle.to))
-    check_step(edit bench, shuffle.then)
+    check_step(edit run, :move(shuffle.opening, shuffle.to))
+    check_step(edit run, shuffle.then)
   }
 }
 
@@ -219,13 +220,13 @@ fn Mixup.step(self) -> Step {
 // Here a few people's rotas, covers, absences and openings keep having the very same times.
 test "nobody is misled when shifts have the same times" (is_taken: Bool, mixups: [Mixup; 14]) {
   start = Start { limit: :unlimited, tie_window: :first_wins, outset: :early, unreachable: none }
-  var bench = begin(start)
-  if is_taken { check_step(edit bench, :accept(0, :ann)) }
+  var run = begin(start)
+  if is_taken { check_step(edit run, :accept(0, :ann)) }
   for mixup in mixups {
-    check_step(edit bench, mixup.step())
-    check_reminders(bench)
+    check_step(edit run, mixup.step())
+    check_reminders(run.bench, run.ledger)
 
-    var canceled = copy bench
+    var canceled = copy run
     check_step(edit canceled, :cancel(0))
   }
 }

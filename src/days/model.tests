@@ -5,6 +5,7 @@ import ../board { Board }
 import ../openings { Offer, Opening }
 import ../spans { Span }
 import ../staff { Obstacle }
+import ./ledger { Ledger }
 
 // Every shift in the drawn days begins where a block does, though one that's canceled may end
 // inside another.
@@ -100,7 +101,7 @@ pub fn could_work_if_well(
 
 // The times that someone has to be given when they're told that an opening isn't theirs. Whoever
 // had it gets its latest, and then the last that reached them if those differ.
-pub fn times_to_name(bench: Bench, name: Text, id: Int) -> List<Span> {
+pub fn times_to_name(bench: Bench, ledger: Ledger, name: Text, id: Int) -> List<Span> {
   opening = bench.board.openings[id]
   latest = opening.posting.shift
   var offered = latest
@@ -109,20 +110,20 @@ pub fn times_to_name(bench: Bench, name: Text, id: Int) -> List<Span> {
   }
 
   if not was_chosen(opening, name) { return [offered] }
-  known = bench.confirmed.get((id, name)) else offered
+  known = ledger.confirmed.get((id, name)) else offered
   if known == latest { [latest] } else { [latest, known] }
 }
 
 // The shifts that this person has during those times. A rota shift is taken to be a canceled cover
 // of theirs if they had begun to work it, or if it has just those times and wasn't given back.
-pub fn work_during(bench: Bench, name: Text, id: Int) -> List<Span> {
+pub fn work_during(bench: Bench, ledger: Ledger, name: Text, id: Int) -> List<Span> {
   board = bench.board
-  named = times_to_name(bench, name, id)
+  named = times_to_name(bench, ledger, name, id)
   var work = List<Span>()
   for other in rota(board, name) {
     is_this_cover = was_chosen(board.openings[id], name)
       and named.has(other)
-      and not bench.given_back.has((name, other))
+      and not ledger.given_back.has((name, other))
     was_begun = board.openings.any((_, it) => {
       it.status is :canceled and it.posting.shift == other and hours_given(it, name) is not none
     })
@@ -194,9 +195,9 @@ pub fn is_due_an_offer(board: Board, name: Str, id: Int, now: Moment) -> Bool {
 }
 
 // When this person was last tried, if that failed and its round isn't over.
-fn failed_at(bench: Bench, name: Text, id: Int) -> Moment? {
-  Bench { board, now, last_tries, .. } = bench
-  tried = try last_tries.get((id, name))
+fn failed_at(bench: Bench, ledger: Ledger, name: Text, id: Int) -> Moment? {
+  Bench { board, now } = bench
+  tried = try ledger.last_tries.get((id, name))
   round = try board.openings[id].round
   asked = board.openings[id].offers.values()
     .filter(offer => offer.round == round.number and offer.delivery is :queued | :sent)
@@ -206,8 +207,8 @@ fn failed_at(bench: Bench, name: Text, id: Int) -> Moment? {
   tried.made_at
 }
 
-pub fn goes_before(bench: Bench, id: Int, one: Text, other: Text) -> Bool {
-  match (failed_at(bench, one, id), failed_at(bench, other, id)) {
+pub fn goes_before(bench: Bench, ledger: Ledger, id: Int, one: Text, other: Text) -> Bool {
+  match (failed_at(bench, ledger, one, id), failed_at(bench, ledger, other, id)) {
     (none, some(_)) => true
     (some(_), none) => false
     (some(first), some(second)) if first != second => first < second
@@ -216,11 +217,11 @@ pub fn goes_before(bench: Bench, id: Int, one: Text, other: Text) -> Bool {
 }
 
 // Those who could be asked now, in the order of their turns.
-pub fn left_to_ask(bench: Bench, id: Int) -> List<Text> {
+pub fn left_to_ask(bench: Bench, ledger: Ledger, id: Int) -> List<Text> {
   board = bench.board
   var names = board.ward.staff.keys()
     .filter(name => is_due_an_offer(board, name, id, bench.now) and can_work(board, name, id))
-  names.sort_with((one, other) => goes_before(bench, id, one, other))
+  names.sort_with((one, other) => goes_before(bench, ledger, id, one, other))
   names
 }
 

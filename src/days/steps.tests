@@ -2,10 +2,26 @@
 import ../bench { Bench, ward_of }
 import ../helpers { hours, nurse }
 import ../openings { Posting }
+import ../outbox { Message }
 import ../schedule
 import ../sick_calls
 import ../spans { Span }
 import ../ward { Ward }
+import ./ledger { Ledger }
+import ./sick_model
+
+pub data Run { bench: Bench, ledger: Ledger = Ledger {} }
+
+fn Run.end_send(edit self, message: Message, works: Bool) {
+  @bench.end_send(message, works)
+  @ledger.note_send(@bench.board, message, works)
+}
+
+fn Run.send_all(edit self, unreachable: Who? = none) {
+  while @bench.next_message() is some(message) {
+    @end_send(message, works: unreachable?.name != message.name)
+  }
+}
 
 pub type Who = ann | bo | cy | di | ed | flo
 pub type Role = nurse | porter
@@ -85,7 +101,7 @@ pub table Outset | at_hour: Int {
 pub data Start { limit: Limit, tie_window: TieWindow, outset: Outset, unreachable: Who? }
 
 // Two openings that clash have had their first offers. Flo isn't on the staff yet.
-pub fn begin(start: Start) -> Bench {
+pub fn begin(start: Start) -> Run {
   var ward = ward_of(["ann", "bo", "cy", "di", "ed"])
   ward.rest.weekly_limit = start.limit.length
   ward.tie_window = start.tie_window.length
@@ -95,8 +111,9 @@ pub fn begin(start: Start) -> Bench {
   var bench = Bench.new(ward)
   bench.wait(1h * start.outset.at_hour)
   for slot in [1, 2] { _ = bench.post(slot_span(slot)) }
-  _ = if start.unreachable is some(who) { bench.send([who.name]) } else { bench.send() }
-  bench
+  var run = Run { bench }
+  run.send_all(start.unreachable)
+  run
 }
 
 // These end inside the usual tie window, or on either side of its end.
@@ -156,42 +173,47 @@ pub fn reply_in(bench: Bench, step: Step) -> Reply? {
 }
 
 // The caller advances the board afterward, so that it can check that apart from the step.
-pub fn take_step(edit bench: Bench, step: Step) {
-  now = bench.now
+pub fn Run.take_step(edit self, step: Step) {
+  now = @bench.now
   match step {
     :post(slot, role) => {
       posting = Posting { role: role.name, shift: slot_span(slot) }
-      _ = bench.board.post(posting, is_another: true, now: now) catch :has_begun | :unknown_role {
+      _ = @bench.board.post(posting, is_another: true, now: now) catch :has_begun | :unknown_role {
         0
       }
     }
     :accept(_, _) | :decline(_, _) | :answer_offer(_, _, _) => {
-      reply = reply_in(bench, step) else return
+      reply = reply_in(@bench, step) else return
       if reply.is_yes {
-        bench.board.accept(reply.id, reply.name, now) catch _ {}
+        @bench.board.accept(reply.id, reply.name, now) catch _ {}
       } else {
-        bench.board.decline(reply.id, reply.name, now) catch _ {}
+        @bench.board.decline(reply.id, reply.name, now) catch _ {}
       }
     }
-    :move(at, to) => bench.board.move(opening_id(bench, at), to.span(), now) catch _ {}
-    :cancel(at) => _ = bench.board.cancel(opening_id(bench, at), now)
-    :sick(who, absence) => _ = sick_calls.call_in(
-      edit bench.board,
-      who.name,
-      absence.span(),
-      now,
-    ) catch _ {
-      []
-    }
-    :back(who) => _ = sick_calls.come_back(edit bench.board, who.name, now) catch _ { [] }
+    :move(at, to) => @bench.board.move(opening_id(@bench, at), to.span(), now) catch _ {}
+    :cancel(at) => _ = @bench.board.cancel(opening_id(@bench, at), now)
+    :sick(who, absence) => @call_in(who.name, absence.span())
+    :back(who) => @come_back(who.name)
     :send_one(at, works) => {
-      message = copy (bench.board.outbox.messages.get(at) else return)
-      bench.end_send(message, works)
+      message = copy (@bench.board.outbox.messages.get(at) else return)
+      @end_send(message, works)
     }
-    :send_all => _ = bench.send()
-    :load(change) => bench.board.load(changed(bench.board.ward, change))
-    :pause(pause) => bench.now += pause.length
-    :wait_for_deadline => bench.now = schedule.next_deadline(bench.board, now) else now
-    :sleep_through(slot) => bench.now += 3h * slot
+    :send_all => @send_all()
+    :load(change) => @bench.board.load(changed(@bench.board.ward, change))
+    :pause(pause) => @bench.now += pause.length
+    :wait_for_deadline => @bench.now = schedule.next_deadline(@bench.board, now) else now
+    :sleep_through(slot) => @bench.now += 3h * slot
   }
+}
+
+// In these two, the ledger goes by what the model expects, and not by what the board does.
+fn Run.call_in(edit self, name: Text, absence: Span) {
+  for release in sick_model.releases(@bench, name, absence) { @ledger.note_release(name, release) }
+  _ = sick_calls.call_in(edit @bench.board, name, absence, @bench.now) catch _ { [] }
+}
+
+fn Run.come_back(edit self, name: Text) {
+  shifts = sick_model.shifts_to_give_back(@bench, @ledger, name)
+  for shift in shifts { @ledger.note_given_back(name, shift) }
+  _ = sick_calls.come_back(edit @bench.board, name, @bench.now) catch _ { [] }
 }

@@ -1,28 +1,9 @@
 #!/bin/sh
-# Replaces the folder of the daemon, $PROGRAM, in three ways, and starts a second one in the copy.
-set -eu
-
-fail() { echo "$way: $*"; cat ./*.log sent; exit 1; }
-
-eventually() {
-  tries=0
-  until "$@"; do
-    tries=$((tries + 1))
-    [ $tries -lt 600 ] || fail "this never came true: $*"
-    sleep 0.05
-  done
-}
-
-start() {
-  "$PROGRAM" ward serve --send ./send 2> "$1.log" &
-  daemon=$!
-  eventually grep -qs ready "$1.log"
-}
+# Replaces the daemon's folder in three ways, and starts a second one in the copy.
+. "$(dirname "$0")/helpers.sh"
 
 has_asked_two() { [ "$("$PROGRAM" ward show 1 | grep -c ' asked ')" = 2 ]; }
 
-first= daemon=
-trap 'kill -KILL $first $daemon 2> /dev/null || true' EXIT
 for way in moved removed relinked; do
   mkdir $way
   cd $way
@@ -35,7 +16,7 @@ for way in moved removed relinked; do
   } > ward.json
 
   if [ $way = relinked ]; then mkdir -m 700 old; ln -s old ward; fi
-  start first
+  start first.log
   first=$daemon
   "$PROGRAM" ward load ward.json
   "$PROGRAM" ward post nurse 2999-01-01T07:00 2999-01-01T19:30
@@ -48,7 +29,7 @@ for way in moved removed relinked; do
     relinked) ln -sfn copy ward ;;
   esac
 
-  start second
+  start second.log
   "$PROGRAM" ward accept 1 ann
 
   # The first daemon's socket went with its folder.
@@ -63,12 +44,9 @@ for way in moved removed relinked; do
   wait $first || code=$?
   [ $code = 3 ] || fail "the first daemon exited with $code"
 
-  kill -TERM $daemon
-  wait $daemon
-  start third
+  stop
+  start third.log
   "$PROGRAM" ward list | grep -q 'Filled by ann' || fail "the cover was lost"
-  kill -TERM $daemon
-  wait $daemon
-  first= daemon=
+  stop
   cd ..
 done

@@ -1,25 +1,6 @@
 #!/bin/sh
-# Runs the built program, $PROGRAM, with a real socket, clock and send command. It starts in an
-# empty folder.
-set -eu
-
-fail() { echo "$*"; cat log sent; exit 1; }
-
-eventually() {
-  tries=0
-  until "$@"; do
-    tries=$((tries + 1))
-    [ $tries -lt 600 ] || fail "this never came true: $*"
-    sleep 0.05
-  done
-}
-
-start() {
-  : > log
-  "$PROGRAM" ward serve --send ./send --send-timeout 2s 2>> log &
-  daemon=$!
-  eventually grep -q ready log
-}
+# Runs the daemon with a real socket, clock and send command.
+. "$(dirname "$0")/helpers.sh"
 
 shows() { "$PROGRAM" ward show "$1" | grep -qF -- "$2"; }
 is_gone() { ! grep -qs '^State:[[:space:]]*[RS]' "/proc/$1/status"; }
@@ -54,8 +35,7 @@ cat > ward.json <<'END'
 END
 
 export TZ=UTC GATEWAY_KEY=secret
-trap 'kill $daemon 2> /dev/null || true' EXIT
-start
+start first.log --send-timeout 2s
 "$PROGRAM" ward load ward.json
 [ "$(stat -c %a ward ward/board | xargs)" = "700 600" ] || fail "the data isn't private"
 
@@ -97,12 +77,11 @@ eventually grep -q '^chosen 3 ' sent
 kill -KILL $daemon
 wait $daemon || true
 chmod 644 ward/board
-start
+start second.log --send-timeout 2s
 [ "$(stat -c %a ward/board)" = 600 ] || fail "the board wasn't made private again"
 "$PROGRAM" ward list | diff before -
 
-kill -TERM $daemon
-wait $daemon
+stop
 code=0
 "$PROGRAM" ward list 2> err || code=$?
 [ $code = 3 ] && grep -q "can't reach the daemon" err || fail "a stopped daemon wasn't reported"

@@ -1,6 +1,6 @@
 #!/bin/sh
-# The daemon, $PROGRAM, has to go on finding cover while nobody is reading its log.
-set -eu
+# The daemon has to go on finding cover while nobody is reading its log.
+. "$(dirname "$0")/helpers.sh"
 
 # Each failed send logs about 250 bytes, so 500 of them are more than a pipe holds.
 cat > send <<'END'
@@ -17,17 +17,14 @@ chmod +x send
 } > ward.json
 
 mkfifo log
-"$PROGRAM" ward serve --send ./send 2> log &
-daemon=$!
-trap 'kill -KILL $daemon 2> /dev/null || true' EXIT
+launch log
 exec 3< log
 read -r first_line <&3
 [ "$first_line" = ready ]
 
 "$PROGRAM" ward load ward.json
 "$PROGRAM" ward post nurse 2999-01-01T07:00 2999-01-01T19:00
-timeout 30 sh -c 'until [ -e reached ]; do sleep 0.05; done' || { echo "ann wasn't asked"; exit 1; }
+eventually test -e reached
 "$PROGRAM" ward accept 1 ann
 
-kill -TERM $daemon
-wait $daemon
+stop

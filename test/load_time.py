@@ -6,7 +6,8 @@ import json
 import os
 import subprocess
 
-PROGRAM = os.environ["PROGRAM"]
+from helpers import PROGRAM, running_daemon
+
 FIRST_MONDAY = datetime.date(2431, 3, 3)  # The calendar repeats every 400 years, so this is like 2031.
 
 
@@ -59,7 +60,7 @@ def load_among_callers():
             caller.result()
 
 
-def check_load():
+def check_load_time():
     staff = [nurse(n) for n in range(1000)]
     write_ward(staff)
     first_load = cost(expect, "load ward.json", "Loaded 1,000 people.")
@@ -76,11 +77,5 @@ def check_load():
 
 
 os.environ["TZ"] = "UTC"
-daemon = subprocess.Popen([PROGRAM, "ward", "serve", "--send", "true"], stderr=subprocess.PIPE)
-try:
-    assert b"ready" in daemon.stderr.readline()
-    check_load()
-finally:
-    daemon.terminate()
-    print(daemon.communicate()[1].decode(), end="")
-assert daemon.returncode == 0
+with running_daemon("true") as daemon:
+    check_load_time()

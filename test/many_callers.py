@@ -1,12 +1,13 @@
 #!/usr/bin/env python3
-"""Talks to the built daemon's socket directly: bad and slow callers, and then a very large ward."""
+"""Talks to the built daemon's socket directly: bad and slow callers, and then many who call at once."""
 import concurrent.futures
 import datetime
 import json
 import os
 import socket
-import subprocess
 import time
+
+from helpers import running_daemon
 
 STAFF, ROTA_DAYS, OPENINGS = 300, 90, 50
 TODAY = datetime.datetime.now(datetime.timezone.utc).replace(hour=0, minute=0, second=0, microsecond=0)
@@ -49,7 +50,8 @@ def check_bad_callers():
         assert json.loads(slow.makefile().readline())["result"] == "done"
 
 
-def check_large_ward():
+def check_racing_replies():
+    """Everyone who is offered one of the openings says yes at once."""
     staff = [
         {
             "name": f"n{n}",
@@ -122,14 +124,8 @@ with open("send", "w") as send:
 os.chmod("send", 0o700)
 open("sent", "w").close()
 
-daemon = subprocess.Popen([os.environ["PROGRAM"], "ward", "serve", "--send", "./send"], stderr=subprocess.PIPE)
-try:
-    assert b"ready" in daemon.stderr.readline()
+with running_daemon("./send"):
     check_bad_callers()
-    check_large_ward()
+    check_racing_replies()
     check_moves()
     check_sick_calls()
-finally:
-    daemon.terminate()
-    print(daemon.communicate()[1].decode(), end="")
-assert daemon.returncode == 0

@@ -82,5 +82,5 @@ pub fn Bench.send(edit self, unreachable: [Str] = []) -> Text {
 
 pub fn Bench.queue(self) -> Text {
   names = @board.ward.staff.keys()
-  @board.rotation.first(names, names.size).join(" ")
+  @board.rotation.in_order(names).join(" ")
 }

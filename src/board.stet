@@ -520,7 +520,7 @@ fn Board.note_skips(edit self, id: Int, round: Round, last: Text?, now: Moment) 
     names.retain(name => @turn(opening, round, name) < reach)
   }
 
-  for name in @rotation.first(names, names.size) {
+  for name in @rotation.in_order(names) {
     invariant only_takes_notes(old self, self, id)
 
     if @obstacle(name, @openings[id].posting) is some(obstacle) {

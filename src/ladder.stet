@@ -40,23 +40,13 @@ pub fn Ladder.stage(self, time_left: Duration) -> Stage? {
   copy @stages.first_where(stage => time_left > stage.until)
 }
 
-pub fn Ladder.round_size(self, time_left: Duration, staff_count: Size) -> Size {
-  claim if staff_count > 0 { result > 0 }
-
-  stage = @stage(time_left) else return staff_count
-  min(stage.ask, staff_count)
-}
-
 // Returns how many more a round may ask once it has asked `taken`. Some of those may have left the
 // staff since, so they count against the stage's limit and not against `staff_count`.
 pub fn Ladder.room(self, time_left: Duration, taken: Size, staff_count: Size) -> Size {
+  claim if taken == 0 and staff_count > 0 { result > 0 }
+
   stage = @stage(time_left) else return staff_count
   min(max(stage.ask - taken, 0), staff_count)
-}
-
-pub proof fn rounds_never_shrink(ladder: Ladder, earlier: Duration, later: Duration, staff: Size) {
-  require later <= earlier
-  claim ladder.round_size(later, staff) >= ladder.round_size(earlier, staff)
 }
 
 // Returns when an offer that's made now expires, for a shift that begins at `start`.

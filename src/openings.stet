@@ -162,7 +162,7 @@ pub fn Opening.next_round(self, ladder: Ladder, staff_count: Size, now: Moment) 
   }
 
   time_left = @posting.shift.start - now
-  size = ladder.round_size(time_left, staff_count)
+  size = ladder.room(time_left, 0, staff_count)
   current = @round else return (Round { number: 1, began: now, size }, size)
   taken = @offers_in_round(current.number)
   is_answered = taken > 0

@@ -40,7 +40,7 @@ pub fn show(id: Int, opening: Opening, problems: [Warning], local: Zone) -> Text
 pub fn rotation(board: Board) -> Text {
   names = board.ward.staff.keys()
   if names.is_empty() { return "There are no staff." }
-  board.rotation.first(names, names.size).join("\n")
+  board.rotation.in_order(names).join("\n")
 }
 
 // What the manager has to put right herself.

@@ -61,22 +61,12 @@ pub fn Rotation.join(edit self, name: Str) {
   @back += 1
 }
 
-// Returns the `count` people among `names` who are nearest the front, in order.
-pub fn Rotation.first(self, names: [Text], count: Size) -> List<Text> {
-  claim result.size == min(count, names.size)
-  claim every name in result { names.has(name) }
-  claim if count >= names.size {
-    every name in names { result.has(name) }
-  }
+// Returns these people, beginning with whoever is nearest the front.
+pub fn Rotation.in_order(self, names: [Text]) -> List<Text> {
+  claim result.size == names.size and every name: Text { result.has(name) == names.has(name) }
+  claim every at in 1..result.size { @place(result[at - 1]) <= @place(result[at]) }
 
-  claim if names.all_distinct(name => name) { result.all_distinct(name => name) }
-  claim every asked in result {
-    every other in names { result.has(other) or @place(asked) <= @place(other) }
-  }
-
-  var queue = names.sorted_by(name => @place(name))
-  queue.truncate(count)
-  queue
+  names.sorted_by(name => @place(name))
 }
 
 pub fn Rotation.is_sending(self, name: Str) -> Bool { @reserved.has(name) }

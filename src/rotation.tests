@@ -8,23 +8,23 @@ fn three() -> Rotation {
 
 test "a round goes to the back in its own order, whichever send ends first" {
   var rotation = three()
-  for name in rotation.first(names, 2) { rotation.begin_send(name) }
+  for name in ["ann", "bo"] { rotation.begin_send(name) }
   rotation.end_send("bo", was_sent: true)
   rotation.end_send("ann", was_sent: true)
-  expect rotation.first(names, 9) == ["cy", "ann", "bo"]
+  expect rotation.in_order(names) == ["cy", "ann", "bo"]
 }
 
 test "a failed send leaves its person at the front" {
   var rotation = three()
-  for name in rotation.first(names, 2) { rotation.begin_send(name) }
+  for name in ["ann", "bo"] { rotation.begin_send(name) }
   rotation.end_send("ann", was_sent: false)
   rotation.end_send("bo", was_sent: true)
-  expect rotation.first(names, 9) == ["ann", "cy", "bo"]
+  expect rotation.in_order(names) == ["ann", "cy", "bo"]
   expect not rotation.is_sending("ann")
 }
 
 test "a newcomer joins at the back, and joining again changes nothing" {
   var rotation = three()
   for name in ["di", "ann"] { rotation.join(name) }
-  expect rotation.first(["di", "cy", "ann"], 9) == ["ann", "cy", "di"]
+  expect rotation.in_order(["di", "cy", "ann"]) == ["ann", "cy", "di"]
 }

@@ -2,7 +2,7 @@
 import ./board { Board }
 import ./helpers { hour, nurse }
 import ./openings { Posting, Status }
-import ./outbox { Message, Outcome }
+import ./outbox { Message, SendOutcome }
 import ./schedule
 import ./spans { Span }
 import ./staff { RestRules }
@@ -57,7 +57,7 @@ pub fn Bench.status(self, id: Int) -> Status { @board.openings[id].status }
 
 pub fn Bench.end_send(edit self, message: Message, works: Bool) {
   shift = @board.openings[message.opening].posting.shift
-  outcome: Outcome = if works { :sent(shift) } else { :failed("no signal") }
+  outcome: SendOutcome = if works { :sent(shift) } else { :failed("no signal") }
   @board.record_send(message, outcome, @now)
 }
 

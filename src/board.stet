@@ -3,7 +3,7 @@
 import bytes { Bytes }
 import ./history { Event }
 import ./openings { Opening, Posting, Round }
-import ./outbox { Kind, Message, Outbox, Outcome }
+import ./outbox { Kind, Message, Outbox, SendOutcome }
 import ./rotation { Rotation }
 import ./sickness { Sickness }
 import ./spans { Span }
@@ -106,7 +106,7 @@ fn Board.open(edit self, posting: Posting, event: Event, now: Moment) -> Int {
 }
 
 // The shifts that this person has been given, and still has.
-pub fn Board.covers(self, name: Str) -> List<Span> {
+pub fn Board.cover_times(self, name: Str) -> List<Span> {
   claim every _, opening in @openings {
     if opening.status is :filled(chosen) and chosen == name { result.has(opening.posting.shift) }
   }
@@ -183,15 +183,16 @@ pub fn Board.kept_shift_during(self, name: Str, id: Int, times: [Span]) -> Span?
   // could be.
   claim if result is none {
     every named in times {
-      (every shift in @covers(name) { not shift.overlaps(named) }) and every shift in @rota(name) {
-        not shift.overlaps(named) or may_be_canceled_cover(self, name, shift)
-      }
+      (every shift in @cover_times(name) { not shift.overlaps(named) })
+        and every shift in @rota(name) {
+          not shift.overlaps(named) or may_be_canceled_cover(self, name, shift)
+        }
     }
   }
 
   rota = @rota(name)
     .filter(shift => not @is_lost_cover(name, id, shift) and not @was_sent_home(name, shift))
-  work = @covers(name) + rota
+  work = @cover_times(name) + rota
   for named in times {
     if work.first_where(shift => shift.overlaps(named)) is some(shift) { return shift }
   }
@@ -204,14 +205,14 @@ pub fn Board.kept_shift_during(self, name: Str, id: Int, times: [Span]) -> Span?
 fn Board.is_lost_cover(self, name: Str, id: Int, shift: Span) -> Bool {
   opening = @openings[id]
   opening.status is :canceled
-    and opening.cover?.taker == name
+    and opening.award?.taker == name
     and opening.times_for(name).has(shift)
     and @latest_opening(name, shift) is none
 }
 
 fn Board.was_sent_home(self, name: Str, shift: Span) -> Bool {
   @openings.any(
-    (_, it) => it.posting.shift == shift and it.worked is some(stint) and stint.name == name
+    (_, it) => it.posting.shift == shift and it.worked is some(part) and part.name == name
   )
 }
 
@@ -613,7 +614,7 @@ pub fn Board.is_wanted(self, message: Message, now: Moment) -> Bool {
 }
 
 // A notice is tried until it's sent. A failed offer isn't, since the round moves on without it.
-pub fn Board.record_send(edit self, message: Message, outcome: Outcome, now: Moment) {
+pub fn Board.record_send(edit self, message: Message, outcome: SendOutcome, now: Moment) {
   // Only an offer that was sent costs a place, and only that of the person it was sent to.
   claim every name, place in (old self).rotation.places {
     @rotation.places.get(name) == place

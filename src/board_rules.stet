@@ -109,9 +109,9 @@ spec fn may_be_canceled_cover(board: Board, name: Str, shift: Span) -> Bool {
   any _, opening in board.openings {
     (opening.worked?.name == name and opening.posting.shift == shift)
       or (opening.status is :canceled
-        and opening.cover is some(cover)
-        and cover.taker == name
-        and (opening.posting.shift == shift or cover.last_sent == shift))
+        and opening.award is some(award)
+        and award.taker == name
+        and (opening.posting.shift == shift or award.last_sent == shift))
   }
 }
 

@@ -1,4 +1,6 @@
-// What has happened to an opening, for the manager to read. No decision depends on it.
+// What has happened to an opening, for the manager to read. src/old_openings.stet also works out
+// an old cover's taker and times from it, so `chosen`, `told` and `moved` have to keep their
+// meaning.
 import ./outbox { Kind }
 import ./spans { Span }
 import ./staff { Obstacle }

@@ -29,7 +29,7 @@ test "a cover's old hours are never in its way" {
   bench.board.load(ward)
   shift = each(hours(102, 114), hours(100, 114), hours(104, 105), hours(112, 124), hours(1, 13))
   bench.move_to(1, shift)
-  expect bench.board.covers("ann") == [shift] and bench.send() == "moved 1 ann"
+  expect bench.board.cover_times("ann") == [shift] and bench.send() == "moved 1 ann"
 }
 
 test "a move has to leave her rest beside her rota and her other cover" {

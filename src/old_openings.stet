@@ -1,4 +1,4 @@
-// Openings as earlier releases saved them. They kept no Cover, so it's worked out from the history.
+// Openings as earlier releases saved them. They kept no Award, so it's worked out from the history.
 part of openings
 
 type OpeningV1 {
@@ -8,7 +8,7 @@ type OpeningV1 {
   round: Round? = none,
   history: List<Entry> = [],
   last_skips: Map<Text, Obstacle> = Map(),
-  worked: Stint? = none,
+  worked: WorkedPart? = none,
 }
   claim every _, offer in @offers {
     if offer.answer is :yes(at) { at < offer.expires }
@@ -18,9 +18,9 @@ type OpeningV1 {
 pub OpeningV1 is Bytes
 
 fn from_version_1(take saved: OpeningV1) -> Opening {
-  cover = saved.cover()
+  award = saved.award()
   OpeningV1 { posting, status, offers, round, history, last_skips, worked } = take saved
-  Opening { posting, status, offers, round, history, last_skips, worked, cover }
+  Opening { posting, status, offers, round, history, last_skips, worked, award }
 }
 
 fn OpeningV1.taker(self) -> Text? {
@@ -33,7 +33,7 @@ fn OpeningV1.taker(self) -> Text? {
 }
 
 // A notice is taken to have had the times that the cover had when its send ended.
-fn OpeningV1.cover(self) -> Cover? {
+fn OpeningV1.award(self) -> Award? {
   taker = try @taker()
   var shift = @posting.shift, last_sent: Span? = none
   for entry in reverse @history {
@@ -41,5 +41,5 @@ fn OpeningV1.cover(self) -> Cover? {
     if entry.event is :told(_, :chosen | :moved) and last_sent is none { last_sent = shift }
   }
 
-  Cover { taker, offered: shift, last_sent: last_sent else shift }
+  Award { taker, offered: shift, last_sent: last_sent else shift }
 }

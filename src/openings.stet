@@ -2,7 +2,7 @@
 import bytes { Bytes }
 import ./history { Entry, Event, Refusal }
 import ./ladder { Ladder }
-import ./outbox { Kind, Message, Outcome }
+import ./outbox { Kind, Message, SendOutcome }
 import ./spans { Span }
 import ./staff { Obstacle }
 
@@ -50,10 +50,13 @@ pub fn Offer.is_unreached(self) -> Bool {
 
 pub data Round { number: Int, began: Moment, size: Size }
 
-pub data Stint { name: Text, hours: Span }
+// The part of a cover that had passed when it was canceled. Someone who never came looks the same
+// as someone who was sent home, so it counts as work for both.
+pub data WorkedPart { name: Text, hours: Span }
 
-// What's kept of a filled opening, even once it's canceled.
-pub data Cover {
+// Who an opening went to, and which times people know it by. An opening is only a cover while it's
+// filled, but this outlasts a cancellation.
+pub data Award {
   taker: Text,
   offered: Span,    // its times before any move
   last_sent: Span,  // the times that its taker was last sent as theirs, or else the offered ones
@@ -66,20 +69,20 @@ pub type Opening {
   pub readonly round: Round? = none,
   pub readonly history: List<Entry> = [],
   last_skips: Map<Text, Obstacle> = Map(),  // These keep the history from repeating itself.
-  pub readonly worked: Stint? = none,       // the part of a canceled cover that had passed
-  pub readonly cover: Cover? = none,
+  pub readonly worked: WorkedPart? = none,
+  pub readonly award: Award? = none,
 }
   // A yes only counts if it came in time, and the shift only goes to someone who said yes.
   claim every _, offer in @offers {
     if offer.answer is :yes(at) { at < offer.expires }
   }
   claim if @status is :filled(name) { @offers.has(name) and @offers[name].answer is :yes(_) }
-  claim if @status is :filled(name) { @cover?.taker == name }
+  claim if @status is :filled(name) { @award?.taker == name }
   claim every method { follows(old self, self) }
   claim every method except [move] { @posting == old @posting }
   claim every method except [accept] { has_no_new_yes(old self, self) }
   claim every method except [offer] { keeps_terms(old self, self) }
-  claim every method except [fill, record_notice] { @cover == old @cover }
+  claim every method except [fill, record_notice] { @award == old @award }
 
 // Once an opening is closed its status can only become canceled, so it never goes to a second
 // person. Only a cover's times can change, and the hours that a cancellation leaves never do.
@@ -101,7 +104,7 @@ spec fn is_same_job(before: Posting, after: Posting) -> Bool {
 pub spec fn Opening.counts_as_work(self, name: Str, hours: Span) -> Bool {
   match @status {
     :filled(chosen) => chosen == name and hours == @posting.shift
-    :canceled => @worked is some(stint) and stint.name == name and stint.hours == hours
+    :canceled => @worked is some(part) and part.name == name and part.hours == hours
     :open | :unfilled => false
   }
 }
@@ -126,6 +129,7 @@ pub Opening is Bytes {
   is_saved = true
   version = 2
   fn upgrade(take old: OpeningV1) -> Opening { from_version_1(old) }
+  award as "cover"
 }
 
 pub fn Opening.new(posting: Posting, event: Event, now: Moment) -> Opening {
@@ -278,7 +282,7 @@ pub fn Opening.offer(
   @last_skips.swap_remove(name)
 }
 
-pub fn Opening.record_delivery(edit self, name: Str, outcome: Outcome, now: Moment) {
+pub fn Opening.record_delivery(edit self, name: Str, outcome: SendOutcome, now: Moment) {
   edit offer = @offers.get(name) else panic("an offer is made before it's sent")
   match outcome {
     :sent(_) => {
@@ -295,11 +299,11 @@ pub fn Opening.record_delivery(edit self, name: Str, outcome: Outcome, now: Mome
   }
 }
 
-pub fn Opening.record_notice(edit self, notice: Message, outcome: Outcome, now: Moment) {
+pub fn Opening.record_notice(edit self, notice: Message, outcome: SendOutcome, now: Moment) {
   // Only a confirmation or a change that got through alters what the taker is taken to know.
-  claim @cover?.taker == (old @cover)?.taker and @cover?.offered == (old @cover)?.offered
-  claim if old @cover is some(was) {
-    @cover?.last_sent
+  claim @award?.taker == (old @award)?.taker and @award?.offered == (old @award)?.offered
+  claim if old @award is some(was) {
+    @award?.last_sent
       == if outcome is :sent(shift) and notice.kind is :chosen | :moved {
         shift
       } else {
@@ -309,7 +313,7 @@ pub fn Opening.record_notice(edit self, notice: Message, outcome: Outcome, now: 
 
   match outcome {
     :sent(shift) => {
-      if notice.kind is :chosen | :moved and edit @cover is some(cover) { cover.last_sent = shift }
+      if notice.kind is :chosen | :moved and edit @award is some(award) { award.last_sent = shift }
       @note(:told(notice.name, notice.kind), now)
     }
     :failed(reason) => if notice.failures == 0 {
@@ -326,19 +330,19 @@ pub fn Opening.posting_for(self, name: Str) -> Posting {
 
 // The times that a canceled cover's taker may still be counting on, if they aren't its latest.
 pub fn Opening.moved_from(self, name: Str) -> Span? {
-  cover = try @cover
-  is_behind = @status is :canceled and cover.taker == name and cover.last_sent != @posting.shift
-  if is_behind { cover.last_sent } else { none }
+  award = try @award
+  is_behind = @status is :canceled and award.taker == name and award.last_sent != @posting.shift
+  if is_behind { award.last_sent } else { none }
 }
 
 // All the times that a message to this person names, beginning with those of its posting.
 pub fn Opening.times_for(self, name: Str) -> List<Span> {
   // A cancellation always names the times that its reader was last sent.
-  claim if @status is :canceled and @cover is some(cover) {
-    result.has(if cover.taker == name { cover.last_sent } else { cover.offered })
+  claim if @status is :canceled and @award is some(award) {
+    result.has(if award.taker == name { award.last_sent } else { award.offered })
   }
 
-  if @cover is some(cover) and cover.taker != name { return [cover.offered] }
+  if @award is some(award) and award.taker != name { return [award.offered] }
   if @moved_from(name) is some(earlier) { [@posting.shift, earlier] } else { [@posting.shift] }
 }
 
@@ -395,13 +399,12 @@ pub fn Opening.give_up(edit self, now: Moment) {
   @note(:left_unfilled, now)
 }
 
-// Someone who never came looks the same as someone who was sent home, so the hours count for both.
 pub fn Opening.cancel(edit self, now: Moment) {
   require @status is not :canceled
 
   shift = @posting.shift
   @worked = if @status is :filled(name) and now > shift.start {
-    Stint { name, hours: Span { start: shift.start, end: min(now, shift.end) } }
+    WorkedPart { name, hours: Span { start: shift.start, end: min(now, shift.end) } }
   } else {
     none
   }
@@ -424,7 +427,7 @@ pub fn Opening.hours_of(self, name: Str) -> Span? {
 
   match @status {
     :filled(chosen) if chosen == name => @posting.shift
-    :canceled if @worked is some(stint) and stint.name == name => stint.hours
+    :canceled if @worked is some(part) and part.name == name => part.hours
     else => none
   }
 }
@@ -545,9 +548,9 @@ pub fn Opening.pass_over(edit self, name: Str, obstacle: Obstacle, now: Moment) 
 pub fn Opening.fill(edit self, name: Str, now: Moment) {
   require @status is :open and @offers.get(name)?.answer is some(:yes(_))
   claim every who: Text { @posting_for(who) == @posting }
-  claim @cover?.last_sent == @posting.shift
+  claim @award?.last_sent == @posting.shift
 
   @status = :filled(name)
-  @cover = Cover { taker: name, offered: @posting.shift, last_sent: @posting.shift }
+  @award = Award { taker: name, offered: @posting.shift, last_sent: @posting.shift }
   @note(:chosen(name, @volunteers().filter(other => other != name)), now)
 }

@@ -20,7 +20,7 @@ pub fn Message.is_due(self, now: Moment) -> Bool { now >= (@retry_at else now) }
 
 // How an attempt ended. A message is dropped if it's out of date by the time that its turn comes.
 // One that was sent has the times that it gave, since its cover may have been moved meanwhile.
-pub type Outcome = sent(shift: Span) | failed(reason: Text) | dropped
+pub type SendOutcome = sent(shift: Span) | failed(reason: Text) | dropped
 
 pub type Outbox { pub readonly messages: List<Message> = [], next_id: Int = 1 }
 

@@ -85,7 +85,7 @@ fn rota_warnings(board: Board, local: Zone, now: Moment) -> List<Warning> {
     sickness = board.sickness.get(name) else continue
     missed = board.rota(name).filter(shift => now < shift.end and sickness.is_off_for(shift))
     for shift in spans.in_order(missed) {
-      if board.covers(name).has(shift) { continue }
+      if board.cover_times(name).has(shift) { continue }
       problem = "is off sick, but is down to work {times.format_span(shift, local)}"
       found.push(Warning { name, problem })
     }

@@ -178,10 +178,10 @@ fn sick(edit board: Board, name: Str, absence: Span, local: Zone, now: Moment) -
 }
 
 fn back(edit board: Board, name: Str, local: Zone, now: Moment) -> Reply {
-  outcomes = sick_calls.come_back(edit board, name, now) catch e { return refuse_call(name, e) }
+  decisions = sick_calls.come_back(edit board, name, now) catch e { return refuse_call(name, e) }
   var lines: List<Text> = ["{name} is back."]
-  for outcome in outcomes {
-    lines.push(match outcome {
+  for decision in decisions {
+    lines.push(match decision {
       :working_again(shift) => "Working again: {times.format_span(shift, local)}"
       :still_released(shift, id) =>
         "Still released: {times.format_span(shift, local)} (opening {id})"

@@ -5,7 +5,7 @@ import exec { any_env }
 import printf
 import tasks
 import ./letters { Letter }
-import ./outbox { Message, Outcome }
+import ./outbox { Message, SendOutcome }
 import ./spans { Span }
 
 pub data Options { program: cli.Setting, timeout: Duration }
@@ -20,7 +20,7 @@ pub type Sender {
   options: Options,
   commands: Children<Text>,
   running: Map<Text, Attempt> = Map(),
-  pub readonly ended: List<(Message, Outcome)> = [],  // These are kept until they're saved.
+  pub readonly ended: List<(Message, SendOutcome)> = [],  // These are kept until they're saved.
 }
 
 pub fn Sender.new(options: Options) -> Sender {
@@ -91,7 +91,7 @@ fn Sender.finish(edit self, name: Str, status: exec.ExitStatus) {
   @ended.push((attempt.message, outcome))
 }
 
-fn outcome_of(status: exec.ExitStatus, attempt: Attempt) -> Outcome {
+fn outcome_of(status: exec.ExitStatus, attempt: Attempt) -> SendOutcome {
   claim (result is :sent(_)) == (status is :exited(0))
 
   problem: Text = match status {

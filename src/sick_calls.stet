@@ -53,7 +53,7 @@ fn shifts_to_release(board: Board, name: Str, absence: Span, now: Moment) -> Lis
         and absence.start < shift.end)
   }
 
-  work = board.rota(name) + board.covers(name)
+  work = board.rota(name) + board.cover_times(name)
   spans.in_order(work.filter(shift => shift.overlaps(absence) and now < shift.start))
 }
 
@@ -72,27 +72,27 @@ fn release(edit board: Board, name: Str, role: Str, shift: Span, now: Moment) ->
   claim posts_just(old board, board, [shift], [result]) and keeps_postings(old board, board)
   claim keeps_absences(old board, board)
 
-  cover = cancel_cover(edit board, name, shift, now)
-  board.release(name, cover else Posting { role, shift, rota_of: name }, now)
+  posting = cancel_covers_at(edit board, name, shift, now)
+  board.release(name, posting else Posting { role, shift, rota_of: name }, now)
 }
 
-// Returns what this person's cover with these very times was for, if they had one.
-fn cancel_cover(edit board: Board, name: Str, shift: Span, now: Moment) -> Posting? {
+// Returns the posting of the cover that it canceled, if they had one with these very times.
+fn cancel_covers_at(edit board: Board, name: Str, shift: Span, now: Moment) -> Posting? {
   claim if result is some(posting) { posting.shift == shift }
   claim identical(board.ward, old board.ward) and identical(board.sickness, old board.sickness)
   claim posts_just(old board, board, [], []) and keeps_postings(old board, board)
   claim cancels_just(old board, board, covers_at(old board, name, shift))
 
-  var cover: Posting? = none
+  var posting: Posting? = none
   ids = covers_at(board, name, shift)
   for done, id in ids {
     invariant cancels_just(old board, board, ids[..done])
 
-    cover = board.openings[id].posting
+    posting = board.openings[id].posting
     _ = board.cancel(id, now, is_sick_call: true)
   }
 
-  cover
+  posting
 }
 
 fn covers_at(board: Board, name: Str, shift: Span) -> List<Int> {
@@ -103,10 +103,11 @@ fn is_cover(opening: Opening, name: Str, shift: Span) -> Bool {
   opening.posting.shift == shift and opening.status is :filled(chosen) and chosen == name
 }
 
-pub type Outcome = working_again(Span) | still_released(shift: Span, opening: Int)
+// What coming back does with one released rota shift.
+pub type BackDecision = working_again(Span) | still_released(shift: Span, opening: Int)
 
 // Returns what became of each shift that it went through.
-pub fn come_back(edit board: Board, name: Str, now: Moment) -> List<Outcome> {
+pub fn come_back(edit board: Board, name: Str, now: Moment) -> List<BackDecision> {
   claim succeeds == (old board).ward.staff.has(name)
   claim if fails { identical(board, old board) }
 
@@ -116,17 +117,17 @@ pub fn come_back(edit board: Board, name: Str, now: Moment) -> List<Outcome> {
   shifts = spans.in_order(person.shifts.filter(shift => released.has(shift) and now < shift.end))
 
   board.end_absences(name)
-  var outcomes = List<Outcome>()
+  var decisions = List<BackDecision>()
   for shift in shifts {
     // Only a clock that ran ahead can have archived it, and it may have been filled.
     id = board.latest_opening(name, shift) else continue
     if board.give_back(name, id) {
       if board.openings[id].status is :open { _ = board.cancel(id, now) }
-      outcomes.push(:working_again(shift))
+      decisions.push(:working_again(shift))
     } else {
-      outcomes.push(:still_released(shift, id))
+      decisions.push(:still_released(shift, id))
     }
   }
 
-  outcomes
+  decisions
 }

@@ -70,7 +70,7 @@ test "she isn't told that she's still working a released shift" {
   expect bench.notice_to_ann().ends_with("It has gone to someone else.")
 }
 
-fn Bench.ann_comes_back(edit self) -> List<Outcome> { come_back(edit @board, "ann", @now) }
+fn Bench.ann_comes_back(edit self) -> List<BackDecision> { come_back(edit @board, "ann", @now) }
 
 const shift = hours(100, 112)
 

@@ -173,49 +173,6 @@ pub fn Board.clash(self, name: Str, posting: Posting) -> Obstacle? {
   person.obstacle(posting.role, posting.shift, other_covers, @ward.rest, @sickness_of(name))
 }
 
-// Returns a shift that this person still has, during the times that they're told aren't theirs.
-pub fn Board.kept_shift(self, name: Str, id: Int) -> Span? {
-  @kept_shift_during(name, id, @openings[id].times_for(name))
-}
-
-pub fn Board.kept_shift_during(self, name: Str, id: Int, times: [Span]) -> Span? {
-  // No cover is overlooked, and nor is a rota shift, unless they've had a cover canceled that it
-  // could be.
-  claim if result is none {
-    every named in times {
-      (every shift in @cover_times(name) { not shift.overlaps(named) })
-        and every shift in @rota(name) {
-          not shift.overlaps(named) or may_be_canceled_cover(self, name, shift)
-        }
-    }
-  }
-
-  rota = @rota(name)
-    .filter(shift => not @is_lost_cover(name, id, shift) and not @was_sent_home(name, shift))
-  work = @cover_times(name) + rota
-  for named in times {
-    if work.first_where(shift => shift.overlaps(named)) is some(shift) { return shift }
-  }
-
-  none
-}
-
-// Whether a shift on this person's rota is taken to be their canceled cover. If it has had an
-// opening of its own and isn't released now, then it was given back.
-fn Board.is_lost_cover(self, name: Str, id: Int, shift: Span) -> Bool {
-  opening = @openings[id]
-  opening.status is :canceled
-    and opening.award?.taker == name
-    and opening.times_for(name).has(shift)
-    and @latest_opening(name, shift) is none
-}
-
-fn Board.was_sent_home(self, name: Str, shift: Span) -> Bool {
-  @openings.any(
-    (_, it) => it.posting.shift == shift and it.worked is some(part) and part.name == name
-  )
-}
-
 fn Board.tell(edit self, names: [Text], kind: Kind, id: Int, is_sick_call: Bool = false) {
   proved require kind is not :offer
 

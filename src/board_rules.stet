@@ -104,17 +104,6 @@ pub spec fn is_down_for(board: Board, name: Str, shift: Span) -> Bool {
   person.shifts.has(shift) and not is_released(board, name, shift)
 }
 
-// They had a cover that's now canceled, and these are its times or the last that they were sent.
-spec fn may_be_canceled_cover(board: Board, name: Str, shift: Span) -> Bool {
-  any _, opening in board.openings {
-    (opening.worked?.name == name and opening.posting.shift == shift)
-      or (opening.status is :canceled
-        and opening.award is some(award)
-        and award.taker == name
-        and (opening.posting.shift == shift or award.last_sent == shift))
-  }
-}
-
 spec fn has_shift(board: Board, name: Str, shift: Span) -> Bool {
   is_down_for(board, name, shift)
     or any _, opening in board.openings { opening.counts_as_work(name, shift) }

@@ -3,6 +3,7 @@ import zone { Zone }
 import ./board { Board }
 import ./openings { Opening, Posting }
 import ./outbox { Message }
+import ./reminders
 import ./spans { Span }
 import ./times
 
@@ -25,38 +26,30 @@ pub fn write(board: Board, message: Message, local: Zone) -> Letter {
   opening = board.openings[message.opening]
   offer = opening.offers[message.name]
   id = message.opening
-  posting = opening.posting_for(message.name)
-  shift = describe(posting, local)
+  named = opening.times_for(message.name)
+  posting = Posting { ..opening.posting, shift: named.shift }
+  job = describe(posting, local)
   var text = match message.kind {
-    :offer => "Can you cover {shift}? Reply YES {id} or NO {id} by {times.format_moment(offer.expires, local)}."
+    :offer => "Can you cover {job}? Reply YES {id} or NO {id} by {times.format_moment(offer.expires, local)}."
     :chosen => confirmation(posting, local)
-    :moved => "Changed: you are now working {shift}."
+    :moved => "Changed: you are now working {job}."
     // The times alone wouldn't tell this opening from the shift that they do have.
-    :not_chosen | :canceled if reminder(board, message) is some(kept) => {
+    _ if reminders.for_notice(board, message) is some(kept) => {
       news = if message.kind is :canceled { "is canceled" } else { "isn't yours" }
-      "You are still working {times.format_span(kept, local)}. A separate opening, {id}, {news}: {shift}."
+      "You are still working {times.format_span(kept, local)}. A separate opening, {id}, {news}: {job}."
     }
     :not_chosen | :canceled if message.is_sick_call =>
-      "You are not working {shift}. You are off sick."
-    :not_chosen => "You are not working {shift}. {why_not(opening, message.name)}"
-    :canceled => "Canceled: cover is no longer needed for {shift}."
+      "You are not working {job}. You are off sick."
+    :not_chosen => "You are not working {job}. {why_not(opening, message.name)}"
+    :canceled => "Canceled: cover is no longer needed for {job}."
   }
 
-  if opening.moved_from(message.name) is some(earlier) {
+  if named.moved_from is some(earlier) {
     text += " It was moved from {times.format_span(earlier, local)}."
   }
 
   contact = board.ward.staff.get(message.name)?.contact else offer.contact
-  Letter { contact, text, shift: posting.shift }
-}
-
-// Returns a shift that a notice mustn't seem to undo. One of a sick call only looks at the times
-// that they're well for, as when it's sent after they've come back.
-fn reminder(board: Board, notice: Message) -> Span? {
-  sickness = board.sickness_of(notice.name)
-  named = board.openings[notice.opening].times_for(notice.name)
-    .filter(shift => not (notice.is_sick_call and sickness.is_off_for(shift)))
-  board.kept_shift_during(notice.name, notice.opening, named)
+  Letter { contact, text, shift: named.shift }
 }
 
 fn why_not(opening: Opening, name: Str) -> Text {

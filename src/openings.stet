@@ -323,27 +323,29 @@ pub fn Opening.record_notice(edit self, notice: Message, outcome: SendOutcome, n
   }
 }
 
-// The posting as this person is told of it. Only the taker hears of a move.
-pub fn Opening.posting_for(self, name: Str) -> Posting {
-  Posting { ..@posting, shift: @times_for(name)[0] }
+// The times that a message or a refusal names for an opening.
+pub data NamedTimes {
+  shift: Span,
+  moved_from: Span? = none,  // what a canceled cover's taker may still be counting on
 }
 
-// The times that a canceled cover's taker may still be counting on, if they aren't its latest.
-pub fn Opening.moved_from(self, name: Str) -> Span? {
-  award = try @award
-  is_behind = @status is :canceled and award.taker == name and award.last_sent != @posting.shift
-  if is_behind { award.last_sent } else { none }
+pub fn NamedTimes.spans(self) -> List<Span> {
+  if @moved_from is some(earlier) { [@shift, earlier] } else { [@shift] }
 }
 
-// All the times that a message to this person names, beginning with those of its posting.
-pub fn Opening.times_for(self, name: Str) -> List<Span> {
+// Only the taker hears of a move, so everyone else goes by the times that were offered.
+pub fn Opening.times_for(self, name: Str) -> NamedTimes {
   // A cancellation always names the times that its reader was last sent.
   claim if @status is :canceled and @award is some(award) {
-    result.has(if award.taker == name { award.last_sent } else { award.offered })
+    result.spans().has(if award.taker == name { award.last_sent } else { award.offered })
   }
 
-  if @award is some(award) and award.taker != name { return [award.offered] }
-  if @moved_from(name) is some(earlier) { [@posting.shift, earlier] } else { [@posting.shift] }
+  shift = @posting.shift
+  award = @award else return NamedTimes { shift }
+  if award.taker != name { return NamedTimes { shift: award.offered } }
+
+  is_behind = @status is :canceled and award.last_sent != shift
+  NamedTimes { shift, moved_from: if is_behind { award.last_sent } else { none } }
 }
 
 // Whether a message is still true and worth sending.
@@ -355,7 +357,7 @@ pub fn Opening.is_wanted(self, kind: Kind, name: Str, now: Moment) -> Bool {
   offer = @offers[name]
   is_chosen = @status is :filled(chosen) and chosen == name
   knows_of_it = offer.delivery is :sent or offer.answer is :yes(_) | :passed_over
-  @times_for(name).any(shift => now < shift.end) and match kind {
+  @times_for(name).spans().any(shift => now < shift.end) and match kind {
     :offer => @status is :open and offer.answer is :awaited and now < offer.expires
     :chosen | :moved => is_chosen
     :not_chosen if @status is :open => offer.answer is :passed_over
@@ -547,7 +549,7 @@ pub fn Opening.pass_over(edit self, name: Str, obstacle: Obstacle, now: Moment) 
 
 pub fn Opening.fill(edit self, name: Str, now: Moment) {
   require @status is :open and @offers.get(name)?.answer is some(:yes(_))
-  claim every who: Text { @posting_for(who) == @posting }
+  claim every who: Text { @times_for(who).shift == @posting.shift }
   claim @award?.last_sent == @posting.shift
 
   @status = :filled(name)

@@ -9,6 +9,7 @@ import ./letters
 import ./openings { Posting }
 import ./protocol { From, Post, Reply, Request }
 import ./reasons
+import ./reminders
 import ./reports
 import ./schedule
 import ./sick_calls { CallRefusal }
@@ -194,7 +195,7 @@ fn back(edit board: Board, name: Str, local: Zone, now: Moment) -> Reply {
 
 fn refuse_reply(board: Board, from: From, refusal: Refusal, local: Zone) -> Reply {
   reason = reasons.of_refusal(refusal)
-  if refusal is :taken | :canceled and board.kept_shift(from.name, from.opening) is some(kept) {
+  if reminders.for_refusal(board, from.name, from.opening, refusal) is some(kept) {
     return refused("{reason}, but you are still working {times.format_span(kept, local)}")
   }
 

@@ -3,8 +3,10 @@ import zone { Zone }
 import ../bench { Bench }
 import ../board { Board }
 import ../helpers { hour }
+import ../history { Refusal }
 import ../letters
 import ../outbox { Message }
+import ../reminders
 import ../reports
 import ../schedule { next_deadline }
 import ../spans { Span }
@@ -229,7 +231,8 @@ pub fn check_reminders(bench: Bench, ledger: Ledger) {
     for name, _ in opening.offers {
       if opening.status is :open or opening.status == :filled(name) { continue }
       work = model.work_during(bench, ledger, name, id)
-      kept = bench.board.kept_shift(name, id)
+      refusal: Refusal = if opening.status is :canceled { :canceled } else { :taken }
+      kept = reminders.for_refusal(bench.board, name, id, refusal)
       expect if kept is some(shift) { work.has(shift) } else { work.is_empty() }
     }
   }

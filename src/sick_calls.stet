@@ -96,11 +96,9 @@ fn cancel_covers_at(edit board: Board, name: Str, shift: Span, now: Moment) -> P
 }
 
 fn covers_at(board: Board, name: Str, shift: Span) -> List<Int> {
-  board.openings.keys().filter(id => is_cover(board.openings[id], name, shift))
-}
-
-fn is_cover(opening: Opening, name: Str, shift: Span) -> Bool {
-  opening.posting.shift == shift and opening.status is :filled(chosen) and chosen == name
+  board.openings.keys().filter(
+    id => board.openings[id].posting.shift == shift and board.openings[id].is_filled_by(name)
+  )
 }
 
 // What coming back does with one released rota shift.

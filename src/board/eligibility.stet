@@ -20,7 +20,7 @@ pub fn Board.cover_times(self, name: Str) -> List<Span> {
 
   var shifts = List<Span>()
   for _, opening in @openings {
-    if opening.status is :filled(chosen) and chosen == name { shifts.push(opening.posting.shift) }
+    if opening.is_filled_by(name) { shifts.push(opening.posting.shift) }
   }
 
   shifts

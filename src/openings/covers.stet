@@ -11,6 +11,8 @@ pub fn Opening.fill(edit self, name: Str, now: Moment) {
   @note(:chosen(name, @volunteers().filter(other => other != name)), now)
 }
 
+pub fn Opening.is_filled_by(self, name: Str) -> Bool { @status is :filled(taker) and taker == name }
+
 pub fn Opening.move(edit self, shift: Span, now: Moment) {
   require @status is :filled(_)
 
@@ -24,7 +26,7 @@ pub fn Opening.hours_of(self, name: Str) -> Span? {
   claim every hours: Span { (result == hours) == @counts_as_work(name, hours) }
 
   match @status {
-    :filled(chosen) if chosen == name => @posting.shift
+    :filled(_) if @is_filled_by(name) => @posting.shift
     :canceled if @worked is some(part) and part.name == name => part.hours
     else => none
   }

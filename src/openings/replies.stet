@@ -6,7 +6,7 @@ part of openings
 pub fn Opening.refusal(self, name: Str, now: Moment) -> Refusal? {
   offer = @offers.get(name) else return :not_offered
   match @status {
-    :filled(chosen) => if chosen == name { :already_chosen } else { :taken }
+    :filled(_) => if @is_filled_by(name) { :already_chosen } else { :taken }
     :unfilled => :shift_began
     :canceled => :canceled
     :open if offer.answer is :yes(_) => none  // It came in time, and is waiting to be settled.

@@ -42,13 +42,12 @@ pub fn Opening.is_wanted(self, kind: Kind, name: Str, now: Moment) -> Bool {
   }
 
   offer = @offers[name]
-  is_chosen = @status is :filled(chosen) and chosen == name
   knows_of_it = offer.delivery is :sent or offer.answer is :yes(_) | :passed_over
   @times_for(name).spans().any(shift => now < shift.end) and match kind {
     :offer => @status is :open and offer.answer is :awaited and now < offer.expires
-    :chosen | :moved => is_chosen
+    :chosen | :moved => @is_filled_by(name)
     :not_chosen if @status is :open => offer.answer is :passed_over
-    :not_chosen => knows_of_it and not is_chosen
+    :not_chosen => knows_of_it and not @is_filled_by(name)
     :canceled => knows_of_it
   }
 }

@@ -60,7 +60,7 @@ pub fn warnings(board: Board, id: Int, local: Zone, now: Moment) -> List<Warning
   opening = board.openings[id]
   if now < opening.posting.shift.end
       and opening.status is :filled(name)
-      and board.clash(name, opening.posting) is some(obstacle) {
+      and board.obstacle_to_keep(name, opening.posting) is some(obstacle) {
     problem = "can no longer work opening {id}: {reasons.of_obstacle(obstacle, local)}"
     found.push(Warning { name, problem })
   }

@@ -32,47 +32,40 @@ pub spec fn leaves_rest(one: Span, other: Span, rest: Duration) -> Bool {
   }
 }
 
-// Returns why this person may not work `shift`, or none if they may. `covers` are the other
-// openings that they've been given.
-pub fn Person.obstacle(
-  self,
-  role: Str,
-  shift: Span,
-  covers: [Span],
-  rules: RestRules,
-  sickness: Sickness = Sickness {},
-) -> Obstacle? {
-  spec rota = sickness.unreleased(@shifts)
-  spec is_free = @roles.has(role)
-    and (every away in @leave { away.end <= shift.start or shift.end <= away.start })
-    and (every away in sickness.absences { away.end <= shift.start or shift.end <= away.start })
-    and (every other in rota { leaves_rest(other, shift, rules.between_shifts) })
-    and (every other in covers { leaves_rest(other, shift, rules.between_shifts) })
-  claim (result is none | some(:over_weekly_limit(_))) == is_free
-  claim if rules.weekly_limit is none { (result is none) == is_free }
-
-  // Exactly reaching the limit is allowed, and a refusal gives the total of the busiest week.
-  spec work = rota + covers + [shift]
-  claim if rules.weekly_limit is some(limit) {
-    (result is none) == (is_free and spans.stays_within(work, shift, limit))
-  }
-
-  claim if result is some(:over_weekly_limit(total)) {
-    spans.stays_within(work, shift, total) and spans.reaches(work, shift, total)
-  }
+// Returns why this person may not work a shift whatever else they work, or none if they may.
+pub fn Person.obstacle(self, role: Str, shift: Span, sickness: Sickness) -> Obstacle? {
+  claim (result is none)
+    == (@roles.has(role)
+      and (every away in @leave { away.end <= shift.start or shift.end <= away.start })
+      and (every away in sickness.absences { away.end <= shift.start or shift.end <= away.start }))
+  claim result is not some(:over_weekly_limit(_))
 
   if not @roles.has(role) { return :wrong_role }
   if @leave.any(away => away.overlaps(shift)) { return :on_leave }
-  if sickness.is_off_for(shift) { return :off_sick }
+  if sickness.is_off_for(shift) { :off_sick } else { none }
+}
 
-  worked = sickness.unreleased(@shifts) + covers
-  if worked.first_where(other => other.overlaps(shift)) is some(other) { return :working(other) }
-  if worked.first_where(other => not other.is_apart_from(shift, rules.between_shifts))
-      is some(other) {
+// Returns the rule that someone would break by adding `shift` to their `work`, if there is one.
+pub fn RestRules.obstacle(self, work: [Span], shift: Span) -> Obstacle? {
+  spec is_rested = every other in work { leaves_rest(other, shift, @between_shifts) }
+  claim (result is none | some(:over_weekly_limit(_))) == is_rested
+  claim if @weekly_limit is none { (result is none) == is_rested }
+
+  // Exactly reaching the limit is allowed, and a refusal gives the total of the busiest week.
+  claim if @weekly_limit is some(limit) {
+    (result is none) == (is_rested and spans.stays_within(work + [shift], shift, limit))
+  }
+
+  claim if result is some(:over_weekly_limit(total)) {
+    spans.stays_within(work + [shift], shift, total) and spans.reaches(work + [shift], shift, total)
+  }
+
+  if work.first_where(other => other.overlaps(shift)) is some(other) { return :working(other) }
+  if work.first_where(other => not other.is_apart_from(shift, @between_shifts)) is some(other) {
     return :too_little_rest(other)
   }
 
-  limit = try rules.weekly_limit
-  busiest = spans.busiest_week(worked, shift)
+  limit = try @weekly_limit
+  busiest = spans.busiest_week(work, shift)
   if busiest > limit { :over_weekly_limit(busiest) } else { none }
 }

@@ -3,6 +3,8 @@ part of board
 
 // The shifts on this person's rota that haven't been released.
 pub fn Board.rota(self, name: Str) -> List<Span> {
+  claim every shift: Span { result.has(shift) == is_down_for(self, name, shift) }
+
   @sickness_of(name).unreleased(@ward.staff.get(name)?.shifts else [])
 }
 
@@ -26,62 +28,82 @@ pub fn Board.cover_times(self, name: Str) -> List<Span> {
   shifts
 }
 
-// The cover that counts toward this person's rest, including the part of any that was canceled
-// after it began.
-fn Board.hours_covered(self, name: Str) -> List<Span> {
+// What doesn't count as someone's work when a shift is judged beside it.
+type LeftOut = nothing | opening(Int) | shifts_at(Span)
+
+// Returns why someone can't be offered or given a new shift. All of their work counts.
+pub fn Board.obstacle(self, name: Str, posting: Posting) -> Obstacle? {
+  claim (result is none) == is_eligible(self, name, posting)
+  claim if result is none { is_well_for(self, name, posting.shift) }
+
+  @obstacle_without(:nothing, name, posting.role, posting.shift)
+}
+
+// Returns why a cover can't have new times. Only its own hours make way. A rota shift with its very
+// same times still counts, since that stays where it is.
+fn Board.obstacle_to_move(self, name: Str, id: Int, shift: Span) -> Obstacle? {
+  proved require @openings.has(id)
+  claim (result is none) == can_move(self, name, id, shift)
+
+  @obstacle_without(:opening(id), name, @openings[id].posting.role, shift)
+}
+
+// Returns why someone can't work a cover that they already have, as may happen when a new ward is
+// loaded. Here a rota shift with its very same times is taken to be that cover.
+pub fn Board.obstacle_to_keep(self, name: Str, posting: Posting) -> Obstacle? {
+  @obstacle_without(:shifts_at(posting.shift), name, posting.role, posting.shift)
+}
+
+fn Board.obstacle_without(self, left_out: LeftOut, name: Str, role: Str, shift: Span) -> Obstacle? {
+  spec counted = work_without(self, left_out, name)
+  claim (result is none) == fits(self, name, role, shift, counted)
+  claim (result is none | some(:over_weekly_limit(_))) == is_free(self, name, role, shift, counted)
+
+  person = @ward.staff.get(name) else return :not_on_staff
+  if person.obstacle(role, shift, @sickness_of(name)) is some(obstacle) { return obstacle }
+
+  work = @work(left_out, name)
+
+  // The two lists hold the same shifts, so they have the same weekly totals.
+  prove every it in counted + [shift] { (work + [shift]).has(it) }
+  prove every it in work + [shift] { (counted + [shift]).has(it) }
+  proof spans.fewer_shifts_stay_within(counted + [shift], work + [shift], shift)
+  proof spans.fewer_shifts_stay_within(work + [shift], counted + [shift], shift)
+  @ward.rest.obstacle(work, shift)
+}
+
+// What counts toward this person's rest and weekly limit.
+fn Board.work(self, left_out: LeftOut, name: Str) -> List<Span> {
+  claim every shift: Span {
+    result.has(shift) == work_without(self, left_out, name).has(shift)
+  }
+
+  var work = @rota(name)
+  work.extend(@hours_covered(name, apart_from: if left_out is :opening(id) { id } else { none }))
+  if left_out is :shifts_at(times) { work.filter(shift => shift != times) } else { work }
+}
+
+// The hours of this person's covers, including the part of any that was canceled after it began.
+fn Board.hours_covered(self, name: Str, apart_from: Int?) -> List<Span> {
   claim every hours: Span {
-    result.has(hours) == any _, opening in @openings { opening.counts_as_work(name, hours) }
+    result.has(hours)
+      == any id, opening in @openings { apart_from != id and opening.counts_as_work(name, hours) }
   }
 
   var covered = List<Span>()
-  for _, opening in @openings {
-    if opening.hours_of(name) is some(hours) { covered.push(hours) }
+  for id, opening in @openings {
+    if opening.hours_of(name) is some(hours) and apart_from != id { covered.push(hours) }
   }
 
   covered
 }
 
-pub fn Board.obstacle(self, name: Str, posting: Posting) -> Obstacle? {
-  claim (result is none) == is_eligible(self, name, posting)
-  claim if result is none { is_well_for(self, name, posting.shift) }
-
-  person = @ward.staff.get(name) else return :not_on_staff
-  spec checked =
-    @sickness_of(name).unreleased(person.shifts) + @hours_covered(name) + [posting.shift]
-  spec work = all_work(self, name) + [posting.shift]
-  prove every shift in work { checked.has(shift) }
-  prove every shift in checked { work.has(shift) }
-  proof spans.fewer_shifts_stay_within(work, checked, posting.shift)
-  proof spans.fewer_shifts_stay_within(checked, work, posting.shift)
-  person.obstacle(posting.role, posting.shift, @hours_covered(name), @ward.rest, @sickness_of(name))
-}
-
-// Only the cover's own hours make way. Unlike in `clash`, a rota shift with its very same times
-// counts, since that stays where it is.
-fn Board.obstacle_to_move(self, name: Str, id: Int, shift: Span) -> Obstacle? {
-  proved require @openings.has(id)
-  claim (result is none) == can_move(self, name, id, shift)
-
-  person = @ward.staff.get(name) else return :not_on_staff
-  other_covers = @openings.keys()
-    .filter(other => other != id)
-    .filter_map(other => @openings[other].hours_of(name))
-  spec checked = @sickness_of(name).unreleased(person.shifts) + other_covers + [shift]
-  spec work = other_work(self, name, id) + [shift]
-  prove every it in work { checked.has(it) }
-  prove every it in checked { work.has(it) }
-  proof spans.fewer_shifts_stay_within(work, checked, shift)
-  proof spans.fewer_shifts_stay_within(checked, work, shift)
-  person.obstacle(@openings[id].posting.role, shift, other_covers, @ward.rest, @sickness_of(name))
-}
-
-// Returns why someone can't work a cover that they already have, as may happen when a new ward is
-// loaded. A shift on their rota with the very same times is taken to be that cover.
-pub fn Board.clash(self, name: Str, posting: Posting) -> Obstacle? {
-  var person = copy (@ward.staff.get(name) else return :not_on_staff)
-  person.shifts.retain(shift => shift != posting.shift)
-  other_covers = @hours_covered(name).filter(shift => shift != posting.shift)
-  person.obstacle(posting.role, posting.shift, other_covers, @ward.rest, @sickness_of(name))
+spec fn work_without(board: Board, left_out: LeftOut, name: Str) -> [Span] {
+  match left_out {
+    :nothing => all_work(board, name)
+    :opening(id) => other_work(board, name, id)
+    :shifts_at(times) => all_work(board, name).filter(shift => shift != times)
+  }
 }
 
 // They have the role and aren't away, and this shift beside all their work breaks no rest rule.
@@ -97,6 +119,14 @@ spec fn can_move(board: Board, name: Str, id: Int, shift: Span) -> Bool {
 }
 
 spec fn fits(board: Board, name: Str, role: Str, shift: Span, work: [Span]) -> Bool {
+  is_free(board, name, role, shift, work) and match board.ward.rest.weekly_limit {
+    some(limit) => spans.stays_within(work + [shift], shift, limit)
+    none => true
+  }
+}
+
+// Nothing but the weekly limit could rule this shift out.
+spec fn is_free(board: Board, name: Str, role: Str, shift: Span, work: [Span]) -> Bool {
   person = board.ward.staff.get(name) else return false
   person.roles.has(role)
     and (every away in person.leave { away.end <= shift.start or shift.end <= away.start })
@@ -104,10 +134,6 @@ spec fn fits(board: Board, name: Str, role: Str, shift: Span, work: [Span]) -> B
     and (every other in work {
       staff.leaves_rest(other, shift, board.ward.rest.between_shifts)
     })
-    and match board.ward.rest.weekly_limit {
-      some(limit) => spans.stays_within(work + [shift], shift, limit)
-      none => true
-    }
 }
 
 // What's left of their rota, and their cover on the board, each up to any cancellation.

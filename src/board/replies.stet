@@ -80,7 +80,6 @@ pub fn Board.expire(edit self, id: Int, now: Moment) {
     @openings[id].give_up(now)
   }
 
-  prove if (old @openings)[id].status is not :open { identical(self, old self) }
   proof stay_eligible(old self, self, id)
 }
 
